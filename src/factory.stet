@@ -1,0 +1,14 @@
+// What a supervisor tells us about the line.
+import ./fraction { Fraction }
+import ./route { Route }
+
+pub type Kind =
+  | machine  // works on one pallet at a time, so the others queue
+  | delay    // holds any number at once, as a conveyor or a cooling rack does
+
+pub data Station { name: Text, kind: Kind }
+
+// `target` is in good parts an hour.
+pub data Product { name: Text, target: Fraction, route: Route }
+
+pub data Factory { pallets: Size, stations: List<Station>, products: List<Product> }
