@@ -7,7 +7,7 @@ pub type Destination = step(Size) | done | scrap
 pub data Branch { to: Destination, share: Fraction }
 
 // `station` is an index into the factory's stations. The branches' shares add up to 1.
-pub data Step { name: Text, station: Size, seconds: Fraction, branches: List<Branch> }
+pub data Step { station: Size, seconds: Fraction, branches: List<Branch> }
 
 // Every part starts at the first step.
 pub type Route { pub readonly steps: List<Step> }

@@ -6,5 +6,5 @@ import ./route { Branch, Destination, Step }
 pub fn step_to(weights: [(Destination, Int)]) -> Step {
   total = weights.sum(((_, weight)) => weight)
   branches = weights.map(((to, weight)) => Branch { to, share: Fraction(weight, total) })
-  Step { name: "step", station: 0, seconds: Fraction(1), branches }
+  Step { station: 0, seconds: Fraction(1), branches }
 }
