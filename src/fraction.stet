@@ -4,7 +4,7 @@ import big { Nat }
 
 // Always in lowest terms, so `==` compares values.
 pub type Fraction { pub readonly numerator: Nat, pub readonly denominator: Nat }
-  claim @denominator.value() > 0
+  where not denominator.is_zero()
 
 // Whether this is the number top / bottom.
 pub spec fn Fraction.is_ratio(self, top: Int, bottom: Int) -> Bool {

@@ -1,0 +1,73 @@
+// A slow, exact answer that shares nothing with mean value analysis. It lists every way that the
+// pallets can be spread over the stations, and weighs each by the product-form distribution of a
+// closed queueing network (Baskett, Chandy, Muntz and Palacios, 1975).
+import ./fraction { Fraction }
+
+// `loads` has an item for each product.
+pub data Place { is_delay: Bool, loads: List<Fraction> }
+
+// Every list that has, in each position, a count from 0 to the limit there.
+pub fn all_up_to(limits: [Int]) -> List<List<Int>> {
+  first = limits.first() else return [[]]
+  var lists = List<List<Int>>()
+  for rest in all_up_to(limits[1..]) {
+    for count in 0..=first { lists.push([count] + rest) }
+  }
+
+  lists
+}
+
+pub fn mixes_of(total: Int, products: Size) -> List<List<Int>> {
+  all_up_to(List.filled(products, total)).filter(counts => counts.sum() == total)
+}
+
+fn weight(place: Place, here: [Int]) -> Fraction {
+  var result = Fraction(1), placed = 0
+  for product, count in here {
+    for nth in 1..=count {
+      placed += 1
+      result =
+        result.mul(place.loads[product]).mul(Fraction(if place.is_delay { 1 } else { placed }, nth))
+    }
+  }
+
+  result
+}
+
+fn minus(counts: [Int], taken: [Int]) -> List<Int> {
+  List.filled_by(counts.size, at => counts[at] - taken[at])
+}
+
+fn total_weight(places: [Place], counts: [Int]) -> Fraction {
+  if places.size == 1 { return weight(places[0], counts) }
+  fraction.sum(all_up_to(counts).map(here => {
+    weight(places[0], here).mul(total_weight(places[1..], minus(counts, here)))
+  }))
+}
+
+// Each product's output, as a share of its target.
+pub fn outputs(places: [Place], counts: [Int]) -> List<Fraction> {
+  whole = total_weight(places, counts)
+  List.filled_by(counts.size, product => {
+    if counts[product] == 0 { return Fraction(0) }
+    var fewer = copy counts
+    fewer[product] -= 1
+    total_weight(places, fewer).div(whole)
+  })
+}
+
+// The average number of pallets at one place.
+pub fn queue(places: [Place], counts: [Int], at: Size) -> Fraction {
+  others = places[..at] + places[at + 1..]
+  weighted = all_up_to(counts).map(here => {
+    Fraction(here.sum())
+      .mul(weight(places[at], here))
+      .mul(total_weight(others, minus(counts, here)))
+  })
+
+  fraction.sum(weighted).div(total_weight(places, counts))
+}
+
+pub fn is_near(found: F64, exact: Fraction) -> Bool {
+  exact.to_float() is some(wanted) and (found - wanted).abs() <= 1e-12 * wanted
+}

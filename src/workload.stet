@@ -1,0 +1,80 @@
+// The exact load that the targets put on each station, which doesn't depend on the pallets.
+import ./factory { Factory, Kind }
+import ./fraction { Fraction }
+import ./visits
+
+pub const seconds_per_hour = 3600
+
+// `target` is in good parts an hour, and `starts` adds the parts that will be scrapped.
+pub data Demand { name: Text, target: Fraction, starts: Fraction }
+
+// Both lists have an item for each product. `visits` is for one part that's started. A load is the
+// hours of work that one hour's target brings, so a machine is full at 1.
+pub data StationLoad { name: Text, kind: Kind, visits: List<Fraction>, loads: List<Fraction> }
+
+pub data Workload { products: List<Demand>, stations: List<StationLoad> }
+
+pub fn Workload.of(factory: Factory) -> Workload {
+  zeros = List.filled(factory.products.size, Fraction(0))
+  var products = List<Demand>()
+  var stations = factory.stations.map(station => {
+    StationLoad { name: station.name, kind: station.kind, visits: zeros, loads: zeros }
+  })
+
+  for index, product in factory.products {
+    flow = visits.solve(product.route)
+    starts = product.target.div(flow.good_share)
+    products.push(Demand { name: product.name, target: product.target, starts })
+    for at, step in product.route.steps {
+      hours = flow.visits[at].mul(step.seconds).div(Fraction(seconds_per_hour))
+      edit station = stations[step.station]
+      station.visits[index] = station.visits[index].add(flow.visits[at])
+      station.loads[index] = station.loads[index].add(hours.mul(starts))
+    }
+  }
+
+  Workload { products, stations }
+}
+
+// How many of a product's pallets are being worked on or carried, on average, at its target.
+pub fn Workload.pallets_in_process(self, product: Size) -> Fraction {
+  fraction.sum(@stations.map(station => station.loads[product]))
+}
+
+// One machine's load from all of the products.
+pub data Machine { name: Text, load: Fraction }
+
+// Leaves out the delays, which can't fill up.
+pub fn Workload.machines(self) -> List<Machine> {
+  @stations
+    .filter(station => station.kind == :machine)
+    .map(station => Machine { name: station.name, load: fraction.sum(station.loads) })
+}
+
+pub spec fn Machine.is_full(self) -> Bool { @load.numerator.value() >= @load.denominator.value() }
+
+pub fn overloaded(machines: [Machine]) -> List<Machine> {
+  claim every machine in machines {
+    if machine.is_full() { result.has(machine) }
+  }
+
+  claim every machine in result { machine.is_full() and machines.has(machine) }
+
+  machines.filter(machine => not machine.load.is_below(Fraction(1)))
+}
+
+spec fn Machine.is_busier_than(self, other: Machine) -> Bool {
+  @load.numerator.value() * other.load.denominator.value()
+    > other.load.numerator.value() * @load.denominator.value()
+}
+
+// Returns the machine with the highest load, or all of them if there's a tie.
+pub fn bottlenecks(machines: [Machine]) -> List<Machine> {
+  claim every machine in machines {
+    result.has(machine) == every other in machines { not other.is_busier_than(machine) }
+  }
+
+  claim every machine in result { machines.has(machine) }
+
+  machines.filter(machine => machines.all(other => not machine.load.is_below(other.load)))
+}

@@ -1,0 +1,50 @@
+import ./parse
+
+fn workload_of(products: Str) -> Workload {
+  Workload.of(parse.read_factory("pallets 9\nstation a\nstation b\ndelay belt\n{products}"))
+}
+
+fn names(machines: [Machine]) -> List<Text> { machines.map(machine => machine.name) }
+
+test "loads count rework, scrap, return visits and every product" {
+  // For 7 good parts, p starts 8, inspects 10 times and reworks twice.
+  workload = workload_of("""
+    product p 7/h
+      a 3m
+      b 1m -> 70% done, 20% fix, 10% scrap
+      fix at a 6m -> b
+    product q 5/h
+      b 2m
+      belt 1h
+    """)
+  expect workload.products.map(product => product.starts) == [Fraction(8), Fraction(5)]
+  expect workload.stations[0].visits == [Fraction(5, 4), Fraction(0)]
+  expect workload.machines() == [
+    Machine { name: "a", load: Fraction(8 * 3 + 2 * 6, 60) },
+    Machine { name: "b", load: Fraction(10 * 1 + 5 * 2, 60) },
+  ]
+  expect workload.pallets_in_process(1) == Fraction(5 * 2 + 5 * 60, 60)
+}
+
+fn overloaded_by(products: Str) -> Text {
+  names(overloaded(workload_of(products).machines())).join(" ")
+}
+
+test overloaded_by {
+  "product p 60/h\na 60s"                      => "a"
+  "product p 60/h\na 59.99999999999999999999s" => ""
+  "product p 60/h\na 54s -> 10% a, done"       => "a"
+  "product p 60/h\na 42s -> 30% scrap, done"   => "a"
+  "product p 42/h\nb 1m\nproduct q 12/h\nb 1m\nproduct r 6/h\nb 1m" => "b"
+  "product p 60/h\na 2m\nb 1m\nbelt 1h"        => "a b"
+}
+
+fn bottlenecks_of(products: Str) -> Text {
+  names(bottlenecks(workload_of(products).machines())).join(" ")
+}
+
+test bottlenecks_of {
+  "product p 1/h\na 1m\nb 2m\nbelt 1h"    => "b"
+  "product p 1/h\na 1m -> 60% a, b\nb 2m" => "a"
+  "product p 1/h\na 0.1s\na 0.2s\nb 0.3s" => "a b"
+}
