@@ -1,0 +1,61 @@
+// Finds the smallest mix of pallets that meets every target, or says why there's none.
+import ./fraction { Fraction }
+import ./mva { Analysis, Loads, Outcome }
+import ./workload { Machine, Workload }
+
+pub type Refusal =
+  | overloaded(List<Machine>)      // No number of pallets would do.
+  | needs_at_least(Fraction)       // There are too few pallets, even if none ever had to wait.
+  | falls_short(closest: Outcome)  // There are too few pallets, once they queue.
+
+// Tries every mix of each total in turn. A greedy search would be quicker, but it can't rule out
+// a smaller mix, since a pallet for one product can raise or lower the output of another.
+pub fn smallest_mix(work: Workload, available: Size) -> Outcome {
+  require work.products.size > 0
+
+  claim if succeeds {
+    every machine in work.machines() { not machine.is_full() }
+  }
+
+  claim if succeeds {
+    result.counts.size == work.products.size and result.counts.sum() <= available
+  }
+
+  claim if succeeds {
+    every count in result.counts { count >= 0 }
+  }
+
+  claim if succeeds { result.score >= mva.on_target }
+
+  full = workload.overloaded(work.machines())
+  if not full.is_empty() { fail Refusal.overloaded(full) }
+
+  fewest =
+    fraction.sum(List.filled_by(work.products.size, at => work.pallets_in_process(at).ceil()))
+  if Fraction(available).is_below(fewest) { fail Refusal.needs_at_least(fewest) }
+
+  var analysis = Analysis(List.filled_by(work.products.size, at => float_loads(work, at)))
+  var closest: Outcome? = none
+  while analysis.pallets < available {
+    invariant analysis.products.size == work.products.size
+
+    best = analysis.add_pallet()
+    if best.score >= mva.on_target { return best }
+    if best.score > (closest?.score else -1) { closest = best }
+  }
+
+  fail Refusal.falls_short(closest else panic("every product needs a pallet, so there's one"))
+}
+
+fn float_loads(work: Workload, product: Size) -> Loads {
+  var loads = Loads { machines: [], delays: 0.0 }
+  for station in work.stations {
+    load = station.loads[product].to_float() else panic("a load is at most the pallets available")
+    match station.kind {
+      :machine => loads.machines.push(load)
+      :delay => loads.delays += load
+    }
+  }
+
+  loads
+}

@@ -1,0 +1,81 @@
+import ./oracle { Place }
+import ./parse
+
+fn plan_for(products: Str, available: Size) -> Outcome {
+  stations = "pallets 0\nstation a\nstation b\nstation c\ndelay belt"
+  smallest_mix(Workload.of(parse.read_factory("{stations}\n{products}")), available)
+}
+
+fn refusal_for(products: Str, available: Size) -> Refusal? {
+  _ = plan_for(products, available) catch Refusal(refusal) { return refusal }
+  none
+}
+
+test "a target that's met exactly needs no extra pallet" {
+  // With n pallets, three equal machines are busy for n / (n + 2) of the time.
+  n = each(1, 2, 3, 4, 6, 8, 14, 18, 38, 98, 998)
+  target = Fraction(60 * n, n + 2).to_fixed(4)
+  expect plan_for("product p {target}/h\na 1m\nb 1m\nc 1m", n).counts == [n]
+  expect plan_for("product p {target}1/h\na 1m\nb 1m\nc 1m", 2000).counts == [n + 1]
+}
+
+test "a full machine is refused, however many pallets there are" {
+  expect refusal_for("product p 60/h\na 1s\nb 1m", 1_000_000)
+    == Refusal.overloaded([Machine { name: "b", load: Fraction(1) }])
+}
+
+test "too few pallets to cover the processing are refused without a search" {
+  expect refusal_for("product p 1/h\na 1s\nproduct q 1/h\na 1s", each(0, 1))
+    == Refusal.needs_at_least(Fraction(2))
+  expect refusal_for("product p 1000000/h\nbelt 1000000h", 999_999_999_999)
+    == Refusal.needs_at_least(Fraction(1_000_000_000_000))
+}
+
+test "a line with no machines needs just the pallets that it carries" {
+  factory = parse.read_factory("pallets 9\ndelay oven\nproduct p 6/h\noven 30m")
+  expect smallest_mix(Workload.of(factory), 9).counts == [3]
+}
+
+test "the smallest numbers that can be written still get a plan" {
+  tiny = ".{"0".repeat(29)}1"
+  expect plan_for("product p {tiny}/h\na {tiny}s\nproduct q {tiny}/h\na {tiny}s", 9).counts
+    == [1, 1]
+}
+
+type Minutes = Int where 1 <= it <= 6
+type Rate = Int where 1 <= it <= 7
+type Available = Int where 0 <= it <= 7
+
+// Parts go through a, b and the belt, and may have to go around a second time, or a third.
+data Job { target: Rate, minutes: [Minutes; 3], is_reworked: Bool }
+
+fn Job.text(self, name: Str) -> Text {
+  [a, b, belt] = @minutes
+  rework = if @is_reworked { "-> 20% a, done" } else { "" }
+  "product {name} {@target}/h\na {a}m\nb {b}m\nbelt {belt}m {rework}\n"
+}
+
+fn Job.load(self, at: Size) -> Fraction {
+  Fraction(@target * @minutes[at], if @is_reworked { 48 } else { 60 })
+}
+
+fn is_adequate(places: [Place], counts: [Int]) -> Bool {
+  oracle.outputs(places, counts).all(output => not output.is_below(Fraction(1)))
+}
+
+test "the answer matches an exact trial of every mix" (p: Job, q: Job, available: Available) {
+  places = List.filled_by(3, at => Place { is_delay: at == 2, loads: [p.load(at), q.load(at)] })
+  is_full = places[..2].any(place => not fraction.sum(place.loads).is_below(Fraction(1)))
+  fewest = List.filled_by(available + 1, total => total).find_where(total => {
+    oracle.mixes_of(total, 2).any(counts => is_adequate(places, counts))
+  })
+
+  found = plan_for(p.text("p") + q.text("q"), available) catch Refusal(refusal) {
+    expect fewest is none
+    expect (refusal is :overloaded(_)) == is_full
+    return
+  }
+
+  expect found.counts.sum() == fewest
+  expect is_adequate(places, found.counts)
+}
