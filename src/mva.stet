@@ -92,7 +92,7 @@ fn circulate(loads: Loads, pallets: Int, found: [F64], edit queues: [F64]) -> F6
 }
 
 // The score stops growing at billions of times the target, where there's nothing left to choose.
-fn score_of(outputs: [F64]) -> Int {
+pub fn score_of(outputs: [F64]) -> Int {
   lowest = outputs.min() else panic("there's at least one product")
   (lowest * F64(on_target)).round().to_int_clamped()
 }

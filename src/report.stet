@@ -1,0 +1,147 @@
+// Words a plan, or a refusal, for the supervisor.
+import unicode
+import ./fraction { Fraction }
+import ./mva { Outcome }
+import ./plan { Refusal }
+import ./workload { StationLoad, Workload, seconds_per_hour }
+
+pub fn describe_plan(work: Workload, mix: Outcome, available: Size) -> Text {
+  headline = "Circulate {pallets(mix.counts.sum())}, of the {available} available.\n"
+  [headline, product_table(work, mix), machine_table(work, mix), visit_table(work)].join("\n")
+}
+
+pub fn describe_refusal(work: Workload, refusal: Refusal, available: Size) -> Text {
+  too_few = "the targets can't be met with {pallets(available)}"
+  match refusal {
+    :overloaded(machines) => {
+      loads = machines.map(machine => "{machine.name} to {load_percent(machine.load)}")
+      "the targets are refused, since they would load {listed(loads)} of capacity"
+    }
+    :needs_at_least(fewest) => "{too_few}: they would need {fewest.to_fixed(0)} even with no queues"
+    :falls_short(closest) => {
+      shares = List.filled_by(work.products.size, at => {
+        "{closest.counts[at]} for {work.products[at].name} ({percent(closest.outputs[at])} of target)"
+      })
+
+      "{too_few}: the closest mix has {listed(shares)}"
+    }
+  }
+}
+
+fn product_table(work: Workload, mix: Outcome) -> Text {
+  var rows: List<List<Text>> = [
+    ["Product", "Pallets", "Target/h", "Output/h", "Yield", "Lead time", "With no queues"],
+  ]
+  for at, product in work.products {
+    target = float(product.target)
+    starts_per_second = float(product.starts) / F64(seconds_per_hour)
+    places = places_for(target)
+    rows.push([
+      product.name,
+      "{mix.counts[at]}",
+      target.to_fixed(places),
+      (target * mix.outputs[at]).to_fixed(places),
+      percent(target / float(product.starts)),
+      duration(F64(mix.counts[at]) / (starts_per_second * mix.outputs[at])),
+      duration(float(work.pallets_in_process(at)) / starts_per_second),
+    ])
+  }
+
+  aligned(rows)
+}
+
+fn machine_table(work: Workload, mix: Outcome) -> Text {
+  var rows: List<List<Text>> = [["Station", "Load at targets", "Use with this mix", "Pallets here"]]
+  var machine = 0
+  for station in work.stations {
+    busy = pallets_being_served(station, mix)
+    match station.kind {
+      :machine => {
+        load = load_percent(fraction.sum(station.loads))
+        rows.push([station.name, load, percent(busy), mix.queues[machine].to_fixed(2)])
+        machine += 1
+      }
+      :delay => rows.push([station.name, "-", "-", busy.to_fixed(2)])
+    }
+  }
+
+  aligned(rows)
+}
+
+fn pallets_being_served(station: StationLoad, mix: Outcome) -> F64 {
+  var total = 0.0
+  for product, load in station.loads { total += float(load) * mix.outputs[product] }
+  total
+}
+
+fn visit_table(work: Workload) -> Text {
+  var rows: List<List<Text>> = [["Visits per part"] + work.products.map(product => product.name)]
+  for station in work.stations {
+    cells = station.visits.map(visits => if visits.is_zero() { "-" } else { visits.to_fixed(3) })
+    rows.push([station.name] + cells)
+  }
+
+  aligned(rows)
+}
+
+// The first column has names, and the others have numbers.
+fn aligned(rows: [List<Text>]) -> Text {
+  unicode.format_table(rows, List.filled_by(rows[0].size, at => {
+    if at == 0 { unicode.Align.left } else { :right }
+  }))
+}
+
+fn float(number: Fraction) -> F64 {
+  number.to_float() else panic("the pallets available limit every figure in a plan")
+}
+
+fn pallets(count: Int) -> Text { count.with_noun("pallet", "pallets") }
+
+fn listed(items: [Text]) -> Text {
+  if items.size <= 1 { return items.join("") }
+  "{items[..items.size - 1].join(", ")} and {items[items.size - 1]}"
+}
+
+// Two decimal places, or enough to show two digits of a small number.
+fn places_for(number: F64) -> Int {
+  var places = 2
+  while number * 10.0.powi(places) < 10.0 { places += 1 }
+  places
+}
+
+fn duration(seconds: F64) -> Text {
+  if seconds < 120.0 { return "{seconds.to_fixed(1)} s" }
+  if seconds < 7200.0 { return "{(seconds / 60.0).to_fixed(1)} min" }
+  "{(seconds / 3600.0).to_fixed(1)} h"
+}
+
+// Falling short of 100% decides the answer, so rounding mustn't hide it.
+fn with_percent_sign(digits: Str, is_short: Bool) -> Text {
+  if is_short and digits == "100.0" { ">99.9%" } else { "{digits}%" }
+}
+
+fn load_percent(load: Fraction) -> Text {
+  with_percent_sign(load.mul(Fraction(100)).to_fixed(1), load.is_below(Fraction(1)))
+}
+
+fn percent(share: F64) -> Text {
+  with_percent_sign((share * 100.0).to_fixed(1), mva.score_of([share]) < mva.on_target)
+}
+
+test "only a full load is shown as 100%" {
+  expect load_percent(Fraction(99_999, 100_000)) == ">99.9%"
+    and load_percent(Fraction(1)) == "100.0%"
+  expect percent(0.99999) == ">99.9%" and percent(1.0 - 1e-15) == "100.0%"
+}
+
+test duration {
+  45.0   => "45.0 s"
+  150.0  => "2.5 min"
+  9000.0 => "2.5 h"
+}
+
+test places_for {
+  20.0  => 2
+  0.5   => 2
+  0.004 => 4
+}
