@@ -36,6 +36,9 @@ test "a plan that can be checked by hand" with scenarios {
     saw              1.000
     drill            1.000
 
+    The bottleneck is a tie between saw and drill (75.0% load).
+    No other machine has work, so there's none for it to move to.
+
     """
   with_tool(() => {
     expect run_command("pegs") == CommandResult { stdout: expected }

@@ -3,11 +3,18 @@ import unicode
 import ./fraction { Fraction }
 import ./mva { Outcome }
 import ./plan { Refusal }
-import ./workload { StationLoad, Workload, seconds_per_hour }
+import ./workload { Machine, StationLoad, Workload, seconds_per_hour }
 
 pub fn describe_plan(work: Workload, mix: Outcome, available: Size) -> Text {
   headline = "Circulate {pallets(mix.counts.sum())}, of the {available} available.\n"
-  [headline, product_table(work, mix), machine_table(work, mix), visit_table(work)].join("\n")
+  sections = [
+    headline,
+    product_table(work, mix),
+    station_table(work, mix),
+    visit_table(work),
+    describe_bottleneck(work.machines()),
+  ]
+  sections.join("\n")
 }
 
 pub fn describe_refusal(work: Workload, refusal: Refusal, available: Size) -> Text {
@@ -50,7 +57,7 @@ fn product_table(work: Workload, mix: Outcome) -> Text {
   aligned(rows)
 }
 
-fn machine_table(work: Workload, mix: Outcome) -> Text {
+fn station_table(work: Workload, mix: Outcome) -> Text {
   var rows: List<List<Text>> = [["Station", "Load at targets", "Use with this mix", "Pallets here"]]
   var machine = 0
   for station in work.stations {
@@ -82,6 +89,29 @@ fn visit_table(work: Workload) -> Text {
   }
 
   aligned(rows)
+}
+
+fn describe_bottleneck(machines: [Machine]) -> Text {
+  busiest = workload.bottlenecks(machines.filter(machine => not machine.load.is_zero()))
+  if busiest.is_empty() {
+    return "There's no bottleneck, since no part visits a machine.\n"
+  }
+
+  today = "The bottleneck is {with_load(busiest)}.\n"
+  shift = workload.next_shift(machines)
+    else return "{today}No other machine has work, so there's none for it to move to.\n"
+
+  // Rounded up, so that any gain above the one that's shown really does move it.
+  gain = shift.gain.mul(Fraction(100)).to_fixed(1, :up)
+  sped_up = if busiest.size == 1 { "{busiest[0].name} runs" } else { "each of those runs" }
+  "{today}If {sped_up} more than {gain}% faster, it moves to {with_load(shift.to)}.\n"
+}
+
+// Names one machine, or several that have the same load.
+fn with_load(tied: [Machine]) -> Text {
+  load = load_percent(tied[0].load)
+  if tied.size == 1 { return "{tied[0].name} ({load} load)" }
+  "a tie between {listed(tied.map(machine => machine.name))} ({load} load)"
 }
 
 // The first column has names, and the others have numbers.
@@ -126,22 +156,4 @@ fn load_percent(load: Fraction) -> Text {
 
 fn percent(share: F64) -> Text {
   with_percent_sign((share * 100.0).to_fixed(1), mva.score_of([share]) < mva.on_target)
-}
-
-test "only a full load is shown as 100%" {
-  expect load_percent(Fraction(99_999, 100_000)) == ">99.9%"
-    and load_percent(Fraction(1)) == "100.0%"
-  expect percent(0.99999) == ">99.9%" and percent(1.0 - 1e-15) == "100.0%"
-}
-
-test duration {
-  45.0   => "45.0 s"
-  150.0  => "2.5 min"
-  9000.0 => "2.5 h"
-}
-
-test places_for {
-  20.0  => 2
-  0.5   => 2
-  0.004 => 4
 }

@@ -78,3 +78,17 @@ pub fn bottlenecks(machines: [Machine]) -> List<Machine> {
 
   machines.filter(machine => machines.all(other => not machine.load.is_below(other.load)))
 }
+
+// Once the bottlenecks are faster by more than `gain`, the machines in `to` take their place.
+pub data Shift { gain: Fraction, to: List<Machine> }
+
+// Returns none if the bottlenecks are the only machines that have any work.
+pub fn next_shift(machines: [Machine]) -> Shift? {
+  busiest = bottlenecks(machines)
+  others = machines.filter(machine => not busiest.has(machine) and not machine.load.is_zero())
+  to = bottlenecks(others)
+  next = try to.first()
+  gain = busiest[0].load.div(next.load).checked_sub(Fraction(1))
+    else panic("a bottleneck has the highest load")
+  Shift { gain, to }
+}

@@ -48,3 +48,11 @@ test bottlenecks_of {
   "product p 1/h\na 1m -> 60% a, b\nb 2m" => "a"
   "product p 1/h\na 0.1s\na 0.2s\nb 0.3s" => "a b"
 }
+
+test "the bottleneck shifts to the next busiest machine that has work" {
+  expect next_shift(workload_of("product p 10/h\na 2m\nb 3m").machines())
+    == Shift { gain: Fraction(1, 2), to: [Machine { name: "a", load: Fraction(1, 3) }] }
+  expect next_shift(
+    workload_of("product p 1/h\n{each("a 1m", "a 1m\nb 1m", "belt 1m")}").machines()
+  ) is none
+}

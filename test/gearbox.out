@@ -19,3 +19,6 @@ lathe                  -  1.053
 gauge              1.136  1.053
 bench              0.136      -
 conveyor           1.000  1.000
+
+The bottleneck is mill (89.7% load).
+If mill runs more than 42.1% faster, it moves to lathe (63.2% load).
