@@ -1,42 +1,77 @@
-// pallets FILE
+// pallets FILE [--speed-up STATION=PERCENT]...
 //
 // Reads a factory file, and prints the smallest mix of pallets that meets its targets.
 import cli
 import io
 import system
+import ./factory { Factory }
 import ./parse { Mistake }
-import ./plan
+import ./plan { Refusal }
+import ./quantity
 import ./report
 import ./workload { Workload }
 
 // Finds the fewest pallets that each product needs to meet its hourly target.
 data Options {
-  file: cli.FileOrDash,  // the stations, routes and targets, or - for standard input
+  file: cli.FileOrDash,          // the stations, routes and targets, or - for standard input
+  speed_up: List<(Text, Text)>,  // plan for a faster machine, as in mill=20%
 }
 
-Options is cli.Cli { file as "FILE" }
+Options is cli.Cli { file as "FILE", speed_up as "--speed-up STATION=PERCENT" }
 
 // The ways that a run can fail. Each one holds the message for the user.
 type Failure = refused(Text) | bad_input(Text) | write_failed(Text)
 
-fn run(options: Options) {
-  input = io.reader_or_stdin(options.file.path()).read_all() catch e {
-    fail Failure.bad_input("{e}")
-  }
-
-  factory = parse.read_factory(input) catch Mistake { line, message } {
+fn read_factory(file: cli.FileOrDash) -> Factory {
+  input = io.reader_or_stdin(file.path()).read_all() catch e { fail Failure.bad_input("{e}") }
+  parse.read_factory(input) catch Mistake { line, message } {
     fail Failure.bad_input(if line is some(number) { "line {number}: {message}" } else { message })
   }
+}
 
-  work = Workload.of(factory)
+fn sped_up(today: Workload, speed_ups: [(Text, Text)]) -> Workload {
+  var faster = today
+  for (name, percent) in speed_ups {
+    station = today.stations.find_where(each => each.name == name)
+      else fail Failure.bad_input("--speed-up: there's no station named '{name}'")
+    gain = quantity.share(percent)
+      else fail Failure.bad_input("--speed-up: expected a percentage, as in {name}=20%")
+    if speed_ups.count(((other, _)) => other == name) > 1 {
+      fail Failure.bad_input("--speed-up: '{name}' is given more than once")
+    }
+
+    faster.speed_up(station, gain)
+  }
+
+  faster
+}
+
+fn pallets_needed(work: Workload, available: Size) -> Int? {
+  mix = plan.smallest_mix(work, available) catch Refusal(_) { return none }
+  mix.counts.sum()
+}
+
+fn print(text: Str) {
+  io.with_stdout(printer => printer(text)) catch e {
+    fail Failure.write_failed("the output is incomplete: {e.text()}")
+  }
+}
+
+fn run(options: Options) {
+  factory = read_factory(options.file)
+  today = Workload.of(factory)
+  work = sped_up(today, options.speed_up)
+  if not options.speed_up.is_empty() {
+    changes = options.speed_up.map(((name, percent)) => "{name} {percent} faster")
+    print(report.describe_change(changes, today, work))
+    print("{report.describe_today(pallets_needed(today, factory.pallets))}\n")
+  }
+
   mix = plan.smallest_mix(work, factory.pallets) catch refusal {
     fail Failure.refused(report.describe_refusal(work, refusal, factory.pallets))
   }
 
-  output = report.describe_plan(work, mix, factory.pallets)
-  io.with_stdout(printer => printer(output)) catch e {
-    fail Failure.write_failed("the output is incomplete: {e.text()}")
-  }
+  print(report.describe_plan(work, mix, factory.pallets))
 }
 
 // Prints the message on standard error, with any control characters escaped, and returns the code.

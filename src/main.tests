@@ -76,6 +76,55 @@ test "a mistake in the input exits with 2" with scenarios {
   })
 }
 
+fn opening_with(speed_ups: Str, input: [u8]) -> List<Text> {
+  run_command("- {speed_ups}", input: input).stdout.lines().first_items(4).map(line => "{line}")
+}
+
+test "a speed-up shows where the bottleneck goes, and plans for the faster line" with scenarios {
+  with_tool(() => {
+    expect opening_with("--speed-up saw=100%", two_machines(9, 45)) == [
+      "With saw 100% faster, the bottleneck moves from a tie between saw and drill (75.0% load) to drill (75.0% load).",
+      "At today's speeds, the line needs 3 pallets.",
+      "",
+      "Circulate 2 pallets, of the 9 available.",
+    ]
+    expect opening_with("--speed-up lathe=10% --speed-up gauge=5%", gearbox)[0]
+      == "With lathe 10% faster and gauge 5% faster, the bottleneck is still mill (89.7% load)."
+  })
+}
+
+test "the bottleneck moves at the gain that the report gives" with scenarios {
+  with_tool(() => {
+    expect gearbox_plan.contains("If mill runs more than 42.1% faster, it moves to lathe")
+    expect opening_with("--speed-up mill=42%", gearbox)[0].contains("is still mill")
+    expect opening_with("--speed-up mill=42.1%", gearbox)[0].contains("to lathe")
+  })
+}
+
+test "a speed-up rescues refused targets only if it relieves every full machine" with scenarios {
+  with_tool(() => {
+    expect opening_with("--speed-up saw=25% --speed-up drill=25%", two_machines(9, 60))[1..] == [
+      "At today's speeds, the targets can't be met.",
+      "",
+      "Circulate 4 pallets, of the 9 available.",
+    ]
+    result = run_command("- --speed-up saw=25%", input: two_machines(9, 60))
+    expect result.exit_code == 1 and not result.stdout.contains("Circulate")
+    expect result.stderr.contains("they would load drill to 100.0% of capacity")
+  })
+}
+
+test "a mistake in a speed-up exits with 2" with scenarios {
+  with_tool(() => {
+    expect run_command("pegs --speed-up mill=5%")
+      == rejected("--speed-up: there's no station named 'mill'")
+    expect run_command("pegs --speed-up saw={each("1.5", "-5%", "")}")
+      == rejected("--speed-up: expected a percentage, as in saw=20%")
+    expect run_command("pegs --speed-up saw=5% --speed-up saw=6%")
+      == rejected("--speed-up: 'saw' is given more than once")
+  })
+}
+
 test "a damaged file gets a plan or a message, and never a crash" (position: u16, new_byte: u8?)
     with scenarios {
   var input = copy gearbox

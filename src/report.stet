@@ -35,6 +35,27 @@ pub fn describe_refusal(work: Workload, refusal: Refusal, available: Size) -> Te
   }
 }
 
+// Compares the line as it is with the line after `changes`, such as "mill 20% faster".
+pub fn describe_change(changes: [Text], today: Workload, faster: Workload) -> Text {
+  before = busiest_of(today.machines())
+  after = busiest_of(faster.machines())
+  effect = if before.is_empty() {
+    "there's still no bottleneck"
+  } else if before.map(machine => machine.name) == after.map(machine => machine.name) {
+    "the bottleneck is still {with_load(after)}"
+  } else {
+    "the bottleneck moves from {with_load(before)} to {with_load(after)}"
+  }
+
+  "With {listed(changes)}, {effect}.\n"
+}
+
+// `needed` is none if the line as it is can't meet the targets.
+pub fn describe_today(needed: Int?) -> Text {
+  count = needed else return "At today's speeds, the targets can't be met.\n"
+  "At today's speeds, the line needs {pallets(count)}.\n"
+}
+
 fn product_table(work: Workload, mix: Outcome) -> Text {
   var rows: List<List<Text>> = [
     ["Product", "Pallets", "Target/h", "Output/h", "Yield", "Lead time", "With no queues"],
@@ -92,7 +113,7 @@ fn visit_table(work: Workload) -> Text {
 }
 
 fn describe_bottleneck(machines: [Machine]) -> Text {
-  busiest = workload.bottlenecks(machines.filter(machine => not machine.load.is_zero()))
+  busiest = busiest_of(machines)
   if busiest.is_empty() {
     return "There's no bottleneck, since no part visits a machine.\n"
   }
@@ -105,6 +126,11 @@ fn describe_bottleneck(machines: [Machine]) -> Text {
   gain = shift.gain.mul(Fraction(100)).to_fixed(1, :up)
   sped_up = if busiest.size == 1 { "{busiest[0].name} runs" } else { "each of those runs" }
   "{today}If {sped_up} more than {gain}% faster, it moves to {with_load(shift.to)}.\n"
+}
+
+// An idle machine holds nothing up, even if it's the only one.
+fn busiest_of(machines: [Machine]) -> List<Machine> {
+  workload.bottlenecks(machines.filter(machine => not machine.load.is_zero()))
 }
 
 // Names one machine, or several that have the same load.

@@ -41,6 +41,11 @@ pub fn Workload.pallets_in_process(self, product: Size) -> Fraction {
   fraction.sum(@stations.map(station => station.loads[product]))
 }
 
+// A gain of 1/4 means that the station does a quarter more work in the same time.
+pub fn Workload.speed_up(edit self, station: Size, gain: Fraction) {
+  for edit load in @stations[station].loads { load = load.div(Fraction(1).add(gain)) }
+}
+
 // One machine's load from all of the products.
 pub data Machine { name: Text, load: Fraction }
 

@@ -56,3 +56,10 @@ test "the bottleneck shifts to the next busiest machine that has work" {
     workload_of("product p 1/h\n{each("a 1m", "a 1m\nb 1m", "belt 1m")}").machines()
   ) is none
 }
+
+test "a speed-up is the same as shortening every step at that station" {
+  var faster = workload_of("product p 7/h\na 5m\nb 1m -> 20% a, done\nproduct q 2/h\nb 2m\na 10m")
+  faster.speed_up(0, Fraction(1, 4))
+  expect faster
+    == workload_of("product p 7/h\na 4m\nb 1m -> 20% a, done\nproduct q 2/h\nb 2m\na 8m")
+}
