@@ -1,9 +1,11 @@
 # Notes
 
 ## Open questions about the spec
-1. **How much do processing times vary?** The spec gives only times and names mean value analysis,
-   so the program uses the standard, exact recursion for several products. That assumes times that
-   vary widely (exponentially). A steadier line needs fewer pallets than reported.
+1. **How much do processing times vary, and in what order does a machine work?** The spec gives only
+   times, and names mean value analysis. Here times vary widely (exponentially), and a machine takes
+   pallets in order of arrival. So a pallet waits for the work ahead of it, and not for its own step
+   time once for each pallet ahead, as in the other textbook form. The two agree, and are exact,
+   when all of the steps at a machine take equally long.
 2. **What does "smallest" mean for a mix?** Here, the fewest pallets in total. All pallets are alike
    and come from one pool, and each stays with its product.
 3. **Can an inspection scrap a part?** The spec names only rework. Here it can, and targets count

@@ -3,11 +3,19 @@
 // A pallet that arrives at a machine finds, on average, the queue that the line would have with
 // that pallet left out. So the averages for every mix of n pallets follow from those for n - 1.
 //
-// Each product's unit of time is the gap between two good parts at its target. In that unit a
-// part's work at a station is the product's load there, and an output of 1 just meets the target.
+// Machines take pallets in order of arrival, so a queue is measured by its backlog: the hours of
+// work that it holds. That's exact if all of the steps at a machine take equally long, and is
+// otherwise Reiser's approximation (1979). Counting the pallets in the queue instead would be
+// simpler, but it lets a short step overtake a long one, and promises output that never comes.
+import math
 
-// One product's loads. It has one for each machine, and one for all of the delays together.
-pub data Loads { machines: List<F64>, delays: F64 }
+// What one product asks of the line at its target. Each list has an item for each machine.
+pub data Loads {
+  in_process: F64,      // the sum of its loads, at machines and delays alike
+  arrivals: List<F64>,  // pallets an hour
+  loads: List<F64>,
+  in_hand: List<F64>,  // as in workload.StationLoad
+}
 
 // How a mix of pallets performs.
 pub data Outcome {
@@ -24,8 +32,9 @@ pub const on_target = 1_000_000_000
 pub type Analysis {
   pub readonly products: List<Loads>,
   pub readonly pallets: Size,
-  // The queues at each machine, for each mix of `pallets` in the order that `next_mix` gives.
-  queues: List<F64>,
+  machine_count: Size,
+  // The backlog at each machine, for each mix of `pallets` in the order that `next_mix` gives.
+  backlogs: List<F64>,
 }
   claim @products.size > 0
 
@@ -34,7 +43,8 @@ pub fn Analysis.new(take products: List<Loads>) -> Analysis {
   require products.size > 0
   claim result.pallets == 0 and result.products.size == (old products).size
 
-  Analysis { queues: List.filled(products[0].machines.size, 0.0), products, pallets: 0 }
+  machine_count = products[0].loads.size
+  Analysis { products, pallets: 0, machine_count, backlogs: List.filled(machine_count, 0.0) }
 }
 
 // Analyzes every mix that has one more pallet in total, and returns the one with the best score.
@@ -44,11 +54,10 @@ pub fn Analysis.add_pallet(edit self) -> Outcome {
   claim result.counts.size == @products.size and is_mix_of(result.counts, @pallets)
 
   @pallets += 1
-  machine_count = @products[0].machines.size
   var counts = List.filled(@products.size, 0), outputs = List.filled(@products.size, 0.0)
   counts[0] = @pallets
   var best = Outcome { counts, outputs, queues: [], score: -1 }
-  var queues = List<F64>()
+  var backlogs = List<F64>()
 
   // Taking a pallet from one product keeps the mixes in order, so the smaller mixes that each
   // product needs are simply the previous ones, read from start to end.
@@ -57,38 +66,71 @@ pub fn Analysis.add_pallet(edit self) -> Outcome {
     invariant counts.size == @products.size and is_mix_of(counts, @pallets)
     invariant best.counts.size == @products.size and is_mix_of(best.counts, @pallets)
 
-    start = queues.size
-    queues.grow_by(machine_count, 0.0)
+    start = backlogs.size
+    backlogs.grow_by(@machine_count, 0.0)
     for product, loads in @products {
       outputs[product] = 0.0
       if counts[product] == 0 { continue }
-      found = @queues[read_at[product]..read_at[product] + machine_count]
-      outputs[product] = circulate(loads, counts[product], found, edit queues[start..])
-      read_at[product] += machine_count
+      found = @backlogs[read_at[product]..][..@machine_count]
+      outputs[product] = circulate(loads, counts[product], found, edit backlogs[start..])
     }
 
-    score = score_of(outputs)
-    if score > best.score {
-      best = Outcome { counts, outputs, queues: queues[start..], score }
+    // An outcome never scores higher than these outputs, so most mixes don't need one.
+    if score_of(outputs) > best.score {
+      outcome = @outcome(counts, outputs, read_at)
+      if outcome.score > best.score { best = outcome }
+    }
+
+    for product, count in counts {
+      if count > 0 { read_at[product] += @machine_count }
     }
 
     if not next_mix(edit counts) { break }
   }
 
-  @queues = queues
+  @backlogs = backlogs
   best
 }
 
-// Returns the output of a product's pallets, given the queues that one finds when it arrives, and
-// adds them to `queues`. Both steps are Little's law.
-fn circulate(loads: Loads, pallets: Int, found: [F64], edit queues: [F64]) -> F64 {
-  require found.size == loads.machines.size, queues.size == loads.machines.size
+// Returns the output of a product's pallets, given the backlogs that one finds when it arrives, and
+// adds their work to `backlogs`. Both steps are Little's law.
+fn circulate(product: Loads, pallets: Int, found: [F64], edit backlogs: [F64]) -> F64 {
+  require backlogs.size == found.size
+  require product.loads.size == found.size, product.in_hand.size == found.size
 
-  var round_trip = loads.delays
-  for at, load in loads.machines { round_trip += load * (1.0 + found[at]) }
-  output = F64(pallets) / round_trip
-  for at, load in loads.machines { queues[at] += output * load * (1.0 + found[at]) }
+  output = F64(pallets) / (product.in_process + math.dot(product.arrivals, found))
+  for at, wait in found {
+    backlogs[at] += output * (product.in_hand[at] + product.loads[at] * wait)
+  }
+
   output
+}
+
+fn Analysis.outcome(self, counts: [Int], outputs: [F64], read_at: [Int]) -> Outcome {
+  claim result.counts == counts
+
+  var queues = List.filled(@machine_count, 0.0), busy = List.filled(@machine_count, 0.0)
+  for index, product in @products {
+    if counts[index] == 0 { continue }
+    for at, wait in @backlogs[read_at[index]..][..@machine_count] {
+      queues[at] += outputs[index] * (product.loads[at] + product.arrivals[at] * wait)
+      busy[at] += outputs[index] * product.loads[at]
+    }
+  }
+
+  // The approximation can keep a machine busy for more than all of the time. No machine does that,
+  // so the products that visit it are slowed until it fits.
+  var possible = copy outputs
+  for index, product in @products {
+    var excess = 1.0
+    for at, load in product.loads {
+      if load > 0.0 { excess = max(excess, busy[at]) }
+    }
+
+    possible[index] /= excess
+  }
+
+  Outcome { counts, score: score_of(possible), outputs: possible, queues }
 }
 
 // The score stops growing at billions of times the target, where there's nothing left to choose.

@@ -1,10 +1,8 @@
-// A slow, exact answer that shares nothing with mean value analysis. It lists every way that the
-// pallets can be spread over the stations, and weighs each by the product-form distribution of a
-// closed queueing network (Baskett, Chandy, Muntz and Palacios, 1975).
+// Slow, plain answers in exact fractions, which share no code with the analysis.
 import ./fraction { Fraction }
 
-// `loads` has an item for each product.
-pub data Place { is_delay: Bool, loads: List<Fraction> }
+// Both lists have an item for each product. `hours` is the length of one visit.
+pub data Place { is_delay: Bool, loads: List<Fraction>, hours: List<Fraction> }
 
 // Every list that has, in each position, a count from 0 to the limit there.
 pub fn all_up_to(limits: [Int]) -> List<List<Int>> {
@@ -20,6 +18,10 @@ pub fn all_up_to(limits: [Int]) -> List<List<Int>> {
 pub fn mixes_of(total: Int, products: Size) -> List<List<Int>> {
   all_up_to(List.filled(products, total)).filter(counts => counts.sum() == total)
 }
+
+// The true answer, where the products' visits to a machine are equally long. It lists every way to
+// spread the pallets over the places, and weighs each by the product-form distribution of a closed
+// queueing network (Baskett, Chandy, Muntz and Palacios, 1975).
 
 fn weight(place: Place, here: [Int]) -> Fraction {
   var result = Fraction(1), placed = 0
@@ -66,6 +68,53 @@ pub fn queue(places: [Place], counts: [Int], at: Size) -> Fraction {
   })
 
   fraction.sum(weighted).div(total_weight(places, counts))
+}
+
+// The textbook recursion for machines that serve in order of arrival, where visits may differ.
+
+data Means { outputs: List<Fraction>, queues: List<List<Fraction>> }  // by product, then by place
+
+fn means(places: [Place], counts: [Int]) -> Means {
+  var found = Means { outputs: [], queues: [] }
+  for product, count in counts {
+    if count == 0 {
+      found.outputs.push(Fraction(0))
+      found.queues.push(places.map(_ => Fraction(0)))
+      continue
+    }
+
+    var fewer = copy counts
+    fewer[product] -= 1
+    ahead = means(places, fewer).queues
+    stays = List.filled_by(places.size, at => {
+      place = places[at]
+      if place.is_delay { return place.loads[product] }
+      wait =
+        fraction.sum(List.filled_by(counts.size, other => ahead[other][at].mul(place.hours[other])))
+      place.loads[product].div(place.hours[product]).mul(place.hours[product].add(wait))
+    })
+
+    output = Fraction(count).div(fraction.sum(stays))
+    found.outputs.push(output)
+    found.queues.push(stays.map(stay => stay.mul(output)))
+  }
+
+  found
+}
+
+// The recursion's outputs, each cut back to what the machines that it visits can do.
+pub fn outputs_in_turn(places: [Place], counts: [Int]) -> List<Fraction> {
+  estimates = means(places, counts).outputs
+  var possible = copy estimates
+  for place in places.filter(each => not each.is_delay) {
+    busy = fraction.sum(List.filled_by(counts.size, at => estimates[at].mul(place.loads[at])))
+    for at, estimate in estimates {
+      if place.loads[at].is_zero() or estimate.is_zero() { continue }
+      if estimate.div(busy).is_below(possible[at]) { possible[at] = estimate.div(busy) }
+    }
+  }
+
+  possible
 }
 
 pub fn is_near(found: F64, exact: Fraction) -> Bool {

@@ -48,14 +48,17 @@ pub fn smallest_mix(work: Workload, available: Size) -> Outcome {
 }
 
 fn float_loads(work: Workload, product: Size) -> Loads {
-  var loads = Loads { machines: [], delays: 0.0 }
-  for station in work.stations {
-    load = station.loads[product].to_float() else panic("a load is at most the pallets available")
-    match station.kind {
-      :machine => loads.machines.push(load)
-      :delay => loads.delays += load
-    }
+  machines = work.stations.filter(station => station.kind == :machine)
+  starts = work.products[product].starts
+  Loads {
+    in_process: float(work.pallets_in_process(product)),
+    arrivals: machines.map(machine => float(starts.mul(machine.visits[product]))),
+    loads: machines.map(machine => float(machine.loads[product])),
+    in_hand: machines.map(machine => float(machine.in_hand[product])),
   }
+}
 
-  loads
+// For the figures of a line that passed the exact checks in `smallest_mix`.
+pub fn float(number: Fraction) -> F64 {
+  number.to_float() else panic("the pallets available and the digits allowed limit every figure")
 }

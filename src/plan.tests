@@ -1,5 +1,6 @@
 import ./oracle { Place }
 import ./parse
+import ./simulation
 
 fn plan_for(products: Str, available: Size) -> Outcome {
   stations = "pallets 0\nstation a\nstation b\nstation c\ndelay belt"
@@ -60,11 +61,16 @@ fn Job.load(self, at: Size) -> Fraction {
 }
 
 fn is_adequate(places: [Place], counts: [Int]) -> Bool {
-  oracle.outputs(places, counts).all(output => not output.is_below(Fraction(1)))
+  oracle.outputs_in_turn(places, counts).all(output => not output.is_below(Fraction(1)))
 }
 
 test "the answer matches an exact trial of every mix" (p: Job, q: Job, available: Available) {
-  places = List.filled_by(3, at => Place { is_delay: at == 2, loads: [p.load(at), q.load(at)] })
+  places = List.filled_by(3, at => Place {
+    is_delay: at == 2,
+    loads: [p.load(at), q.load(at)],
+    hours: [Fraction(p.minutes[at], 60), Fraction(q.minutes[at], 60)],
+  })
+
   is_full = places[..2].any(place => not fraction.sum(place.loads).is_below(Fraction(1)))
   fewest = List.filled_by(available + 1, total => total).find_where(total => {
     oracle.mixes_of(total, 2).any(counts => is_adequate(places, counts))
@@ -78,4 +84,31 @@ test "the answer matches an exact trial of every mix" (p: Job, q: Job, available
 
   expect found.counts.sum() == fewest
   expect is_adequate(places, found.counts)
+}
+
+const gearbox: Str = embed "../examples/gearbox.txt"
+
+// The pins' short steps get stuck behind the frames' long ones.
+const short_and_long = """
+  pallets 60
+  station saw
+  station press
+  product frame 4/h
+    saw 8m
+    press 5m
+  product pin 30/h
+    saw 30s
+    press 1m -> 10% scrap, done
+  """
+
+// The analysis is an approximation where a machine's steps differ in length. It overstates the
+// shafts by 3%, and the pins, whose steps differ sixteenfold from the frames', by 11%.
+test "a simulated factory makes about what its plan says" {
+  (text, tolerance) = each((gearbox, 0.05), (short_and_long[..], 0.12))
+  factory = parse.read_factory(text)
+  mix = smallest_mix(Workload.of(factory), factory.pallets)
+  for at, made in simulation.hourly_output(factory, mix.counts, 300_000) {
+    planned = float(factory.products[at].target) * mix.outputs[at]
+    expect (made / planned - 1.0).abs() < tolerance
+  }
 }

@@ -2,7 +2,7 @@
 import unicode
 import ./fraction { Fraction }
 import ./mva { Outcome }
-import ./plan { Refusal }
+import ./plan { Refusal, float }
 import ./workload { Machine, StationLoad, Workload, seconds_per_hour }
 
 pub fn describe_plan(work: Workload, mix: Outcome, available: Size) -> Text {
@@ -145,10 +145,6 @@ fn aligned(rows: [List<Text>]) -> Text {
   unicode.format_table(rows, List.filled_by(rows[0].size, at => {
     if at == 0 { unicode.Align.left } else { :right }
   }))
-}
-
-fn float(number: Fraction) -> F64 {
-  number.to_float() else panic("the pallets available limit every figure in a plan")
 }
 
 fn pallets(count: Int) -> Text { count.with_noun("pallet", "pallets") }

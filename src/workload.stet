@@ -8,9 +8,15 @@ pub const seconds_per_hour = 3600
 // `target` is in good parts an hour, and `starts` adds the parts that will be scrapped.
 pub data Demand { name: Text, target: Fraction, starts: Fraction }
 
-// Both lists have an item for each product. `visits` is for one part that's started. A load is the
-// hours of work that one hour's target brings, so a machine is full at 1.
-pub data StationLoad { name: Text, kind: Kind, visits: List<Fraction>, loads: List<Fraction> }
+// Each list has an item for each product.
+pub data StationLoad {
+  name: Text,
+  kind: Kind,
+  visits: List<Fraction>,  // for one part that's started
+  // the hours of work that an hour's target brings, so a machine is full at 1
+  loads: List<Fraction>,
+  in_hand: List<Fraction>,  // each step's load times its hours, which is what it makes others wait
+}
 
 pub data Workload { products: List<Demand>, stations: List<StationLoad> }
 
@@ -18,7 +24,13 @@ pub fn Workload.of(factory: Factory) -> Workload {
   zeros = List.filled(factory.products.size, Fraction(0))
   var products = List<Demand>()
   var stations = factory.stations.map(station => {
-    StationLoad { name: station.name, kind: station.kind, visits: zeros, loads: zeros }
+    StationLoad {
+      name: station.name,
+      kind: station.kind,
+      visits: zeros,
+      loads: zeros,
+      in_hand: zeros,
+    }
   })
 
   for index, product in factory.products {
@@ -26,10 +38,12 @@ pub fn Workload.of(factory: Factory) -> Workload {
     starts = product.target.div(flow.good_share)
     products.push(Demand { name: product.name, target: product.target, starts })
     for at, step in product.route.steps {
-      hours = flow.visits[at].mul(step.seconds).div(Fraction(seconds_per_hour))
+      hours = step.seconds.div(Fraction(seconds_per_hour))
+      load = starts.mul(flow.visits[at]).mul(hours)
       edit station = stations[step.station]
       station.visits[index] = station.visits[index].add(flow.visits[at])
-      station.loads[index] = station.loads[index].add(hours.mul(starts))
+      station.loads[index] = station.loads[index].add(load)
+      station.in_hand[index] = station.in_hand[index].add(load.mul(hours))
     }
   }
 
@@ -43,7 +57,9 @@ pub fn Workload.pallets_in_process(self, product: Size) -> Fraction {
 
 // A gain of 1/4 means that the station does a quarter more work in the same time.
 pub fn Workload.speed_up(edit self, station: Size, gain: Fraction) {
-  for edit load in @stations[station].loads { load = load.div(Fraction(1).add(gain)) }
+  speed = Fraction(1).add(gain)
+  for edit load in @stations[station].loads { load = load.div(speed) }
+  for edit hours in @stations[station].in_hand { hours = hours.div(speed.mul(speed)) }
 }
 
 // One machine's load from all of the products.

@@ -1,16 +1,16 @@
-Circulate 8 pallets, of the 40 available.
+Circulate 7 pallets, of the 40 available.
 
 Product  Pallets  Target/h  Output/h   Yield  Lead time  With no queues
-housing        4     10.00     10.69   97.7%   21.9 min         8.9 min
-shaft          4     12.00     12.92  100.0%   18.6 min         8.5 min
+housing        3     10.00     10.70   97.7%   16.4 min         8.9 min
+shaft          4     12.00     12.04  100.0%   19.9 min         8.5 min
 
 Station   Load at targets  Use with this mix  Pallets here
-load                32.1%              34.4%          0.51
-mill                89.7%              96.1%          4.18
-lathe               63.2%              68.0%          1.28
-gauge               50.1%              53.7%          1.06
+load                32.1%              33.3%          0.48
+mill                89.7%              93.9%          3.47
+lathe               63.2%              63.4%          1.13
+gauge               50.1%              52.2%          0.98
 bench               14.0%              14.9%          0.17
-conveyor                -                  -          0.80
+conveyor                -                  -          0.77
 
 Visits per part  housing  shaft
 load               1.000  1.000
