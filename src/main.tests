@@ -51,6 +51,14 @@ test "the example, with rework, scrap and a conveyor" with scenarios {
   })
 }
 
+test "a plan that's only rough says so" with scenarios {
+  with_tool(() => {
+    result = run_command("-", input: two_machines(30, 20) + "product beam 2/h\nsaw 10m\ndrill 1m")
+    expect result.exit_code == 0
+    expect result.stdout.contains("\n\nCaution: short and long steps share saw.\n")
+  })
+}
+
 test "targets that can't be met exit with 1" with scenarios {
   with_tool(() => {
     expect run_command("-", input: two_machines(9, 60)) == refused(

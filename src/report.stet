@@ -14,7 +14,13 @@ pub fn describe_plan(work: Workload, mix: Outcome, available: Size) -> Text {
     visit_table(work),
     describe_bottleneck(work.machines()),
   ]
-  sections.join("\n")
+  sections.join("\n") + caution(work.uneven_machines())
+}
+
+fn caution(uneven_machines: [Text]) -> Text {
+  if uneven_machines.is_empty() { return "" }
+  "\nCaution: short and long steps share {listed(uneven_machines)}.\n"
+    + "Outputs and lead times may be off by 10% or more, so leave a margin in the targets.\n"
 }
 
 pub fn describe_refusal(work: Workload, refusal: Refusal, available: Size) -> Text {

@@ -55,6 +55,26 @@ pub fn Workload.pallets_in_process(self, product: Size) -> Fraction {
   fraction.sum(@stations.map(station => station.loads[product]))
 }
 
+// Names the machines where the analysis is least accurate. Over all the visits to one of these, the
+// step times have a standard deviation of more than half of their mean.
+pub fn Workload.uneven_machines(self) -> List<Text> {
+  var names = List<Text>()
+  for station in @stations {
+    if station.kind == :delay { continue }
+    arrivals = fraction.sum(
+      List.filled_by(@products.size, at => @products[at].starts.mul(station.visits[at]))
+    )
+    load = fraction.sum(station.loads)
+
+    // That's when the mean square, in_hand / arrivals, is over 5/4 of (load / arrivals) squared.
+    if load.mul(load).mul(Fraction(5, 4)).is_below(fraction.sum(station.in_hand).mul(arrivals)) {
+      names.push(station.name)
+    }
+  }
+
+  names
+}
+
 // A gain of 1/4 means that the station does a quarter more work in the same time.
 pub fn Workload.speed_up(edit self, station: Size, gain: Fraction) {
   speed = Fraction(1).add(gain)

@@ -63,3 +63,12 @@ test "a speed-up is the same as shortening every step at that station" {
   expect faster
     == workload_of("product p 7/h\na 4m\nb 1m -> 20% a, done\nproduct q 2/h\nb 2m\na 8m")
 }
+
+fn uneven_in(products: Str) -> Text { workload_of(products).uneven_machines().join(" ") }
+
+test uneven_in {
+  "product p 1/h\na 1m\nb 9m\nbelt 1s\nbelt 1h" => ""
+  "product p 1/h\na 1m\na 3m"                   => ""
+  "product p 1/h\na 1m\na 3.01m"                => "a"
+  "product p 1/h\nb 8m\nproduct q 9/h\nb 30s"   => "b"
+}
