@@ -5,6 +5,7 @@ import cli
 import io
 import system
 import ./factory { Factory }
+import ./mva { Outcome }
 import ./parse { Mistake }
 import ./plan { Refusal }
 import ./quantity
@@ -46,8 +47,19 @@ fn sped_up(today: Workload, speed_ups: [(Text, Text)]) -> Workload {
   faster
 }
 
+// Many products with many pallets can take minutes, so this says how far it has got.
+fn search(work: Workload, available: Size) -> Outcome {
+  var last_note = Clock.monotonic()
+  plan.smallest_mix(work, available, total => {
+    if Clock.monotonic() - last_note >= 5s {
+      io.print_error("pallets: still searching, since no mix of up to {total} meets the targets")
+      last_note = Clock.monotonic()
+    }
+  })
+}
+
 fn pallets_needed(work: Workload, available: Size) -> Int? {
-  mix = plan.smallest_mix(work, available) catch Refusal(_) { return none }
+  mix = search(work, available) catch Refusal(_) { return none }
   mix.counts.sum()
 }
 
@@ -67,7 +79,7 @@ fn run(options: Options) {
     print("{report.describe_today(pallets_needed(today, factory.pallets))}\n")
   }
 
-  mix = plan.smallest_mix(work, factory.pallets) catch refusal {
+  mix = search(work, factory.pallets) catch refusal {
     fail Failure.refused(report.describe_refusal(work, refusal, factory.pallets))
   }
 

@@ -10,7 +10,8 @@ pub type Refusal =
 
 // Tries every mix of each total in turn. A greedy search would be quicker, but it can't rule out
 // a smaller mix, since a pallet for one product can raise or lower the output of another.
-pub fn smallest_mix(work: Workload, available: Size) -> Outcome {
+// Passes each total that falls short to `ruled_out`.
+pub fn smallest_mix(work: Workload, available: Size, ruled_out: fn(Int)) -> Outcome {
   require work.products.size > 0
 
   claim if succeeds {
@@ -42,6 +43,7 @@ pub fn smallest_mix(work: Workload, available: Size) -> Outcome {
     best = analysis.add_pallet()
     if best.score >= mva.on_target { return best }
     if best.score > (closest?.score else -1) { closest = best }
+    ruled_out(analysis.pallets)
   }
 
   fail Refusal.falls_short(closest else panic("every product needs a pallet, so there's one"))

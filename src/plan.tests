@@ -4,7 +4,7 @@ import ./simulation
 
 fn plan_for(products: Str, available: Size) -> Outcome {
   stations = "pallets 0\nstation a\nstation b\nstation c\ndelay belt"
-  smallest_mix(Workload.of(parse.read_factory("{stations}\n{products}")), available)
+  smallest_mix(Workload.of(parse.read_factory("{stations}\n{products}")), available, _ => {})
 }
 
 fn refusal_for(products: Str, available: Size) -> Refusal? {
@@ -18,6 +18,13 @@ test "a target that's met exactly needs no extra pallet" {
   target = Fraction(60 * n, n + 2).to_fixed(4)
   expect plan_for("product p {target}/h\na 1m\nb 1m\nc 1m", n).counts == [n]
   expect plan_for("product p {target}1/h\na 1m\nb 1m\nc 1m", 2000).counts == [n + 1]
+}
+
+test "each total that falls short is passed on" {
+  factory = parse.read_factory("pallets 9\ndelay oven\nproduct p 8/h\noven 30m")
+  var totals = List<Int>()
+  expect smallest_mix(Workload.of(factory), 9, total => totals.push(total)).counts == [4]
+  expect totals == [1, 2, 3]
 }
 
 test "a full machine is refused, however many pallets there are" {
@@ -34,7 +41,7 @@ test "too few pallets to cover the processing are refused without a search" {
 
 test "a line with no machines needs just the pallets that it carries" {
   factory = parse.read_factory("pallets 9\ndelay oven\nproduct p 6/h\noven 30m")
-  expect smallest_mix(Workload.of(factory), 9).counts == [3]
+  expect smallest_mix(Workload.of(factory), 9, _ => {}).counts == [3]
 }
 
 test "the smallest numbers that can be written still get a plan" {
@@ -106,7 +113,7 @@ const short_and_long = """
 test "a simulated factory makes about what its plan says" {
   (text, tolerance) = each((gearbox, 0.05), (short_and_long[..], 0.12))
   factory = parse.read_factory(text)
-  mix = smallest_mix(Workload.of(factory), factory.pallets)
+  mix = smallest_mix(Workload.of(factory), factory.pallets, _ => {})
   for at, made in simulation.hourly_output(factory, mix.counts, 300_000) {
     planned = float(factory.products[at].target) * mix.outputs[at]
     expect (made / planned - 1.0).abs() < tolerance
