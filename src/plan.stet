@@ -18,6 +18,16 @@ pub fn smallest_mix(work: Workload, available: Size, ruled_out: fn(Int)) -> Outc
     every machine in work.machines() { not machine.is_full() }
   }
 
+  // A refusal for overload names every full machine, and no other.
+  claim if work.machines().any(machine => machine.is_full()) { fails Refusal.overloaded(_) }
+  claim if fails Refusal.overloaded(named) {
+    not named.is_empty()
+      and (every machine in named { machine.is_full() and work.machines().has(machine) })
+      and every machine in work.machines() {
+        if machine.is_full() { named.has(machine) }
+      }
+  }
+
   claim if succeeds {
     result.counts.size == work.products.size and result.counts.sum() <= available
   }
