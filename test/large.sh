@@ -1,0 +1,31 @@
+#!/bin/sh
+# Runs the built program, $PROGRAM, on large factories whose answers can be worked out by hand.
+set -eu
+
+# With n pallets, 12 equal machines are busy for n / (n + 11) of the time. Each of four products
+# needs 22.5% of that time, which 25 / 111 reaches and 24 / 107 doesn't. That's 4.6 million mixes.
+{
+  echo "pallets 500"
+  for machine in $(seq 12); do echo "station m$machine"; done
+  for product in a b c d; do
+    echo "product $product 13.5/h"
+    for machine in $(seq 12); do echo "m$machine 1m"; done
+  done
+} > wide
+"$PROGRAM" wide > out
+grep -q '^Circulate 100 pallets' out
+test "$(grep -cE '^[abcd] +25 +13\.50 +13\.51 ' out)" = 4
+
+# Each of 1,000 steps of 3.564 s is repeated for 1% of parts, which makes exactly an hour.
+{
+  printf 'pallets 5\nstation mill\nproduct long 1/h\n'
+  for step in $(seq 999); do echo "s$step at mill 3.564s -> 1% s$step, s$((step + 1))"; done
+  echo "s1000 at mill 3.564s -> 1% s1000, done"
+} > long
+code=0
+"$PROGRAM" long 2> err || code=$?
+test "$code" = 1
+grep -qF 'would load mill to 100.0% of capacity' err
+
+"$PROGRAM" long --speed-up mill=0.0000001% > out
+grep -q '^Circulate 1 pallet,' out
