@@ -17,11 +17,32 @@
 ## Rules that must always hold
 1. I'm never given a plan for targets that would load a station to 100% or more. I'm told every such
    station by name, and a station that's below 100% is never blamed.
-2. A route on which a part could go round for ever, or that never makes a good part, is rejected.
-   A route that's sound is never rejected for that.
+2. A route is rejected as one that can never finish if, and only if, it has a step with no way out
+   of the line, or never makes a good part.
 3. The pallet counts are whole numbers, and add up to no more than I have.
-4. The mix that I'm given meets every product's target.
+4. The mix that I'm given meets every product's target, by the analysis.
 5. No mix with fewer pallets would have done, and I'm told that my pallets are too few only if no
    mix of them meets the targets.
 6. Every pass through rework, and every scrapped part, counts in the loads and the lead times.
 7. The bottleneck that's named is the busiest station at my targets, before and after a speed-up.
+
+## Other rules
+- Of the smallest mixes, the one whose worst-off product is furthest above its target wins. In a
+  tie, the products listed first get the pallets.
+- Outputs are compared to the nearest billionth of the target, so one that's exactly on target counts.
+- If the approximation would keep a machine busy for more than 100% of the time, the outputs of the
+  products that visit it are cut back until it fits.
+- When the pallets are too few, the message gives the closest mix, or else how many would be needed
+  even with no queues. It doesn't search beyond those available.
+- Machines with exactly the same highest load are all named as the bottleneck. A delay or an idle
+  machine never is.
+- The gain at which the bottleneck moves is rounded up. A share just under 100% shows as `>99.9%`.
+- The caution appears for a machine whose step times, over all visits, have a standard deviation of
+  more than half of their mean.
+- With `--speed-up`, the exit code is for the faster line, and the bottleneck's move is printed even
+  if that line's targets are refused. A delay can be sped up too.
+- A step that no other step leads to is a mistake. A 0% branch counts as leading to a step, but not
+  as a way out.
+- Steps may share a name unless a branch uses it. A name can't contain `,`, `=`, `%`, `#`, `->` or a
+  control character, or be `pallets`, `station`, `delay`, `product`, `done` or `scrap`.
+- Times and targets are above 0. Numbers are plain decimals of at most 30 digits.
