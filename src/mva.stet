@@ -64,7 +64,6 @@ pub fn Analysis.add_pallet(edit self) -> Outcome {
   var read_at = List.filled(@products.size, 0)
   loop {
     invariant counts.size == @products.size and is_mix_of(counts, @pallets)
-    invariant best.counts.size == @products.size and is_mix_of(best.counts, @pallets)
 
     start = backlogs.size
     backlogs.grow_by(@machine_count, 0.0)

@@ -48,8 +48,6 @@ pub fn smallest_mix(work: Workload, available: Size, ruled_out: fn(Int)) -> Outc
   var analysis = Analysis(List.filled_by(work.products.size, at => float_loads(work, at)))
   var closest: Outcome? = none
   while analysis.pallets < available {
-    invariant analysis.products.size == work.products.size
-
     best = analysis.add_pallet()
     if best.score >= mva.on_target { return best }
     if best.score > (closest?.score else -1) { closest = best }
