@@ -122,6 +122,18 @@ test "a speed-up rescues refused targets only if it relieves every full machine"
   })
 }
 
+test "a line with only delays has no bottleneck to move" with scenarios {
+  with_tool(() => {
+    expect opening_with("--speed-up oven=100%", "pallets 1000\ndelay oven\nproduct p 8/h\noven 30m")
+      == [
+        "With oven 100% faster, there's still no bottleneck.",
+        "At today's speeds, the line needs 4 pallets.",
+        "",
+        "Circulate 2 pallets, of the 1,000 available.",
+      ]
+  })
+}
+
 test "a mistake in a speed-up exits with 2" with scenarios {
   with_tool(() => {
     expect run_command("pegs --speed-up mill=5%")

@@ -34,6 +34,10 @@ test "a file from Windows is read the same way" {
   expect from_windows.products[0].route.steps == read_factory(example).products[0].route.steps
 }
 
+test "a number that's too long is told the limit" {
+  expect route_complaint("a {"1".repeat(31)}s").contains("of at most 30 digits")
+}
+
 fn complaint(input: [u8]) -> Text {
   _ = read_factory(input) catch e { return "{e.line else 0}: {e.message}" }
   "accepted"

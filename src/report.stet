@@ -6,7 +6,7 @@ import ./plan { Refusal, float }
 import ./workload { Machine, StationLoad, Workload, seconds_per_hour }
 
 pub fn describe_plan(work: Workload, mix: Outcome, available: Size) -> Text {
-  headline = "Circulate {pallets(mix.counts.sum())}, of the {available} available.\n"
+  headline = "Circulate {pallets(mix.counts.sum())}, of the {available.with_commas()} available.\n"
   sections = [
     headline,
     product_table(work, mix),

@@ -28,6 +28,9 @@ sed 's|housing 10/h|housing 14/h|' "$example" > overloaded
 expect_exit 1 "$PROGRAM" - < overloaded
 expect_text err 'would load mill to'
 
+expect_exit 3 sh -c '"$0" "$1" > /dev/full' "$PROGRAM" "$example"
+expect_text err 'the output is incomplete'
+
 expect_exit 2 "$PROGRAM" missing
 expect_text err 'no such file or folder'
 
