@@ -37,8 +37,8 @@
 - Machines with exactly the same highest load are all named as the bottleneck. A delay or an idle
   machine never is.
 - The gain at which the bottleneck moves is rounded up. A share just under 100% shows as `>99.9%`.
-- The caution appears for a machine whose step times, over all visits, have a standard deviation of
-  more than half of their mean.
+- The caution names each machine where one step is more than 10% longer than another. A step that no
+  part gets to doesn't count.
 - With `--speed-up`, the exit code is for the faster line, and the bottleneck's move is printed even
   if that line's targets are refused. A delay can be sped up too.
 - A step that no other step leads to is a mistake. A 0% branch counts as leading to a step, but not

@@ -80,6 +80,9 @@ conveyor           1.000  1.000
 
 The bottleneck is mill (89.7% load).
 If mill runs more than 42.1% faster, it moves to lathe (63.2% load).
+
+Caution: short and long steps share load, mill and gauge.
+Outputs and lead times may be off by 10% or more, so leave a margin in the targets.
 ```
 
 - **Lead time** is a pallet's average round trip, over good and scrapped parts, with any rework.
@@ -93,8 +96,9 @@ The figures are long-run averages for step times that vary widely (exponentially
 every queue and no breakdowns or changeovers. A steadier line usually does better. They're exact
 for that model when all of the steps at each machine take equally long, and otherwise approximate.
 A simulation of the example makes 11.7 shafts an hour, not 12.04, so leave a margin in a target
-that matters. Where very short and very long steps share a machine, the error can pass 10%, and the
-report says so.
+that matters. Where one step at a machine is more than 10% longer than another, the report prints a
+caution, since the error can then pass 10%. It's worst on a long row of machines, where a quick
+product is stuck behind a slow one: with four machines and a fourfold difference, it can be 26%.
 
 The search grows quickly with the number of products. With 10 to 20 machines, trying every mix takes
 about 10 seconds and up to 1.2 GB for 4 products and 200 pallets, 5 and 100, or 6 and 60. It stops

@@ -59,6 +59,14 @@ test "a plan that's only rough says so" with scenarios {
   })
 }
 
+test "a few short steps among many long ones get the caution too" with scenarios {
+  row = "pallets 40\nstation a\nstation b\nstation c\nstation d\n"
+    + "product big 10/h\na 4m\nb 4m\nc 4m\nd 4m\nproduct small 3/h\na 1m\nb 1m\nc 1m\nd 1m"
+  with_tool(() => {
+    expect run_command("-", input: row).stdout.contains("steps share a, b, c and d.\n")
+  })
+}
+
 test "targets that can't be met exit with 1" with scenarios {
   with_tool(() => {
     expect run_command("-", input: two_machines(9, 60)) == refused(

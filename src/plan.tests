@@ -1,3 +1,4 @@
+import ./factory { Factory }
 import ./oracle { Place }
 import ./parse
 import ./simulation
@@ -117,5 +118,30 @@ test "a simulated factory makes about what its plan says" {
   for at, made in simulation.hourly_output(factory, mix.counts, 300_000) {
     planned = float(factory.products[at].target) * mix.outputs[at]
     expect (made / planned - 1.0).abs() < tolerance
+  }
+}
+
+// Two products go through the same row of machines, and the small one takes a minute at each.
+fn row_of(machines: Int, big_step: Str) -> Factory {
+  var stations = "", big = "", small = ""
+  for machine in 0..machines {
+    stations.add("station m{machine}\n")
+    big.add("m{machine} {big_step}\n")
+    small.add("m{machine} 1m\n")
+  }
+
+  parse.read_factory("pallets 60\n{stations}product big 10/h\n{big}product small 3/h\n{small}")
+}
+
+// The analysis does worst on a row, where a quick pallet spends its life behind a slow one. With
+// four machines and 4m, it overstates the small parts by 26%.
+test "a plan with no caution is within 10% of a simulation" {
+  factory = row_of(each(1, 4, 12), each("1m", "66s", "75s", "2m", "4m"))
+  work = Workload.of(factory)
+  if not work.uneven_machines().is_empty() { return }
+  mix = smallest_mix(work, factory.pallets, _ => {})
+  for at, made in simulation.hourly_output(factory, mix.counts, 200_000) {
+    planned = float(factory.products[at].target) * mix.outputs[at]
+    expect (planned / made - 1.0).abs() < 0.1
   }
 }

@@ -8,7 +8,7 @@ pub const seconds_per_hour = 3600
 // `target` is in good parts an hour, and `starts` adds the parts that will be scrapped.
 pub data Demand { name: Text, target: Fraction, starts: Fraction }
 
-// Each list has an item for each product.
+// `visits`, `loads` and `in_hand` have an item for each product.
 pub data StationLoad {
   name: Text,
   kind: Kind,
@@ -16,6 +16,7 @@ pub data StationLoad {
   // the hours of work that an hour's target brings, so a machine is full at 1
   loads: List<Fraction>,
   in_hand: List<Fraction>,  // each step's load times its hours, which is what it makes others wait
+  step_hours: List<Fraction>,  // the length of each step here that some part gets to
 }
 
 pub data Workload { products: List<Demand>, stations: List<StationLoad> }
@@ -30,6 +31,7 @@ pub fn Workload.of(factory: Factory) -> Workload {
       visits: zeros,
       loads: zeros,
       in_hand: zeros,
+      step_hours: [],
     }
   })
 
@@ -44,6 +46,7 @@ pub fn Workload.of(factory: Factory) -> Workload {
       station.visits[index] = station.visits[index].add(flow.visits[at])
       station.loads[index] = station.loads[index].add(load)
       station.in_hand[index] = station.in_hand[index].add(load.mul(hours))
+      if not flow.visits[at].is_zero() { station.step_hours.push(hours) }
     }
   }
 
@@ -55,24 +58,22 @@ pub fn Workload.pallets_in_process(self, product: Size) -> Fraction {
   fraction.sum(@stations.map(station => station.loads[product]))
 }
 
-// Names the machines where the analysis is least accurate. Over all the visits to one of these, the
-// step times have a standard deviation of more than half of their mean.
+// Names the machines where one step is more than 10% longer than another. A quick pallet can't pass
+// a slow one, which the analysis largely misses, so on a long line its error nears that difference.
 pub fn Workload.uneven_machines(self) -> List<Text> {
-  var names = List<Text>()
-  for station in @stations {
-    if station.kind == :delay { continue }
-    arrivals = fraction.sum(
-      List.filled_by(@products.size, at => @products[at].starts.mul(station.visits[at]))
-    )
-    load = fraction.sum(station.loads)
+  @stations
+    .filter(station => station.kind == :machine and are_uneven(station.step_hours))
+    .map(station => station.name)
+}
 
-    // That's when the mean square, in_hand / arrivals, is over 5/4 of (load / arrivals) squared.
-    if load.mul(load).mul(Fraction(5, 4)).is_below(fraction.sum(station.in_hand).mul(arrivals)) {
-      names.push(station.name)
-    }
+fn are_uneven(lengths: [Fraction]) -> Bool {
+  var shortest = lengths.first() else return false
+  for length in lengths {
+    if length.is_below(shortest) { shortest = length }
   }
 
-  names
+  limit = shortest.mul(Fraction(11, 10))
+  lengths.any(length => limit.is_below(length))
 }
 
 // A gain of 1/4 means that the station does a quarter more work in the same time.
@@ -80,6 +81,7 @@ pub fn Workload.speed_up(edit self, station: Size, gain: Fraction) {
   speed = Fraction(1).add(gain)
   for edit load in @stations[station].loads { load = load.div(speed) }
   for edit hours in @stations[station].in_hand { hours = hours.div(speed.mul(speed)) }
+  for edit hours in @stations[station].step_hours { hours = hours.div(speed) }
 }
 
 // One machine's load from all of the products.

@@ -67,8 +67,11 @@ test "a speed-up is the same as shortening every step at that station" {
 fn uneven_in(products: Str) -> Text { workload_of(products).uneven_machines().join(" ") }
 
 test uneven_in {
-  "product p 1/h\na 1m\nb 9m\nbelt 1s\nbelt 1h" => ""
-  "product p 1/h\na 1m\na 3m"                   => ""
-  "product p 1/h\na 1m\na 3.01m"                => "a"
-  "product p 1/h\nb 8m\nproduct q 9/h\nb 30s"   => "b"
+  "product p 1/h\na 1m\nb 9m\nbelt 1s\nbelt 1h"      => ""
+  "product p 1/h\na 60s\na 66s"                      => ""
+  "product p 1/h\na 63s\na 66.01s\na 60s"            => "a"
+  "product p 1/h\na 1m -> 0% fix, done\nfix at a 9m" => ""
+  "product p 1/h\na 1m\na 3m"                        => "a"
+  "product p 1/h\na 1m\na 3.01m"                     => "a"
+  "product p 1/h\nb 8m\nproduct q 9/h\nb 30s"        => "b"
 }

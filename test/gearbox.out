@@ -22,3 +22,6 @@ conveyor           1.000  1.000
 
 The bottleneck is mill (89.7% load).
 If mill runs more than 42.1% faster, it moves to lathe (63.2% load).
+
+Caution: short and long steps share load, mill and gauge.
+Outputs and lead times may be off by 10% or more, so leave a margin in the targets.
