@@ -90,6 +90,8 @@ fn Fraction.units(self, places: Size, rounding: Round) -> big.Integer {
   scaled.div_rounded(@denominator.to_integer(), rounding) else panic("a denominator isn't 0")
 }
 
+pub fn Fraction.floor(self) -> Fraction { reduced(@units(0, :down).magnitude, Nat.from_u64(1)) }
+
 pub fn Fraction.ceil(self) -> Fraction { reduced(@units(0, :up).magnitude, Nat.from_u64(1)) }
 
 pub fn Fraction.to_fixed(self, places: Size, rounding: Round = :half_up) -> Text {

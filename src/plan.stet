@@ -42,7 +42,7 @@ pub fn smallest_mix(work: Workload, available: Size, ruled_out: fn(Int)) -> Outc
   if not full.is_empty() { fail Refusal.overloaded(full) }
 
   fewest =
-    fraction.sum(List.filled_by(work.products.size, at => work.pallets_in_process(at).ceil()))
+    fraction.sum(List.filled_by(work.products.size, at => fewest_for(work.pallets_in_process(at))))
   if Fraction(available).is_below(fewest) { fail Refusal.needs_at_least(fewest) }
 
   var analysis = Analysis(List.filled_by(work.products.size, at => float_loads(work, at)))
@@ -55,6 +55,14 @@ pub fn smallest_mix(work: Workload, available: Size, ruled_out: fn(Int)) -> Outc
   }
 
   fail Refusal.falls_short(closest else panic("every product needs a pallet, so there's one"))
+}
+
+// The pallets that a product needs even if none ever waits. Outputs are compared to the nearest
+// billionth, so a hair over a whole number doesn't take another pallet here either.
+fn fewest_for(in_process: Fraction) -> Fraction {
+  whole = in_process.floor()
+  nearly_all = in_process.mul(Fraction(mva.on_target - 1, mva.on_target))
+  if whole.is_below(nearly_all) { in_process.ceil() } else { whole }
 }
 
 fn float_loads(work: Workload, product: Size) -> Loads {

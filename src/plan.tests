@@ -40,6 +40,14 @@ test "too few pallets to cover the processing are refused without a search" {
     == Refusal.needs_at_least(Fraction(1_000_000_000_000))
 }
 
+test "the pallets that a plan uses are enough to get that plan" {
+  // A spreadsheet's 60 / 7 is a hair high, so this keeps just over one pallet in process.
+  product = "product p 8.571428571428572/h\na 3m\nbelt 4m"
+  expect plan_for(product, each(1, 2)).counts == [1]
+  expect refusal_for("product p 8.5714286/h\na 3m\nbelt 4m", 1)
+    == Refusal.needs_at_least(Fraction(2))
+}
+
 test "a line with no machines needs just the pallets that it carries" {
   factory = parse.read_factory("pallets 9\ndelay oven\nproduct p 6/h\noven 30m")
   expect smallest_mix(Workload.of(factory), 9, _ => {}).counts == [3]
