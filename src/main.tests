@@ -51,6 +51,14 @@ test "the example, with rework, scrap and a conveyor" with scenarios {
   })
 }
 
+test "an output that's exactly on target is printed as the target is" with scenarios {
+  // 318 pallets make exactly 59.625 an hour, which float error puts just below the halfway point.
+  line = "pallets 400\nstation a\nstation b\nstation c\nproduct p 59.625/h\na 1m\nb 1m\nc 1m"
+  with_tool(() => {
+    expect run_command("-", input: line).stdout.contains(" 318     59.63     59.63 ")
+  })
+}
+
 test "a plan that's only rough says so" with scenarios {
   with_tool(() => {
     result = run_command("-", input: two_machines(30, 20) + "product beam 2/h\nsaw 10m\ndrill 1m")

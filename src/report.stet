@@ -74,7 +74,7 @@ fn product_table(work: Workload, mix: Outcome) -> Text {
       product.name,
       "{mix.counts[at]}",
       target.to_fixed(places),
-      (target * mix.outputs[at]).to_fixed(places),
+      hourly(target, mix.outputs[at]).to_fixed(places),
       percent(target / float(product.starts)),
       duration(F64(mix.counts[at]) / (starts_per_second * mix.outputs[at])),
       duration(float(work.pallets_in_process(at)) / starts_per_second),
@@ -82,6 +82,11 @@ fn product_table(work: Workload, mix: Outcome) -> Text {
   }
 
   aligned(rows)
+}
+
+// An output that's exactly on target mustn't be rounded the other way, and seem to miss it.
+fn hourly(target: F64, share: F64) -> F64 {
+  if mva.score_of([share]) == mva.on_target { target } else { target * share }
 }
 
 fn station_table(work: Workload, mix: Outcome) -> Text {
