@@ -1,5 +1,6 @@
 // These tests run the real main on a simulated machine.
 import server/scenarios { CommandResult, run_command, start_command }
+import ./model { Line, Model, full_load, machine_count }
 
 const gearbox: [u8] = embed "../examples/gearbox.txt"
 const gearbox_plan: [u8] = embed "../test/gearbox.out"
@@ -183,5 +184,91 @@ test "a reader that goes away ends the tool with 141" with scenarios {
     process = start_command("pegs")
     process.close_output()
     expect process.wait_for_exit(1m) == 141
+  })
+}
+
+// The cells of the first row that starts with `name`.
+fn row(report: Str, name: Str) -> List<Text> {
+  line = report.lines().first_where(each => each.starts_with("{name} ")) else panic("no row {name}")
+  line.words().map(word => "{word}")
+}
+
+fn shows(cell: Str, number: F64, last_place: F64) -> Bool {
+  cell.to_float() is some(shown) and (shown - number).abs() <= 0.501 * last_place
+}
+
+fn machines_in(text: Str) -> List<Int> {
+  List.filled_by(machine_count + 1, at => at).filter(at => text.contains("m{at}"))
+}
+
+fn machines_where(line: Line, is_wanted: fn(Int) -> Bool) -> List<Int> {
+  List.filled_by(machine_count, at => at).filter(at => is_wanted(line.load(at)))
+}
+
+fn expect_best_plan(line: Line, report: Str) {
+  rows = List.filled_by(line.jobs.size, at => row(report, "p{at}"))
+  counts = rows.map(cells => cells[1].to_int() else panic("a count is a whole number"))
+  total = counts.sum()
+  expect row(report, "Circulate")[1] == "{total}" and total <= line.pallets
+
+  var plain = Model(line)
+  expect plain.lowest_output(counts) > max(1.0, plain.best_with(total)) - 1e-9
+  for fewer in 0..total { expect plain.best_with(fewer) < 1.0 - 1e-9 }
+  for at, output in plain.outputs(counts) {
+    job = line.jobs[at]
+    expect shows(rows[at][3], output * F64(job.target), 0.01)
+    unit = if rows[at][6] == "s" { 1.0 } else if rows[at][6] == "min" { 60.0 } else { 3600.0 }
+    expect shows(rows[at][5], job.lead_time(counts[at], output) / unit, 0.1)
+  }
+}
+
+fn expect_bottleneck(line: Line, report: Str) {
+  loads = List.filled_by(machine_count, at => line.load(at))
+  for at, load in loads {
+    shown = row(report, "m{at}")[1]
+    expect shown == ">99.9%" or shows(shown.trim_suffix("%"), F64(100 * load) / F64(full_load), 0.1)
+  }
+
+  highest = loads.max() else 0
+  if highest == 0 { return }
+  named = row(report, "The").join(" ")
+  expect machines_in(named) == machines_where(line, load => load == highest)
+
+  next = loads.filter(load => 0 < load < highest).max() else return
+  (gain, some(moved_to)) = row(report, "If").join(" ").cut('%') else panic("a gain is in percent")
+  tenths = (1000 * (highest - next)).ceil_div(next)
+  expect gain.ends_with(" {tenths / 10}.{tenths % 10}")
+  expect machines_in(moved_to) == machines_where(line, load => load == next)
+}
+
+fn expect_right_answer(line: Line, result: CommandResult) {
+  full = machines_where(line, load => load >= full_load)
+  expect machines_in(result.stderr) == full
+  if result.exit_code == 0 {
+    expect_best_plan(line, result.stdout)
+    expect_bottleneck(line, result.stdout)
+    return
+  }
+
+  expect result.exit_code == 1 and not result.stdout.contains("Circulate")
+  if full.is_empty() {
+    var plain = Model(line)
+    for total in 0..=line.pallets { expect plain.best_with(total) < 1.0 - 1e-9 }
+  }
+}
+
+test "what's printed matches a plain trial of every mix, for up to four products" (seed: u64)
+    with scenarios {
+  line = model.random_line(seed)
+  with_tool(() => expect_right_answer(line, run_command("-", input: line.text())))
+}
+
+test "a station that's half as fast, and then sped up by 100%, changes nothing" (seed: u64)
+    with scenarios {
+  line = model.random_line(seed)
+  station = Int(seed % 4)
+  with_tool(() => {
+    slowed = line.slowed(station).text()
+    expect_right_answer(line, run_command("- --speed-up m{station}=100%", input: slowed))
   })
 }
