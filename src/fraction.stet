@@ -1,15 +1,16 @@
 // Exact fractions that are never negative. Visit rates and loads use them, because a load of
 // exactly 100% has to be refused, and a float could put it just below.
 import big { Nat }
+import ./rational { Rational, ratio, whole }
 
 // Always in lowest terms, so `==` compares values.
 pub type Fraction { pub readonly numerator: Nat, pub readonly denominator: Nat }
   where not denominator.is_zero()
 
-// Whether this is the number top / bottom.
-pub spec fn Fraction.is_ratio(self, top: Int, bottom: Int) -> Bool {
-  @numerator.value() * bottom == top * @denominator.value()
-}
+pub spec fn Fraction.value(self) -> Rational { ratio(@top(), @bottom()) }
+
+spec fn Fraction.top(self) -> Int { @numerator.value() }
+spec fn Fraction.bottom(self) -> Int { @denominator.value() }
 
 fn divide_exactly(number: Nat, divisor: Nat) -> Nat {
   claim divisor.value() > 0 and result.value() * divisor.value() == number.value()
@@ -21,15 +22,18 @@ fn divide_exactly(number: Nat, divisor: Nat) -> Nat {
 
 fn reduced(top: Nat, bottom: Nat) -> Fraction {
   require not bottom.is_zero()
-  claim result.is_ratio(top.value(), bottom.value())
+  claim result.value() == ratio(top.value(), bottom.value())
 
   common = top.gcd(bottom)
-  Fraction { numerator: divide_exactly(top, common), denominator: divide_exactly(bottom, common) }
+  numerator = divide_exactly(top, common)
+  denominator = divide_exactly(bottom, common)
+  proof rational.same_ratio(numerator.value(), denominator.value(), top.value(), bottom.value())
+  Fraction { numerator, denominator }
 }
 
 pub fn Fraction.new(top: Int, bottom: Int = 1) -> Fraction {
   require top >= 0, bottom > 0
-  claim result.is_ratio(top, bottom)
+  claim result.value() == ratio(top, bottom)
 
   reduced(Nat.from_u64(u64(top)), Nat.from_u64(u64(bottom)))
 }
@@ -42,40 +46,65 @@ pub fn Fraction.read(text: Str) -> Fraction? {
   reduced(digits, Nat.from_u64(10).pow(decimals.size))
 }
 
-pub fn Fraction.is_zero(self) -> Bool { @numerator.is_zero() }
+pub fn Fraction.is_zero(self) -> Bool {
+  claim result == (@value() == whole(0))
+
+  @numerator.is_zero()
+}
 
 pub fn Fraction.is_below(self, other: Fraction) -> Bool {
-  claim result
-    == (@numerator.value() * other.denominator.value()
-      < other.numerator.value() * @denominator.value())
+  claim result == @value().is_below(other.value())
 
+  proof rational.order_of_ratios(@top(), @bottom(), other.top(), other.bottom())
   @numerator.mul(other.denominator).compare(other.numerator.mul(@denominator)) < 0
 }
 
 pub fn Fraction.add(self, other: Fraction) -> Fraction {
+  claim result.value() == @value().plus(other.value())
+
+  proof rational.sum_of_ratios(@top(), @bottom(), other.top(), other.bottom())
   top = @numerator.mul(other.denominator).add(other.numerator.mul(@denominator))
   reduced(top, @denominator.mul(other.denominator))
 }
 
 // Returns none if `other` is the larger.
 pub fn Fraction.checked_sub(self, other: Fraction) -> Fraction? {
+  claim (result is none) == @value().is_below(other.value())
+  claim if result is some(rest) { other.value().plus(rest.value()) == @value() }
+
+  proof rational.order_of_ratios(@top(), @bottom(), other.top(), other.bottom())
   top = try @numerator.mul(other.denominator).checked_sub(other.numerator.mul(@denominator))
+  proof rational.difference_of_ratios(@top(), @bottom(), other.top(), other.bottom())
   reduced(top, @denominator.mul(other.denominator))
 }
 
 pub fn Fraction.mul(self, other: Fraction) -> Fraction {
+  claim result.value() == @value().times(other.value())
+
+  proof rational.product_of_ratios(@top(), @bottom(), other.top(), other.bottom())
   reduced(@numerator.mul(other.numerator), @denominator.mul(other.denominator))
 }
 
 pub fn Fraction.div(self, other: Fraction) -> Fraction {
   require not other.is_zero()
+  claim result.value() == @value().over(other.value())
 
+  proof rational.quotient_of_ratios(@top(), @bottom(), other.top(), other.bottom())
   reduced(@numerator.mul(other.denominator), @denominator.mul(other.numerator))
 }
 
+pub spec fn values(fractions: [Fraction]) -> [Rational] { fractions.map(each => each.value()) }
+
 pub fn sum(fractions: [Fraction]) -> Fraction {
+  claim result.value() == rational.total(values(fractions))
+
   var total = Fraction(0)
-  for fraction in fractions { total = total.add(fraction) }
+  for at, fraction in fractions {
+    invariant total.value() == rational.total(values(fractions)[..at])
+
+    total = total.add(fraction)
+  }
+
   total
 }
 

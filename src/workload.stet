@@ -1,6 +1,7 @@
 // The exact load that the targets put on each station, which doesn't depend on the pallets.
 import ./factory { Factory, Kind }
 import ./fraction { Fraction }
+import ./rational { whole }
 import ./visits
 
 pub const seconds_per_hour = 3600
@@ -94,7 +95,7 @@ pub fn Workload.machines(self) -> List<Machine> {
     .map(station => Machine { name: station.name, load: fraction.sum(station.loads) })
 }
 
-pub spec fn Machine.is_full(self) -> Bool { @load.numerator.value() >= @load.denominator.value() }
+pub spec fn Machine.is_full(self) -> Bool { not @load.value().is_below(whole(1)) }
 
 pub fn overloaded(machines: [Machine]) -> List<Machine> {
   claim every machine in machines {
@@ -107,8 +108,7 @@ pub fn overloaded(machines: [Machine]) -> List<Machine> {
 }
 
 spec fn Machine.is_busier_than(self, other: Machine) -> Bool {
-  @load.numerator.value() * other.load.denominator.value()
-    > other.load.numerator.value() * @load.denominator.value()
+  other.load.value().is_below(@load.value())
 }
 
 // Returns the machine with the highest load, or all of them if there's a tie.
