@@ -67,6 +67,12 @@ pub fn Fraction.add(self, other: Fraction) -> Fraction {
   reduced(top, @denominator.mul(other.denominator))
 }
 
+pub proof fn adding_zero(number: Fraction) {
+  claim number.value().plus(whole(0)) == number.value()
+
+  rational.sum_of_ratios(number.top(), number.bottom(), 0, 1)
+}
+
 // Returns none if `other` is the larger.
 pub fn Fraction.checked_sub(self, other: Fraction) -> Fraction? {
   claim (result is none) == @value().is_below(other.value())

@@ -3,7 +3,7 @@ import graph
 import ./factory { Factory, Kind, Product, Station }
 import ./fraction { Fraction }
 import ./quantity
-import ./route { Branch, DeadEnd, Destination, Route, Step }
+import ./route { Branch, DeadEnd, Destination, Route, Step, shares_add_up }
 
 // `line` is none if the mistake is something that the whole file lacks.
 pub data Mistake { line: Size?, message: Text }
@@ -126,6 +126,8 @@ fn finish_product(product: ProductLines) -> Product {
   if product.steps.is_empty() { fail mistake(product.line, "{product.name} has no steps") }
   var steps = List<Step>()
   for at, step in product.steps {
+    invariant every done in steps { shares_add_up(done.branches) }
+
     branches = product.branches_of(at)
     steps.push(Step { station: step.station, seconds: step.seconds, branches })
   }
@@ -136,6 +138,8 @@ fn finish_product(product: ProductLines) -> Product {
 }
 
 fn ProductLines.branches_of(self, at: Size) -> List<Branch> {
+  claim if succeeds { shares_add_up(result) }
+
   line = @steps[at].line
   written = @steps[at].branches else {
     to: Destination = if at + 1 < @steps.size { :step(at + 1) } else { :done }
@@ -158,6 +162,9 @@ fn ProductLines.branches_of(self, at: Size) -> List<Branch> {
   total = fraction.sum(branches.map(branch => branch.share))
   rest =
     Fraction(1).checked_sub(total) else fail mistake(line, "the shares add up to more than 100%")
+  proof fraction.adding_zero(total)
+  prove fraction.values(branches.map(branch => branch.share))
+    == branches.map(branch => branch.share.value())
   if takes_the_rest is some(to) {
     branches.push(Branch { to, share: rest })
   } else if not rest.is_zero() {

@@ -1,23 +1,31 @@
 // A product's route through the factory. A Route can only be made from steps that let parts finish.
 import ./fraction { Fraction }
+import ./rational { total, whole }
 
 // Where a part goes after a step. At `done` and at `scrap`, its pallet starts over with a new part.
 pub type Destination = step(Size) | done | scrap
 
 pub data Branch { to: Destination, share: Fraction }
 
-// `station` is an index into the factory's stations. The branches' shares add up to 1.
+// `station` is an index into the factory's stations.
 pub data Step { station: Size, seconds: Fraction, branches: List<Branch> }
+
+// Whether every part that leaves a step takes just one of its branches.
+pub spec fn shares_add_up(branches: [Branch]) -> Bool {
+  total(branches.map(branch => branch.share.value())) == whole(1)
+}
 
 // Every part starts at the first step.
 pub type Route { pub readonly steps: List<Step> }
   claim is_sound(@steps)
+  claim every step in @steps { shares_add_up(step.branches) }
 
 pub type DeadEnd =
   | trapped(List<Size>)  // A part that gets to any of these steps never leaves the line.
   | no_good_parts        // Every part is scrapped in the end.
 
 pub fn Route.new(take steps: List<Step>) -> Route {
+  proved require every step in steps { shares_add_up(step.branches) }
   claim succeeds == is_sound(old steps)
   claim if succeeds { result.steps == old steps }
 
@@ -54,7 +62,7 @@ spec fn can_reach_within(steps: [Step], at: Int, exit: Destination, moves: Int) 
 
   if moves <= 0 or not 0 <= at < steps.size { return false }
   any branch in steps[at].branches {
-    branch.share.numerator.value() > 0 and match branch.to {
+    branch.share.value() != whole(0) and match branch.to {
       :step(next) => can_reach_within(steps, next, exit, moves - 1)
       else => branch.to == exit
     }
