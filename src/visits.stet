@@ -1,7 +1,8 @@
 // Solves a route's visit rates exactly. Each step has one equation, which says that its visits are
 // the new parts that start there, plus the shares that the steps leading to it send on.
 import ./fraction { Fraction }
-import ./route { Destination, Route }
+import ./rational { Rational, whole }
+import ./route { Branch, Destination, Route, Step }
 
 // Averages for one part that's started.
 pub data Flow {
@@ -9,8 +10,35 @@ pub data Flow {
   good_share: Fraction,    // the share that isn't scrapped
 }
 
+// Each step is visited once for every part that starts there or is sent there, however often that
+// part has been before. Every part ends up either good or scrapped.
+pub spec fn Flow.balances(self, steps: [Step]) -> Bool {
+  @visits.size == steps.size
+    and (every at in 0..steps.size { @balances_at(steps, at) })
+    and @good_share.value() == rational.total(inflows(steps, @visits, :done))
+    and @good_share.value().plus(rational.total(inflows(steps, @visits, :scrap))) == whole(1)
+}
+
+spec fn Flow.balances_at(self, steps: [Step], at: Size) -> Bool {
+  visits = @visits.get(at) else return false
+  started = whole(if at == 0 { 1 } else { 0 })
+  visits.value() == started.plus(rational.total(inflows(steps, @visits, :step(at))))
+}
+
+// The parts that take each of the branches that lead to `to`.
+spec fn inflows(steps: [Step], visits: [Fraction], to: Destination) -> [Rational] {
+  last = steps.last() else return []
+  at = steps.size - 1
+  last_visits = visits.get(at) else return []
+  inflows(steps[..at], visits, to) + sent(last.branches, last_visits.value(), to)
+}
+
+spec fn sent(branches: [Branch], visits: Rational, to: Destination) -> [Rational] {
+  branches.filter(branch => branch.to == to).map(branch => visits.times(branch.share.value()))
+}
+
 pub fn solve(route: Route) -> Flow {
-  claim is_balanced(route, result)
+  claim result.balances(route.steps)
 
   var equations = equations_of(route)
   for at in 0..equations.size {
@@ -31,8 +59,12 @@ pub fn solve(route: Route) -> Flow {
 
 // Whether as many parts arrive at each step as visit it, and every part leaves the line.
 pub fn is_balanced(route: Route, flow: Flow) -> Bool {
+  claim if result { flow.balances(route.steps) }
+
   if flow.visits.size != route.steps.size { return false }
   for at, visits in flow.visits {
+    invariant every earlier in 0..at { flow.balances_at(route.steps, earlier) }
+
     if visits != new_parts(at).add(arrivals(route, flow.visits, :step(at))) { return false }
   }
 
@@ -45,9 +77,18 @@ fn new_parts(at: Size) -> Fraction {
 }
 
 fn arrivals(route: Route, visits: [Fraction], destination: Destination) -> Fraction {
+  require visits.size == route.steps.size
+  claim result.value() == rational.total(inflows(route.steps, visits, destination))
+
   var total = Fraction(0)
   for at, step in route.steps {
-    for branch in step.branches {
+    invariant total.value() == rational.total(inflows(route.steps[..at], visits, destination))
+
+    spec earlier = inflows(route.steps[..at], visits, destination)
+    for nth, branch in step.branches {
+      invariant total.value()
+        == rational.total(earlier + sent(step.branches[..nth], visits[at].value(), destination))
+
       if branch.to == destination { total = total.add(visits[at].mul(branch.share)) }
     }
   }
