@@ -1,8 +1,9 @@
 // The exact load that the targets put on each station, which doesn't depend on the pallets.
-import ./factory { Factory, Kind }
-import ./fraction { Fraction }
-import ./rational { whole }
-import ./visits
+import ./factory { Factory, Kind, Product }
+import ./fraction { Fraction, values }
+import ./rational { Rational, whole }
+import ./route { Step }
+import ./visits { Flow }
 
 pub const seconds_per_hour = 3600
 
@@ -22,40 +23,142 @@ pub data StationLoad {
 
 pub data Workload { products: List<Demand>, stations: List<StationLoad> }
 
-pub fn Workload.of(factory: Factory) -> Workload {
-  zeros = List.filled(factory.products.size, Fraction(0))
-  var products = List<Demand>()
-  var stations = factory.stations.map(station => {
-    StationLoad {
-      name: station.name,
-      kind: station.kind,
-      visits: zeros,
-      loads: zeros,
-      in_hand: zeros,
-      step_hours: [],
-    }
-  })
+// What a product's figures at one station should be.
+pub spec data Figures { visits: Rational, load: Rational, in_hand: Rational }
 
-  for index, product in factory.products {
-    flow = visits.solve(product.route)
-    starts = product.target.div(flow.good_share)
-    products.push(Demand { name: product.name, target: product.target, starts })
-    for at, step in product.route.steps {
-      hours = step.seconds.div(Fraction(seconds_per_hour))
-      load = starts.mul(flow.visits[at]).mul(hours)
-      edit station = stations[step.station]
-      station.visits[index] = station.visits[index].add(flow.visits[at])
-      station.loads[index] = station.loads[index].add(load)
-      station.in_hand[index] = station.in_hand[index].add(load.mul(hours))
-      if not flow.visits[at].is_zero() { station.step_hours.push(hours) }
+pub spec fn starts_for(product: Product, flow: Flow) -> Rational {
+  product.target.value().over(flow.good_share.value())
+}
+
+// Adds up the steps at `station`, given the parts started in an hour and each one's visits.
+pub spec fn figures_for(
+  steps: [Step],
+  starts: Rational,
+  visits: [Fraction],
+  station: Int,
+) -> Figures {
+  nothing = Figures { visits: whole(0), load: whole(0), in_hand: whole(0) }
+  last = steps.last() else return nothing
+  passes = visits.get(steps.size - 1) else return nothing
+  others = figures_for(steps[..steps.size - 1], starts, visits, station)
+  if last.station != station { return others }
+  hours = last.seconds.value().over(whole(3600))
+  load = starts.times(passes.value()).times(hours)
+  Figures {
+    visits: others.visits.plus(passes.value()),
+    load: others.load.plus(load),
+    in_hand: others.in_hand.plus(load.times(hours)),
+  }
+}
+
+pub spec fn StationLoad.has(self, product: Int, figures: Figures) -> Bool {
+  @visits.get(product) is some(visits)
+    and visits.value() == figures.visits
+    and @loads.get(product) is some(load)
+    and load.value() == figures.load
+    and @in_hand.get(product) is some(in_hand)
+    and in_hand.value() == figures.in_hand
+}
+
+pub spec fn Workload.counts(self, index: Int, product: Product, flow: Flow) -> Bool {
+  starts = starts_for(product, flow)
+  @products.get(index) is some(demand)
+    and demand.name == product.name
+    and demand.target == product.target
+    and demand.starts.value() == starts
+    and every at, station in @stations {
+      station.has(index, figures_for(product.route.steps, starts, flow.visits, at))
     }
+}
+
+pub fn Workload.of(factory: Factory) -> Workload {
+  claim result.products.size == factory.products.size
+  claim result.stations.size == factory.stations.size
+  claim every at, station in result.stations {
+    station.name == factory.stations[at].name
+      and station.kind == factory.stations[at].kind
+      and station.loads.size == factory.products.size
   }
 
+  // Every pass through rework, and every scrapped part, is in the loads.
+  claim every index, product in factory.products {
+    result.counts(index, product, visits.solve(product.route))
+  }
+
+  flows = factory.products.map(product => visits.solve(product.route))
+  products = List.filled_by(flows.size, index => {
+    product = factory.products[index]
+    starts = product.target.div(flows[index].good_share)
+    Demand { name: product.name, target: product.target, starts }
+  })
+
+  stations = List.filled_by(factory.stations.size, at => load_at(factory, at, flows, products))
   Workload { products, stations }
+}
+
+fn load_at(factory: Factory, at: Size, flows: [Flow], demands: [Demand]) -> StationLoad {
+  require at < factory.stations.size
+  require flows.size == factory.products.size, demands.size == factory.products.size
+  claim result.name == factory.stations[at].name and result.kind == factory.stations[at].kind
+  claim result.loads.size == factory.products.size
+  claim every index, product in factory.products {
+    result.has(
+      index,
+      figures_for(product.route.steps, demands[index].starts.value(), flows[index].visits, at),
+    )
+  }
+
+  usages = List.filled_by(flows.size, index => {
+    usage_of(factory.products[index].route.steps, demands[index].starts, flows[index].visits, at)
+  })
+
+  StationLoad {
+    name: factory.stations[at].name,
+    kind: factory.stations[at].kind,
+    visits: usages.map(each => each.visits),
+    loads: usages.map(each => each.load),
+    in_hand: usages.map(each => each.in_hand),
+    step_hours: usages.flat_map(each => each.step_hours),
+  }
+}
+
+// One product's part of a StationLoad.
+data Usage {
+  visits: Fraction = Fraction(0),
+  load: Fraction = Fraction(0),
+  in_hand: Fraction = Fraction(0),
+  step_hours: List<Fraction> = [],
+}
+
+spec fn Usage.figures(self) -> Figures {
+  Figures { visits: @visits.value(), load: @load.value(), in_hand: @in_hand.value() }
+}
+
+fn usage_of(steps: [Step], starts: Fraction, visits: [Fraction], station: Size) -> Usage {
+  require visits.size == steps.size
+  claim result.figures() == figures_for(steps, starts.value(), visits, station)
+
+  var usage = Usage {}
+  for at, step in steps {
+    invariant usage.figures() == figures_for(steps[..at], starts.value(), visits, station)
+
+    if step.station != station { continue }
+    hours = step.seconds.div(Fraction(seconds_per_hour))
+    load = starts.mul(visits[at]).mul(hours)
+    usage.visits = usage.visits.add(visits[at])
+    usage.load = usage.load.add(load)
+    usage.in_hand = usage.in_hand.add(load.mul(hours))
+    if not visits[at].is_zero() { usage.step_hours.push(hours) }
+  }
+
+  usage
 }
 
 // How many of a product's pallets are being worked on or carried, on average, at its target.
 pub fn Workload.pallets_in_process(self, product: Size) -> Fraction {
+  require every station in @stations { product < station.loads.size }
+  claim result.value() == rational.total(@stations.map(station => station.loads[product].value()))
+
   fraction.sum(@stations.map(station => station.loads[product]))
 }
 
@@ -79,17 +182,58 @@ fn are_uneven(lengths: [Fraction]) -> Bool {
 
 // A gain of 1/4 means that the station does a quarter more work in the same time.
 pub fn Workload.speed_up(edit self, station: Size, gain: Fraction) {
+  require station < @stations.size
+  claim @products == old @products and @stations.size == (old @stations).size
+  claim every at, other in @stations {
+    if at != station { other == (old @stations)[at] }
+  }
+
+  claim @stations[station].runs_at(whole(1).plus(gain.value()), (old @stations)[station])
+
   speed = Fraction(1).add(gain)
-  for edit load in @stations[station].loads { load = load.div(speed) }
-  for edit hours in @stations[station].in_hand { hours = hours.div(speed.mul(speed)) }
-  for edit hours in @stations[station].step_hours { hours = hours.div(speed) }
+  edit faster = @stations[station]
+  faster.loads = divided(faster.loads, speed)
+  faster.in_hand = divided(faster.in_hand, speed.mul(speed))
+  faster.step_hours = divided(faster.step_hours, speed)
+}
+
+// Whether this is the station `before`, doing the same work `speed` times as fast.
+pub spec fn StationLoad.runs_at(self, speed: Rational, before: StationLoad) -> Bool {
+  @name == before.name
+    and @kind == before.kind
+    and @visits == before.visits
+    and values(@loads) == before.loads.map(load => load.value().over(speed))
+    and values(@in_hand) == before.in_hand.map(hours => hours.value().over(speed.times(speed)))
+    and values(@step_hours) == before.step_hours.map(hours => hours.value().over(speed))
+}
+
+fn divided(numbers: [Fraction], divisor: Fraction) -> List<Fraction> {
+  claim values(result) == numbers.map(number => number.value().over(divisor.value()))
+
+  numbers.map(number => number.div(divisor))
 }
 
 // One machine's load from all of the products.
 pub data Machine { name: Text, load: Fraction }
 
+pub spec fn Machine.stands_for(self, station: StationLoad) -> Bool {
+  station.kind == :machine
+    and @name == station.name
+    and @load.value() == rational.total(values(station.loads))
+}
+
 // Leaves out the delays, which can't fill up.
 pub fn Workload.machines(self) -> List<Machine> {
+  claim every machine in result {
+    any station in @stations { machine.stands_for(station) }
+  }
+
+  claim every station in @stations {
+    if station.kind == :machine {
+      any machine in result { machine.stands_for(station) }
+    }
+  }
+
   @stations
     .filter(station => station.kind == :machine)
     .map(station => Machine { name: station.name, load: fraction.sum(station.loads) })
