@@ -59,6 +59,15 @@ pub fn Fraction.is_below(self, other: Fraction) -> Bool {
   @numerator.mul(other.denominator).compare(other.numerator.mul(@denominator)) < 0
 }
 
+pub proof fn tie_is_equal(a: Fraction, b: Fraction) {
+  require not a.value().is_below(b.value()), not b.value().is_below(a.value())
+  claim a.value() == b.value()
+
+  rational.order_of_ratios(a.top(), a.bottom(), b.top(), b.bottom())
+  rational.order_of_ratios(b.top(), b.bottom(), a.top(), a.bottom())
+  rational.same_ratio(a.top(), a.bottom(), b.top(), b.bottom())
+}
+
 pub fn Fraction.add(self, other: Fraction) -> Fraction {
   claim result.value() == @value().plus(other.value())
 

@@ -9,6 +9,7 @@ pub spec fn ratio(top: Int, bottom: Int) -> Rational {
 
   decreases bottom
   claim result.top >= 0 and result.bottom > 0
+  claim if result.top == 0 { result.bottom == 1 }
   claim if top >= 0 and bottom > 0 { result.top * bottom == top * result.bottom }
 
   if top < 0 or bottom <= 0 { return Rational { top: 0, bottom: 1 } }
@@ -111,4 +112,47 @@ pub proof fn difference_of_ratios(a: Int, b: Int, c: Int, d: Int) {
 proof fn scaling_keeps_order(a: Int, b: Int, scale: Int) {
   require scale > 0
   claim (a * scale < b * scale) == (a < b)
+}
+
+pub proof fn order_is_transitive(a: Rational, b: Rational, c: Rational) {
+  require a.bottom > 0, b.bottom > 0, c.bottom > 0
+  claim if a.is_below(b) and b.is_below(c) { a.is_below(c) }
+
+  scaling_keeps_order(a.top * b.bottom, b.top * a.bottom, c.bottom)
+  scaling_keeps_order(b.top * c.bottom, c.top * b.bottom, a.bottom)
+  scaling_keeps_order(a.top * c.bottom, c.top * a.bottom, b.bottom)
+}
+
+// If 1 + threshold is load / other, then load / (1 + gain) < other just when gain > threshold.
+pub proof fn speed_needed(load: Rational, other: Rational, threshold: Rational, gain: Rational) {
+  require load.top >= 0, load.bottom > 0, other.top > 0, other.bottom > 0
+  require threshold.top >= 0, threshold.bottom > 0, gain.top >= 0, gain.bottom > 0
+  require whole(1).plus(threshold) == load.over(other)
+  claim load.over(whole(1).plus(gain)).is_below(other) == threshold.is_below(gain)
+
+  speed = whole(1).plus(gain)
+  prove speed == ratio(gain.bottom + gain.top, gain.bottom)
+  prove speed.top > 0
+  prove load.over(speed) == ratio(load.top * speed.bottom, load.bottom * speed.top)
+  ratio_below(load.top * speed.bottom, load.bottom * speed.top, other)
+  prove load.over(other) == ratio(load.top * other.bottom, load.bottom * other.top)
+  ratio_below(load.top * other.bottom, load.bottom * other.top, speed)
+  prove load.over(speed).is_below(other) == load.over(other).is_below(speed)
+  prove whole(1).plus(threshold) == ratio(threshold.bottom + threshold.top, threshold.bottom)
+  order_of_ratios(
+    threshold.bottom + threshold.top,
+    threshold.bottom,
+    gain.bottom + gain.top,
+    gain.bottom,
+  )
+}
+
+proof fn ratio_below(a: Int, b: Int, other: Rational) {
+  require a >= 0, b > 0
+  claim ratio(a, b).is_below(other) == (a * other.bottom < other.top * b)
+
+  x = ratio(a, b)
+  prove (x.top * other.bottom) * b == (a * other.bottom) * x.bottom
+  scaling_keeps_order(x.top * other.bottom, other.top * x.bottom, b)
+  scaling_keeps_order(a * other.bottom, other.top * b, x.bottom)
 }

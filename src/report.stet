@@ -43,8 +43,8 @@ pub fn describe_refusal(work: Workload, refusal: Refusal, available: Size) -> Te
 
 // Compares the line as it is with the line after `changes`, such as "mill 20% faster".
 pub fn describe_change(changes: [Text], today: Workload, faster: Workload) -> Text {
-  before = busiest_of(today.machines())
-  after = busiest_of(faster.machines())
+  before = workload.bottlenecks(today.machines())
+  after = workload.bottlenecks(faster.machines())
   effect = if before.is_empty() {
     "there's still no bottleneck"
   } else if before.map(machine => machine.name) == after.map(machine => machine.name) {
@@ -124,7 +124,7 @@ fn visit_table(work: Workload) -> Text {
 }
 
 fn describe_bottleneck(machines: [Machine]) -> Text {
-  busiest = busiest_of(machines)
+  busiest = workload.bottlenecks(machines)
   if busiest.is_empty() {
     return "There's no bottleneck, since no part visits a machine.\n"
   }
@@ -137,11 +137,6 @@ fn describe_bottleneck(machines: [Machine]) -> Text {
   gain = shift.gain.mul(Fraction(100)).to_fixed(1, :up)
   sped_up = if busiest.size == 1 { "{busiest[0].name} runs" } else { "each of those runs" }
   "{today}If {sped_up} more than {gain}% faster, it moves to {with_load(shift.to)}.\n"
-}
-
-// An idle machine holds nothing up, even if it's the only one.
-fn busiest_of(machines: [Machine]) -> List<Machine> {
-  workload.bottlenecks(machines.filter(machine => not machine.load.is_zero()))
 }
 
 // Names one machine, or several that have the same load.

@@ -255,27 +255,112 @@ spec fn Machine.is_busier_than(self, other: Machine) -> Bool {
   other.load.value().is_below(@load.value())
 }
 
+// An idle machine holds nothing up, even if it's the only one.
+pub spec fn Machine.is_bottleneck(self, machines: [Machine]) -> Bool {
+  machines.has(self)
+    and @load.value() != whole(0)
+    and every other in machines { not other.is_busier_than(self) }
+}
+
 // Returns the machine with the highest load, or all of them if there's a tie.
 pub fn bottlenecks(machines: [Machine]) -> List<Machine> {
-  claim every machine in machines {
-    result.has(machine) == every other in machines { not other.is_busier_than(machine) }
-  }
-
+  claim every machine in machines { result.has(machine) == machine.is_bottleneck(machines) }
   claim every machine in result { machines.has(machine) }
 
-  machines.filter(machine => machines.all(other => not machine.load.is_below(other.load)))
+  // A line that has any work has a bottleneck.
+  claim result.is_empty() == every machine in machines { machine.load.value() == whole(0) }
+
+  proof one_is_busiest(machines)
+  machines.filter(machine => {
+    not machine.load.is_zero() and machines.all(other => not machine.load.is_below(other.load))
+  })
 }
 
 // Once the bottlenecks are faster by more than `gain`, the machines in `to` take their place.
 pub data Shift { gain: Fraction, to: List<Machine> }
 
+pub spec fn without_bottlenecks(machines: [Machine]) -> [Machine] {
+  machines.filter(machine => not machine.is_bottleneck(machines))
+}
+
 // Returns none if the bottlenecks are the only machines that have any work.
 pub fn next_shift(machines: [Machine]) -> Shift? {
+  spec rest = without_bottlenecks(machines)
+  claim (result is none) == every machine in rest { machine.load.value() == whole(0) }
+  claim if result is some(shift) {
+    (every machine in shift.to { machine.is_bottleneck(rest) }) and every machine in rest {
+      if machine.is_bottleneck(rest) { shift.to.has(machine) }
+    }
+  }
+
+  // Any greater speed-up takes a bottleneck below the machines in `to`, and no other does.
+  claim if result is some(shift) {
+    every first in machines {
+      every next in shift.to {
+        if first.is_bottleneck(machines) { drops_below_after(shift.gain, first.load, next.load) }
+      }
+    }
+  }
+
   busiest = bottlenecks(machines)
-  others = machines.filter(machine => not busiest.has(machine) and not machine.load.is_zero())
+  others = machines.filter(machine => not busiest.has(machine))
+  prove others == rest
   to = bottlenecks(others)
   next = try to.first()
   gain = busiest[0].load.div(next.load).checked_sub(Fraction(1))
     else panic("a bottleneck has the highest load")
+  proof gain_is_threshold(gain, busiest[0].load, next.load)
+  prove every first in machines {
+    if first.is_bottleneck(machines) { first.load.value() == busiest[0].load.value() }
+  } by {
+    fraction.tie_is_equal(first.load, busiest[0].load)
+  }
+
+  prove every tied in to { tied.load.value() == next.load.value() } by {
+    fraction.tie_is_equal(tied.load, next.load)
+  }
+
   Shift { gain, to }
+}
+
+spec fn drops_below_after(threshold: Fraction, load: Fraction, other: Fraction) -> Bool {
+  every gain: Fraction {
+    load.value().over(whole(1).plus(gain.value())).is_below(other.value())
+      == threshold.value().is_below(gain.value())
+  }
+}
+
+proof fn gain_is_threshold(threshold: Fraction, load: Fraction, other: Fraction) {
+  require other.value() != whole(0)
+  require whole(1).plus(threshold.value()) == load.value().over(other.value())
+  claim drops_below_after(threshold, load, other)
+
+  prove every gain: Fraction {
+    load.value().over(whole(1).plus(gain.value())).is_below(other.value())
+      == threshold.value().is_below(gain.value())
+  } by {
+    rational.speed_needed(load.value(), other.value(), threshold.value(), gain.value())
+  }
+}
+
+proof fn one_is_busiest(machines: [Machine]) {
+  claim machines.size == 0 or any machine in machines {
+    every other in machines { not other.is_busier_than(machine) }
+  }
+
+  if machines.size > 1 {
+    earlier = machines[..machines.size - 1]
+    last = machines[machines.size - 1]
+    one_is_busiest(earlier)
+    if earlier.first_where(machine => every other in earlier { not other.is_busier_than(machine) })
+        is some(busiest) {
+      if last.is_busier_than(busiest) {
+        prove every other in machines { not other.is_busier_than(last) } by {
+          rational.order_is_transitive(busiest.load.value(), last.load.value(), other.load.value())
+        }
+      } else {
+        prove every other in machines { not other.is_busier_than(busiest) }
+      }
+    }
+  }
 }
