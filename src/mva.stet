@@ -8,6 +8,7 @@
 // otherwise Reiser's approximation (1979). Counting the pallets in the queue instead would be
 // simpler, but it lets a short step overtake a long one, and promises output that never comes.
 import math
+import ./mixes { first_mix, is_mix_of, next_mix }
 
 // What one product asks of the line at its target. Each list has an item for each machine.
 pub data Loads {
@@ -54,8 +55,7 @@ pub fn Analysis.add_pallet(edit self) -> Outcome {
   claim result.counts.size == @products.size and is_mix_of(result.counts, @pallets)
 
   @pallets += 1
-  var counts = List.filled(@products.size, 0), outputs = List.filled(@products.size, 0.0)
-  counts[0] = @pallets
+  var counts = first_mix(@products.size, @pallets), outputs = List.filled(@products.size, 0.0)
   var best = Outcome { counts, outputs, queues: [], score: -1 }
   var backlogs = List<F64>()
 
@@ -136,23 +136,4 @@ fn Analysis.outcome(self, counts: [Int], outputs: [F64], read_at: [Int]) -> Outc
 pub fn score_of(outputs: [F64]) -> Int {
   lowest = outputs.min() else panic("there's at least one product")
   (lowest * F64(on_target)).round().to_int_clamped()
-}
-
-pub spec fn is_mix_of(counts: [Int], total: Int) -> Bool {
-  counts.sum() == total and every count in counts { count >= 0 }
-}
-
-// Steps through the mixes that have the same total, in falling dictionary order: [2, 0, 0],
-// [1, 1, 0], [1, 0, 1], [0, 2, 0] and so on. Returns false at the last one.
-fn next_mix(edit counts: [Int]) -> Bool {
-  require counts.size > 0
-  claim if is_mix_of(old counts, (old counts).sum()) { is_mix_of(counts, (old counts).sum()) }
-
-  last = counts.size - 1
-  giver = counts[..last].find_last_where(count => count > 0) else return false
-  moved = counts[last] + 1
-  counts[last] = 0
-  counts[giver] -= 1
-  counts[giver + 1] += moved
-  true
 }

@@ -11,15 +11,6 @@ fn loads_of(loads: [F64], hours: [F64], delay: F64) -> Loads {
   }
 }
 
-test "the mixes come in falling dictionary order, each once" {
-  (total, products) = (each(0..5), each(1..5))
-  var counts = List.filled(products, 0)
-  counts[0] = total
-  var seen: List<List<Int>> = [counts]
-  while next_mix(edit counts) { seen.push(counts) }
-  expect seen == oracle.mixes_of(total, products).sorted().reversed()
-}
-
 test "a balanced line follows the textbook formula, however many pallets it has" {
   var analysis = Analysis([loads_of([0.5, 0.5, 0.5], [0.1, 0.1, 0.1], 0.0)])
   for n in 1..=2000 {
