@@ -5,6 +5,11 @@ pub spec fn is_mix_of(counts: [Int], total: Int) -> Bool {
   counts.sum() == total and every count in counts { count >= 0 }
 }
 
+pub spec fn one_fewer(counts: [Int], product: Int) -> [Int] {
+  if not 0 <= product < counts.size { return counts }
+  counts.with_item_at(product, counts[product] - 1)
+}
+
 // Falling dictionary order: [2, 0, 0], [1, 1, 0], [1, 0, 1], [0, 2, 0] and so on.
 pub spec fn comes_before(a: [Int], b: [Int]) -> Bool {
   opaque

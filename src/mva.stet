@@ -7,8 +7,11 @@
 // work that it holds. That's exact if all of the steps at a machine take equally long, and is
 // otherwise Reiser's approximation (1979). Counting the pallets in the queue instead would be
 // simpler, but it lets a short step overtake a long one, and promises output that never comes.
+part lemmas/mva
+
 import math
-import ./mixes { first_mix, is_mix_of, next_mix }
+import ./mixes { comes_before, first_mix, is_mix_of, next_mix, one_fewer }
+import ./textbook { billionths }
 
 // What one product asks of the line at its target. Each list has an item for each machine.
 pub data Loads {
@@ -16,7 +19,7 @@ pub data Loads {
   arrivals: List<F64>,  // pallets an hour
   loads: List<F64>,
   in_hand: List<F64>,  // as in workload.StationLoad
-}
+} where arrivals.size == loads.size and in_hand.size == loads.size
 
 // How a mix of pallets performs.
 pub data Outcome {
@@ -30,75 +33,174 @@ pub data Outcome {
 // between two mixes. Round numbers often make one.
 pub const on_target = 1_000_000_000
 
+// Whether these are the figures that the plain recursion gives for this mix.
+pub spec fn Outcome.is_analysis_of(self, products: [Loads]) -> Bool {
+  @outputs.size == products.size
+    and (every at, output in @outputs { identical(output, textbook.output(products, @counts, at)) })
+    and (every output in @outputs { @score <= billionths(output) })
+    and any output in @outputs { @score == billionths(output) }
+}
+
 pub type Analysis {
   pub readonly products: List<Loads>,
   pub readonly pallets: Size,
   machine_count: Size,
-  // The backlog at each machine, for each mix of `pallets` in the order that `next_mix` gives.
-  backlogs: List<F64>,
+  rows: ProofOnly<List<List<Int>>>,  // each mix of `pallets`, in the order that `next_mix` gives
+  backlogs: List<F64>,  // a row for each of those mixes, with its backlog at each machine
 }
-  claim @products.size > 0
+  claim @products.size > 0 and every product in @products { product.loads.size == @machine_count }
+  claim mixes.lists_all(@rows, @products.size, @pallets)
+  claim is_table(@backlogs, @products, @rows)
 
 // Starts with an empty line.
 pub fn Analysis.new(take products: List<Loads>) -> Analysis {
   require products.size > 0
-  claim result.pallets == 0 and result.products.size == (old products).size
+  require every product in products { product.loads.size == products[0].loads.size }
+  claim result.pallets == 0 and identical(result.products, old products)
 
   machine_count = products[0].loads.size
-  Analysis { products, pallets: 0, machine_count, backlogs: List.filled(machine_count, 0.0) }
+  spec empty = first_mix(products.size, 0)
+  backlogs = List.filled(machine_count, 0.0)
+  proof mixes.only_one_is_empty(empty)
+  proof row_added([], products, [], empty)
+  prove identical(backlogs, textbook.backlogs(products, empty, products.size))
+  Analysis { products, pallets: 0, machine_count, rows: proof_only([empty]), backlogs }
 }
 
 // Analyzes every mix that has one more pallet in total, and returns the one with the best score.
 // In a tie, the earlier products get the pallets.
 pub fn Analysis.add_pallet(edit self) -> Outcome {
-  claim @pallets == old @pallets + 1 and @products.size == (old @products).size
+  claim @pallets == old @pallets + 1 and identical(@products, old @products)
   claim result.counts.size == @products.size and is_mix_of(result.counts, @pallets)
+  claim if result.score >= 0 { result.is_analysis_of(@products) }
 
-  @pallets += 1
-  var counts = first_mix(@products.size, @pallets), outputs = List.filled(@products.size, 0.0)
+  // No mix of this total does better for its worst-off product.
+  claim every mix: List<Int> {
+    if mix.size == @products.size and is_mix_of(mix, @pallets) {
+      textbook.scores_at_most(@products, mix, max(result.score, 0))
+    }
+  }
+
+  total = @pallets + 1
+  var counts = first_mix(@products.size, total), outputs = List.filled(@products.size, 0.0)
   var best = Outcome { counts, outputs, queues: [], score: -1 }
   var backlogs = List<F64>()
+  spec var seen = List<List<Int>>()
 
   // Taking a pallet from one product keeps the mixes in order, so the smaller mixes that each
-  // product needs are simply the previous ones, read from start to end.
+  // product needs are simply the previous rows, read from start to end.
   var read_at = List.filled(@products.size, 0)
-  loop {
-    invariant counts.size == @products.size and is_mix_of(counts, @pallets)
+  prove every product in 0..@products.size { mixes.is_cursor(@rows, product, 0, counts) } by {
+    mixes.cursor_starts(@rows, product, counts, total)
+  }
 
-    start = backlogs.size
-    backlogs.grow_by(@machine_count, 0.0)
-    for product, loads in @products {
-      outputs[product] = 0.0
-      if counts[product] == 0 { continue }
-      found = @backlogs[read_at[product]..][..@machine_count]
-      outputs[product] = circulate(loads, counts[product], found, edit backlogs[start..])
+  loop {
+    invariant counts.size == @products.size and is_mix_of(counts, total)
+    invariant outputs.size == @products.size and read_at.size == @products.size
+    invariant best.counts.size == @products.size and is_mix_of(best.counts, total)
+    invariant best.score >= -1 and if best.score >= 0 { best.is_analysis_of(@products) }
+    invariant mixes.lists_before(seen, counts, total) and is_table(backlogs, @products, seen)
+    invariant every mix in seen { textbook.scores_at_most(@products, mix, max(best.score, 0)) }
+    invariant every product in 0..@products.size {
+      mixes.is_cursor(@rows, product, read_at[product], counts)
     }
 
+    prove @finds_smaller_mixes(counts, read_at) by { rows_are_found(self, counts, read_at) }
+    spec earlier = backlogs
+    start = backlogs.size
+    backlogs.grow_by(@machine_count, 0.0)
+    @estimate(counts, read_at, edit outputs, edit backlogs[start..])
+    prove identical(backlogs, earlier + textbook.backlogs(@products, counts, @products.size))
+    proof row_added(earlier, @products, seen, counts)
+
     // An outcome never scores higher than these outputs, so most mixes don't need one.
-    if score_of(outputs) > best.score {
+    ceiling = score_of(outputs)
+    proof cutting_back_never_helps(@products, counts, outputs, ceiling)
+    if ceiling > best.score {
       outcome = @outcome(counts, outputs, read_at)
+      prove textbook.scores_at_most(@products, counts, outcome.score)
       if outcome.score > best.score { best = outcome }
     }
 
-    for product, count in counts {
-      if count > 0 { read_at[product] += @machine_count }
+    prove textbook.scores_at_most(@products, counts, max(best.score, 0))
+    spec current = counts
+    spec was_at = read_at
+    advance(edit read_at, counts)
+    has_next = next_mix(edit counts)
+    proof mixes.listing_grows(seen, current, counts, has_next, total)
+    spec seen = seen + [current]
+    if not has_next { break }
+    prove every product in 0..@products.size {
+      mixes.is_cursor(@rows, product, read_at[product], counts)
+    } by {
+      mixes.cursor_moves(@rows, product, was_at[product], current, counts, total)
     }
-
-    if not next_mix(edit counts) { break }
   }
 
+  @pallets = total
+  @rows = proof_only(seen)
   @backlogs = backlogs
   best
+}
+
+inline fn advance(edit read_at: [Int], counts: [Int]) {
+  require read_at.size == counts.size
+  claim every at, count in counts {
+    read_at[at] == (old read_at)[at] + if count > 0 { 1 } else { 0 }
+  }
+
+  for product, count in counts {
+    if count > 0 { read_at[product] += 1 }
+  }
+}
+
+inline fn Analysis.row(self, at: Int) -> [F64] {
+  claim identical(result, row_of(@backlogs, at, @machine_count))
+
+  @backlogs[at * @machine_count..][..@machine_count]
+}
+
+// Works out each product's output for a mix, and adds up its backlogs, which start at 0.
+inline fn Analysis.estimate(
+  self,
+  counts: [Int],
+  read_at: [Int],
+  edit outputs: [F64],
+  edit backlogs: [F64],
+) {
+  proved require @finds_smaller_mixes(counts, read_at) and outputs.size == counts.size
+  proved require backlogs.size == @machine_count
+    and every hours in backlogs { identical(hours, 0.0) }
+  claim are_estimates(outputs, @products, counts)
+  claim identical(backlogs, textbook.backlogs(@products, counts, @products.size))
+
+  for product, loads in @products {
+    invariant identical(backlogs, textbook.backlogs(@products, counts, product))
+    invariant every done in 0..product {
+      identical(outputs[done], textbook.estimate(@products, counts, done))
+    }
+
+    proof one_more_product(@products, counts, product)
+    outputs[product] = 0.0
+    if counts[product] == 0 { continue }
+    outputs[product] = circulate(loads, counts[product], @row(read_at[product]), edit backlogs)
+  }
 }
 
 // Returns the output of a product's pallets, given the backlogs that one finds when it arrives, and
 // adds their work to `backlogs`. Both steps are Little's law.
 fn circulate(product: Loads, pallets: Int, found: [F64], edit backlogs: [F64]) -> F64 {
   require backlogs.size == found.size
-  require product.loads.size == found.size, product.in_hand.size == found.size
+  require product.loads.size == found.size, pallets > 0
+  claim identical(result, textbook.output_given(product, pallets, found))
+  claim identical(backlogs, textbook.with_product(old backlogs, product, pallets, found))
 
   output = F64(pallets) / (product.in_process + math.dot(product.arrivals, found))
+  spec wanted = textbook.with_product(backlogs, product, pallets, found)
   for at, wait in found {
+    invariant every done in 0..at { identical(backlogs[done], wanted[done]) }
+    invariant every left in at..found.size { identical(backlogs[left], (old backlogs)[left]) }
+
     backlogs[at] += output * (product.in_hand[at] + product.loads[at] * wait)
   }
 
@@ -106,34 +208,72 @@ fn circulate(product: Loads, pallets: Int, found: [F64], edit backlogs: [F64]) -
 }
 
 fn Analysis.outcome(self, counts: [Int], outputs: [F64], read_at: [Int]) -> Outcome {
-  claim result.counts == counts
+  proved require counts.size == @products.size and are_estimates(outputs, @products, counts)
+  claim result.counts == counts and result.is_analysis_of(@products)
 
-  var queues = List.filled(@machine_count, 0.0), busy = List.filled(@machine_count, 0.0)
+  var queues = List.filled(@machine_count, 0.0)
   for index, product in @products {
     if counts[index] == 0 { continue }
-    for at, wait in @backlogs[read_at[index]..][..@machine_count] {
+    for at, wait in @row(read_at[index]) {
       queues[at] += outputs[index] * (product.loads[at] + product.arrivals[at] * wait)
-      busy[at] += outputs[index] * product.loads[at]
     }
   }
 
-  // The approximation can keep a machine busy for more than all of the time. No machine does that,
-  // so the products that visit it are slowed until it fits.
-  var possible = copy outputs
+  possible = @cut_back(counts, outputs)
+  Outcome { counts, score: score_of(possible), outputs: possible, queues }
+}
+
+// The approximation can keep a machine busy for more than all of the time. No machine does that,
+// so the products that visit it are slowed until it fits.
+fn Analysis.cut_back(self, counts: [Int], outputs: [F64]) -> List<F64> {
+  proved require counts.size == @products.size and are_estimates(outputs, @products, counts)
+  claim result.size == @products.size
+  claim every at, output in result { identical(output, textbook.output(@products, counts, at)) }
+
+  busy = List.filled_by(@machine_count, machine => @busy_share(counts, outputs, machine))
+  var possible = List<F64>()
   for index, product in @products {
+    invariant possible.size == index
+    invariant every at, output in possible {
+      identical(output, textbook.output(@products, counts, at))
+    }
+
     var excess = 1.0
     for at, load in product.loads {
+      invariant identical(excess, textbook.excess(@products, counts, product.loads, at))
+
       if load > 0.0 { excess = max(excess, busy[at]) }
     }
 
-    possible[index] /= excess
+    possible.push(outputs[index] / excess)
   }
 
-  Outcome { counts, score: score_of(possible), outputs: possible, queues }
+  possible
+}
+
+fn Analysis.busy_share(self, counts: [Int], outputs: [F64], machine: Size) -> F64 {
+  proved require counts.size == @products.size and are_estimates(outputs, @products, counts)
+  claim identical(result, textbook.busy(@products, counts, machine, @products.size))
+
+  var share = 0.0
+  for index, product in @products {
+    invariant identical(share, textbook.busy(@products, counts, machine, index))
+
+    if counts[index] != 0 { share += outputs[index] * product.loads[machine] }
+  }
+
+  share
 }
 
 // The score stops growing at billions of times the target, where there's nothing left to choose.
 pub fn score_of(outputs: [F64]) -> Int {
+  claim every output in outputs { result <= billionths(output) }
+  claim any output in outputs { result == billionths(output) }
+
   lowest = outputs.min() else panic("there's at least one product")
+  prove every output in outputs { billionths(lowest) <= billionths(output) } by {
+    rounding_keeps_order(lowest, output)
+  }
+
   (lowest * F64(on_target)).round().to_int_clamped()
 }

@@ -1,0 +1,123 @@
+// Why the table of backlogs gives what the plain recursion does.
+part of mva
+
+spec fn row_of(backlogs: [F64], at: Int, width: Int) -> [F64] {
+  if at < 0 or width < 0 or at * width + width > backlogs.size { return [] }
+  backlogs[at * width..at * width + width]
+}
+
+spec fn is_table(backlogs: [F64], products: [Loads], rows: [List<Int>]) -> Bool {
+  opaque
+
+  width = textbook.machine_count(products)
+  backlogs.size == rows.size * width and every at, mix in rows {
+    identical(row_of(backlogs, at, width), textbook.backlogs(products, mix, products.size))
+  }
+}
+
+spec fn are_estimates(outputs: [F64], products: [Loads], counts: [Int]) -> Bool {
+  outputs.size == products.size
+    and every at, output in outputs { identical(output, textbook.estimate(products, counts, at)) }
+}
+
+// Whether each product's row is for this mix with one of that product's pallets left out.
+spec fn Analysis.finds_smaller_mixes(self, counts: [Int], read_at: [Int]) -> Bool {
+  counts.size == @products.size
+    and read_at.size == counts.size
+    and is_mix_of(counts, @pallets + 1)
+    and every product, count in counts {
+      if count > 0 {
+        identical(
+          row_of(@backlogs, read_at[product], @machine_count),
+          textbook.backlogs(@products, one_fewer(counts, product), @products.size),
+        )
+      }
+    }
+}
+
+proof fn rows_are_found(analysis: Analysis, counts: [Int], read_at: [Int]) {
+  require counts.size == analysis.products.size, read_at.size == counts.size
+  require is_mix_of(counts, analysis.pallets + 1)
+  require every product in 0..counts.size {
+    mixes.is_cursor(analysis.rows, product, read_at[product], counts)
+  }
+
+  claim analysis.finds_smaller_mixes(counts, read_at)
+
+  prove every product, count in counts {
+    if count > 0 {
+      0 <= read_at[product] < analysis.rows.size
+        and analysis.rows[read_at[product]] == one_fewer(counts, product)
+    }
+  } by {
+    mixes.cursor_finds(analysis.rows, product, read_at[product], counts, analysis.pallets + 1)
+  }
+}
+
+proof fn row_added(backlogs: [F64], products: [Loads], rows: [List<Int>], mix: List<Int>) {
+  require is_table(backlogs, products, rows)
+  claim is_table(backlogs + textbook.backlogs(products, mix, products.size), products, rows + [mix])
+
+  width = textbook.machine_count(products)
+  row = textbook.backlogs(products, mix, products.size)
+  prove backlogs.size == rows.size * width
+  prove every at in 0..rows.size {
+    identical(row_of(backlogs + row, at, width), row_of(backlogs, at, width))
+  } by {
+    prove at * width + width <= rows.size * width
+  }
+
+  prove identical(row_of(backlogs + row, rows.size, width), row)
+}
+
+proof fn one_more_product(products: [Loads], counts: [Int], index: Int) {
+  require 0 <= index < products.size, counts.size == products.size, counts.sum() > 0
+
+  spec others = textbook.backlogs(products, counts, index)
+  spec found = textbook.backlogs(products, one_fewer(counts, index), products.size)
+  claim identical(
+    textbook.backlogs(products, counts, index + 1),
+    if counts[index] == 0 {
+      others
+    } else {
+      textbook.with_product(others, products[index], counts[index], found)
+    },
+  )
+  claim identical(
+    textbook.estimate(products, counts, index),
+    textbook.output_given(products[index], counts[index], found),
+  )
+}
+
+proof fn cutting_back_never_helps(products: [Loads], counts: [Int], estimates: [F64], score: Int) {
+  require are_estimates(estimates, products, counts)
+  require any estimate in estimates { score == billionths(estimate) }
+  claim textbook.scores_at_most(products, counts, max(score, 0))
+
+  if estimates.find_where(estimate => score == billionths(estimate)) is some(at) {
+    loads = products[at].loads
+    dividing_never_helps(estimates[at], textbook.excess(products, counts, loads, loads.size))
+    prove billionths(textbook.output(products, counts, at)) <= max(score, 0)
+  }
+}
+
+proof fn dividing_never_helps(share: F64, excess: F64) {
+  require not excess < 1.0
+  claim billionths(share / excess) <= max(billionths(share), 0)
+
+  if share / excess > 0.0 { rounding_keeps_order(share / excess, share) }
+}
+
+proof fn rounding_keeps_order(low: F64, high: F64) {
+  require low <= high or low != low
+  claim billionths(low) <= billionths(high)
+
+  if low == low {
+    a = low * 1e9
+    b = high * 1e9
+    prove a <= b
+    prove if a <= -1e19 { a.round() <= -1e19 }
+    prove if b >= 1e19 { b.round() >= 1e19 }
+    prove if -1e19 <= a and b <= 1e19 { a.round() <= b.round() }
+  }
+}
