@@ -41,6 +41,15 @@ pub spec fn Outcome.is_analysis_of(self, products: [Loads]) -> Bool {
     and any output in @outputs { @score == billionths(output) }
 }
 
+// Whether no mix of this total does better than `score` for its worst-off product.
+pub spec fn none_beats(products: [Loads], total: Int, score: Int) -> Bool {
+  every mix: List<Int> {
+    if mix.size == products.size and is_mix_of(mix, total) {
+      textbook.scores_at_most(products, mix, score)
+    }
+  }
+}
+
 pub type Analysis {
   pub readonly products: List<Loads>,
   pub readonly pallets: Size,
@@ -73,13 +82,7 @@ pub fn Analysis.add_pallet(edit self) -> Outcome {
   claim @pallets == old @pallets + 1 and identical(@products, old @products)
   claim result.counts.size == @products.size and is_mix_of(result.counts, @pallets)
   claim if result.score >= 0 { result.is_analysis_of(@products) }
-
-  // No mix of this total does better for its worst-off product.
-  claim every mix: List<Int> {
-    if mix.size == @products.size and is_mix_of(mix, @pallets) {
-      textbook.scores_at_most(@products, mix, max(result.score, 0))
-    }
-  }
+  claim none_beats(@products, @pallets, max(result.score, 0))
 
   total = @pallets + 1
   var counts = first_mix(@products.size, total), outputs = List.filled(@products.size, 0.0)

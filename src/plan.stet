@@ -1,5 +1,9 @@
 // Finds the smallest mix of pallets that meets every target, or says why there's none.
+part lemmas/plan
+
 import ./fraction { Fraction }
+import ./mixes { is_mix_of }
+import ./textbook
 import ./mva { Analysis, Loads, Outcome }
 import ./workload { Machine, Workload }
 
@@ -7,6 +11,15 @@ pub type Refusal =
   | overloaded(List<Machine>)      // No number of pallets would do.
   | needs_at_least(Fraction)       // There are too few pallets, even if none ever had to wait.
   | falls_short(closest: Outcome)  // There are too few pallets, once they queue.
+
+// Whether every mix of up to `pallets` leaves some product below its target, by the analysis.
+pub spec fn none_will_do(products: [Loads], pallets: Int) -> Bool {
+  every mix: List<Int> {
+    if mix.size == products.size and is_mix_of(mix, mix.sum()) and mix.sum() <= pallets {
+      textbook.scores_at_most(products, mix, mva.on_target - 1)
+    }
+  }
+}
 
 // Tries every mix of each total in turn. A greedy search would be quicker, but it can't rule out
 // a smaller mix, since a pallet for one product can raise or lower the output of another.
@@ -32,11 +45,21 @@ pub fn smallest_mix(work: Workload, available: Size, ruled_out: fn(Int)) -> Outc
     result.counts.size == work.products.size and result.counts.sum() <= available
   }
 
+  // Every product gets a pallet, and meets its target to the nearest billionth.
   claim if succeeds {
-    every count in result.counts { count >= 0 }
+    (every count in result.counts { count >= 1 })
+      and result.is_analysis_of(float_loads(work))
+      and result.score >= mva.on_target
+      and every output in result.outputs { output >= 0.999_999_999 }
   }
 
-  claim if succeeds { result.score >= mva.on_target }
+  // No mix with fewer pallets would have done, and none with as many does better.
+  claim if succeeds { none_will_do(float_loads(work), result.counts.sum() - 1) }
+  claim if succeeds {
+    mva.none_beats(float_loads(work), result.counts.sum(), result.score)
+  }
+
+  claim if fails Refusal.falls_short(_) { none_will_do(float_loads(work), available) }
 
   full = workload.overloaded(work.machines())
   if not full.is_empty() { fail Refusal.overloaded(full) }
@@ -45,11 +68,19 @@ pub fn smallest_mix(work: Workload, available: Size, ruled_out: fn(Int)) -> Outc
     fraction.sum(List.filled_by(work.products.size, at => fewest_for(work.pallets_in_process(at))))
   if Fraction(available).is_below(fewest) { fail Refusal.needs_at_least(fewest) }
 
-  var analysis = Analysis(List.filled_by(work.products.size, at => float_loads(work, at)))
+  var analysis = Analysis(float_loads(work))
+  spec loads = analysis.products
   var closest: Outcome? = none
+  proof empty_line_falls_short(loads)
   while analysis.pallets < available {
+    invariant identical(analysis.products, loads) and none_will_do(loads, analysis.pallets)
+
     best = analysis.add_pallet()
-    if best.score >= mva.on_target { return best }
+    if best.score >= mva.on_target {
+      proof meets_every_target(loads, best)
+      return best
+    }
+
     if best.score > (closest?.score else -1) { closest = best }
     ruled_out(analysis.pallets)
   }
@@ -65,7 +96,13 @@ fn fewest_for(in_process: Fraction) -> Fraction {
   if whole.is_below(nearly_all) { in_process.ceil() } else { whole }
 }
 
-fn float_loads(work: Workload, product: Size) -> Loads {
+fn float_loads(work: Workload) -> List<Loads> {
+  claim result.size == work.products.size
+
+  List.filled_by(work.products.size, product => loads_of(work, product))
+}
+
+fn loads_of(work: Workload, product: Size) -> Loads {
   machines = work.stations.filter(station => station.kind == :machine)
   starts = work.products[product].starts
   Loads {
