@@ -134,9 +134,15 @@ fn Fraction.units(self, places: Size, rounding: Round) -> big.Integer {
   scaled.div_rounded(@denominator.to_integer(), rounding) else panic("a denominator isn't 0")
 }
 
-pub fn Fraction.floor(self) -> Fraction { reduced(@units(0, :down).magnitude, Nat.from_u64(1)) }
+pub fn Fraction.floor(self) -> Fraction {
+  claim result.value().bottom == 1
+  claim not @value().is_below(result.value()) and @value().is_below(whole(result.value().top + 1))
 
-pub fn Fraction.ceil(self) -> Fraction { reduced(@units(0, :up).magnitude, Nat.from_u64(1)) }
+  division = @numerator.div_rem(@denominator) else panic("a denominator isn't 0")
+  proof rational.order_of_ratios(@top(), @bottom(), division.quotient.value(), 1)
+  proof rational.order_of_ratios(@top(), @bottom(), division.quotient.value() + 1, 1)
+  reduced(division.quotient, Nat.from_u64(1))
+}
 
 pub fn Fraction.to_fixed(self, places: Size, rounding: Round = :half_up) -> Text {
   digits = @units(places, rounding).decimal().pad_start(places + 1, '0')

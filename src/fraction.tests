@@ -8,7 +8,6 @@ test "arithmetic agrees with the school rules" (a: Top, b: Bottom, c: Top, d: Bo
   expect x.mul(y) == Fraction(a * c, b * d)
   expect x.is_below(y) == (a * d < c * b)
   expect x.floor() == Fraction(a / b)
-  expect x.ceil() == Fraction(a.ceil_div(b))
   expect x.to_float() == F64(a) / F64(b)
   if c > 0 { expect x.div(y) == Fraction(a * d, b * c) }
   if a * d >= c * b {

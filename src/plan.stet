@@ -3,6 +3,7 @@ part lemmas/plan
 
 import ./fraction { Fraction }
 import ./mixes { is_mix_of }
+import ./rational { Rational, ratio, whole }
 import ./textbook
 import ./mva { Analysis, Loads, Outcome }
 import ./workload { Machine, Workload }
@@ -61,12 +62,32 @@ pub fn smallest_mix(work: Workload, available: Size, ruled_out: fn(Int)) -> Outc
 
   claim if fails Refusal.falls_short(_) { none_will_do(float_loads(work), available) }
 
+  // Without a search, pallets are called too few only if every mix of them leaves some product with
+  // fewer than it has in process at its target.
+  claim if fails Refusal.needs_at_least(_) {
+    every mix: List<Int> {
+      if mix.size == work.products.size and mix.sum() <= available {
+        any at, count in mix { whole(count).is_below(work.in_process(at)) }
+      }
+    }
+  }
+
   full = workload.overloaded(work.machines())
   if not full.is_empty() { fail Refusal.overloaded(full) }
 
-  fewest =
-    fraction.sum(List.filled_by(work.products.size, at => fewest_for(work.pallets_in_process(at))))
-  if Fraction(available).is_below(fewest) { fail Refusal.needs_at_least(fewest) }
+  needed = List.filled_by(work.products.size, at => fewest_for(work.pallets_in_process(at)))
+  fewest = fraction.sum(needed)
+  if Fraction(available).is_below(fewest) {
+    prove every mix: List<Int> {
+      if mix.size == work.products.size and mix.sum() <= available {
+        any at, count in mix { whole(count).is_below(work.in_process(at)) }
+      }
+    } by {
+      one_is_short(work, fraction.values(needed), mix)
+    }
+
+    fail Refusal.needs_at_least(fewest)
+  }
 
   var analysis = Analysis(float_loads(work))
   spec loads = analysis.products
@@ -91,9 +112,21 @@ pub fn smallest_mix(work: Workload, available: Size, ruled_out: fn(Int)) -> Outc
 // The pallets that a product needs even if none ever waits. Outputs are compared to the nearest
 // billionth, so a hair over a whole number doesn't take another pallet here either.
 fn fewest_for(in_process: Fraction) -> Fraction {
-  whole = in_process.floor()
+  claim is_needed(result.value(), in_process.value())
+
+  below = in_process.floor()
   nearly_all = in_process.mul(Fraction(mva.on_target - 1, mva.on_target))
-  if whole.is_below(nearly_all) { in_process.ceil() } else { whole }
+  proof is_below_the_whole(
+    below.value(),
+    in_process.value(),
+    ratio(mva.on_target - 1, mva.on_target),
+  )
+  if below.is_below(nearly_all) { below.add(Fraction(1)) } else { below }
+}
+
+// Whether `pallets` is whole, and one fewer wouldn't cover the pallets in process.
+spec fn is_needed(pallets: Rational, in_process: Rational) -> Bool {
+  pallets.bottom == 1 and whole(pallets.top - 1).is_below(in_process)
 }
 
 fn float_loads(work: Workload) -> List<Loads> {

@@ -40,6 +40,8 @@ pub spec fn Rational.is_below(self, other: Rational) -> Bool {
 }
 
 pub spec fn total(numbers: [Rational]) -> Rational {
+  claim result.bottom > 0
+
   last = numbers.last() else return whole(0)
   total(numbers[..numbers.size - 1]).plus(last)
 }

@@ -154,10 +154,14 @@ fn usage_of(steps: [Step], starts: Fraction, visits: [Fraction], station: Size) 
   usage
 }
 
+pub spec fn Workload.in_process(self, product: Int) -> Rational {
+  rational.total(@stations.map(station => values(station.loads).get(product) else whole(0)))
+}
+
 // How many of a product's pallets are being worked on or carried, on average, at its target.
 pub fn Workload.pallets_in_process(self, product: Size) -> Fraction {
   require every station in @stations { product < station.loads.size }
-  claim result.value() == rational.total(@stations.map(station => station.loads[product].value()))
+  claim result.value() == @in_process(product)
 
   fraction.sum(@stations.map(station => station.loads[product]))
 }

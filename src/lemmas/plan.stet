@@ -38,3 +38,50 @@ proof fn rounds_to_target(share: F64) {
   require textbook.billionths(share) >= mva.on_target
   claim share >= 0.999_999_999
 }
+
+proof fn one_is_short(work: Workload, needed: [Rational], mix: [Int]) {
+  require mix.size == needed.size, whole(mix.sum()).is_below(rational.total(needed))
+  require every at, pallets in needed {
+    pallets.top >= 0 and is_needed(pallets, work.in_process(at))
+  }
+
+  claim any at, count in mix { whole(count).is_below(work.in_process(at)) }
+
+  wholes_add_up(needed, mix)
+  if range_list(0, mix.size).find_where(at => mix[at] < needed[at].top) is some(at) {
+    prove work.in_process(at).bottom > 0
+    prove whole(mix[at]).is_below(work.in_process(at))
+  }
+}
+
+proof fn wholes_add_up(numbers: [Rational], counts: [Int]) {
+  require counts.size == numbers.size,
+    every number in numbers { number.top >= 0 and number.bottom == 1 }
+  claim rational.total(numbers).bottom == 1 and rational.total(numbers).top >= 0
+  claim if every at, count in counts { count >= numbers[at].top } {
+    counts.sum() >= rational.total(numbers).top
+  }
+
+  if numbers.size > 0 {
+    wholes_add_up(numbers[..numbers.size - 1], counts[..counts.size - 1])
+  }
+}
+
+proof fn is_below_the_whole(number: Rational, amount: Rational, share: Rational) {
+  require number.bottom == 1,
+    amount.top >= 0,
+    amount.bottom > 0,
+    0 <= share.top <= share.bottom,
+    share.bottom > 0
+  claim if number.is_below(amount.times(share)) { number.is_below(amount) }
+
+  portion = amount.times(share)
+  prove portion == ratio(amount.top * share.top, amount.bottom * share.bottom)
+  if number.is_below(portion) {
+    prove portion.top * (amount.bottom * share.bottom) == amount.top * share.top * portion.bottom
+    prove number.top * portion.bottom * (amount.bottom * share.bottom)
+      < amount.top * share.top * portion.bottom
+    prove number.top * (amount.bottom * share.bottom) < amount.top * share.top
+    prove amount.top * share.top <= amount.top * share.bottom
+  }
+}
