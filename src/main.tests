@@ -241,12 +241,24 @@ fn expect_bottleneck(line: Line, report: Str) {
   expect machines_in(moved_to) == machines_where(line, load => load == next)
 }
 
+// Any two of the model's step times differ by more than 10%.
+fn expect_caution(line: Line, report: Str) {
+  visits = line.jobs.flat_map(job => job.visits)
+  uneven = List.filled_by(machine_count, at => at).filter(at => {
+    Set.of(visits.filter(visit => visit.station == at).map(visit => visit.seconds)).size > 1
+  })
+
+  (_, caution) = report.cut_text("Caution:")
+  expect machines_in(caution else "") == uneven
+}
+
 fn expect_right_answer(line: Line, result: CommandResult) {
   full = machines_where(line, load => load >= full_load)
   expect machines_in(result.stderr) == full
   if result.exit_code == 0 {
     expect_best_plan(line, result.stdout)
     expect_bottleneck(line, result.stdout)
+    expect_caution(line, result.stdout)
     return
   }
 
