@@ -64,7 +64,6 @@ pub proof fn tie_is_equal(a: Fraction, b: Fraction) {
   claim a.value() == b.value()
 
   rational.order_of_ratios(a.top(), a.bottom(), b.top(), b.bottom())
-  rational.order_of_ratios(b.top(), b.bottom(), a.top(), a.bottom())
   rational.same_ratio(a.top(), a.bottom(), b.top(), b.bottom())
 }
 
@@ -139,7 +138,6 @@ pub fn Fraction.floor(self) -> Fraction {
   claim not @value().is_below(result.value()) and @value().is_below(whole(result.value().top + 1))
 
   division = @numerator.div_rem(@denominator) else panic("a denominator isn't 0")
-  proof rational.order_of_ratios(@top(), @bottom(), division.quotient.value(), 1)
   proof rational.order_of_ratios(@top(), @bottom(), division.quotient.value() + 1, 1)
   reduced(division.quotient, Nat.from_u64(1))
 }

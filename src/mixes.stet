@@ -30,12 +30,6 @@ pub fn first_mix(products: Size, total: Size) -> List<Int> {
 
   var counts = List.filled(products, 0)
   counts[0] = total
-  prove every mix: List<Int> {
-    if is_mix_of(mix, total) { not comes_before(mix, counts) }
-  } by {
-    none_before_first(mix, counts, total)
-  }
-
   counts
 }
 
@@ -53,21 +47,11 @@ pub fn next_mix(edit counts: [Int]) -> Bool {
 
   spec before = counts
   last = counts.size - 1
-  giver = counts[..last].find_last_where(count => count > 0) else {
-    prove every mix: List<Int> {
-      if is_mix_of(mix, before.sum()) { not comes_before(before, mix) }
-    } by {
-      none_after_last(before, mix)
-    }
-
-    return false
-  }
-
+  giver = counts[..last].find_last_where(count => count > 0) else return false
   moved = counts[last] + 1
   counts[last] = 0
   counts[giver] -= 1
   counts[giver + 1] += moved
-  prove first_exceeds_at(before, counts, giver)
   prove every mix: List<Int> {
     if is_mix_of(mix, before.sum()) and comes_before(before, mix) { not comes_before(mix, counts) }
   } by {

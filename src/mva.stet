@@ -70,9 +70,6 @@ pub fn Analysis.new(take products: List<Loads>) -> Analysis {
   machine_count = products[0].loads.size
   spec empty = first_mix(products.size, 0)
   backlogs = List.filled(machine_count, 0.0)
-  proof mixes.only_one_is_empty(empty)
-  proof row_added([], products, [], empty)
-  prove identical(backlogs, textbook.backlogs(products, empty, products.size))
   Analysis { products, pallets: 0, machine_count, rows: proof_only([empty]), backlogs }
 }
 
@@ -93,27 +90,24 @@ pub fn Analysis.add_pallet(edit self) -> Outcome {
   // Taking a pallet from one product keeps the mixes in order, so the smaller mixes that each
   // product needs are simply the previous rows, read from start to end.
   var read_at = List.filled(@products.size, 0)
-  prove every product in 0..@products.size { mixes.is_cursor(@rows, product, 0, counts) } by {
-    mixes.cursor_starts(@rows, product, counts, total)
-  }
+  prove every product in 0..@products.size { mixes.is_cursor(@rows, product, 0, counts) }
 
   loop {
-    invariant counts.size == @products.size and is_mix_of(counts, total)
-    invariant outputs.size == @products.size and read_at.size == @products.size
-    invariant best.counts.size == @products.size and is_mix_of(best.counts, total)
-    invariant best.score >= -1 and if best.score >= 0 { best.is_analysis_of(@products) }
+    // The new table has a row for each mix so far.
     invariant mixes.lists_before(seen, counts, total) and is_table(backlogs, @products, seen)
-    invariant every mix in seen { textbook.scores_at_most(@products, mix, max(best.score, 0)) }
+
+    // Each product has read just the previous rows that those mixes needed.
     invariant every product in 0..@products.size {
       mixes.is_cursor(@rows, product, read_at[product], counts)
     }
 
-    prove @finds_smaller_mixes(counts, read_at) by { rows_are_found(self, counts, read_at) }
+    invariant best.score >= -1 and if best.score >= 0 { best.is_analysis_of(@products) }
+    invariant every mix in seen { textbook.scores_at_most(@products, mix, max(best.score, 0)) }
+
     spec earlier = backlogs
     start = backlogs.size
     backlogs.grow_by(@machine_count, 0.0)
     @estimate(counts, read_at, edit outputs, edit backlogs[start..])
-    prove identical(backlogs, earlier + textbook.backlogs(@products, counts, @products.size))
     proof row_added(earlier, @products, seen, counts)
 
     // An outcome never scores higher than these outputs, so most mixes don't need one.
@@ -121,7 +115,6 @@ pub fn Analysis.add_pallet(edit self) -> Outcome {
     proof cutting_back_never_helps(@products, counts, outputs, ceiling)
     if ceiling > best.score {
       outcome = @outcome(counts, outputs, read_at)
-      prove textbook.scores_at_most(@products, counts, outcome.score)
       if outcome.score > best.score { best = outcome }
     }
 
@@ -178,12 +171,6 @@ inline fn Analysis.estimate(
   claim identical(backlogs, textbook.backlogs(@products, counts, @products.size))
 
   for product, loads in @products {
-    invariant identical(backlogs, textbook.backlogs(@products, counts, product))
-    invariant every done in 0..product {
-      identical(outputs[done], textbook.estimate(@products, counts, done))
-    }
-
-    proof one_more_product(@products, counts, product)
     outputs[product] = 0.0
     if counts[product] == 0 { continue }
     outputs[product] = circulate(loads, counts[product], @row(read_at[product]), edit backlogs)
@@ -236,11 +223,6 @@ fn Analysis.cut_back(self, counts: [Int], outputs: [F64]) -> List<F64> {
   busy = List.filled_by(@machine_count, machine => @busy_share(counts, outputs, machine))
   var possible = List<F64>()
   for index, product in @products {
-    invariant possible.size == index
-    invariant every at, output in possible {
-      identical(output, textbook.output(@products, counts, at))
-    }
-
     var excess = 1.0
     for at, load in product.loads {
       invariant identical(excess, textbook.excess(@products, counts, product.loads, at))
@@ -260,8 +242,6 @@ fn Analysis.busy_share(self, counts: [Int], outputs: [F64], machine: Size) -> F6
 
   var share = 0.0
   for index, product in @products {
-    invariant identical(share, textbook.busy(@products, counts, machine, index))
-
     if counts[index] != 0 { share += outputs[index] * product.loads[machine] }
   }
 

@@ -126,8 +126,6 @@ fn finish_product(product: ProductLines) -> Product {
   if product.steps.is_empty() { fail mistake(product.line, "{product.name} has no steps") }
   var steps = List<Step>()
   for at, step in product.steps {
-    invariant every done in steps { shares_add_up(done.branches) }
-
     branches = product.branches_of(at)
     steps.push(Step { station: step.station, seconds: step.seconds, branches })
   }

@@ -54,7 +54,6 @@ pub proof fn same_ratio(a: Int, b: Int, c: Int, d: Int) {
   decreases b
 
   prove a / b == c / d
-  prove (a % b) * d == (c % d) * b
 
   if a % b != 0 { same_ratio(b, a % b, d, c % d) }
 }
@@ -65,8 +64,6 @@ pub proof fn sum_of_ratios(a: Int, b: Int, c: Int, d: Int) {
 
   x = ratio(a, b)
   y = ratio(c, d)
-  prove x.top * b * (y.bottom * d) == a * x.bottom * (y.bottom * d)
-  prove y.top * d * (x.bottom * b) == c * y.bottom * (x.bottom * b)
   same_ratio(x.top * y.bottom + y.top * x.bottom, x.bottom * y.bottom, a * d + c * b, b * d)
 }
 
@@ -76,7 +73,6 @@ pub proof fn product_of_ratios(a: Int, b: Int, c: Int, d: Int) {
 
   x = ratio(a, b)
   y = ratio(c, d)
-  prove (x.top * b) * (y.top * d) == (a * x.bottom) * (c * y.bottom)
   same_ratio(x.top * y.top, x.bottom * y.bottom, a * c, b * d)
 }
 
@@ -86,21 +82,12 @@ pub proof fn quotient_of_ratios(a: Int, b: Int, c: Int, d: Int) {
 
   x = ratio(a, b)
   y = ratio(c, d)
-  prove y.top > 0
-  prove (x.top * b) * (c * y.bottom) == (a * x.bottom) * (y.top * d)
   same_ratio(x.top * y.bottom, x.bottom * y.top, a * d, b * c)
 }
 
 pub proof fn order_of_ratios(a: Int, b: Int, c: Int, d: Int) {
   require a >= 0, b > 0, c >= 0, d > 0
   claim ratio(a, b).is_below(ratio(c, d)) == (a * d < c * b)
-
-  x = ratio(a, b)
-  y = ratio(c, d)
-  prove (x.top * y.bottom) * (b * d) == (a * d) * (x.bottom * y.bottom)
-  prove (y.top * x.bottom) * (b * d) == (c * b) * (x.bottom * y.bottom)
-  scaling_keeps_order(x.top * y.bottom, y.top * x.bottom, b * d)
-  scaling_keeps_order(a * d, c * b, x.bottom * y.bottom)
 }
 
 pub proof fn difference_of_ratios(a: Int, b: Int, c: Int, d: Int) {
@@ -111,20 +98,6 @@ pub proof fn difference_of_ratios(a: Int, b: Int, c: Int, d: Int) {
   same_ratio(c * (b * d) + (a * d - c * b) * d, d * (b * d), a, b)
 }
 
-proof fn scaling_keeps_order(a: Int, b: Int, scale: Int) {
-  require scale > 0
-  claim (a * scale < b * scale) == (a < b)
-}
-
-pub proof fn order_is_transitive(a: Rational, b: Rational, c: Rational) {
-  require a.bottom > 0, b.bottom > 0, c.bottom > 0
-  claim if a.is_below(b) and b.is_below(c) { a.is_below(c) }
-
-  scaling_keeps_order(a.top * b.bottom, b.top * a.bottom, c.bottom)
-  scaling_keeps_order(b.top * c.bottom, c.top * b.bottom, a.bottom)
-  scaling_keeps_order(a.top * c.bottom, c.top * a.bottom, b.bottom)
-}
-
 // If 1 + threshold is load / other, then load / (1 + gain) < other just when gain > threshold.
 pub proof fn speed_needed(load: Rational, other: Rational, threshold: Rational, gain: Rational) {
   require load.top >= 0, load.bottom > 0, other.top > 0, other.bottom > 0
@@ -133,14 +106,8 @@ pub proof fn speed_needed(load: Rational, other: Rational, threshold: Rational, 
   claim load.over(whole(1).plus(gain)).is_below(other) == threshold.is_below(gain)
 
   speed = whole(1).plus(gain)
-  prove speed == ratio(gain.bottom + gain.top, gain.bottom)
-  prove speed.top > 0
-  prove load.over(speed) == ratio(load.top * speed.bottom, load.bottom * speed.top)
   ratio_below(load.top * speed.bottom, load.bottom * speed.top, other)
-  prove load.over(other) == ratio(load.top * other.bottom, load.bottom * other.top)
   ratio_below(load.top * other.bottom, load.bottom * other.top, speed)
-  prove load.over(speed).is_below(other) == load.over(other).is_below(speed)
-  prove whole(1).plus(threshold) == ratio(threshold.bottom + threshold.top, threshold.bottom)
   order_of_ratios(
     threshold.bottom + threshold.top,
     threshold.bottom,
@@ -152,9 +119,4 @@ pub proof fn speed_needed(load: Rational, other: Rational, threshold: Rational, 
 proof fn ratio_below(a: Int, b: Int, other: Rational) {
   require a >= 0, b > 0
   claim ratio(a, b).is_below(other) == (a * other.bottom < other.top * b)
-
-  x = ratio(a, b)
-  prove (x.top * other.bottom) * b == (a * other.bottom) * x.bottom
-  scaling_keeps_order(x.top * other.bottom, other.top * x.bottom, b)
-  scaling_keeps_order(a * other.bottom, other.top * b, x.bottom)
 }

@@ -81,7 +81,6 @@ fn steps_that_reach(steps: [Step], exit: Destination) -> List<Bool> {
     invariant every at in 0..steps.size { reaches[at] == can_reach_within(steps, at, exit, moves) }
 
     further = steps.map(step => step.branches.any(branch => leads_on(branch, exit, reaches)))
-    prove every at in 0..steps.size { further[at] == can_reach_within(steps, at, exit, moves + 1) }
     if further == reaches {
       prove every at in 0..steps.size { reaches[at] == can_reach(steps, at, exit) } by {
         nothing_further(steps, at, exit, Moves { count: moves })

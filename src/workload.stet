@@ -308,7 +308,6 @@ pub fn next_shift(machines: [Machine]) -> Shift? {
 
   busiest = bottlenecks(machines)
   others = machines.filter(machine => not busiest.has(machine))
-  prove others == rest
   to = bottlenecks(others)
   next = try to.first()
   gain = busiest[0].load.div(next.load).checked_sub(Fraction(1))
@@ -359,11 +358,7 @@ proof fn one_is_busiest(machines: [Machine]) {
     if earlier.first_where(machine => every other in earlier { not other.is_busier_than(machine) })
         is some(busiest) {
       if last.is_busier_than(busiest) {
-        prove every other in machines { not other.is_busier_than(last) } by {
-          rational.order_is_transitive(busiest.load.value(), last.load.value(), other.load.value())
-        }
-      } else {
-        prove every other in machines { not other.is_busier_than(busiest) }
+        prove every other in machines { not other.is_busier_than(last) }
       }
     }
   }

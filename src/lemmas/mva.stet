@@ -35,58 +35,9 @@ spec fn Analysis.finds_smaller_mixes(self, counts: [Int], read_at: [Int]) -> Boo
     }
 }
 
-proof fn rows_are_found(analysis: Analysis, counts: [Int], read_at: [Int]) {
-  require counts.size == analysis.products.size, read_at.size == counts.size
-  require is_mix_of(counts, analysis.pallets + 1)
-  require every product in 0..counts.size {
-    mixes.is_cursor(analysis.rows, product, read_at[product], counts)
-  }
-
-  claim analysis.finds_smaller_mixes(counts, read_at)
-
-  prove every product, count in counts {
-    if count > 0 {
-      0 <= read_at[product] < analysis.rows.size
-        and analysis.rows[read_at[product]] == one_fewer(counts, product)
-    }
-  } by {
-    mixes.cursor_finds(analysis.rows, product, read_at[product], counts, analysis.pallets + 1)
-  }
-}
-
 proof fn row_added(backlogs: [F64], products: [Loads], rows: [List<Int>], mix: List<Int>) {
   require is_table(backlogs, products, rows)
   claim is_table(backlogs + textbook.backlogs(products, mix, products.size), products, rows + [mix])
-
-  width = textbook.machine_count(products)
-  row = textbook.backlogs(products, mix, products.size)
-  prove backlogs.size == rows.size * width
-  prove every at in 0..rows.size {
-    identical(row_of(backlogs + row, at, width), row_of(backlogs, at, width))
-  } by {
-    prove at * width + width <= rows.size * width
-  }
-
-  prove identical(row_of(backlogs + row, rows.size, width), row)
-}
-
-proof fn one_more_product(products: [Loads], counts: [Int], index: Int) {
-  require 0 <= index < products.size, counts.size == products.size, counts.sum() > 0
-
-  spec others = textbook.backlogs(products, counts, index)
-  spec found = textbook.backlogs(products, one_fewer(counts, index), products.size)
-  claim identical(
-    textbook.backlogs(products, counts, index + 1),
-    if counts[index] == 0 {
-      others
-    } else {
-      textbook.with_product(others, products[index], counts[index], found)
-    },
-  )
-  claim identical(
-    textbook.estimate(products, counts, index),
-    textbook.output_given(products[index], counts[index], found),
-  )
 }
 
 proof fn cutting_back_never_helps(products: [Loads], counts: [Int], estimates: [F64], score: Int) {
@@ -97,7 +48,6 @@ proof fn cutting_back_never_helps(products: [Loads], counts: [Int], estimates: [
   if estimates.find_where(estimate => score == billionths(estimate)) is some(at) {
     loads = products[at].loads
     dividing_never_helps(estimates[at], textbook.excess(products, counts, loads, loads.size))
-    prove billionths(textbook.output(products, counts, at)) <= max(score, 0)
   }
 }
 

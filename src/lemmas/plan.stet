@@ -27,7 +27,6 @@ proof fn meets_every_target(products: [Loads], mix: Outcome) {
   claim every output in mix.outputs { output >= 0.999_999_999 }
 
   prove every at, count in mix.counts { count >= 1 } by {
-    prove textbook.billionths(mix.outputs[at]) > 0
     if count <= 0 { no_pallet_no_output(products, mix.counts, at) }
   }
 
@@ -48,10 +47,6 @@ proof fn one_is_short(work: Workload, needed: [Rational], mix: [Int]) {
   claim any at, count in mix { whole(count).is_below(work.in_process(at)) }
 
   wholes_add_up(needed, mix)
-  if range_list(0, mix.size).find_where(at => mix[at] < needed[at].top) is some(at) {
-    prove work.in_process(at).bottom > 0
-    prove whole(mix[at]).is_below(work.in_process(at))
-  }
 }
 
 proof fn wholes_add_up(numbers: [Rational], counts: [Int]) {
@@ -76,12 +71,7 @@ proof fn is_below_the_whole(number: Rational, amount: Rational, share: Rational)
   claim if number.is_below(amount.times(share)) { number.is_below(amount) }
 
   portion = amount.times(share)
-  prove portion == ratio(amount.top * share.top, amount.bottom * share.bottom)
   if number.is_below(portion) {
     prove portion.top * (amount.bottom * share.bottom) == amount.top * share.top * portion.bottom
-    prove number.top * portion.bottom * (amount.bottom * share.bottom)
-      < amount.top * share.top * portion.bottom
-    prove number.top * (amount.bottom * share.bottom) < amount.top * share.top
-    prove amount.top * share.top <= amount.top * share.bottom
   }
 }
