@@ -5,7 +5,8 @@
    times, and names mean value analysis. Here times vary widely (exponentially), and a machine takes
    pallets in order of arrival. So a pallet waits for the work ahead of it, and not for its own step
    time once for each pallet ahead, as in the other textbook form. The two agree, and are exact,
-   when all of the steps at a machine take equally long.
+   when all of the steps at a machine take equally long. Otherwise a plan can miss its target
+   on the floor, as the example's does by 3%. The report cautions, and adds no pallets for safety.
 2. **What does "smallest" mean for a mix?** Here, the fewest pallets in total. All pallets are alike
    and come from one pool, and each stays with its product.
 3. **Can an inspection scrap a part?** The spec names only rework. Here it can, and targets count
@@ -20,7 +21,7 @@
 2. A route is rejected as one that can never finish if, and only if, it has a step with no way out
    of the line, or never makes a good part.
 3. The pallet counts are whole numbers, and add up to no more than I have.
-4. The mix that I'm given meets every product's target, by the analysis.
+4. The mix that I'm given has a pallet for every product, and meets every target by the analysis.
 5. No mix with fewer pallets would have done, and I'm told that my pallets are too few only if no
    mix of them meets the targets.
 6. Every pass through rework, and every scrapped part, counts in the loads and the lead times.
@@ -30,6 +31,7 @@
 - Of the smallest mixes, the one whose worst-off product is furthest above its target wins. In a
   tie, the products listed first get the pallets.
 - Outputs are compared to the nearest billionth of the target, so one that's exactly on target counts.
+  The count of pallets needed with no queues allows a billionth too.
 - If the approximation would keep a machine busy for more than 100% of the time, the outputs of the
   products that visit it are cut back until it fits.
 - When the pallets are too few, the message gives the closest mix, or else how many would be needed

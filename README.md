@@ -107,18 +107,41 @@ at the answer, so spare pallets cost nothing. A long search reports its progress
 ## What's proved, checked and tested
 **Proved**
 - The route check accepts a route exactly when a new part can become a good one, and every step has
-  a path to `done` or `scrap`. No route can be analyzed without passing it.
-- Given the machines' loads, there's never a plan if one is 100% or more, and the refusal lists
-  exactly those machines.
-- Given the loads, the machines picked as the bottleneck are exactly those with the highest.
-- A plan has a whole number of pallets for each product, none negative, and they add up to no more
+  a path to `done` or `scrap`. Every step's shares add up to exactly 100%. No route can be analyzed
+  without both.
+- Fractions are added, subtracted, multiplied, divided and compared exactly.
+- Given the visit rates, a machine's load is the sum, over every product and each of its steps
+  there, of the parts started, times their visits, times the step's length. The parts started are
+  the target divided by the yield.
+- Speeding a station up divides its loads and step times by its new speed, and changes no other.
+- There's never a plan if a machine's load is 100% or more, and the refusal lists exactly those
+  machines.
+- The machines picked as the bottleneck are exactly those with the highest load, and never an idle
+  one. Those that it moves to are the busiest of the rest, and the gain that's worked out is exactly
+  the one beyond which the bottleneck drops below them.
+- A plan has a whole number of pallets for each product, at least one, and they add up to no more
   than are available.
-- A mix is only returned if the analysis scored it as meeting the targets.
+- A plan's outputs are those that the analysis gives for its mix, and each meets its target to
+  within a billionth.
+- By the analysis, no mix with fewer pallets meets the targets, and none with as many does better
+  for its worst-off product. That holds for any number of products and pallets.
+- After a search, the pallets are called too few only if no mix of them meets the targets by the
+  analysis. Without one, only if every mix leaves some product with fewer pallets than it would
+  have in process at its target, even with no queues.
 
-**Checked on every run:** the visit rates balance exactly, at every step and at the exits.
+The proofs start from the factory as it was read, and stop before the report is worded. In them,
+"the analysis" is the plain recursion in src/textbook.stet, in floating point. They don't say that
+it describes a real line, or that a run ends without a crash or running out of memory.
+
+**Checked on every run:** the visit rates balance exactly, at every step and at the exits, so every
+pass through rework counts. That this check tests the right equations is proved.
 
 **Only tested**
-- Reading the file, working out the loads (in exact fractions), speed-ups, and the report.
-- The analysis and its scores, against the exact distribution, a plain recursion and a simulation.
-- That the mix is the smallest, and that pallets are called too few only if no mix will do, against
-  an exact trial of every mix on small factories.
+- Reading the file and the options, turning exact loads into floats, and all that the report adds:
+  rounding, lead times, station use and the caution. One test compares the printed mix, outputs,
+  lead times, loads, bottleneck, caution and refusals with a plain model, on random factories of up
+  to four products and 24 pallets, with and without a speed-up.
+- That the analysis is right, against the exact distribution, a recursion in exact fractions and a
+  simulation. The pallets at each machine are tested against the first of those.
+- That a plan with no caution is within 10% of a simulation, on rows of up to 12 machines.
+- That a refusal without a search agrees with the analysis, and which mix wins a tie.
