@@ -3,9 +3,12 @@ import ./oracle { Place }
 import ./parse
 import ./simulation
 
+fn factory_of(products: Str) -> Factory {
+  parse.read_factory("pallets 0\nstation a\nstation b\nstation c\ndelay belt\n{products}")
+}
+
 fn plan_for(products: Str, available: Size) -> Outcome {
-  stations = "pallets 0\nstation a\nstation b\nstation c\ndelay belt"
-  smallest_mix(Workload.of(parse.read_factory("{stations}\n{products}")), available, _ => {})
+  smallest_mix(Workload.of(factory_of(products)), available, _ => {})
 }
 
 fn refusal_for(products: Str, available: Size) -> Refusal? {
@@ -19,6 +22,12 @@ test "a target that's met exactly needs no extra pallet" {
   target = Fraction(60 * n, n + 2).to_fixed(4)
   expect plan_for("product p {target}/h\na 1m\nb 1m\nc 1m", n).counts == [n]
   expect plan_for("product p {target}1/h\na 1m\nb 1m\nc 1m", 2000).counts == [n + 1]
+}
+
+test "a quick second visit to the bottleneck doesn't call for a long queue" {
+  products = "product p 5.6/h\na 10m\nb 1m\ndeburr at a 30s"
+  expect simulation.hourly_output(factory_of(products), [2], 300_000)[0] > 5.6
+  expect plan_for(products, each(100, 2)).counts == [2]
 }
 
 test "each total that falls short is passed on" {
