@@ -111,6 +111,46 @@ test "the answer matches an exact trial of every mix" (p: Job, q: Job, available
   expect is_adequate(places, found.counts)
 }
 
+type Seconds = Int where 1 <= it <= 600
+
+fn steps_at(station: Str, times: [Seconds]) -> Text {
+  times.map(seconds => "{station} {seconds}s\n").join("")
+}
+
+fn analysis_of(products: Str) -> Analysis {
+  Analysis(float_loads(Workload.of(factory_of(products))))
+}
+
+// This needs no queueing theory: the machine never rests, and each pallet gets a step in each
+// round.
+test "on a line of one machine, pallets simply take turns" (p: [Seconds; 3], q: [Seconds; 2]) {
+  var analysis = analysis_of("product p 1/h\n{steps_at("a", p)}product q 1/h\n{steps_at("a", q)}")
+  for _ in 1..=8 {
+    best = analysis.add_pallet()
+    six_rounds = 2 * best.counts[0] * p.sum() + 3 * best.counts[1] * q.sum()
+    expect oracle.is_near(best.outputs[0], Fraction(2 * best.counts[0] * 3600, six_rounds))
+    expect oracle.is_near(best.outputs[1], Fraction(3 * best.counts[1] * 3600, six_rounds))
+  }
+}
+
+test "one product gets the classic answer, from its total time at each station" (
+  a: [Seconds; 3],
+  b: [Seconds; 2],
+  belt: [Seconds; 2],
+) {
+  places = List.filled_by(3, at => Place {
+    is_delay: at == 2,
+    loads: [Fraction([a.sum(), b.sum(), belt.sum()][at], 3600)],
+    hours: [],
+  })
+
+  var analysis =
+    analysis_of("product p 1/h\n{steps_at("a", a)}{steps_at("b", b)}{steps_at("belt", belt)}")
+  for pallets in 1..=6 {
+    expect oracle.is_near(analysis.add_pallet().outputs[0], oracle.outputs(places, [pallets])[0])
+  }
+}
+
 const gearbox: Str = embed "../examples/gearbox.txt"
 
 // The pins' short steps get stuck behind the frames' long ones.
