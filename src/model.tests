@@ -100,7 +100,9 @@ fn Model.means(edit self, counts: [Int]) -> Means {
     means.passes.push(passes)
     for at, visit in visits {
       if visit.station == machine_count { continue }
-      means.backlogs[visit.station] += passes * stays[at] * F64(visit.seconds)
+      here = visits.filter(other => other.station == visit.station)
+      average = F64(here.sum(other => other.seconds)) / F64(here.size)
+      means.backlogs[visit.station] += passes * stays[at] * average
     }
   }
 

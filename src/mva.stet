@@ -5,8 +5,9 @@
 //
 // Machines take pallets in order of arrival, so a queue is measured by its backlog: the hours of
 // work that it holds. That's exact if all of the steps at a machine take equally long, and is
-// otherwise Reiser's approximation (1979). Counting the pallets in the queue instead would be
-// simpler, but it lets a short step overtake a long one, and promises output that never comes.
+// otherwise Reiser's approximation (1979), in which each visit takes its product's average there.
+// Counting the pallets in the queue instead would be simpler, but it lets a quick product overtake
+// a slow one, and promises output that never comes.
 part lemmas/mva
 
 import math
@@ -18,7 +19,7 @@ pub data Loads {
   in_process: F64,      // the sum of its loads, at machines and delays alike
   arrivals: List<F64>,  // pallets an hour
   loads: List<F64>,
-  in_hand: List<F64>,  // as in workload.StationLoad
+  in_hand: List<F64>,  // the load times the hours of an average visit: what it makes others wait
 } where arrivals.size == loads.size and in_hand.size == loads.size
 
 // How a mix of pallets performs.

@@ -137,13 +137,20 @@ fn float_loads(work: Workload) -> List<Loads> {
 
 fn loads_of(work: Workload, product: Size) -> Loads {
   machines = work.stations.filter(station => station.kind == :machine)
-  starts = work.products[product].starts
+  arrivals = machines.map(machine => work.products[product].starts.mul(machine.visits[product]))
+  loads = machines.map(machine => machine.loads[product])
   Loads {
     in_process: float(work.pallets_in_process(product)),
-    arrivals: machines.map(machine => float(starts.mul(machine.visits[product]))),
-    loads: machines.map(machine => float(machine.loads[product])),
-    in_hand: machines.map(machine => float(machine.in_hand[product])),
+    arrivals: arrivals.map(float),
+    loads: loads.map(float),
+    in_hand: List.filled_by(machines.size, at => float(in_hand(loads[at], arrivals[at]))),
   }
+}
+
+fn in_hand(load: Fraction, arrivals: Fraction) -> Fraction {
+  if arrivals.is_zero() { return Fraction(0) }
+  average_hours = load.div(arrivals)
+  load.mul(average_hours)
 }
 
 // For the figures of a line that passed the exact checks in `smallest_mix`.

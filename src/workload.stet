@@ -10,21 +10,20 @@ pub const seconds_per_hour = 3600
 // `target` is in good parts an hour, and `starts` adds the parts that will be scrapped.
 pub data Demand { name: Text, target: Fraction, starts: Fraction }
 
-// `visits`, `loads` and `in_hand` have an item for each product.
+// `visits` and `loads` have an item for each product.
 pub data StationLoad {
   name: Text,
   kind: Kind,
   visits: List<Fraction>,  // for one part that's started
   // the hours of work that an hour's target brings, so a machine is full at 1
   loads: List<Fraction>,
-  in_hand: List<Fraction>,  // each step's load times its hours, which is what it makes others wait
   step_hours: List<Fraction>,  // the length of each step here that some part gets to
 }
 
 pub data Workload { products: List<Demand>, stations: List<StationLoad> }
 
 // What a product's figures at one station should be.
-pub spec data Figures { visits: Rational, load: Rational, in_hand: Rational }
+pub spec data Figures { visits: Rational, load: Rational }
 
 pub spec fn starts_for(product: Product, flow: Flow) -> Rational {
   product.target.value().over(flow.good_share.value())
@@ -37,18 +36,14 @@ pub spec fn figures_for(
   visits: [Fraction],
   station: Int,
 ) -> Figures {
-  nothing = Figures { visits: whole(0), load: whole(0), in_hand: whole(0) }
+  nothing = Figures { visits: whole(0), load: whole(0) }
   last = steps.last() else return nothing
   passes = visits.get(steps.size - 1) else return nothing
   others = figures_for(steps[..steps.size - 1], starts, visits, station)
   if last.station != station { return others }
   hours = last.seconds.value().over(whole(3600))
   load = starts.times(passes.value()).times(hours)
-  Figures {
-    visits: others.visits.plus(passes.value()),
-    load: others.load.plus(load),
-    in_hand: others.in_hand.plus(load.times(hours)),
-  }
+  Figures { visits: others.visits.plus(passes.value()), load: others.load.plus(load) }
 }
 
 pub spec fn StationLoad.has(self, product: Int, figures: Figures) -> Bool {
@@ -56,8 +51,6 @@ pub spec fn StationLoad.has(self, product: Int, figures: Figures) -> Bool {
     and visits.value() == figures.visits
     and @loads.get(product) is some(load)
     and load.value() == figures.load
-    and @in_hand.get(product) is some(in_hand)
-    and in_hand.value() == figures.in_hand
 }
 
 pub spec fn Workload.counts(self, index: Int, product: Product, flow: Flow) -> Bool {
@@ -117,7 +110,6 @@ fn load_at(factory: Factory, at: Size, flows: [Flow], demands: [Demand]) -> Stat
     kind: factory.stations[at].kind,
     visits: usages.map(each => each.visits),
     loads: usages.map(each => each.load),
-    in_hand: usages.map(each => each.in_hand),
     step_hours: usages.flat_map(each => each.step_hours),
   }
 }
@@ -126,13 +118,10 @@ fn load_at(factory: Factory, at: Size, flows: [Flow], demands: [Demand]) -> Stat
 data Usage {
   visits: Fraction = Fraction(0),
   load: Fraction = Fraction(0),
-  in_hand: Fraction = Fraction(0),
   step_hours: List<Fraction> = [],
 }
 
-spec fn Usage.figures(self) -> Figures {
-  Figures { visits: @visits.value(), load: @load.value(), in_hand: @in_hand.value() }
-}
+spec fn Usage.figures(self) -> Figures { Figures { visits: @visits.value(), load: @load.value() } }
 
 fn usage_of(steps: [Step], starts: Fraction, visits: [Fraction], station: Size) -> Usage {
   require visits.size == steps.size
@@ -147,7 +136,6 @@ fn usage_of(steps: [Step], starts: Fraction, visits: [Fraction], station: Size) 
     load = starts.mul(visits[at]).mul(hours)
     usage.visits = usage.visits.add(visits[at])
     usage.load = usage.load.add(load)
-    usage.in_hand = usage.in_hand.add(load.mul(hours))
     if not visits[at].is_zero() { usage.step_hours.push(hours) }
   }
 
@@ -197,7 +185,6 @@ pub fn Workload.speed_up(edit self, station: Size, gain: Fraction) {
   speed = Fraction(1).add(gain)
   edit faster = @stations[station]
   faster.loads = divided(faster.loads, speed)
-  faster.in_hand = divided(faster.in_hand, speed.mul(speed))
   faster.step_hours = divided(faster.step_hours, speed)
 }
 
@@ -207,7 +194,6 @@ pub spec fn StationLoad.runs_at(self, speed: Rational, before: StationLoad) -> B
     and @kind == before.kind
     and @visits == before.visits
     and values(@loads) == before.loads.map(load => load.value().over(speed))
-    and values(@in_hand) == before.in_hand.map(hours => hours.value().over(speed.times(speed)))
     and values(@step_hours) == before.step_hours.map(hours => hours.value().over(speed))
 }
 
