@@ -193,6 +193,17 @@ fn row(report: Str, name: Str) -> List<Text> {
   line.words().map(word => "{word}")
 }
 
+test "pallets that a full machine holds back are counted in its queue" with scenarios {
+  line = "pallets 50\nstation saw\ndelay belt\n"
+    + "product beam 5/h\nsaw 10m\nproduct peg 50/h\nsaw 10s\nbelt 10m"
+  with_tool(() => {
+    report = run_command("-", input: line).stdout
+    expect report.starts_with("Circulate 23 pallets")
+    expect row(report, "belt")[3] == "8.61"
+    expect row(report, "saw")[3] == "14.39"
+  })
+}
+
 fn shows(cell: Str, number: F64, last_place: F64) -> Bool {
   cell.to_float() is some(shown) and (shown - number).abs() <= 0.501 * last_place
 }
