@@ -97,3 +97,12 @@ test "no machine is ever busy for more than all of the time" (rows: [Row; 3]) {
     }
   }
 }
+
+test "every pallet is at a machine or in the delay" (rows: [Row; 3]) {
+  var analysis = analysis_of(rows)
+  for total in 1..=20 {
+    best = analysis.add_pallet()
+    delayed = math.dot(best.outputs, rows.map(row => F64(row.tenths_at(2)) / 10.0))
+    expect is_near(best.queues.sum() + delayed, Fraction(total))
+  }
+}
