@@ -111,12 +111,16 @@ pub fn Analysis.add_pallet(edit self) -> Outcome {
     @estimate(counts, read_at, edit outputs, edit backlogs[start..])
     proof row_added(earlier, @products, seen, counts)
 
-    // An outcome never scores higher than these outputs, so most mixes don't need one.
+    // Cutting back never raises a score, so most mixes are ruled out without it.
     ceiling = score_of(outputs)
     proof cutting_back_never_helps(@products, counts, outputs, ceiling)
     if ceiling > best.score {
-      outcome = @outcome(counts, outputs, read_at)
-      if outcome.score > best.score { best = outcome }
+      possible = @cut_back(counts, outputs)
+      score = score_of(possible)
+      if score > best.score {
+        queues = @queues(counts, outputs, possible, read_at)
+        best = Outcome { counts, outputs: possible, queues, score }
+      }
     }
 
     prove textbook.scores_at_most(@products, counts, max(best.score, 0))
@@ -198,22 +202,6 @@ fn circulate(product: Loads, pallets: Int, found: [F64], edit backlogs: [F64]) -
   output
 }
 
-fn Analysis.outcome(self, counts: [Int], outputs: [F64], read_at: [Int]) -> Outcome {
-  proved require counts.size == @products.size and are_estimates(outputs, @products, counts)
-  claim result.counts == counts and result.is_analysis_of(@products)
-
-  var queues = List.filled(@machine_count, 0.0)
-  for index, product in @products {
-    if counts[index] == 0 { continue }
-    for at, wait in @row(read_at[index]) {
-      queues[at] += outputs[index] * (product.loads[at] + product.arrivals[at] * wait)
-    }
-  }
-
-  possible = @cut_back(counts, outputs)
-  Outcome { counts, score: score_of(possible), outputs: possible, queues }
-}
-
 // The approximation can keep a machine busy for more than all of the time. No machine does that,
 // so the products that visit it are slowed until it fits.
 fn Analysis.cut_back(self, counts: [Int], outputs: [F64]) -> List<F64> {
@@ -235,6 +223,35 @@ fn Analysis.cut_back(self, counts: [Int], outputs: [F64]) -> List<F64> {
   }
 
   possible
+}
+
+// The pallets that cutting back takes off the rest of a route wait at its overfull machines.
+fn Analysis.queues(
+  self,
+  counts: [Int],
+  outputs: [F64],
+  possible: [F64],
+  read_at: [Int],
+) -> List<F64> {
+  proved require counts.size == @products.size and are_estimates(outputs, @products, counts)
+
+  busy = List.filled_by(@machine_count, machine => @busy_share(counts, outputs, machine))
+  var queues = List.filled(@machine_count, 0.0)
+  for index, product in @products {
+    if counts[index] == 0 { continue }
+    held_back = F64(counts[index]) * (1.0 - possible[index] / outputs[index])
+    overflows = List.filled_by(@machine_count, at => {
+      if product.loads[at] > 0.0 { max(busy[at] - 1.0, 0.0) } else { 0.0 }
+    })
+
+    total_overflow = overflows.sum()
+    for at, wait in @row(read_at[index]) {
+      queues[at] += possible[index] * (product.loads[at] + product.arrivals[at] * wait)
+      if overflows[at] > 0.0 { queues[at] += held_back * overflows[at] / total_overflow }
+    }
+  }
+
+  queues
 }
 
 fn Analysis.busy_share(self, counts: [Int], outputs: [F64], machine: Size) -> F64 {
