@@ -1,0 +1,19 @@
+#!/bin/sh
+# A nearly full line would take hours to search, but the faster one takes a moment.
+set -eu
+
+{
+  printf 'pallets 1000\nstation saw\nstation drill\n'
+  for product in a b c d e; do printf 'product %s 11.99/h\nsaw 1m\ndrill 1m\n' "$product"; done
+} > nearly_full
+
+timeout 60 "$PROGRAM" nearly_full --speed-up saw=50% --speed-up drill=50% > out 2> err &
+search=$!
+until [ -s err ] || ! kill -0 "$search"; do sleep 0.2; done
+kill "$search"
+wait "$search" || true
+
+# By the first note of progress, the plan is out, and the note doesn't contradict it.
+cat out err
+grep -q '^Circulate 5 pallets' out
+grep -q "meets the targets at today's speeds" err
