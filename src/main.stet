@@ -70,6 +70,9 @@ fn print(text: Str) {
 }
 
 fn run(options: Options) {
+  // A plan never waits for the comparison, whose search can be far longer.
+  claim before report.describe_plan(_, _, _) { pallets_needed never called }
+
   factory = read_factory(options.file)
   today = Workload.of(factory)
   work = sped_up(today, options.speed_up)
