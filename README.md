@@ -9,7 +9,8 @@ analysis to every mix of pallets, adding one at a time until a mix meets all of 
     tmp/pallets examples/gearbox.txt --speed-up mill=50%
 
 `--speed-up` says where the bottleneck moves, and plans for the faster line. 50% faster means half
-as much work again in the same time. Repeat it for several machines. A FILE of `-` is standard input.
+as much work again in the same time. Repeat it for several machines. After the plan, it says how many
+pallets the line needs today, which can take much longer to find. A FILE of `-` is standard input.
 
 The exit code is 0 for a plan, 1 if the targets can't be met, 2 for a mistake in the file or the
 options (including a route that can never finish), and 3 if the output couldn't be written.

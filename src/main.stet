@@ -48,18 +48,18 @@ fn sped_up(today: Workload, speed_ups: [(Text, Text)]) -> Workload {
 }
 
 // Many products with many pallets can take minutes, so this says how far it has got.
-fn search(work: Workload, available: Size) -> Outcome {
+fn search(work: Workload, available: Size, goal: Str) -> Outcome {
   var last_note = Clock.monotonic()
   plan.smallest_mix(work, available, total => {
     if Clock.monotonic() - last_note >= 5s {
-      io.print_error("pallets: still searching, since no mix of up to {total} meets the targets")
+      io.print_error("pallets: still searching, since no mix of up to {total} meets {goal}")
       last_note = Clock.monotonic()
     }
   })
 }
 
-fn pallets_needed(work: Workload, available: Size) -> Int? {
-  mix = search(work, available) catch Refusal(_) { return none }
+fn pallets_needed(today: Workload, available: Size) -> Int? {
+  mix = search(today, available, "the targets at today's speeds") catch Refusal(_) { return none }
   mix.counts.sum()
 }
 
@@ -76,17 +76,25 @@ fn run(options: Options) {
   factory = read_factory(options.file)
   today = Workload.of(factory)
   work = sped_up(today, options.speed_up)
-  if not options.speed_up.is_empty() {
+  is_comparing = not options.speed_up.is_empty()
+  if is_comparing {
     changes = options.speed_up.map(((name, percent)) => "{name} {percent} faster")
-    print(report.describe_change(changes, today, work))
-    print("{report.describe_today(pallets_needed(today, factory.pallets))}\n")
+    print("{report.describe_change(changes, today, work)}\n")
   }
 
-  mix = search(work, factory.pallets) catch refusal {
+  mix = search(work, factory.pallets, "the targets") catch refusal {
+    // Today's search is no longer than the one that has just failed.
+    if is_comparing {
+      print(report.describe_today(pallets_needed(today, factory.pallets)))
+    }
+
     fail Failure.refused(report.describe_refusal(work, refusal, factory.pallets))
   }
 
   print(report.describe_plan(work, mix, factory.pallets))
+  if is_comparing {
+    print("\n{report.describe_today(pallets_needed(today, factory.pallets))}")
+  }
 }
 
 // Prints the message on standard error, with any control characters escaped, and returns the code.

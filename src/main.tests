@@ -101,19 +101,22 @@ test "a mistake in the input exits with 2" with scenarios {
   })
 }
 
-fn opening_with(speed_ups: Str, input: [u8]) -> List<Text> {
-  run_command("- {speed_ups}", input: input).stdout.lines().first_items(4).map(line => "{line}")
+// The lines that come before the tables, and the last two.
+fn summary_with(speed_ups: Str, input: [u8]) -> List<Text> {
+  lines = run_command("- {speed_ups}", input: input).stdout.lines().map(line => "{line}")
+  lines.first_items(3) + lines.last_items(2)
 }
 
 test "a speed-up shows where the bottleneck goes, and plans for the faster line" with scenarios {
   with_tool(() => {
-    expect opening_with("--speed-up saw=100%", two_machines(9, 45)) == [
+    expect summary_with("--speed-up saw=100%", two_machines(9, 45)) == [
       "With saw 100% faster, the bottleneck moves from a tie between saw and drill (75.0% load) to drill (75.0% load).",
-      "At today's speeds, the line needs 3 pallets.",
       "",
       "Circulate 2 pallets, of the 9 available.",
+      "",
+      "At today's speeds, the line needs 3 pallets.",
     ]
-    expect opening_with("--speed-up lathe=10% --speed-up gauge=5%", gearbox)[0]
+    expect summary_with("--speed-up lathe=10% --speed-up gauge=5%", gearbox)[0]
       == "With lathe 10% faster and gauge 5% faster, the bottleneck is still mill (89.7% load)."
   })
 }
@@ -121,32 +124,35 @@ test "a speed-up shows where the bottleneck goes, and plans for the faster line"
 test "the bottleneck moves at the gain that the report gives" with scenarios {
   with_tool(() => {
     expect gearbox_plan.contains("If mill runs more than 42.1% faster, it moves to lathe")
-    expect opening_with("--speed-up mill=42%", gearbox)[0].contains("is still mill")
-    expect opening_with("--speed-up mill=42.1%", gearbox)[0].contains("to lathe")
+    expect summary_with("--speed-up mill=42%", gearbox)[0].contains("is still mill")
+    expect summary_with("--speed-up mill=42.1%", gearbox)[0].contains("to lathe")
   })
 }
 
 test "a speed-up rescues refused targets only if it relieves every full machine" with scenarios {
   with_tool(() => {
-    expect opening_with("--speed-up saw=25% --speed-up drill=25%", two_machines(9, 60))[1..] == [
-      "At today's speeds, the targets can't be met.",
+    expect summary_with("--speed-up saw=25% --speed-up drill=25%", two_machines(9, 60))[1..] == [
       "",
       "Circulate 4 pallets, of the 9 available.",
+      "",
+      "At today's speeds, the targets can't be met.",
     ]
     result = run_command("- --speed-up saw=25%", input: two_machines(9, 60))
     expect result.exit_code == 1 and not result.stdout.contains("Circulate")
+    expect result.stdout.ends_with("\n\nAt today's speeds, the targets can't be met.\n")
     expect result.stderr.contains("they would load drill to 100.0% of capacity")
   })
 }
 
 test "a line with only delays has no bottleneck to move" with scenarios {
   with_tool(() => {
-    expect opening_with("--speed-up oven=100%", "pallets 1000\ndelay oven\nproduct p 8/h\noven 30m")
+    expect summary_with("--speed-up oven=100%", "pallets 1000\ndelay oven\nproduct p 8/h\noven 30m")
       == [
         "With oven 100% faster, there's still no bottleneck.",
-        "At today's speeds, the line needs 4 pallets.",
         "",
         "Circulate 2 pallets, of the 1,000 available.",
+        "",
+        "At today's speeds, the line needs 4 pallets.",
       ]
   })
 }
