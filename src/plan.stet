@@ -15,9 +15,13 @@ pub type Refusal =
 
 // Whether every mix of up to `pallets` leaves some product below its target, by the analysis.
 pub spec fn none_will_do(products: [Loads], pallets: Int) -> Bool {
+  none_scores_above(products, pallets, mva.on_target - 1)
+}
+
+pub spec fn none_scores_above(products: [Loads], pallets: Int, score: Int) -> Bool {
   every mix: List<Int> {
     if mix.size == products.size and is_mix_of(mix, mix.sum()) and mix.sum() <= pallets {
-      textbook.scores_at_most(products, mix, mva.on_target - 1)
+      textbook.scores_at_most(products, mix, score)
     }
   }
 }
@@ -62,11 +66,18 @@ pub fn smallest_mix(work: Workload, available: Size, ruled_out: fn(Int)) -> Outc
 
   claim if fails Refusal.falls_short(_) { none_will_do(float_loads(work), available) }
 
-  // Without a search, pallets are called too few only if every mix of them leaves some product with
-  // fewer than it has in process at its target.
-  claim if fails Refusal.needs_at_least(_) {
-    every mix: List<Int> {
-      if mix.size == work.products.size and mix.sum() <= available {
+  // The mix that's called the closest fits the pallets, and no other that fits them comes closer.
+  claim if fails Refusal.falls_short(mix) {
+    mix.counts.sum() <= available
+      and mix.is_analysis_of(float_loads(work))
+      and none_scores_above(float_loads(work), available, mix.score)
+  }
+
+  // Without a search, more pallets are asked for only if every mix of fewer than that leaves some
+  // product with fewer than it has in process at its target.
+  claim if fails Refusal.needs_at_least(asked) {
+    whole(available).is_below(asked.value()) and every mix: List<Int> {
+      if mix.size == work.products.size and whole(mix.sum()).is_below(asked.value()) {
         any at, count in mix { whole(count).is_below(work.in_process(at)) }
       }
     }
@@ -79,7 +90,7 @@ pub fn smallest_mix(work: Workload, available: Size, ruled_out: fn(Int)) -> Outc
   fewest = fraction.sum(needed)
   if Fraction(available).is_below(fewest) {
     prove every mix: List<Int> {
-      if mix.size == work.products.size and mix.sum() <= available {
+      if mix.size == work.products.size and whole(mix.sum()).is_below(fewest.value()) {
         any at, count in mix { whole(count).is_below(work.in_process(at)) }
       }
     } by {
@@ -95,6 +106,10 @@ pub fn smallest_mix(work: Workload, available: Size, ruled_out: fn(Int)) -> Outc
   proof empty_line_falls_short(loads)
   while analysis.pallets < available {
     invariant identical(analysis.products, loads) and none_will_do(loads, analysis.pallets)
+    invariant none_scores_above(loads, analysis.pallets, closest?.score else 0)
+    invariant if closest is some(mix) {
+      mix.score >= 0 and mix.counts.sum() <= available and mix.is_analysis_of(loads)
+    }
 
     best = analysis.add_pallet()
     if best.score >= mva.on_target {

@@ -10,11 +10,11 @@ proof fn no_pallet_no_output(products: [Loads], counts: [Int], index: Int) {
 
 proof fn empty_line_falls_short(products: [Loads]) {
   require products.size > 0
-  claim none_will_do(products, 0)
+  claim none_scores_above(products, 0, 0)
 
   prove every mix: List<Int> {
     if mix.size == products.size and is_mix_of(mix, mix.sum()) and mix.sum() <= 0 {
-      textbook.scores_at_most(products, mix, mva.on_target - 1)
+      textbook.scores_at_most(products, mix, 0)
     }
   } by {
     no_pallet_no_output(products, mix, 0)
