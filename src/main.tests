@@ -210,8 +210,21 @@ test "pallets that a full machine holds back are counted in its queue" with scen
   })
 }
 
+test "pallets are held back only on their own route" with scenarios {
+  line = "pallets 50\nstation saw\ndelay belt\nstation drill\ndelay rack\n"
+    + "product beam 5/h\nsaw 10m\nproduct peg 50/h\nsaw 10s\nbelt 10m\n"
+    + "product plate 10/h\ndrill 5m\nproduct pin 40/h\ndrill 10s\nrack 5m"
+  with_tool(() => {
+    expect row(run_command("-", input: line).stdout, "saw")[3] == "14.39"
+  })
+}
+
 fn shows(cell: Str, number: F64, last_place: F64) -> Bool {
   cell.to_float() is some(shown) and (shown - number).abs() <= 0.501 * last_place
+}
+
+fn shows_percent(cell: Str, share: F64) -> Bool {
+  shows(if cell == ">99.9%" { "100" } else { cell.trim_suffix("%") }, 100.0 * share, 0.1)
 }
 
 fn machines_in(text: Str) -> List<Int> {
@@ -237,13 +250,44 @@ fn expect_best_plan(line: Line, report: Str) {
     unit = if rows[at][6] == "s" { 1.0 } else if rows[at][6] == "min" { 60.0 } else { 3600.0 }
     expect shows(rows[at][5], job.lead_time(counts[at], output) / unit, 0.1)
   }
+
+  expect_stations(line, plain.outputs(counts), total, report)
+}
+
+fn expect_stations(line: Line, outputs: [F64], total: Int, report: Str) {
+  rows = List.filled_by(machine_count + 1, at => row(report, "m{at}"))
+  for machine in 0..machine_count {
+    busy = List.filled_by(outputs.size, at => outputs[at] * F64(line.jobs[at].load(machine))).sum()
+    expect shows_percent(rows[machine][2], busy / F64(full_load))
+  }
+
+  placed = rows.map(cells => cells[3].to_float() else panic("a queue is a number")).sum()
+  expect (placed - F64(total)).abs() <= 0.00501 * F64(rows.size)
+}
+
+fn expect_closest_mix(line: Line, message: Str) {
+  (_, some(listing)) = message.cut_text("the closest mix has ") else return
+  entries =
+    listing.replace(" and ", ", ").split(',').map(entry => entry.words().map(word => "{word}"))
+  expect entries.map(words => words[2]) == List.filled_by(line.jobs.size, at => "p{at}")
+
+  counts = entries.map(words => words[0].to_int() else panic("a count is a whole number"))
+  expect counts.sum() <= line.pallets
+
+  var plain = Model(line)
+  for total in 0..=line.pallets {
+    expect plain.best_with(total) < plain.lowest_output(counts) + 1e-9
+  }
+
+  for at, output in plain.outputs(counts) {
+    expect shows_percent(entries[at][3].trim_prefix("("), output)
+  }
 }
 
 fn expect_bottleneck(line: Line, report: Str) {
   loads = List.filled_by(machine_count, at => line.load(at))
   for at, load in loads {
-    shown = row(report, "m{at}")[1]
-    expect shown == ">99.9%" or shows(shown.trim_suffix("%"), F64(100 * load) / F64(full_load), 0.1)
+    expect shows_percent(row(report, "m{at}")[1], F64(load) / F64(full_load))
   }
 
   highest = loads.max() else 0
@@ -281,6 +325,7 @@ fn expect_right_answer(line: Line, result: CommandResult) {
 
   expect result.exit_code == 1 and not result.stdout.contains("Circulate")
   if full.is_empty() {
+    expect_closest_mix(line, result.stderr)
     var plain = Model(line)
     for total in 0..=line.pallets { expect plain.best_with(total) < 1.0 - 1e-9 }
   }

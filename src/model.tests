@@ -34,7 +34,7 @@ pub fn random_line(seed: u64) -> Line {
 }
 
 pub fn Line.text(self) -> Text {
-  var text = "pallets {@pallets}\nstation m0\nstation m1\nstation m2\ndelay m3"
+  var text = "pallets {@pallets}\nstation m0\ndelay m3\nstation m1\nstation m2"
   for index, job in @jobs {
     text.add("\nproduct p{index} {job.target}/h")
     for at, visit in job.visits { text.add("\ns{at} at m{visit.station} {visit.seconds}s") }
@@ -61,11 +61,11 @@ fn Job.done(self) -> Int { 100 - @rework - @scrap }
 // Loads are whole numbers in this unit, so ties and full machines are exact.
 pub const full_load = 12 * 3600
 
-pub fn Line.load(self, station: Int) -> Int {
-  @jobs.sum(job => {
-    seconds = job.visits.filter(visit => visit.station == station).sum(visit => visit.seconds)
-    job.target * seconds * (1200 / job.done())
-  })
+pub fn Line.load(self, station: Int) -> Int { @jobs.sum(job => job.load(station)) }
+
+pub fn Job.load(self, station: Int) -> Int {
+  seconds = @visits.filter(visit => visit.station == station).sum(visit => visit.seconds)
+  @target * seconds * (1200 / @done())
 }
 
 // The average seconds from a part's start until it's done or scrapped.
