@@ -3,10 +3,11 @@
 ## Open questions about the spec
 1. **How much do processing times vary, and in what order does a machine work?** The spec gives only
    times, and names mean value analysis. Here times vary widely (exponentially), and a machine takes
-   pallets in order of arrival. So a pallet waits for the work ahead of it, and not for its own step
-   time once for each pallet ahead, as in the other textbook form. The two agree, and are exact,
-   when all of the steps at a machine take equally long. Otherwise a plan can miss its target
-   on the floor, as the example's does by 3%. The report cautions, and adds no pallets for safety.
+   pallets in order of arrival. So a pallet waits for the work ahead of it, and each pallet ahead
+   counts for its own product's average time at that machine. That's exact when all of the steps at
+   a machine take equally long. Otherwise a plan can miss its target on the floor: the example's does
+   by 3%, and README.md has worse cases. The report cautions, and adds no pallets for safety. The
+   alternative is to check each cautioned plan by simulation, and add pallets until it holds.
 2. **What does "smallest" mean for a mix?** Here, the fewest pallets in total. All pallets are alike
    and come from one pool, and each stays with its product.
 3. **Can an inspection scrap a part?** The spec names only rework. Here it can, and targets count
@@ -14,6 +15,13 @@
    route that can never make a good part is rejected.
 4. **Can a station have several machines?** Here a station is one machine. Two side by side are
    written as two stations with the route split between them.
+5. **Who gives way when the approximation overfills a machine?** Here every product that visits it
+   loses the same share of its output, even one that sends it only a rare rework, and which can then
+   be given 12 pallets where 10 would do. The alternative is to lengthen the wait for each visit,
+   which mends that case, but was no closer to a simulation on random factories.
+6. **How many are "a few" products, and with how many pallets?** Here every mix is tried, with no
+   limit on time or memory, so that the answer is the smallest. The alternative for larger lines is
+   an approximate search, which would be quick but couldn't promise that.
 
 ## Rules that must always hold
 1. I'm never given a plan for targets that would load a station to 100% or more. I'm told every such
@@ -33,7 +41,8 @@
 - Outputs are compared to the nearest billionth of the target, so one that's exactly on target counts.
   The count of pallets needed with no queues allows a billionth too.
 - If the approximation would keep a machine busy for more than 100% of the time, the outputs of the
-  products that visit it are cut back until it fits.
+  products that visit it are cut back until it fits. The pallets that this holds back are counted in
+  that machine's queue.
 - When the pallets are too few, the message gives the closest mix, or else how many would be needed
   even with no queues. It doesn't search beyond those available.
 - Machines with exactly the same highest load are all named as the bottleneck. A delay or an idle

@@ -13,7 +13,8 @@ as much work again in the same time. Repeat it for several machines. After the p
 pallets the line needs today, which can take much longer to find. A FILE of `-` is standard input.
 
 The exit code is 0 for a plan, 1 if the targets can't be met, 2 for a mistake in the file or the
-options (including a route that can never finish), and 3 if the output couldn't be written.
+options (including a route that can never finish), and 3 if the output couldn't be written. A closed
+pipe gives 141.
 
 ## The factory file
 ```
@@ -98,12 +99,16 @@ every queue and no breakdowns or changeovers. A steadier line usually does bette
 for that model when all of the steps at each machine take equally long, and otherwise approximate.
 A simulation of the example makes 11.7 shafts an hour, not 12.04, so leave a margin in a target
 that matters. Where one step at a machine is more than 10% longer than another, the report prints a
-caution, since the error can then pass 10%. It's worst on a long row of machines, where a quick
-product is stuck behind a slow one: with four machines and a fourfold difference, it can be 26%.
+caution, since the error can then pass 10% either way. Where a quick product is stuck behind a slow
+one, with four machines in a row and a fourfold difference, it can be 26%. Of 1,500 random factories
+with steps from 15 seconds to 20 minutes, one plan in 12 missed a target by more than 5% in
+simulation, and the worst by 39%. All of those had the caution.
 
 The search grows quickly with the number of products. With 10 to 20 machines, trying every mix takes
 about 10 seconds and up to 1.2 GB for 4 products and 200 pallets, 5 and 100, or 6 and 60. It stops
 at the answer, so spare pallets cost nothing. A long search reports its progress on standard error.
+Pallets that only sit in a delay count too, so several products with a day's curing can be out of
+reach, as are more than about 15 products.
 
 ## What's proved, checked and tested
 **Proved**
@@ -127,8 +132,10 @@ at the answer, so spare pallets cost nothing. A long search reports its progress
 - By the analysis, no mix with fewer pallets meets the targets, and none with as many does better
   for its worst-off product. That holds for any number of products and pallets.
 - After a search, the pallets are called too few only if no mix of them meets the targets by the
-  analysis. Without one, only if every mix leaves some product with fewer pallets than it would
-  have in process at its target, even with no queues.
+  analysis, and none does better for its worst-off product than the one that's called the closest.
+- Without a search, a number of pallets is called needed only if it's more than are available, and
+  every mix of fewer leaves some product short of what it has in process at its target, with no queues.
+- With `--speed-up`, the search at today's speeds never comes before the faster line's plan.
 
 The proofs start from the factory as it was read, and stop before the report is worded. In them,
 "the analysis" is the plain recursion in src/textbook.stet, in floating point. They don't say that
@@ -138,11 +145,12 @@ it describes a real line, or that a run ends without a crash or running out of m
 pass through rework counts. That this check tests the right equations is proved.
 
 **Only tested**
-- Reading the file and the options, turning exact loads into floats, and all that the report adds:
-  rounding, lead times, station use and the caution. One test compares the printed mix, outputs,
-  lead times, loads, bottleneck, caution and refusals with a plain model, on random factories of up
-  to four products and 24 pallets, with and without a speed-up.
+- Reading the file and the options, turning exact loads into the analysis's rates and average times,
+  and all that the report adds: rounding, lead times, station use and the caution. One test compares
+  the printed mix, outputs, lead times, loads, station use, bottleneck, caution and refusals with a
+  plain model, on random factories of up to four products and 24 pallets, with and without a speed-up.
 - That the analysis is right, against the exact distribution, a recursion in exact fractions and a
-  simulation. The pallets at each machine are tested against the first of those.
+  simulation, and against the known answers for one machine and for one product. The pallets at each
+  machine are tested against the exact distribution, and to add up, with those in delays, to the mix.
 - That a plan with no caution is within 10% of a simulation, on rows of up to 12 machines.
 - That a refusal without a search agrees with the analysis, and which mix wins a tie.
