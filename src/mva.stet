@@ -102,6 +102,7 @@ pub fn Analysis.add_pallet(edit self) -> Outcome {
       mixes.is_cursor(@rows, product, read_at[product], counts)
     }
 
+    // `best` has a real mix's figures, and no mix so far beats it.
     invariant best.score >= -1 and if best.score >= 0 { best.is_analysis_of(@products) }
     invariant every mix in seen { textbook.scores_at_most(@products, mix, max(best.score, 0)) }
 

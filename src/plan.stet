@@ -103,7 +103,6 @@ pub fn smallest_mix(work: Workload, available: Size, ruled_out: fn(Int)) -> Outc
   var analysis = Analysis(float_loads(work))
   spec loads = analysis.products
   var closest: Outcome? = none
-  proof empty_line_falls_short(loads)
   while analysis.pallets < available {
     invariant identical(analysis.products, loads) and none_will_do(loads, analysis.pallets)
     invariant none_scores_above(loads, analysis.pallets, closest?.score else 0)

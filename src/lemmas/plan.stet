@@ -8,19 +8,6 @@ proof fn no_pallet_no_output(products: [Loads], counts: [Int], index: Int) {
   prove identical(textbook.estimate(products, counts, index), 0.0)
 }
 
-proof fn empty_line_falls_short(products: [Loads]) {
-  require products.size > 0
-  claim none_scores_above(products, 0, 0)
-
-  prove every mix: List<Int> {
-    if mix.size == products.size and is_mix_of(mix, mix.sum()) and mix.sum() <= 0 {
-      textbook.scores_at_most(products, mix, 0)
-    }
-  } by {
-    no_pallet_no_output(products, mix, 0)
-  }
-}
-
 proof fn meets_every_target(products: [Loads], mix: Outcome) {
   require mix.is_analysis_of(products), mix.counts.size == products.size, mix.score >= mva.on_target
   claim every count in mix.counts { count >= 1 }
@@ -69,9 +56,4 @@ proof fn is_below_the_whole(number: Rational, amount: Rational, share: Rational)
     0 <= share.top <= share.bottom,
     share.bottom > 0
   claim if number.is_below(amount.times(share)) { number.is_below(amount) }
-
-  portion = amount.times(share)
-  if number.is_below(portion) {
-    prove portion.top * (amount.bottom * share.bottom) == amount.top * share.top * portion.bottom
-  }
 }
