@@ -2,6 +2,10 @@
 import ./fraction { Fraction }
 import ./route { Route }
 
+pub const max_machines = 20
+
+pub type MachineCount = Int where 1 <= it <= max_machines
+
 pub type Kind =
   | machine  // works on one pallet at a time, so the others queue
   | delay    // holds any number at once, as a conveyor or a cooling rack does

@@ -1,8 +1,9 @@
 // Slow, plain answers in exact fractions, which share no code with the analysis.
 import ./fraction { Fraction }
 
-// Both lists have an item for each product. `hours` is the length of one visit.
-pub data Place { is_delay: Bool, loads: List<Fraction>, hours: List<Fraction> }
+// Both lists have an item for each product. `loads` is the work for all of the machines together,
+// and `hours` is the length of one visit.
+pub data Place { is_delay: Bool, machines: Int = 1, loads: List<Fraction>, hours: List<Fraction> }
 
 // Every list that has, in each position, a count from 0 to the limit there.
 pub fn all_up_to(limits: [Int]) -> List<List<Int>> {
@@ -28,8 +29,8 @@ fn weight(place: Place, here: [Int]) -> Fraction {
   for product, count in here {
     for nth in 1..=count {
       placed += 1
-      result =
-        result.mul(place.loads[product]).mul(Fraction(if place.is_delay { 1 } else { placed }, nth))
+      served = if place.is_delay { placed } else { min(placed, place.machines) }
+      result = result.mul(place.loads[product]).mul(Fraction(placed, nth * served))
     }
   }
 
@@ -60,9 +61,18 @@ pub fn outputs(places: [Place], counts: [Int]) -> List<Fraction> {
 
 // The average number of pallets at one place.
 pub fn queue(places: [Place], counts: [Int], at: Size) -> Fraction {
+  average(places, counts, at, pallets => pallets)
+}
+
+// The share of the time that one place has at least this many pallets.
+pub fn chance_of(places: [Place], counts: [Int], at: Size, fewest: Int) -> Fraction {
+  average(places, counts, at, pallets => if pallets >= fewest { 1 } else { 0 })
+}
+
+fn average(places: [Place], counts: [Int], at: Size, figure: fn(Int) -> Int) -> Fraction {
   others = places[..at] + places[at + 1..]
   weighted = all_up_to(counts).map(here => {
-    Fraction(here.sum())
+    Fraction(figure(here.sum()))
       .mul(weight(places[at], here))
       .mul(total_weight(others, minus(counts, here)))
   })
