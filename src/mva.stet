@@ -1,32 +1,44 @@
-// Mean value analysis of a closed queueing network with several products.
+// Mean value analysis of a closed queueing network with several network.products.
 //
-// A pallet that arrives at a machine finds, on average, the queue that the line would have with
+// A pallet that arrives at a station finds, on average, the queue that the line would have with
 // that pallet left out. So the averages for every mix of n pallets follow from those for n - 1.
 //
-// Machines take pallets in order of arrival, so a queue is measured by its backlog: the hours of
-// work that it holds. That's exact if all of the steps at a machine take equally long, and is
-// otherwise Reiser's approximation (1979), in which each visit takes its product's average there.
+// Stations take pallets in order of arrival, so a queue is measured by its backlog: the hours until
+// a machine is free for one more. That's exact if all of the steps at each station take equally
+// long, and is otherwise Reiser's approximation (1979), in which each visit takes its product's
+// average there.
 // Counting the pallets in the queue instead would be simpler, but it lets a quick product overtake
 // a slow one, and promises output that never comes.
+//
+// Once its machines are all busy, a station works through its queue as one machine would that was
+// as fast as all of them. Until then nobody waits, so a step that starts at once only adds to the
+// backlog if it takes the last free machine. crowding.stet works out how likely that is.
 part lemmas/mva
 
 import math
+import ./crowding { Crowding }
+import ./factory { MachineCount }
 import ./mixes { comes_before, first_mix, is_mix_of, next_mix, one_fewer }
 import ./textbook { billionths }
 
-// What one product asks of the line at its target. Each list has an item for each machine.
+// What one product asks of the line at its target. Each list has an item for each station.
 pub data Loads {
-  in_process: F64,      // the sum of its loads, at machines and delays alike
+  in_process: F64,      // the sum of its loads, on every machine and in every delay
+  in_delays: F64,       // the part of that which is in delays
   arrivals: List<F64>,  // pallets an hour
-  loads: List<F64>,
-  in_hand: List<F64>,  // the load times the hours of an average visit: what it makes others wait
+  loads: List<F64>,     // on each of the station's machines
+  // What it makes others wait: the load times an average visit's hours, shared among the machines.
+  in_hand: List<F64>,
 } where arrivals.size == loads.size and in_hand.size == loads.size
+
+// `machines` has each station's count. Delays have no queues, so here they aren't stations.
+pub data Network { machines: List<MachineCount>, products: List<Loads> }
 
 // How a mix of pallets performs.
 pub data Outcome {
   counts: List<Int>,   // each product's pallets
   outputs: List<F64>,  // each product's output, as a share of its target
-  queues: List<F64>,   // the pallets at each machine, counting the one that's being worked on
+  queues: List<F64>,   // the pallets at each station, counting those on its machines
   score: Int,          // the lowest of the outputs, in billionths
 }
 
@@ -35,86 +47,97 @@ pub data Outcome {
 pub const on_target = 1_000_000_000
 
 // Whether these are the figures that the plain recursion gives for this mix.
-pub spec fn Outcome.is_analysis_of(self, products: [Loads]) -> Bool {
-  @outputs.size == products.size
-    and (every at, output in @outputs { identical(output, textbook.output(products, @counts, at)) })
+pub spec fn Outcome.is_analysis_of(self, network: Network) -> Bool {
+  @outputs.size == network.products.size
+    and (every at, output in @outputs { identical(output, textbook.output(network, @counts, at)) })
     and (every output in @outputs { @score <= billionths(output) })
     and any output in @outputs { @score == billionths(output) }
 }
 
 // Whether no mix of this total does better than `score` for its worst-off product.
-pub spec fn none_beats(products: [Loads], total: Int, score: Int) -> Bool {
+pub spec fn none_beats(network: Network, total: Int, score: Int) -> Bool {
   every mix: List<Int> {
-    if mix.size == products.size and is_mix_of(mix, total) {
-      textbook.scores_at_most(products, mix, score)
+    if mix.size == network.products.size and is_mix_of(mix, total) {
+      textbook.scores_at_most(network, mix, score)
     }
   }
 }
 
 pub type Analysis {
-  pub readonly products: List<Loads>,
+  pub readonly network: Network,
   pub readonly pallets: Size,
-  machine_count: Size,
+  station_count: Size,
   rows: ProofOnly<List<List<Int>>>,  // each mix of `pallets`, in the order that `next_mix` gives
-  backlogs: List<F64>,  // a row for each of those mixes, with its backlog at each machine
+  backlogs: List<F64>,  // a row for each of those mixes, with its backlog at each station
+  crowdings: List<Crowding>?,  // one for each of them too, unless every station is a single machine
 }
-  claim @products.size > 0 and every product in @products { product.loads.size == @machine_count }
-  claim mixes.lists_all(@rows, @products.size, @pallets)
-  claim is_table(@backlogs, @products, @rows)
+  claim @station_count == @network.machines.size
+  claim @network.products.size > 0
+    and every product in @network.products { product.loads.size == @station_count }
+  claim mixes.lists_all(@rows, @network.products.size, @pallets)
+  claim is_table(@backlogs, @network, @rows)
 
 // Starts with an empty line.
-pub fn Analysis.new(take products: List<Loads>) -> Analysis {
-  require products.size > 0
-  require every product in products { product.loads.size == products[0].loads.size }
-  claim result.pallets == 0 and identical(result.products, old products)
+pub fn Analysis.new(take network: Network) -> Analysis {
+  require network.products.size > 0
+  require every product in network.products { product.loads.size == network.machines.size }
+  claim result.pallets == 0 and identical(result.network, old network)
 
-  machine_count = products[0].loads.size
-  spec empty = first_mix(products.size, 0)
-  backlogs = List.filled(machine_count, 0.0)
-  Analysis { products, pallets: 0, machine_count, rows: proof_only([empty]), backlogs }
+  station_count = network.machines.size
+  spec empty = first_mix(network.products.size, 0)
+  backlogs = List.filled(station_count, 0.0)
+  crowdings: List<Crowding>? = if network.machines.any(count => count > 1) {
+    [Crowding(network.machines)]
+  } else {
+    none
+  }
+
+  Analysis { network, pallets: 0, station_count, rows: proof_only([empty]), backlogs, crowdings }
 }
 
 // Analyzes every mix that has one more pallet in total, and returns the one with the best score.
 // In a tie, the earlier products get the pallets.
 pub fn Analysis.add_pallet(edit self) -> Outcome {
-  claim @pallets == old @pallets + 1 and identical(@products, old @products)
-  claim result.counts.size == @products.size and is_mix_of(result.counts, @pallets)
-  claim if result.score >= 0 { result.is_analysis_of(@products) }
-  claim none_beats(@products, @pallets, max(result.score, 0))
+  claim @pallets == old @pallets + 1 and identical(@network, old @network)
+  claim result.counts.size == @network.products.size and is_mix_of(result.counts, @pallets)
+  claim if result.score >= 0 { result.is_analysis_of(@network) }
+  claim none_beats(@network, @pallets, max(result.score, 0))
 
   total = @pallets + 1
-  var counts = first_mix(@products.size, total), outputs = List.filled(@products.size, 0.0)
+  var counts = first_mix(@network.products.size, total)
+  var outputs = List.filled(@network.products.size, 0.0)
   var best = Outcome { counts, outputs, queues: [], score: -1 }
-  var backlogs = List<F64>()
+  var backlogs = List<F64>(), crowdings = List<Crowding>()
   spec var seen = List<List<Int>>()
 
   // Taking a pallet from one product keeps the mixes in order, so the smaller mixes that each
   // product needs are simply the previous rows, read from start to end.
-  var read_at = List.filled(@products.size, 0)
-  prove every product in 0..@products.size { mixes.is_cursor(@rows, product, 0, counts) }
+  var read_at = List.filled(@network.products.size, 0)
+  prove every product in 0..@network.products.size { mixes.is_cursor(@rows, product, 0, counts) }
 
   loop {
     // The new table has a row for each mix so far.
-    invariant mixes.lists_before(seen, counts, total) and is_table(backlogs, @products, seen)
+    invariant mixes.lists_before(seen, counts, total) and is_table(backlogs, @network, seen)
 
     // Each product has read just the previous rows that those mixes needed.
-    invariant every product in 0..@products.size {
+    invariant every product in 0..@network.products.size {
       mixes.is_cursor(@rows, product, read_at[product], counts)
     }
 
     // `best` has a real mix's figures, and no mix so far beats it.
-    invariant best.score >= -1 and if best.score >= 0 { best.is_analysis_of(@products) }
-    invariant every mix in seen { textbook.scores_at_most(@products, mix, max(best.score, 0)) }
+    invariant best.score >= -1 and if best.score >= 0 { best.is_analysis_of(@network) }
+    invariant every mix in seen { textbook.scores_at_most(@network, mix, max(best.score, 0)) }
 
     spec earlier = backlogs
     start = backlogs.size
-    backlogs.grow_by(@machine_count, 0.0)
+    backlogs.grow_by(@station_count, 0.0)
     @estimate(counts, read_at, edit outputs, edit backlogs[start..])
-    proof row_added(earlier, @products, seen, counts)
+    proof row_added(earlier, @network, seen, counts)
+    if @crowdings is some(smaller) { crowdings.push(@crowding_of(counts, read_at, smaller)) }
 
     // Cutting back never raises a score, so most mixes are ruled out without it.
     ceiling = score_of(outputs)
-    proof cutting_back_never_helps(@products, counts, outputs, ceiling)
+    proof cutting_back_never_helps(@network, counts, outputs, ceiling)
     if ceiling > best.score {
       possible = @cut_back(counts, outputs)
       score = score_of(possible)
@@ -124,7 +147,7 @@ pub fn Analysis.add_pallet(edit self) -> Outcome {
       }
     }
 
-    prove textbook.scores_at_most(@products, counts, max(best.score, 0))
+    prove textbook.scores_at_most(@network, counts, max(best.score, 0))
     spec current = counts
     spec was_at = read_at
     advance(edit read_at, counts)
@@ -132,7 +155,7 @@ pub fn Analysis.add_pallet(edit self) -> Outcome {
     proof mixes.listing_grows(seen, current, counts, has_next, total)
     spec seen = seen + [current]
     if not has_next { break }
-    prove every product in 0..@products.size {
+    prove every product in 0..@network.products.size {
       mixes.is_cursor(@rows, product, read_at[product], counts)
     } by {
       mixes.cursor_moves(@rows, product, was_at[product], current, counts, total)
@@ -142,6 +165,7 @@ pub fn Analysis.add_pallet(edit self) -> Outcome {
   @pallets = total
   @rows = proof_only(seen)
   @backlogs = backlogs
+  if @crowdings is not none { @crowdings = crowdings }
   best
 }
 
@@ -157,9 +181,9 @@ inline fn advance(edit read_at: [Int], counts: [Int]) {
 }
 
 inline fn Analysis.row(self, at: Int) -> [F64] {
-  claim identical(result, row_of(@backlogs, at, @machine_count))
+  claim identical(result, row_of(@backlogs, at, @station_count))
 
-  @backlogs[at * @machine_count..][..@machine_count]
+  @backlogs[at * @station_count..][..@station_count]
 }
 
 // Works out each product's output for a mix, and adds up its backlogs, which start at 0.
@@ -171,51 +195,85 @@ inline fn Analysis.estimate(
   edit backlogs: [F64],
 ) {
   proved require @finds_smaller_mixes(counts, read_at) and outputs.size == counts.size
-  proved require backlogs.size == @machine_count
+  proved require backlogs.size == @station_count
     and every hours in backlogs { identical(hours, 0.0) }
-  claim are_estimates(outputs, @products, counts)
-  claim identical(backlogs, textbook.backlogs(@products, counts, @products.size))
+  claim are_estimates(outputs, @network, counts)
+  claim identical(backlogs, textbook.backlogs(@network, counts, @network.products.size))
 
-  for product, loads in @products {
+  for product, loads in @network.products {
     outputs[product] = 0.0
     if counts[product] == 0 { continue }
-    outputs[product] = circulate(loads, counts[product], @row(read_at[product]), edit backlogs)
+    found = @row(read_at[product])
+    outputs[product] = if @crowdings is some(smaller) {
+      in_hand = @holdups(loads, smaller[read_at[product]])
+      circulate(loads, in_hand, counts[product], found, edit backlogs)
+    } else {
+      circulate(loads, loads.in_hand, counts[product], found, edit backlogs)
+    }
   }
+}
+
+// The part of a product's work in hand that makes others wait, given the crowding that one of its
+// pallets finds. With fewer pallets than machines, it's none at all.
+fn Analysis.holdups(self, product: Loads, found: Crowding) -> List<F64> {
+  List.filled_by(@station_count, at => {
+    machines = @network.machines[at]
+    if machines == 1 { return product.in_hand[at] }
+    if @pallets + 1 < machines { return 0.0 }
+    product.in_hand[at] * found.chance_of_filling(at)
+  })
+}
+
+fn Analysis.crowding_of(self, counts: [Int], read_at: [Int], smaller: [Crowding]) -> Crowding {
+  var sum: Crowding? = none
+  for index, product in @network.products {
+    if counts[index] == 0 { continue }
+    found = smaller[read_at[index]]
+    sum = crowding.with_product(sum, @network.machines, product.loads, product.in_delays, found)
+  }
+
+  sum else panic("a mix has a pallet")
 }
 
 // Returns the output of a product's pallets, given the backlogs that one finds when it arrives, and
 // adds their work to `backlogs`. Both steps are Little's law.
-fn circulate(product: Loads, pallets: Int, found: [F64], edit backlogs: [F64]) -> F64 {
-  require backlogs.size == found.size
+fn circulate(
+  product: Loads,
+  in_hand: [F64],
+  pallets: Int,
+  found: [F64],
+  edit backlogs: [F64],
+) -> F64 {
+  require backlogs.size == found.size, in_hand.size == found.size
   require product.loads.size == found.size, pallets > 0
   claim identical(result, textbook.output_given(product, pallets, found))
-  claim identical(backlogs, textbook.with_product(old backlogs, product, pallets, found))
+  claim identical(backlogs, textbook.with_product(old backlogs, product, in_hand, pallets, found))
 
   output = F64(pallets) / (product.in_process + math.dot(product.arrivals, found))
-  spec wanted = textbook.with_product(backlogs, product, pallets, found)
+  spec wanted = textbook.with_product(backlogs, product, in_hand, pallets, found)
   for at, wait in found {
     invariant every done in 0..at { identical(backlogs[done], wanted[done]) }
     invariant every left in at..found.size { identical(backlogs[left], (old backlogs)[left]) }
 
-    backlogs[at] += output * (product.in_hand[at] + product.loads[at] * wait)
+    backlogs[at] += output * (in_hand[at] + product.loads[at] * wait)
   }
 
   output
 }
 
 // The approximation can keep a machine busy for more than all of the time. No machine does that,
-// so the products that visit it are slowed until it fits.
+// so the products that visit its station are slowed until it fits.
 fn Analysis.cut_back(self, counts: [Int], outputs: [F64]) -> List<F64> {
-  proved require counts.size == @products.size and are_estimates(outputs, @products, counts)
-  claim result.size == @products.size
-  claim every at, output in result { identical(output, textbook.output(@products, counts, at)) }
+  proved require counts.size == @network.products.size and are_estimates(outputs, @network, counts)
+  claim result.size == @network.products.size
+  claim every at, output in result { identical(output, textbook.output(@network, counts, at)) }
 
-  busy = List.filled_by(@machine_count, machine => @busy_share(counts, outputs, machine))
+  busy = List.filled_by(@station_count, at => @busy_share(counts, outputs, at))
   var possible = List<F64>()
-  for index, product in @products {
+  for index, product in @network.products {
     var excess = 1.0
     for at, load in product.loads {
-      invariant identical(excess, textbook.excess(@products, counts, product.loads, at))
+      invariant identical(excess, textbook.excess(@network, counts, product.loads, at))
 
       if load > 0.0 { excess = max(excess, busy[at]) }
     }
@@ -226,7 +284,7 @@ fn Analysis.cut_back(self, counts: [Int], outputs: [F64]) -> List<F64> {
   possible
 }
 
-// The pallets that cutting back takes off the rest of a route wait at its overfull machines.
+// The pallets that cutting back takes off the rest of a route wait at its overfull stations.
 fn Analysis.queues(
   self,
   counts: [Int],
@@ -234,20 +292,21 @@ fn Analysis.queues(
   possible: [F64],
   read_at: [Int],
 ) -> List<F64> {
-  proved require counts.size == @products.size and are_estimates(outputs, @products, counts)
+  proved require counts.size == @network.products.size and are_estimates(outputs, @network, counts)
 
-  busy = List.filled_by(@machine_count, machine => @busy_share(counts, outputs, machine))
-  var queues = List.filled(@machine_count, 0.0)
-  for index, product in @products {
+  busy = List.filled_by(@station_count, at => @busy_share(counts, outputs, at))
+  var queues = List.filled(@station_count, 0.0)
+  for index, product in @network.products {
     if counts[index] == 0 { continue }
     held_back = F64(counts[index]) * (1.0 - possible[index] / outputs[index])
-    overflows = List.filled_by(@machine_count, at => {
+    overflows = List.filled_by(@station_count, at => {
       if product.loads[at] > 0.0 { max(busy[at] - 1.0, 0.0) } else { 0.0 }
     })
 
     total_overflow = overflows.sum()
     for at, wait in @row(read_at[index]) {
-      queues[at] += possible[index] * (product.loads[at] + product.arrivals[at] * wait)
+      on_machines = product.loads[at] * F64(@network.machines[at])
+      queues[at] += possible[index] * (on_machines + product.arrivals[at] * wait)
       if overflows[at] > 0.0 { queues[at] += held_back * overflows[at] / total_overflow }
     }
   }
@@ -255,13 +314,13 @@ fn Analysis.queues(
   queues
 }
 
-fn Analysis.busy_share(self, counts: [Int], outputs: [F64], machine: Size) -> F64 {
-  proved require counts.size == @products.size and are_estimates(outputs, @products, counts)
-  claim identical(result, textbook.busy(@products, counts, machine, @products.size))
+fn Analysis.busy_share(self, counts: [Int], outputs: [F64], station: Size) -> F64 {
+  proved require counts.size == @network.products.size and are_estimates(outputs, @network, counts)
+  claim identical(result, textbook.busy(@network, counts, station, @network.products.size))
 
   var share = 0.0
-  for index, product in @products {
-    if counts[index] != 0 { share += outputs[index] * product.loads[machine] }
+  for index, product in @network.products {
+    if counts[index] != 0 { share += outputs[index] * product.loads[station] }
   }
 
   share

@@ -1,4 +1,4 @@
-// Slow, plain answers in exact fractions, which share no code with the analysis.
+// Slow, plain answers, mostly in exact fractions, which share no code with the analysis.
 import ./fraction { Fraction }
 
 // Both lists have an item for each product. `loads` is the work for all of the machines together,
@@ -80,7 +80,27 @@ fn average(places: [Place], counts: [Int], at: Size, figure: fn(Int) -> Int) -> 
   fraction.sum(weighted).div(total_weight(places, counts))
 }
 
-// The textbook recursion for machines that serve in order of arrival, where visits may differ.
+// The same for one product and every count of pallets up to `most`, in floats, since fractions
+// would be too slow for hundreds. Each station has its count of machines, and their work.
+pub fn outputs_of_one(stations: [(Int, F64)], most: Int) -> List<F64> {
+  var totals = List.filled_by(most + 1, pallets => if pallets == 0 { 1.0 } else { 0.0 })
+  for (machines, work) in stations {
+    var weights: List<F64> = [1.0]
+    for here in 1..=most {
+      weights.push(weights[here - 1] * work / F64(min(here, machines)))
+    }
+
+    totals = List.filled_by(most + 1, pallets => {
+      List.filled_by(pallets + 1, here => weights[here] * totals[pallets - here]).sum()
+    })
+  }
+
+  List.filled_by(most + 1, pallets => {
+    if pallets == 0 { 0.0 } else { totals[pallets - 1] / totals[pallets] }
+  })
+}
+
+// The textbook recursion for single machines that serve in order of arrival, where visits differ.
 
 data Means { outputs: List<Fraction>, queues: List<List<Fraction>> }  // by product, then by place
 

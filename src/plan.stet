@@ -1,11 +1,12 @@
 // Finds the smallest mix of pallets that meets every target, or says why there's none.
 part lemmas/plan
 
+import ./factory { MachineCount }
 import ./fraction { Fraction }
 import ./mixes { is_mix_of }
 import ./rational { Rational, ratio, whole }
 import ./textbook
-import ./mva { Analysis, Loads, Outcome }
+import ./mva { Analysis, Loads, Network, Outcome }
 import ./workload { Machine, Workload }
 
 pub type Refusal =
@@ -14,14 +15,14 @@ pub type Refusal =
   | falls_short(closest: Outcome)  // There are too few pallets, once they queue.
 
 // Whether every mix of up to `pallets` leaves some product below its target, by the analysis.
-pub spec fn none_will_do(products: [Loads], pallets: Int) -> Bool {
-  none_scores_above(products, pallets, mva.on_target - 1)
+pub spec fn none_will_do(network: Network, pallets: Int) -> Bool {
+  none_scores_above(network, pallets, mva.on_target - 1)
 }
 
-pub spec fn none_scores_above(products: [Loads], pallets: Int, score: Int) -> Bool {
+pub spec fn none_scores_above(network: Network, pallets: Int, score: Int) -> Bool {
   every mix: List<Int> {
-    if mix.size == products.size and is_mix_of(mix, mix.sum()) and mix.sum() <= pallets {
-      textbook.scores_at_most(products, mix, score)
+    if mix.size == network.products.size and is_mix_of(mix, mix.sum()) and mix.sum() <= pallets {
+      textbook.scores_at_most(network, mix, score)
     }
   }
 }
@@ -53,24 +54,24 @@ pub fn smallest_mix(work: Workload, available: Size, ruled_out: fn(Int)) -> Outc
   // Every product gets a pallet, and meets its target to the nearest billionth.
   claim if succeeds {
     (every count in result.counts { count >= 1 })
-      and result.is_analysis_of(float_loads(work))
+      and result.is_analysis_of(network_of(work))
       and result.score >= mva.on_target
       and every output in result.outputs { output >= 0.999_999_999 }
   }
 
   // No mix with fewer pallets would have done, and none with as many does better.
-  claim if succeeds { none_will_do(float_loads(work), result.counts.sum() - 1) }
+  claim if succeeds { none_will_do(network_of(work), result.counts.sum() - 1) }
   claim if succeeds {
-    mva.none_beats(float_loads(work), result.counts.sum(), result.score)
+    mva.none_beats(network_of(work), result.counts.sum(), result.score)
   }
 
-  claim if fails Refusal.falls_short(_) { none_will_do(float_loads(work), available) }
+  claim if fails Refusal.falls_short(_) { none_will_do(network_of(work), available) }
 
   // The mix that's called the closest fits the pallets, and no other that fits them comes closer.
   claim if fails Refusal.falls_short(mix) {
     mix.counts.sum() <= available
-      and mix.is_analysis_of(float_loads(work))
-      and none_scores_above(float_loads(work), available, mix.score)
+      and mix.is_analysis_of(network_of(work))
+      and none_scores_above(network_of(work), available, mix.score)
   }
 
   // Without a search, more pallets are asked for only if every mix of fewer than that leaves some
@@ -100,19 +101,19 @@ pub fn smallest_mix(work: Workload, available: Size, ruled_out: fn(Int)) -> Outc
     fail Refusal.needs_at_least(fewest)
   }
 
-  var analysis = Analysis(float_loads(work))
-  spec loads = analysis.products
+  var analysis = Analysis(network_of(work))
+  spec network = analysis.network
   var closest: Outcome? = none
   while analysis.pallets < available {
-    invariant identical(analysis.products, loads) and none_will_do(loads, analysis.pallets)
-    invariant none_scores_above(loads, analysis.pallets, closest?.score else 0)
+    invariant identical(analysis.network, network) and none_will_do(network, analysis.pallets)
+    invariant none_scores_above(network, analysis.pallets, closest?.score else 0)
     invariant if closest is some(mix) {
-      mix.score >= 0 and mix.counts.sum() <= available and mix.is_analysis_of(loads)
+      mix.score >= 0 and mix.counts.sum() <= available and mix.is_analysis_of(network)
     }
 
     best = analysis.add_pallet()
     if best.score >= mva.on_target {
-      proof meets_every_target(loads, best)
+      proof meets_every_target(network, best)
       return best
     }
 
@@ -143,18 +144,22 @@ spec fn is_needed(pallets: Rational, in_process: Rational) -> Bool {
   pallets.bottom == 1 and whole(pallets.top - 1).is_below(in_process)
 }
 
-fn float_loads(work: Workload) -> List<Loads> {
-  claim result.size == work.products.size
+fn network_of(work: Workload) -> Network {
+  claim result.products.size == work.products.size
 
-  List.filled_by(work.products.size, product => loads_of(work, product))
+  machines = work.stations.filter(station => station.kind == :machine).map(_ => MachineCount(1))
+  products = List.filled_by(work.products.size, product => loads_of(work, product))
+  Network { machines, products }
 }
 
 fn loads_of(work: Workload, product: Size) -> Loads {
   machines = work.stations.filter(station => station.kind == :machine)
   arrivals = machines.map(machine => work.products[product].starts.mul(machine.visits[product]))
   loads = machines.map(machine => machine.loads[product])
+  delays = work.stations.filter(station => station.kind == :delay)
   Loads {
     in_process: float(work.pallets_in_process(product)),
+    in_delays: float(fraction.sum(delays.map(delay => delay.loads[product]))),
     arrivals: arrivals.map(float),
     loads: loads.map(float),
     in_hand: List.filled_by(machines.size, at => float(in_hand(loads[at], arrivals[at]))),

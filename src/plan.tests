@@ -118,7 +118,7 @@ fn steps_at(station: Str, times: [Seconds]) -> Text {
 }
 
 fn analysis_of(products: Str) -> Analysis {
-  Analysis(float_loads(Workload.of(factory_of(products))))
+  Analysis(network_of(Workload.of(factory_of(products))))
 }
 
 // This needs no queueing theory: the machine never rests, and each pallet gets a step in each

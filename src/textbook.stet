@@ -1,43 +1,83 @@
 // The analysis of a single mix, as a plain recursion with no table and no shortcuts. Claims use it
 // to speak of any mix, whether or not the search looked at it. None of this is built.
 import math
+import ./crowding { Crowding }
 import ./mixes { one_fewer }
-import ./mva { Loads }
-
-pub spec fn machine_count(products: [Loads]) -> Int {
-  claim result >= 0
-
-  first = products.first() else return 0
-  first.loads.size
-}
+import ./mva { Loads, Network }
 
 spec fn item(figures: [F64], at: Int) -> F64 { figures.get(at) else 0.0 }
 
-// The hours of work at each machine that's due to the products before `end`.
-pub spec fn backlogs(products: [Loads], counts: [Int], end: Int) -> [F64] {
+// The part of a mix's crowding that's due to the products before `end`, if they have any pallets.
+// It shares its one step with the program.
+pub spec fn crowding_of(network: Network, counts: [Int], end: Int) -> Crowding? {
   opaque
 
   decreases (max(counts.sum(), 0), end)
-  claim result.size == machine_count(products)
 
-  machines = range_list(0, machine_count(products))
-  if not 0 < end <= min(counts.size, products.size) or counts.sum() <= 0 {
-    return machines.map(_ => 0.0)
+  if counts.sum() <= 0 { return Crowding(network.machines) }
+  if not 0 < end <= min(counts.size, network.products.size) { return none }
+  index = end - 1
+  others = crowding_of(network, counts, index)
+  if counts[index] == 0 { return others }
+  found = try crowding_of(network, one_fewer(counts, index), network.products.size)
+  product = network.products[index]
+  crowding.with_product(others, network.machines, product.loads, product.in_delays, found)
+}
+
+// What a product's steps make others wait at each station, in this mix.
+pub spec fn holdups(network: Network, counts: [Int], index: Int) -> [F64] {
+  opaque
+
+  product = network.products.get(index) else return []
+  smaller = crowding_of(network, one_fewer(counts, index), network.products.size)
+  range_list(0, network.machines.size).map(at => {
+    if network.machines[at] == 1 {
+      item(product.in_hand, at)
+    } else if counts.sum() >= network.machines[at] and smaller is some(found) {
+      item(product.in_hand, at) * found.chance_of_filling(at)
+    } else {
+      0.0
+    }
+  })
+}
+
+// The hours of waiting at each station that's due to the products before `end`.
+pub spec fn backlogs(network: Network, counts: [Int], end: Int) -> [F64] {
+  opaque
+
+  decreases (max(counts.sum(), 0), end)
+  claim result.size == network.machines.size
+
+  stations = range_list(0, network.machines.size)
+  if not 0 < end <= min(counts.size, network.products.size) or counts.sum() <= 0 {
+    return stations.map(_ => 0.0)
   }
 
   index = end - 1
-  others = backlogs(products, counts, index)
+  others = backlogs(network, counts, index)
   if counts[index] == 0 { return others }
-  found = backlogs(products, one_fewer(counts, index), products.size)
-  with_product(others, products[index], counts[index], found)
+  found = backlogs(network, one_fewer(counts, index), network.products.size)
+  with_product(
+    others,
+    network.products[index],
+    holdups(network, counts, index),
+    counts[index],
+    found,
+  )
 }
 
-pub spec fn with_product(others: [F64], product: Loads, pallets: Int, found: [F64]) -> [F64] {
+pub spec fn with_product(
+  others: [F64],
+  product: Loads,
+  in_hand: [F64],
+  pallets: Int,
+  found: [F64],
+) -> [F64] {
   claim result.size == others.size
 
   output = output_given(product, pallets, found)
   range_list(0, others.size).map(at => {
-    others[at] + output * (item(product.in_hand, at) + item(product.loads, at) * item(found, at))
+    others[at] + output * (item(in_hand, at) + item(product.loads, at) * item(found, at))
   })
 }
 
@@ -47,46 +87,46 @@ pub spec fn output_given(product: Loads, pallets: Int, found: [F64]) -> F64 {
   F64(pallets) / (product.in_process + math.dot(product.arrivals, found))
 }
 
-pub spec fn estimate(products: [Loads], counts: [Int], index: Int) -> F64 {
+pub spec fn estimate(network: Network, counts: [Int], index: Int) -> F64 {
   opaque
 
-  if not 0 <= index < min(counts.size, products.size) { return 0.0 }
-  found = backlogs(products, one_fewer(counts, index), products.size)
-  output_given(products[index], counts[index], found)
+  if not 0 <= index < min(counts.size, network.products.size) { return 0.0 }
+  found = backlogs(network, one_fewer(counts, index), network.products.size)
+  output_given(network.products[index], counts[index], found)
 }
 
-// The share of a machine's time that the estimates give to the products before `end`.
-pub spec fn busy(products: [Loads], counts: [Int], machine: Int, end: Int) -> F64 {
+// The share of a station's time that the estimates give to the products before `end`.
+pub spec fn busy(network: Network, counts: [Int], station: Int, end: Int) -> F64 {
   decreases end
 
-  if not 0 < end <= min(counts.size, products.size) { return 0.0 }
+  if not 0 < end <= min(counts.size, network.products.size) { return 0.0 }
   index = end - 1
-  others = busy(products, counts, machine, index)
+  others = busy(network, counts, station, index)
   if counts[index] == 0 { return others }
-  others + estimate(products, counts, index) * item(products[index].loads, machine)
+  others + estimate(network, counts, index) * item(network.products[index].loads, station)
 }
 
-// How far over capacity the estimates put the machines before `end` that have one of these loads.
-pub spec fn excess(products: [Loads], counts: [Int], loads: [F64], end: Int) -> F64 {
+// How far over capacity the estimates put the stations before `end` that have one of these loads.
+pub spec fn excess(network: Network, counts: [Int], loads: [F64], end: Int) -> F64 {
   decreases end
   claim not result < 1.0
 
   if end <= 0 { return 1.0 }
-  machine = end - 1
-  others = excess(products, counts, loads, machine)
-  if not item(loads, machine) > 0.0 { return others }
-  max(others, busy(products, counts, machine, products.size))
+  station = end - 1
+  others = excess(network, counts, loads, station)
+  if not item(loads, station) > 0.0 { return others }
+  max(others, busy(network, counts, station, network.products.size))
 }
 
 // A product's output, as a share of its target.
-pub spec fn output(products: [Loads], counts: [Int], index: Int) -> F64 {
-  product = products.get(index) else return 0.0
-  estimate(products, counts, index) / excess(products, counts, product.loads, product.loads.size)
+pub spec fn output(network: Network, counts: [Int], index: Int) -> F64 {
+  product = network.products.get(index) else return 0.0
+  estimate(network, counts, index) / excess(network, counts, product.loads, product.loads.size)
 }
 
 pub spec fn billionths(share: F64) -> Int { (share * 1e9).round().to_int_clamped() }
 
 // Whether some product makes no more than `score` billionths of its target.
-pub spec fn scores_at_most(products: [Loads], counts: [Int], score: Int) -> Bool {
-  any index in 0..products.size { billionths(output(products, counts, index)) <= score }
+pub spec fn scores_at_most(network: Network, counts: [Int], score: Int) -> Bool {
+  any index in 0..network.products.size { billionths(output(network, counts, index)) <= score }
 }

@@ -6,48 +6,52 @@ spec fn row_of(backlogs: [F64], at: Int, width: Int) -> [F64] {
   backlogs[at * width..at * width + width]
 }
 
-spec fn is_table(backlogs: [F64], products: [Loads], rows: [List<Int>]) -> Bool {
+spec fn is_table(backlogs: [F64], network: Network, rows: [List<Int>]) -> Bool {
   opaque
 
-  width = textbook.machine_count(products)
+  width = network.machines.size
   backlogs.size == rows.size * width and every at, mix in rows {
-    identical(row_of(backlogs, at, width), textbook.backlogs(products, mix, products.size))
+    identical(row_of(backlogs, at, width), textbook.backlogs(network, mix, network.products.size))
   }
 }
 
-spec fn are_estimates(outputs: [F64], products: [Loads], counts: [Int]) -> Bool {
-  outputs.size == products.size
-    and every at, output in outputs { identical(output, textbook.estimate(products, counts, at)) }
+spec fn are_estimates(outputs: [F64], network: Network, counts: [Int]) -> Bool {
+  outputs.size == network.products.size
+    and every at, output in outputs { identical(output, textbook.estimate(network, counts, at)) }
 }
 
 // Whether each product's row is for this mix with one of that product's pallets left out.
 spec fn Analysis.finds_smaller_mixes(self, counts: [Int], read_at: [Int]) -> Bool {
-  counts.size == @products.size
+  counts.size == @network.products.size
     and read_at.size == counts.size
     and is_mix_of(counts, @pallets + 1)
     and every product, count in counts {
       if count > 0 {
         identical(
-          row_of(@backlogs, read_at[product], @machine_count),
-          textbook.backlogs(@products, one_fewer(counts, product), @products.size),
+          row_of(@backlogs, read_at[product], @station_count),
+          textbook.backlogs(@network, one_fewer(counts, product), @network.products.size),
         )
       }
     }
 }
 
-proof fn row_added(backlogs: [F64], products: [Loads], rows: [List<Int>], mix: List<Int>) {
-  require is_table(backlogs, products, rows)
-  claim is_table(backlogs + textbook.backlogs(products, mix, products.size), products, rows + [mix])
+proof fn row_added(backlogs: [F64], network: Network, rows: [List<Int>], mix: List<Int>) {
+  require is_table(backlogs, network, rows)
+  claim is_table(
+    backlogs + textbook.backlogs(network, mix, network.products.size),
+    network,
+    rows + [mix],
+  )
 }
 
-proof fn cutting_back_never_helps(products: [Loads], counts: [Int], estimates: [F64], score: Int) {
-  require are_estimates(estimates, products, counts)
+proof fn cutting_back_never_helps(network: Network, counts: [Int], estimates: [F64], score: Int) {
+  require are_estimates(estimates, network, counts)
   require any estimate in estimates { score == billionths(estimate) }
-  claim textbook.scores_at_most(products, counts, max(score, 0))
+  claim textbook.scores_at_most(network, counts, max(score, 0))
 
   if estimates.find_where(estimate => score == billionths(estimate)) is some(at) {
-    loads = products[at].loads
-    dividing_never_helps(estimates[at], textbook.excess(products, counts, loads, loads.size))
+    loads = network.products[at].loads
+    dividing_never_helps(estimates[at], textbook.excess(network, counts, loads, loads.size))
   }
 }
 

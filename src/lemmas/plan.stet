@@ -1,20 +1,24 @@
-// What a mix's score says about each of its products.
+// What a mix's score says about each of its network.products.
 part of plan
 
-proof fn no_pallet_no_output(products: [Loads], counts: [Int], index: Int) {
-  require 0 <= index < products.size, counts.size == products.size, counts[index] <= 0
-  claim textbook.billionths(textbook.output(products, counts, index)) <= 0
+proof fn no_pallet_no_output(network: Network, counts: [Int], index: Int) {
+  require 0 <= index < network.products.size,
+    counts.size == network.products.size,
+    counts[index] <= 0
+  claim textbook.billionths(textbook.output(network, counts, index)) <= 0
 
-  prove identical(textbook.estimate(products, counts, index), 0.0)
+  prove identical(textbook.estimate(network, counts, index), 0.0)
 }
 
-proof fn meets_every_target(products: [Loads], mix: Outcome) {
-  require mix.is_analysis_of(products), mix.counts.size == products.size, mix.score >= mva.on_target
+proof fn meets_every_target(network: Network, mix: Outcome) {
+  require mix.is_analysis_of(network),
+    mix.counts.size == network.products.size,
+    mix.score >= mva.on_target
   claim every count in mix.counts { count >= 1 }
   claim every output in mix.outputs { output >= 0.999_999_999 }
 
   prove every at, count in mix.counts { count >= 1 } by {
-    if count <= 0 { no_pallet_no_output(products, mix.counts, at) }
+    if count <= 0 { no_pallet_no_output(network, mix.counts, at) }
   }
 
   prove every output in mix.outputs { output >= 0.999_999_999 } by { rounds_to_target(output) }
