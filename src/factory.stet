@@ -7,8 +7,13 @@ pub const max_machines = 20
 pub type MachineCount = Int where 1 <= it <= max_machines
 
 pub type Kind =
-  | machine  // works on one pallet at a time, so the others queue
-  | delay    // holds any number at once, as a conveyor or a cooling rack does
+  | machines(MachineCount)  // each works on one pallet at a time, and the others share one queue
+  | delay                   // holds any number at once, as a conveyor or a cooling rack does
+
+// Returns none for a delay.
+pub fn Kind.count(self) -> MachineCount? {
+  if self is :machines(count) { count } else { none }
+}
 
 pub data Station { name: Text, kind: Kind }
 

@@ -101,6 +101,195 @@ test "a mistake in the input exits with 2" with scenarios {
   })
 }
 
+test "four mills share one queue" with scenarios {
+  line = """
+    pallets 40
+    station load
+    station mill x4
+    station gauge
+    delay conveyor
+    product housing 18/h
+      load 1m
+      conveyor 2m
+      mill 12m
+      gauge 90s
+    """
+  expected = """
+    Circulate 6 pallets, of the 40 available.
+
+    Product  Pallets  Target/h  Output/h   Yield  Lead time  With no queues
+    housing        6     18.00     18.01  100.0%   20.0 min        16.5 min
+
+    Station   Machines  Load at targets  Use with this mix  Pallets here
+    load             1            30.0%              30.0%          0.41
+    mill             4            90.0%              90.1%          4.27
+    gauge            1            45.0%              45.0%          0.72
+    conveyor         -                -                  -          0.60
+
+    Visits per part  housing
+    load               1.000
+    mill               1.000
+    gauge              1.000
+    conveyor           1.000
+
+    The bottleneck is mill (90.0% load).
+    If mill runs more than 100.0% faster, it moves to gauge (45.0% load).
+
+    """
+  with_tool(() => {
+    expect run_command("-", input: line) == CommandResult { stdout: expected }
+  })
+}
+
+test "two products, with rework, share stations of several machines" with scenarios {
+  line = """
+    pallets 30
+    station load x2
+    station mill x3
+    station gauge x1
+    station bench
+    delay conveyor
+    product housing 12/h
+      load 4m
+      conveyor 2m
+      mill 7m
+      gauge 90s -> 12% rework, 2% scrap, done
+      rework at bench 6m -> mill
+    product cover 8/h
+      load 4m
+      conveyor 3m
+      mill 7m
+      gauge 90s -> 5% mill, done
+    """
+  expected = """
+    Circulate 10 pallets, of the 30 available.
+
+    Product  Pallets  Target/h  Output/h   Yield  Lead time  With no queues
+    housing        6     12.00     12.37   97.7%   28.4 min        16.5 min
+    cover          4      8.00      8.85  100.0%   27.1 min        15.9 min
+
+    Station   Machines  Load at targets  Use with this mix  Pallets here
+    load             2            67.6%              71.7%          2.43
+    mill             3            87.0%              92.2%          5.19
+    gauge            1            55.9%              59.2%          1.31
+    bench            1            16.7%              17.3%          0.20
+    conveyor         -                -                  -          0.86
+
+    Visits per part  housing  cover
+    load               1.000  1.000
+    mill               1.136  1.053
+    gauge              1.136  1.053
+    bench              0.136      -
+    conveyor           1.000  1.000
+
+    The bottleneck is mill (87.0% load).
+    If mill runs more than 28.8% faster, it moves to load (67.6% load).
+
+    """
+  with_tool(() => {
+    expect run_command("-", input: line) == CommandResult { stdout: expected }
+  })
+}
+
+test "twenty machines at 99% load are exact" with scenarios {
+  line = """
+    pallets 600
+    station mill x20
+    station wash x8
+    station gauge
+    delay conveyor
+    product housing 59.4/h
+      mill 20m
+      wash 8m
+      conveyor 5m
+      gauge 58s
+    """
+  expected = """
+    Circulate 151 pallets, of the 600 available.
+
+    Product  Pallets  Target/h  Output/h   Yield  Lead time  With no queues
+    housing      151     59.40     59.40  100.0%      2.5 h        34.0 min
+
+    Station   Machines  Load at targets  Use with this mix  Pallets here
+    mill            20            99.0%              99.0%         67.57
+    wash             8            99.0%              99.0%         57.66
+    gauge            1            95.7%              95.7%         20.82
+    conveyor         -                -                  -          4.95
+
+    Visits per part  housing
+    mill               1.000
+    wash               1.000
+    gauge              1.000
+    conveyor           1.000
+
+    The bottleneck is a tie between mill and wash (99.0% load).
+    If each of those runs more than 3.5% faster, it moves to gauge (95.7% load).
+
+    """
+  with_tool(() => {
+    expect run_command("-", input: line) == CommandResult { stdout: expected }
+  })
+}
+
+test "with a machine for every pallet, nothing waits, but the caution stands" with scenarios {
+  line = """
+    pallets 12
+    station test x8
+    delay rack
+    product pump 5/h
+      test 30m
+      rack 10m
+    product valve 13/h
+      test 7m
+      rack 4m
+    """
+  expected = """
+    Circulate 7 pallets, of the 12 available.
+
+    Product  Pallets  Target/h  Output/h   Yield  Lead time  With no queues
+    pump           4      5.00      6.00  100.0%   40.0 min        40.0 min
+    valve          3     13.00     16.36  100.0%   11.0 min        11.0 min
+
+    Station  Machines  Load at targets  Use with this mix  Pallets here
+    test            8            50.2%              61.4%          4.91
+    rack            -                -                  -          2.09
+
+    Visits per part   pump  valve
+    test             1.000  1.000
+    rack             1.000  1.000
+
+    The bottleneck is test (50.2% load).
+    No other machine has work, so there's none for it to move to.
+
+    Caution: short and long steps share test.
+    Outputs and lead times may be off by 10% or more, so leave a margin in the targets.
+
+    """
+  with_tool(() => {
+    expect run_command("-", input: line) == CommandResult { stdout: expected }
+  })
+}
+
+fn mills(count: Int, target: Int) -> Text {
+  "pallets 20\nstation mill x{count}\nstation gauge\nproduct housing {target}/h\nmill 6m\ngauge 2m\n"
+}
+
+test "a station is refused once all of its machines are full" with scenarios {
+  with_tool(() => {
+    expect run_command("-", input: mills(2, 20))
+      == refused("the targets are refused, since they would load mill to 100.0% of capacity")
+    expect run_command("-", input: mills(21, 17))
+      == rejected("line 2: expected a count of machines from 1 to 20, such as x4, but found 'x21'")
+  })
+}
+
+test "a count of 1 is the same as none" with scenarios {
+  with_tool(() => {
+    line = gearbox.utf8_lossy().replace("station mill", "station mill x1")
+    expect run_command("-", input: line) == CommandResult { stdout: gearbox_plan.utf8_lossy() }
+  })
+}
+
 // The lines that come before the tables, and the last two.
 fn summary_with(speed_ups: Str, input: [u8]) -> List<Text> {
   lines = run_command("- {speed_ups}", input: input).stdout.lines().map(line => "{line}")

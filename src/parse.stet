@@ -1,6 +1,6 @@
 // Reads a factory file. README.md describes the format.
 import graph
-import ./factory { Factory, Kind, Product, Station }
+import ./factory { Factory, Kind, Product, Station, max_machines }
 import ./fraction { Fraction }
 import ./quantity
 import ./route { Branch, DeadEnd, Destination, Route, Step, shares_add_up }
@@ -59,9 +59,15 @@ fn Draft.add_line(edit self, line: Size, content: Str) {
   match words {
     [] => {}
     ["pallets", count] if branches is none => @set_pallets(line, count)
-    ["station", name] if branches is none => @add_station(line, name, :machine)
+    ["station", name] if branches is none => @add_station(line, name, :machines(1))
+    ["station", name, count, ..] if branches is none and is_meant_as_count(count) =>
+      @add_station(line, name, read_machines(line, words[2..].join(" ")))
     ["delay", name] if branches is none => @add_station(line, name, :delay)
     ["product", name, target] if branches is none => @add_product(line, name, target)
+    ["delay", _, count, ..] if is_meant_as_count(count) => fail mistake(
+      line,
+      "a delay holds any number of pallets, so it can't have a count of machines",
+    )
     ["pallets", ..] => fail mistake(line, "expected 'pallets COUNT'")
     ["station", ..] | ["delay", ..] =>
       fail mistake(line, "expected '{words[0]} NAME', with a one-word name")
@@ -71,6 +77,22 @@ fn Draft.add_line(edit self, line: Size, content: Str) {
     [name, "at", station, time] => @add_step(line, name, station, time, branches)
     else => fail mistake(line, "expected a step, such as 'mill 90s' or 'deburr at mill 90s'")
   }
+}
+
+// Anything else after a station's name is more likely the rest of a two-word name.
+fn is_meant_as_count(word: Str) -> Bool {
+  word.starts_with("x") or word.bytes.any(byte => byte.is_digit())
+}
+
+fn read_machines(line: Size, text: Str) -> Kind {
+  if text.strip_prefix("x") is some(digits) and quantity.machines(digits) is some(count) {
+    return :machines(count)
+  }
+
+  fail mistake(
+    line,
+    "expected a count of machines from 1 to {max_machines}, such as x4, but found '{text}'",
+  )
 }
 
 fn check_name(line: Size, name: Str) {

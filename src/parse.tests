@@ -1,6 +1,6 @@
 const example = """
   pallets 12  # a comment
-  station mill
+  station mill x3
   station gauge
   delay belt
 
@@ -14,7 +14,7 @@ const example = """
 test "a whole file is read" {
   factory = read_factory(example)
   expect factory.pallets == 12
-  expect factory.stations.map(station => station.kind) == [:machine, :machine, :delay]
+  expect factory.stations.map(station => station.kind) == [:machines(3), :machines(1), :delay]
   [bracket] = factory.products else panic("there's one product")
   expect bracket.name == "bracket" and bracket.target == Fraction(15, 2)
 
@@ -36,6 +36,23 @@ test "a file from Windows is read the same way" {
 
 test "a number that's too long is told the limit" {
   expect route_complaint("a {"1".repeat(31)}s").contains("of at most 30 digits")
+}
+
+test "a bad count of machines is told its line and the range" {
+  count = each("x0", "x21", "x", "x-1", "x2.5", "xfour", "4", "4x", "X4", "x 4", "x2 x2")
+  expect complaint("pallets 5\nstation a {count}")
+    == "2: expected a count of machines from 1 to 20, such as x4, but found '{count}'"
+}
+
+test "a delay can't have a count" {
+  expect complaint("delay belt {each("x1", "x2", "x21")}")
+    == "1: a delay holds any number of pallets, so it can't have a count of machines"
+}
+
+test "a name can look like a count" {
+  factory = read_factory("pallets 1\nstation x4\nstation x2 x20\nproduct p 1/h\nx4 1s")
+  expect factory.stations
+    == [Station { name: "x4", kind: :machines(1) }, Station { name: "x2", kind: :machines(20) }]
 }
 
 fn complaint(input: [u8]) -> Text {

@@ -1,7 +1,6 @@
 // Finds the smallest mix of pallets that meets every target, or says why there's none.
 part lemmas/plan
 
-import ./factory { MachineCount }
 import ./fraction { Fraction }
 import ./mixes { is_mix_of }
 import ./rational { Rational, ratio, whole }
@@ -147,25 +146,33 @@ spec fn is_needed(pallets: Rational, in_process: Rational) -> Bool {
 fn network_of(work: Workload) -> Network {
   claim result.products.size == work.products.size
 
-  machines = work.stations.filter(station => station.kind == :machine).map(_ => MachineCount(1))
+  machines = work.stations.filter_map(station => station.kind.count())
   products = List.filled_by(work.products.size, product => loads_of(work, product))
   Network { machines, products }
 }
 
 fn loads_of(work: Workload, product: Size) -> Loads {
-  machines = work.stations.filter(station => station.kind == :machine)
-  arrivals = machines.map(machine => work.products[product].starts.mul(machine.visits[product]))
-  loads = machines.map(machine => machine.loads[product])
-  delays = work.stations.filter(station => station.kind == :delay)
+  var arrivals = List<Fraction>(), loads = List<Fraction>(), in_delays = Fraction(0)
+  for station in work.stations {
+    match station.kind {
+      :machines(count) => {
+        arrivals.push(work.products[product].starts.mul(station.visits[product]))
+        loads.push(station.loads[product].div(Fraction(count)))
+      }
+      :delay => in_delays = in_delays.add(station.loads[product])
+    }
+  }
+
   Loads {
     in_process: float(work.pallets_in_process(product)),
-    in_delays: float(fraction.sum(delays.map(delay => delay.loads[product]))),
+    in_delays: float(in_delays),
     arrivals: arrivals.map(float),
     loads: loads.map(float),
-    in_hand: List.filled_by(machines.size, at => float(in_hand(loads[at], arrivals[at]))),
+    in_hand: List.filled_by(loads.size, at => float(in_hand(loads[at], arrivals[at]))),
   }
 }
 
+// `load` is for one machine, so the hours come out shared among the station's machines.
 fn in_hand(load: Fraction, arrivals: Fraction) -> Fraction {
   if arrivals.is_zero() { return Fraction(0) }
   average_hours = load.div(arrivals)

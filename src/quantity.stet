@@ -1,4 +1,5 @@
 // Reads numbers with their units. Each reader returns none for text that isn't what it reads.
+import ./factory { MachineCount }
 import ./fraction { Fraction }
 
 // More than a spreadsheet writes, and few enough that no load is too small for a float.
@@ -29,6 +30,9 @@ pub fn per_hour(text: Str) -> Fraction? { above_zero(try number_before(text, "/h
 // Reads "12.5%" as 1/8.
 pub fn share(text: Str) -> Fraction? { (try number_before(text, "%")).div(Fraction(100)) }
 
+// Reads a plain count from 1 to 20.
+pub fn machines(text: Str) -> MachineCount? { MachineCount.of(try text.parse_digits(10)) }
+
 test "times are read in any unit" {
   expect seconds(each("90s", "1.5m", "1.5min", "0.025h")) == Fraction(90)
   expect seconds(each("90", "s", "0s", "-1s", "5ms", "1m30s")) is none
@@ -40,6 +44,11 @@ test "rates and shares need their units" {
   expect share("12.5%") == Fraction(1, 8)
   expect share("0%") == Fraction(0)
   expect share(each("0.125", "%", "-5%")) is none
+}
+
+test "a count of machines is a whole number from 1 to 20" {
+  expect machines("1") == 1 and machines("20") == 20
+  expect machines(each("0", "21", "", "-1", "+2", "2.0", "x2", "9".repeat(30))) is none
 }
 
 test "a number has at most 30 digits" {

@@ -90,18 +90,27 @@ fn hourly(target: F64, share: F64) -> F64 {
 }
 
 fn station_table(work: Workload, mix: Outcome) -> Text {
-  var rows: List<List<Text>> = [["Station", "Load at targets", "Use with this mix", "Pallets here"]]
-  var machine = 0
+  var rows: List<List<Text>> = [
+    ["Station", "Machines", "Load at targets", "Use with this mix", "Pallets here"],
+  ]
+  machines = work.machines()
+  var at = 0
   for station in work.stations {
     busy = pallets_being_served(station, mix)
     match station.kind {
-      :machine => {
-        load = load_percent(fraction.sum(station.loads))
-        rows.push([station.name, load, percent(busy), mix.queues[machine].to_fixed(2)])
-        machine += 1
+      :machines(count) => {
+        load = load_percent(machines[at].load)
+        in_use = percent(busy / F64(count))
+        rows.push([station.name, "{count}", load, in_use, mix.queues[at].to_fixed(2)])
+        at += 1
       }
-      :delay => rows.push([station.name, "-", "-", busy.to_fixed(2)])
+      :delay => rows.push([station.name, "-", "-", "-", busy.to_fixed(2)])
     }
+  }
+
+  // A line of single machines has no need of their counts.
+  if not work.stations.any(station => station.kind is :machines(count) and count > 1) {
+    for edit row in rows { _ = row.remove(1) }
   }
 
   aligned(rows)

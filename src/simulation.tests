@@ -20,11 +20,12 @@ pub fn hourly_output(factory: Factory, counts: [Int], moves: Int) -> List<F64> {
 
   var rng = random.new(1), hours = 0.0, good = List.filled(counts.size, 0)
   for _ in 0..moves {
-    var is_taken = List.filled(factory.stations.size, false), rates = List<F64>()
+    var ahead = List.filled(factory.stations.size, 0), rates = List<F64>()
     for Pallet { product, step } in pallets {
       station = routes[product][step].station
-      rates.push(if is_taken[station] { 0.0 } else { speeds[product][step] })
-      is_taken[station] = factory.stations[station].kind == :machine
+      is_waiting = factory.stations[station].kind is :machines(count) and ahead[station] >= count
+      rates.push(if is_waiting { 0.0 } else { speeds[product][step] })
+      ahead[station] += 1
     }
 
     // With exponential times, each pallet is the next to finish in proportion to its rate.

@@ -15,7 +15,7 @@ pub data StationLoad {
   name: Text,
   kind: Kind,
   visits: List<Fraction>,  // for one part that's started
-  // the hours of work that an hour's target brings, so a machine is full at 1
+  // the hours of work that an hour's target brings, so each 1 keeps a machine busy
   loads: List<Fraction>,
   step_hours: List<Fraction>,  // the length of each step here that some part gets to
 }
@@ -154,11 +154,11 @@ pub fn Workload.pallets_in_process(self, product: Size) -> Fraction {
   fraction.sum(@stations.map(station => station.loads[product]))
 }
 
-// Names the machines where one step is more than 10% longer than another. A quick pallet can't pass
+// Names the stations where one step is more than 10% longer than another. A quick pallet can't pass
 // a slow one, which the analysis largely misses, so on a long line its error nears that difference.
 pub fn Workload.uneven_machines(self) -> List<Text> {
   @stations
-    .filter(station => station.kind == :machine and are_uneven(station.step_hours))
+    .filter(station => station.kind != :delay and are_uneven(station.step_hours))
     .map(station => station.name)
 }
 
@@ -203,13 +203,21 @@ fn divided(numbers: [Fraction], divisor: Fraction) -> List<Fraction> {
   numbers.map(number => number.div(divisor))
 }
 
-// One machine's load from all of the products.
+// A station's name, and the load from all of the products on each one of its machines.
 pub data Machine { name: Text, load: Fraction }
 
 pub spec fn Machine.stands_for(self, station: StationLoad) -> Bool {
-  station.kind == :machine
+  station.kind is :machines(count)
     and @name == station.name
-    and @load.value() == rational.total(values(station.loads))
+    and @load.value() == rational.total(values(station.loads)).over(whole(count))
+}
+
+// Returns none for a delay.
+pub fn StationLoad.machine(self) -> Machine? {
+  claim (result is none) == (@kind == :delay)
+  claim if result is some(machine) { machine.stands_for(self) }
+
+  Machine { name: @name, load: fraction.sum(@loads).div(Fraction(try @kind.count())) }
 }
 
 // Leaves out the delays, which can't fill up.
@@ -219,14 +227,12 @@ pub fn Workload.machines(self) -> List<Machine> {
   }
 
   claim every station in @stations {
-    if station.kind == :machine {
+    if station.kind != :delay {
       any machine in result { machine.stands_for(station) }
     }
   }
 
-  @stations
-    .filter(station => station.kind == :machine)
-    .map(station => Machine { name: station.name, load: fraction.sum(station.loads) })
+  @stations.filter_map(station => station.machine())
 }
 
 pub spec fn Machine.is_full(self) -> Bool { not @load.value().is_below(whole(1)) }

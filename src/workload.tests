@@ -39,6 +39,18 @@ test overloaded_by {
   "product p 60/h\na 2m\nb 1m\nbelt 1h"        => "a b"
 }
 
+fn mills(count: Int, rate: Str) -> Workload {
+  Workload.of(parse.read_factory("pallets 9\nstation mill x{count}\nproduct p {rate}/h\nmill 20m"))
+}
+
+test "a station's work is shared among its machines, and takes as many pallets as before" {
+  count = each(1..=20)
+  expect mills(count, "2").machines() == [Machine { name: "mill", load: Fraction(2, 3 * count) }]
+  expect mills(count, "2").pallets_in_process(0) == Fraction(2, 3)
+  expect names(overloaded(mills(count, "{3 * count}").machines())) == ["mill"]
+  expect overloaded(mills(count, "{3 * count - 1}.99999999999999999999").machines()).is_empty()
+}
+
 fn bottlenecks_of(products: Str) -> Text {
   names(bottlenecks(workload_of(products).machines())).join(" ")
 }
