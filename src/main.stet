@@ -1,27 +1,30 @@
-// pallets FILE [--speed-up STATION=PERCENT]...
+// pallets FILE [--speed-up STATION=PERCENT]... [--machines STATION=COUNT]...
 //
 // Reads a factory file, and prints the smallest mix of pallets that meets its targets.
 import cli
 import io
 import system
-import ./factory { Factory }
+import ./factory { Factory, MachineCount, max_machines }
 import ./mva { Outcome }
 import ./parse { Mistake }
 import ./plan { Refusal }
 import ./quantity
-import ./report
+import ./report { Baseline }
 import ./workload { Workload }
 
 // Finds the fewest pallets that each product needs to meet its hourly target.
 data Options {
   file: cli.FileOrDash,          // the stations, routes and targets, or - for standard input
   speed_up: List<(Text, Text)>,  // plan for a faster machine, as in mill=20%
+  machines: List<(Text, Text)>,  // plan for more or fewer machines, as in mill=3
 }
 
-Options is cli.Cli { file as "FILE", speed_up as "--speed-up STATION=PERCENT" }
+Options is cli.Cli {
+  file as "FILE", speed_up as "--speed-up STATION=PERCENT", machines as "--machines STATION=COUNT"
+}
 
-// The ways that a run can fail. Each one holds the message for the user.
-type Failure = refused(Text) | bad_input(Text) | write_failed(Text)
+// The ways that a run can end without an answer. Each one holds the message for the user.
+type Failure = bad_input(Text) | write_failed(Text)
 
 fn read_factory(file: cli.FileOrDash) -> Factory {
   input = io.reader_or_stdin(file.path()).read_all() catch e { fail Failure.bad_input("{e}") }
@@ -47,6 +50,31 @@ fn sped_up(today: Workload, speed_ups: [(Text, Text)]) -> Workload {
   faster
 }
 
+fn with_counts(work: Workload, counts: [(Text, MachineCount)]) -> Workload {
+  var changed = work
+  for (name, count) in counts {
+    station = changed.stations.find_where(each => each.name == name)
+      else fail Failure.bad_input("--machines: there's no station named '{name}'")
+    if changed.stations[station].kind == :delay {
+      fail Failure.bad_input("--machines: '{name}' is a delay, so it has no machines")
+    }
+
+    if counts.count(((other, _)) => other == name) > 1 {
+      fail Failure.bad_input("--machines: '{name}' is given more than once")
+    }
+
+    changed.set_machines(station, count)
+  }
+
+  changed
+}
+
+fn read_count(name: Str, text: Str) -> MachineCount {
+  quantity.machines(text) else fail Failure.bad_input(
+    "--machines: expected a count from 1 to {max_machines}, as in {name}=3"
+  )
+}
+
 // Many products with many pallets can take minutes, so this says how far it has got.
 fn search(work: Workload, available: Size, goal: Str) -> Outcome {
   var last_note = Clock.monotonic()
@@ -58,9 +86,13 @@ fn search(work: Workload, available: Size, goal: Str) -> Outcome {
   })
 }
 
-fn pallets_needed(today: Workload, available: Size) -> Int? {
-  mix = search(today, available, "the targets at today's speeds") catch Refusal(_) { return none }
+fn pallets_needed(today: Workload, available: Size, baseline: Baseline) -> Int? {
+  mix = search(today, available, "the targets {baseline.phrase}") catch Refusal(_) { return none }
   mix.counts.sum()
+}
+
+fn comparison(today: Workload, available: Size, baseline: Baseline) -> Text {
+  report.describe_today(baseline, pallets_needed(today, available, baseline))
 }
 
 fn print(text: Str) {
@@ -69,32 +101,39 @@ fn print(text: Str) {
   }
 }
 
-fn run(options: Options) {
+// Returns the exit code of a plan or a refusal.
+fn run(options: Options) -> u8 {
   // A plan never waits for the comparison, whose search can be far longer.
   claim before report.describe_plan(_, _, _) { pallets_needed never called }
 
   factory = read_factory(options.file)
   today = Workload.of(factory)
-  work = sped_up(today, options.speed_up)
-  is_comparing = not options.speed_up.is_empty()
-  if is_comparing {
-    changes = options.speed_up.map(((name, percent)) => "{name} {percent} faster")
-    print("{report.describe_change(changes, today, work)}\n")
+  counts = options.machines.map(((name, text)) => (name, read_count(name, text)))
+  work = with_counts(sped_up(today, options.speed_up), counts)
+  changes = options.speed_up.map(((name, percent)) => "{name} {percent} faster")
+    + counts.map(((name, count)) => "{count.with_noun("machine", "machines")} at {name}")
+  baseline: Baseline? = if changes.is_empty() {
+    none
+  } else if counts.is_empty() {
+    :speeds
+  } else {
+    :machines
   }
 
-  mix = search(work, factory.pallets, "the targets") catch refusal {
-    // Today's search is no longer than the one that has just failed.
-    if is_comparing {
-      print(report.describe_today(pallets_needed(today, factory.pallets)))
-    }
+  if baseline is not none { print("{report.describe_change(changes, today, work)}\n") }
 
-    fail Failure.refused(report.describe_refusal(work, refusal, factory.pallets))
+  mix = search(work, factory.pallets, "the targets") catch refusal {
+    // After speed-ups alone, today's search is no longer than the one that has just failed. But too
+    // few machines can be refused at once, and that shouldn't wait for it.
+    if baseline == :speeds { print(comparison(today, factory.pallets, :speeds)) }
+    exit_code = report_error(1, report.describe_refusal(work, refusal, factory.pallets))
+    if baseline == :machines { print(comparison(today, factory.pallets, :machines)) }
+    return exit_code
   }
 
   print(report.describe_plan(work, mix, factory.pallets))
-  if is_comparing {
-    print("\n{report.describe_today(pallets_needed(today, factory.pallets))}")
-  }
+  if baseline is some(wording) { print("\n{comparison(today, factory.pallets, wording)}") }
+  0
 }
 
 // Prints the message on standard error, with any control characters escaped, and returns the code.
@@ -105,12 +144,9 @@ fn report_error(exit_code: u8, message: Str) -> u8 {
 fn main() -> u8 {
   options = cli.read<Options>("pallets") catch e { return cli.report(e) }
   run(options) catch failure {
-    return match failure {
-      :refused(message) => report_error(1, message)
+    match failure {
       :bad_input(message) => report_error(2, message)
       :write_failed(message) => report_error(3, message)
     }
   }
-
-  0
 }

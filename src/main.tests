@@ -291,8 +291,8 @@ test "a count of 1 is the same as none" with scenarios {
 }
 
 // The lines that come before the tables, and the last two.
-fn summary_with(speed_ups: Str, input: [u8]) -> List<Text> {
-  lines = run_command("- {speed_ups}", input: input).stdout.lines().map(line => "{line}")
+fn summary_with(options: Str, input: [u8]) -> List<Text> {
+  lines = run_command("- {options}", input: input).stdout.lines().map(line => "{line}")
   lines.first_items(3) + lines.last_items(2)
 }
 
@@ -354,6 +354,80 @@ test "a mistake in a speed-up exits with 2" with scenarios {
       == rejected("--speed-up: expected a percentage, as in saw=20%")
     expect run_command("pegs --speed-up saw=5% --speed-up saw=6%")
       == rejected("--speed-up: 'saw' is given more than once")
+  })
+}
+
+test "a what-if plans for other counts, along with any speed-ups" with scenarios {
+  expected = """
+    With gauge 10% faster and 4 machines at mill, the bottleneck moves from mill (85.0% load) to gauge (51.5% load).
+
+    Circulate 3 pallets, of the 20 available.
+
+    Product  Pallets  Target/h  Output/h   Yield  Lead time  With no queues
+    housing        3     17.00     20.44  100.0%    8.8 min         7.8 min
+
+    Station  Machines  Load at targets  Use with this mix  Pallets here
+    mill            4            42.5%              51.1%          2.04
+    gauge           1            51.5%              61.9%          0.96
+
+    Visits per part  housing
+    mill               1.000
+    gauge              1.000
+
+    The bottleneck is gauge (51.5% load).
+    If gauge runs more than 21.3% faster, it moves to mill (42.5% load).
+
+    With today's machines, the line needs 4 pallets.
+
+    """
+  with_tool(() => {
+    expect run_command("- --machines mill=4 --speed-up gauge=10%", input: mills(2, 17))
+      == CommandResult { stdout: expected }
+  })
+}
+
+test "a what-if with too few machines is refused, and still compared" with scenarios {
+  with_tool(() => {
+    expect run_command("- --machines mill=1", input: mills(2, 17)) == CommandResult {
+      ..refused("the targets are refused, since they would load mill to 170.0% of capacity"),
+      stdout: "With 1 machine at mill, the bottleneck is still mill (170.0% load).\n\n"
+        + "With today's machines, the line needs 4 pallets.\n",
+    }
+  })
+}
+
+test "changes are listed in order, and today's line has none of them" with scenarios {
+  options = "--machines gauge=02 --speed-up mill=50% --machines mill=3 --speed-up gauge=0%"
+  with_tool(() => {
+    expect summary_with(options, mills(2, 20)) == [
+      "With mill 50% faster, gauge 0% faster, 2 machines at gauge and 3 machines at mill, the bottleneck is still mill (44.4% load).",
+      "",
+      "Circulate 2 pallets, of the 20 available.",
+      "",
+      "With today's machines, the targets can't be met.",
+    ]
+  })
+}
+
+test "the column of machines goes by the planned line" with scenarios {
+  with_tool(() => {
+    expect row(run_command("pegs --machines saw=2").stdout, "saw")[..3] == ["saw", "2", "37.5%"]
+    expect row(run_command("- --machines mill=1", input: mills(2, 5)).stdout, "Station")[1]
+      == "Load"
+  })
+}
+
+test "a mistake in a count exits with 2" with scenarios {
+  with_tool(() => {
+    expect run_command("pegs --machines mill=2")
+      == rejected("--machines: there's no station named 'mill'")
+    expect run_command("- --machines conveyor=1", input: gearbox)
+      == rejected("--machines: 'conveyor' is a delay, so it has no machines")
+    expect run_command("pegs --machines saw={each("0", "21", "-1", "1.5", "x2", "")}")
+      == rejected("--machines: expected a count from 1 to 20, as in saw=3")
+    expect run_command("pegs --machines saw=2 --machines drill=2 --machines saw=2")
+      == rejected("--machines: 'saw' is given more than once")
+    expect run_command("pegs --machines saw").exit_code == 2
   })
 }
 

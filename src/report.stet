@@ -42,9 +42,9 @@ pub fn describe_refusal(work: Workload, refusal: Refusal, available: Size) -> Te
 }
 
 // Compares the line as it is with the line after `changes`, such as "mill 20% faster".
-pub fn describe_change(changes: [Text], today: Workload, faster: Workload) -> Text {
+pub fn describe_change(changes: [Text], today: Workload, changed: Workload) -> Text {
   before = workload.bottlenecks(today.machines())
-  after = workload.bottlenecks(faster.machines())
+  after = workload.bottlenecks(changed.machines())
   effect = if before.is_empty() {
     "there's still no bottleneck"
   } else if before.map(machine => machine.name) == after.map(machine => machine.name) {
@@ -56,10 +56,16 @@ pub fn describe_change(changes: [Text], today: Workload, faster: Workload) -> Te
   "With {listed(changes)}, {effect}.\n"
 }
 
+// How a what-if speaks of the file's own line, at the start of a sentence and within one.
+pub table Baseline | opening: Str            | phrase: Str {
+  speeds           | "At today's speeds"     | "at today's speeds"
+  machines         | "With today's machines" | "with today's machines"
+}
+
 // `needed` is none if the line as it is can't meet the targets.
-pub fn describe_today(needed: Int?) -> Text {
-  count = needed else return "At today's speeds, the targets can't be met.\n"
-  "At today's speeds, the line needs {pallets(count)}.\n"
+pub fn describe_today(baseline: Baseline, needed: Int?) -> Text {
+  count = needed else return "{baseline.opening}, the targets can't be met.\n"
+  "{baseline.opening}, the line needs {pallets(count)}.\n"
 }
 
 fn product_table(work: Workload, mix: Outcome) -> Text {

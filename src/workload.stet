@@ -1,5 +1,5 @@
 // The exact load that the targets put on each station, which doesn't depend on the pallets.
-import ./factory { Factory, Kind, Product }
+import ./factory { Factory, Kind, MachineCount, Product }
 import ./fraction { Fraction, values }
 import ./rational { Rational, whole }
 import ./route { Step }
@@ -201,6 +201,19 @@ fn divided(numbers: [Fraction], divisor: Fraction) -> List<Fraction> {
   claim values(result) == numbers.map(number => number.value().over(divisor.value()))
 
   numbers.map(number => number.div(divisor))
+}
+
+// The station has the same work to do, on more machines or fewer.
+pub fn Workload.set_machines(edit self, station: Size, count: MachineCount) {
+  require station < @stations.size and @stations[station].kind != :delay
+  claim @products == old @products and @stations.size == (old @stations).size
+  claim every at, other in @stations {
+    if at != station { other == (old @stations)[at] }
+  }
+
+  claim @stations[station] == StationLoad { ..(old @stations)[station], kind: :machines(count) }
+
+  @stations[station].kind = :machines(count)
 }
 
 // A station's name, and the load from all of the products on each one of its machines.

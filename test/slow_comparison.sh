@@ -17,3 +17,15 @@ wait "$search" || true
 cat out err
 grep -q '^Circulate 5 pallets' out
 grep -q "meets the targets at today's speeds" err
+
+# With a machine down, the refusal is instant too, and mustn't wait for today's line.
+sed 's/station saw/station saw x2/; s/saw 1m/saw 2m/' nearly_full > two_saws
+timeout 60 "$PROGRAM" two_saws --machines saw=1 > down_out 2> down_err &
+search=$!
+until grep -qs 'still searching' down_err || ! kill -0 "$search"; do sleep 0.2; done
+kill "$search"
+wait "$search" || true
+
+cat down_out down_err
+head -n 1 down_err | grep -q 'would load saw to 199.8% of capacity'
+grep -q "meets the targets with today's machines" down_err
