@@ -1,6 +1,6 @@
 // These tests run the real main on a simulated machine.
 import server/scenarios { CommandResult, run_command, start_command }
-import ./model { Line, Model, full_load, machine_count }
+import ./model { Line, Model, full_load, station_count }
 
 const gearbox: [u8] = embed "../examples/gearbox.txt"
 const gearbox_plan: [u8] = embed "../test/gearbox.out"
@@ -491,11 +491,11 @@ fn shows_percent(cell: Str, share: F64) -> Bool {
 }
 
 fn machines_in(text: Str) -> List<Int> {
-  List.filled_by(machine_count + 1, at => at).filter(at => text.contains("m{at}"))
+  List.filled_by(station_count + 1, at => at).filter(at => text.contains("m{at}"))
 }
 
 fn machines_where(line: Line, is_wanted: fn(Int) -> Bool) -> List<Int> {
-  List.filled_by(machine_count, at => at).filter(at => is_wanted(line.load(at)))
+  List.filled_by(station_count, at => at).filter(at => is_wanted(line.load(at)))
 }
 
 fn expect_best_plan(line: Line, report: Str) {
@@ -517,11 +517,25 @@ fn expect_best_plan(line: Line, report: Str) {
   expect_stations(line, plain.outputs(counts), total, report)
 }
 
+// A station's row, without the count of machines that's there only if some station has several.
+fn station_row(line: Line, report: Str, station: Int) -> List<Text> {
+  var cells = row(report, "m{station}")
+  if line.machines.any(count => count > 1) {
+    expect cells.remove(1)
+      == if line.machines.get(station) is some(count) { "{count}" } else { "-" }
+  }
+
+  expect cells.size == 4
+  cells
+}
+
 fn expect_stations(line: Line, outputs: [F64], total: Int, report: Str) {
-  rows = List.filled_by(machine_count + 1, at => row(report, "m{at}"))
-  for machine in 0..machine_count {
-    busy = List.filled_by(outputs.size, at => outputs[at] * F64(line.jobs[at].load(machine))).sum()
-    expect shows_percent(rows[machine][2], busy / F64(full_load))
+  rows = List.filled_by(station_count + 1, at => station_row(line, report, at))
+  for station, machines in line.machines {
+    busy = List
+      .filled_by(outputs.size, at => outputs[at] * F64(line.jobs[at].load(station, machines)))
+      .sum()
+    expect shows_percent(rows[station][2], busy / F64(full_load))
   }
 
   placed = rows.map(cells => cells[3].to_float() else panic("a queue is a number")).sum()
@@ -548,9 +562,9 @@ fn expect_closest_mix(line: Line, message: Str) {
 }
 
 fn expect_bottleneck(line: Line, report: Str) {
-  loads = List.filled_by(machine_count, at => line.load(at))
+  loads = List.filled_by(station_count, at => line.load(at))
   for at, load in loads {
-    expect shows_percent(row(report, "m{at}")[1], F64(load) / F64(full_load))
+    expect shows_percent(station_row(line, report, at)[1], F64(load) / F64(full_load))
   }
 
   highest = loads.max() else 0
@@ -568,7 +582,7 @@ fn expect_bottleneck(line: Line, report: Str) {
 // Any two of the model's step times differ by more than 10%.
 fn expect_caution(line: Line, report: Str) {
   visits = line.jobs.flat_map(job => job.visits)
-  uneven = List.filled_by(machine_count, at => at).filter(at => {
+  uneven = List.filled_by(station_count, at => at).filter(at => {
     Set.of(visits.filter(visit => visit.station == at).map(visit => visit.seconds)).size > 1
   })
 
@@ -596,16 +610,24 @@ fn expect_right_answer(line: Line, result: CommandResult) {
 
 test "what's printed matches a plain trial of every mix, for up to four products" (seed: u64)
     with scenarios {
-  line = model.random_line(seed)
+  line = model.random_line(seed, each(1, 4))
   with_tool(() => expect_right_answer(line, run_command("-", input: line.text())))
 }
 
 test "a station that's half as fast, and then sped up by 100%, changes nothing" (seed: u64)
     with scenarios {
-  line = model.random_line(seed)
+  line = model.random_line(seed, each(1, 4))
   station = Int(seed % 4)
   with_tool(() => {
     slowed = line.slowed(station).text()
     expect_right_answer(line, run_command("- --speed-up m{station}=100%", input: slowed))
   })
+}
+
+test "a what-if gets the answer for its own counts, whatever the file's are" (seed: u64)
+    with scenarios {
+  line = model.random_line(seed, 4)
+  today = Line { ..line.slowed(1), machines: [line.machines[0], 2, 1] }
+  options = "--machines m2={line.machines[2]} --speed-up m1=100% --machines m1={line.machines[1]}"
+  with_tool(() => expect_right_answer(line, run_command("- {options}", input: today.text())))
 }

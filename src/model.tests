@@ -1,29 +1,33 @@
 // Random factories, and a plain model of the whole command that shares no code with it.
 import random
 
-pub const machine_count = 3  // m0 to m2, and m3 is a conveyor
+pub const station_count = 3  // m0 to m2, and m3 is a conveyor
 
 pub data Visit { station: Int, seconds: Int }
 
 // After its last step, a part is scrapped, starts over or is done. The shares are in percent.
 pub data Job { target: Int, visits: List<Visit>, rework: Int, scrap: Int }
 
-pub data Line { pallets: Int, jobs: List<Job> }
+// `machines` has a count for each of m0 to m2.
+pub data Line { pallets: Int, machines: List<Int>, jobs: List<Job> }
 
-pub fn random_line(seed: u64) -> Line {
+pub fn random_line(seed: u64, most_machines: Int) -> Line {
   var rng = random.new(seed), jobs = List<Job>()
   products = rng.between(1, 4)
   for _ in 0..products {
     visits = List.filled_by(rng.between(2, 5), _ => {
-      Visit { station: rng.below(machine_count + 1), seconds: 10 * rng.between(1, 4) }
+      Visit { station: rng.below(station_count + 1), seconds: 10 * rng.between(1, 4) }
     })
 
     target = rng.between(100, 300)
     jobs.push(Job { target, visits, rework: 20 * rng.below(2), scrap: 20 * rng.below(2) })
   }
 
+  pallets = rng.between(6, 24)
+  machines = List.filled_by(station_count, _ => rng.between(1, most_machines))
+
   // The answers are largest where the busiest machine is nearly full, so scale the targets to that.
-  var line = Line { pallets: rng.between(6, 24), jobs }
+  var line = Line { pallets, machines, jobs }
   peak = max(line.load(0), max(line.load(1), line.load(2)))
   wanted = full_load * rng.between(75, 106) / 100
   if peak > 0 {
@@ -34,7 +38,9 @@ pub fn random_line(seed: u64) -> Line {
 }
 
 pub fn Line.text(self) -> Text {
-  var text = "pallets {@pallets}\nstation m0\ndelay m3\nstation m1\nstation m2"
+  [m0, m1, m2] = @machines.map(count => if count > 1 { "x{count}" } else { "" })
+    else panic("there are three stations")
+  var text = "pallets {@pallets}\nstation m0 {m0}\ndelay m3\nstation m1 {m1}\nstation m2 {m2}"
   for index, job in @jobs {
     text.add("\nproduct p{index} {job.target}/h")
     for at, visit in job.visits { text.add("\ns{at} at m{visit.station} {visit.seconds}s") }
@@ -58,14 +64,19 @@ pub fn Line.slowed(self, station: Int) -> Line {
 
 fn Job.done(self) -> Int { 100 - @rework - @scrap }
 
-// Loads are whole numbers in this unit, so ties and full machines are exact.
-pub const full_load = 12 * 3600
+// Loads on up to four machines are whole numbers in this unit, so ties and full machines are exact.
+pub const full_load = 12 * 12 * 3600
 
-pub fn Line.load(self, station: Int) -> Int { @jobs.sum(job => job.load(station)) }
+pub fn Line.load(self, station: Int) -> Int {
+  @jobs.sum(job => job.load(station, @machines[station]))
+}
 
-pub fn Job.load(self, station: Int) -> Int {
-  seconds = @visits.filter(visit => visit.station == station).sum(visit => visit.seconds)
-  @target * seconds * (1200 / @done())
+fn Job.seconds_at(self, station: Int) -> Int {
+  @visits.filter(visit => visit.station == station).sum(visit => visit.seconds)
+}
+
+pub fn Job.load(self, station: Int, machines: Int) -> Int {
+  @target * @seconds_at(station) * (1200 / @done()) * (12 / machines)
 }
 
 // The average seconds from a part's start until it's done or scrapped.
@@ -78,13 +89,56 @@ pub fn Job.lead_time(self, pallets: Int, output: F64) -> F64 {
 data Means { passes: List<F64>, backlogs: List<F64> }
 
 // Remembers each mix by its counts, so it doesn't depend on any order of mixes.
-pub type Model { line: Line, known: Map<List<Int>, Means> = Map() }
+pub type Model {
+  line: Line,
+  known: Map<List<Int>, Means> = Map(),
+  known_chances: Map<List<Int>, List<List<F64>>> = Map(),
+}
 
 pub fn Model.new(line: Line) -> Model { Model { line } }
 
+// For each station, the chance of each number of pallets there, if its steps took equally long.
+// This is the textbook's way (Reiser and Lavenberg, 1980), which is accurate enough on a small
+// line.
+fn Model.chances(edit self, counts: [Int]) -> List<List<F64>> {
+  if @known_chances.get(counts) is some(chances) { return chances }
+  total = counts.sum()
+  var chances = List.filled(station_count, List.filled(total + 1, 0.0))
+  for product, count in counts {
+    if count == 0 { continue }
+    var fewer = copy counts
+    fewer[product] -= 1
+    var shares = @chances(fewer), round_trip = F64(@line.jobs[product].seconds_at(station_count))
+    for station, machines in @line.machines {
+      seconds = F64(@line.jobs[product].seconds_at(station))
+      for ahead in 0..total {
+        shares[station][ahead] *= seconds / F64(min(ahead + 1, machines))
+        round_trip += F64(ahead + 1) * shares[station][ahead]
+      }
+    }
+
+    for station in 0..station_count {
+      for ahead, share in shares[station] {
+        chances[station][ahead + 1] += F64(count) / round_trip * share
+      }
+    }
+  }
+
+  for edit at_station in chances { at_station[0] = 1.0 - at_station.sum() }
+  @known_chances[counts] = chances
+  chances
+}
+
+// The chance that a pallet that joins this mix leaves none of the station's machines free.
+fn Model.chance_of_filling(edit self, counts: [Int], station: Int) -> F64 {
+  machines = @line.machines[station]
+  if machines == 1 { return 1.0 }
+  1.0 - @chances(counts)[station].first_items(machines - 1).sum()
+}
+
 fn Model.means(edit self, counts: [Int]) -> Means {
   if @known.get(counts) is some(means) { return means }
-  var means = Means { passes: [], backlogs: List.filled(machine_count + 1, 0.0) }
+  var means = Means { passes: [], backlogs: List.filled(station_count + 1, 0.0) }
   for product, count in counts {
     if count == 0 {
       means.passes.push(0.0)
@@ -98,11 +152,14 @@ fn Model.means(edit self, counts: [Int]) -> Means {
     stays = visits.map(visit => F64(visit.seconds) + waits[visit.station])
     passes = F64(count) / stays.sum()
     means.passes.push(passes)
-    for at, visit in visits {
-      if visit.station == machine_count { continue }
+    for visit in visits {
+      if visit.station == station_count { continue }
       here = visits.filter(other => other.station == visit.station)
       average = F64(here.sum(other => other.seconds)) / F64(here.size)
-      means.backlogs[visit.station] += passes * stays[at] * average
+      machines = F64(@line.machines[visit.station])
+      in_the_way = F64(visit.seconds) / machines * @chance_of_filling(fewer, visit.station)
+      means.backlogs[visit.station] += passes * (waits[visit.station] + in_the_way) * average
+        / machines
     }
   }
 
@@ -113,10 +170,11 @@ fn Model.means(edit self, counts: [Int]) -> Means {
 // Each product's output as a share of its target, cut back to what its machines can do.
 pub fn Model.outputs(edit self, counts: [Int]) -> List<F64> {
   passes = @means(counts).passes
-  var busy = List.filled(machine_count + 1, 0.0)
+  var busy = List.filled(station_count + 1, 0.0)
   for product, job in @line.jobs {
-    for visit in job.visits.filter(each => each.station < machine_count) {
+    for visit in job.visits.filter(each => each.station < station_count) {
       busy[visit.station] += passes[product] * F64(visit.seconds)
+        / F64(@line.machines[visit.station])
     }
   }
 

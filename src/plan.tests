@@ -166,10 +166,46 @@ const short_and_long = """
     press 1m -> 10% scrap, done
   """
 
-// The analysis is an approximation where a machine's steps differ in length. It overstates the
+// Pins can pass a frame wherever there's a second machine.
+const short_and_long_side_by_side = """
+  pallets 60
+  station saw x4
+  station press x3
+  product frame 16/h
+    saw 8m
+    press 3.75m
+  product pin 120/h
+    saw 30s
+    press 45s -> 10% scrap, done
+  """
+
+// All of the steps at a station take equally long, so the only error is the simulation's own.
+const even_side_by_side = """
+  pallets 30
+  station load x2
+  station mill x3
+  station gauge
+  delay conveyor
+  product housing 12/h
+    load 4m
+    conveyor 2m
+    mill 7m
+    gauge 90s -> 12% mill, 2% scrap, done
+  product cover 8/h
+    load 4m
+    conveyor 3m
+    mill 7m
+  """
+
+// The analysis is an approximation where a station's steps differ in length. It overstates the
 // shafts by 3%, and the pins, whose steps differ sixteenfold from the frames', by 11%.
 test "a simulated factory makes about what its plan says" {
-  (text, tolerance) = each((gearbox, 0.05), (short_and_long[..], 0.12))
+  (text, tolerance) = each(
+    (gearbox, 0.05),
+    (short_and_long[..], 0.12),
+    (short_and_long_side_by_side[..], 0.12),
+    (even_side_by_side[..], 0.01),
+  )
   factory = parse.read_factory(text)
   mix = smallest_mix(Workload.of(factory), factory.pallets, _ => {})
   for at, made in simulation.hourly_output(factory, mix.counts, 300_000) {
@@ -178,22 +214,24 @@ test "a simulated factory makes about what its plan says" {
   }
 }
 
-// Two products go through the same row of machines, and the small one takes a minute at each.
-fn row_of(machines: Int, big_step: Str) -> Factory {
-  var stations = "", big = "", small = ""
-  for machine in 0..machines {
-    stations.add("station m{machine}\n")
-    big.add("m{machine} {big_step}\n")
-    small.add("m{machine} 1m\n")
+// Two products go through the same row of stations, and the small one takes a minute at each.
+fn row_of(stations: Int, machines: Int, big_step: Str) -> Factory {
+  var listed = "", big = "", small = ""
+  for at in 0..stations {
+    listed.add("station m{at} x{machines}\n")
+    big.add("m{at} {big_step}\n")
+    small.add("m{at} 1m\n")
   }
 
-  parse.read_factory("pallets 60\n{stations}product big 10/h\n{big}product small 3/h\n{small}")
+  parse.read_factory(
+    "pallets 60\n{listed}product big {10 * machines}/h\n{big}product small {3 * machines}/h\n{small}"
+  )
 }
 
 // The analysis does worst on a row, where a quick pallet spends its life behind a slow one. With
 // four machines and 4m, it overstates the small parts by 26%.
 test "a plan with no caution is within 10% of a simulation" {
-  factory = row_of(each(1, 4, 12), each("1m", "66s", "75s", "2m", "4m"))
+  factory = row_of(each(1, 4, 12), each(1, 3), each("1m", "66s", "75s", "2m", "4m"))
   work = Workload.of(factory)
   if not work.uneven_machines().is_empty() { return }
   mix = smallest_mix(work, factory.pallets, _ => {})

@@ -29,3 +29,16 @@ grep -qF 'would load mill to 100.0% of capacity' err
 
 "$PROGRAM" long --speed-up mill=0.0000001% > out
 grep -q '^Circulate 1 pallet,' out
+
+# Three like products make what one would. For one product on this line, exact fractions give
+# 59.739 parts an hour with 59 pallets, and 59.771 with 60.
+{
+  printf 'pallets 200\nstation mill x20\nstation wash x8\nstation load x2\nstation gauge\n'
+  echo 'delay conveyor'
+  for product in a b c; do
+    printf 'product %s 19.92/h\nload 90s\nmill 20m\nwash 7m\nconveyor 5m\ngauge 45s\n' "$product"
+  done
+} > side_by_side
+timeout 20 "$PROGRAM" side_by_side > out
+grep -q '^Circulate 60 pallets' out
+test "$(grep -cE '^[abc] +20 +19\.92 +19\.92 ' out)" = 3
