@@ -131,9 +131,16 @@ pub fn Analysis.add_pallet(edit self) -> Outcome {
     spec earlier = backlogs
     start = backlogs.size
     backlogs.grow_by(@station_count, 0.0)
-    @estimate(counts, read_at, edit outputs, edit backlogs[start..])
+
+    // With two calls, a line of single machines gets a loop of its own, which is quicker.
+    if @crowdings is some(smaller) {
+      @estimate(counts, read_at, smaller[..], edit outputs, edit backlogs[start..])
+      crowdings.push(@crowding_of(counts, read_at, smaller))
+    } else {
+      @estimate(counts, read_at, none, edit outputs, edit backlogs[start..])
+    }
+
     proof row_added(earlier, @network, seen, counts)
-    if @crowdings is some(smaller) { crowdings.push(@crowding_of(counts, read_at, smaller)) }
 
     // Cutting back never raises a score, so most mixes are ruled out without it.
     ceiling = score_of(outputs)
@@ -191,6 +198,7 @@ inline fn Analysis.estimate(
   self,
   counts: [Int],
   read_at: [Int],
+  crowdings: [Crowding]?,
   edit outputs: [F64],
   edit backlogs: [F64],
 ) {
@@ -203,12 +211,11 @@ inline fn Analysis.estimate(
   for product, loads in @network.products {
     outputs[product] = 0.0
     if counts[product] == 0 { continue }
-    found = @row(read_at[product])
-    outputs[product] = if @crowdings is some(smaller) {
-      in_hand = @holdups(loads, smaller[read_at[product]])
-      circulate(loads, in_hand, counts[product], found, edit backlogs)
+    outputs[product] = if crowdings is some(smaller) {
+      crowded = Loads { ..loads, in_hand: @holdups(loads, smaller[read_at[product]]) }
+      circulate(crowded, counts[product], @row(read_at[product]), edit backlogs)
     } else {
-      circulate(loads, loads.in_hand, counts[product], found, edit backlogs)
+      circulate(loads, counts[product], @row(read_at[product]), edit backlogs)
     }
   }
 }
@@ -237,25 +244,22 @@ fn Analysis.crowding_of(self, counts: [Int], read_at: [Int], smaller: [Crowding]
 
 // Returns the output of a product's pallets, given the backlogs that one finds when it arrives, and
 // adds their work to `backlogs`. Both steps are Little's law.
-fn circulate(
-  product: Loads,
-  in_hand: [F64],
-  pallets: Int,
-  found: [F64],
-  edit backlogs: [F64],
-) -> F64 {
-  require backlogs.size == found.size, in_hand.size == found.size
+fn circulate(product: Loads, pallets: Int, found: [F64], edit backlogs: [F64]) -> F64 {
+  require backlogs.size == found.size
   require product.loads.size == found.size, pallets > 0
   claim identical(result, textbook.output_given(product, pallets, found))
-  claim identical(backlogs, textbook.with_product(old backlogs, product, in_hand, pallets, found))
+  claim identical(
+    backlogs,
+    textbook.with_product(old backlogs, product, product.in_hand, pallets, found),
+  )
 
   output = F64(pallets) / (product.in_process + math.dot(product.arrivals, found))
-  spec wanted = textbook.with_product(backlogs, product, in_hand, pallets, found)
+  spec wanted = textbook.with_product(backlogs, product, product.in_hand, pallets, found)
   for at, wait in found {
     invariant every done in 0..at { identical(backlogs[done], wanted[done]) }
     invariant every left in at..found.size { identical(backlogs[left], (old backlogs)[left]) }
 
-    backlogs[at] += output * (in_hand[at] + product.loads[at] * wait)
+    backlogs[at] += output * (product.in_hand[at] + product.loads[at] * wait)
   }
 
   output
