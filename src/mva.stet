@@ -76,6 +76,11 @@ pub type Analysis {
     and every product in @network.products { product.loads.size == @station_count }
   claim mixes.lists_all(@rows, @network.products.size, @pallets)
   claim is_table(@backlogs, @network, @rows)
+  claim if @crowdings is some(all) {
+    are_crowdings(all, @network, @rows)
+  } else {
+    @network.is_all_single()
+  }
 
 // Starts with an empty line.
 pub fn Analysis.new(take network: Network) -> Analysis {
@@ -118,6 +123,7 @@ pub fn Analysis.add_pallet(edit self) -> Outcome {
   loop {
     // The new table has a row for each mix so far.
     invariant mixes.lists_before(seen, counts, total) and is_table(backlogs, @network, seen)
+    invariant if @crowdings is not none { are_crowdings(crowdings, @network, seen) }
 
     // Each product has read just the previous rows that those mixes needed.
     invariant every product in 0..@network.products.size {
@@ -203,18 +209,29 @@ inline fn Analysis.estimate(
   edit backlogs: [F64],
 ) {
   proved require @finds_smaller_mixes(counts, read_at) and outputs.size == counts.size
+  proved require if crowdings is some(smaller) {
+    @finds_smaller_crowdings(counts, read_at, smaller)
+  } else {
+    @network.is_all_single()
+  }
+
   proved require backlogs.size == @station_count
     and every hours in backlogs { identical(hours, 0.0) }
   claim are_estimates(outputs, @network, counts)
   claim identical(backlogs, textbook.backlogs(@network, counts, @network.products.size))
 
   for product, loads in @network.products {
+    invariant identical(backlogs, textbook.backlogs(@network, counts, product))
+
     outputs[product] = 0.0
     if counts[product] == 0 { continue }
     outputs[product] = if crowdings is some(smaller) {
-      crowded = Loads { ..loads, in_hand: @holdups(loads, smaller[read_at[product]]) }
+      in_hand = @holdups(loads, smaller[read_at[product]])
+      prove identical(in_hand, textbook.holdups(@network, counts, product))
+      crowded = Loads { ..copy loads, in_hand }
       circulate(crowded, counts[product], @row(read_at[product]), edit backlogs)
     } else {
+      prove identical(loads.in_hand, textbook.holdups(@network, counts, product))
       circulate(loads, counts[product], @row(read_at[product]), edit backlogs)
     }
   }
@@ -223,6 +240,8 @@ inline fn Analysis.estimate(
 // The part of a product's work in hand that makes others wait, given the crowding that one of its
 // pallets finds. With fewer pallets than machines, it's none at all.
 fn Analysis.holdups(self, product: Loads, found: Crowding) -> List<F64> {
+  claim identical(result, textbook.holdups_given(@network.machines, product, @pallets + 1, found))
+
   List.filled_by(@station_count, at => {
     machines = @network.machines[at]
     if machines == 1 { return product.in_hand[at] }
@@ -232,8 +251,14 @@ fn Analysis.holdups(self, product: Loads, found: Crowding) -> List<F64> {
 }
 
 fn Analysis.crowding_of(self, counts: [Int], read_at: [Int], smaller: [Crowding]) -> Crowding {
+  proved require @finds_smaller_mixes(counts, read_at)
+    and @finds_smaller_crowdings(counts, read_at, smaller)
+  claim is_crowding(result, @network, counts)
+
   var sum: Crowding? = none
   for index, product in @network.products {
+    invariant identical(sum, textbook.crowding_of(@network, counts, index))
+
     if counts[index] == 0 { continue }
     found = smaller[read_at[index]]
     sum = crowding.with_product(sum, @network.machines, product.loads, product.in_delays, found)

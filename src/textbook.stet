@@ -2,6 +2,7 @@
 // to speak of any mix, whether or not the search looked at it. None of this is built.
 import math
 import ./crowding { Crowding }
+import ./factory { MachineCount }
 import ./mixes { one_fewer }
 import ./mva { Loads, Network }
 
@@ -29,14 +30,24 @@ pub spec fn holdups(network: Network, counts: [Int], index: Int) -> [F64] {
   opaque
 
   product = network.products.get(index) else return []
-  smaller = crowding_of(network, one_fewer(counts, index), network.products.size)
-  range_list(0, network.machines.size).map(at => {
-    if network.machines[at] == 1 {
+  if every count in network.machines { count == 1 } { return product.in_hand }
+  found = crowding_of(network, one_fewer(counts, index), network.products.size) else return []
+  holdups_given(network.machines, product, counts.sum(), found)
+}
+
+pub spec fn holdups_given(
+  machines: [MachineCount],
+  product: Loads,
+  total: Int,
+  found: Crowding,
+) -> [F64] {
+  range_list(0, machines.size).map(at => {
+    if machines[at] == 1 {
       item(product.in_hand, at)
-    } else if counts.sum() >= network.machines[at] and smaller is some(found) {
-      item(product.in_hand, at) * found.chance_of_filling(at)
-    } else {
+    } else if total < machines[at] {
       0.0
+    } else {
+      item(product.in_hand, at) * found.chance_of_filling(at)
     }
   })
 }

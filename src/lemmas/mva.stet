@@ -15,6 +15,21 @@ spec fn is_table(backlogs: [F64], network: Network, rows: [List<Int>]) -> Bool {
   }
 }
 
+spec fn is_crowding(found: Crowding, network: Network, mix: [Int]) -> Bool {
+  textbook.crowding_of(network, mix, network.products.size) is some(wanted)
+    and identical(found, wanted)
+}
+
+spec fn are_crowdings(crowdings: [Crowding], network: Network, rows: [List<Int>]) -> Bool {
+  opaque
+
+  crowdings.size == rows.size and every at, mix in rows { is_crowding(crowdings[at], network, mix) }
+}
+
+spec fn Network.is_all_single(self) -> Bool {
+  every count in @machines { count == 1 }
+}
+
 spec fn are_estimates(outputs: [F64], network: Network, counts: [Int]) -> Bool {
   outputs.size == network.products.size
     and every at, output in outputs { identical(output, textbook.estimate(network, counts, at)) }
@@ -33,6 +48,21 @@ spec fn Analysis.finds_smaller_mixes(self, counts: [Int], read_at: [Int]) -> Boo
         )
       }
     }
+}
+
+spec fn Analysis.finds_smaller_crowdings(
+  self,
+  counts: [Int],
+  read_at: [Int],
+  smaller: [Crowding],
+) -> Bool {
+  every product, count in counts {
+    if count > 0 {
+      read_at.get(product) is some(at)
+        and smaller.get(at) is some(found)
+        and is_crowding(found, @network, one_fewer(counts, product))
+    }
+  }
 }
 
 proof fn row_added(backlogs: [F64], network: Network, rows: [List<Int>], mix: List<Int>) {
