@@ -1,4 +1,4 @@
-// Mean value analysis of a closed queueing network with several network.products.
+// Mean value analysis of a closed queueing network with several products.
 //
 // A pallet that arrives at a station finds, on average, the queue that the line would have with
 // that pallet left out. So the averages for every mix of n pallets follow from those for n - 1.

@@ -26,6 +26,16 @@ pub spec fn none_scores_above(network: Network, pallets: Int, score: Int) -> Boo
   }
 }
 
+pub spec fn has_no_needless_wait(network: Network, counts: [Int]) -> Bool {
+  every station, machines in network.machines {
+    every product in 0..counts.size {
+      if machines >= counts.sum() {
+        not textbook.wait(network, counts, product, station).abs() > 0.0
+      }
+    }
+  }
+}
+
 // Tries every mix of each total in turn. A greedy search would be quicker, but it can't rule out
 // a smaller mix, since a pallet for one product can raise or lower the output of another.
 // Passes each total that falls short to `ruled_out`.
@@ -46,6 +56,17 @@ pub fn smallest_mix(work: Workload, available: Size, ruled_out: fn(Int)) -> Outc
       }
   }
 
+  // The same, without the load per machine: all of a station's work against all of its machines.
+  claim if succeeds {
+    every station in work.stations { station.can_cope() }
+  }
+
+  claim if fails Refusal.overloaded(named) {
+    every machine in named {
+      any station in work.stations { station.name == machine.name and not station.can_cope() }
+    }
+  }
+
   claim if succeeds {
     result.counts.size == work.products.size and result.counts.sum() <= available
   }
@@ -57,6 +78,9 @@ pub fn smallest_mix(work: Workload, available: Size, ruled_out: fn(Int)) -> Outc
       and result.score >= mva.on_target
       and every output in result.outputs { output >= 0.999_999_999 }
   }
+
+  // No pallet waits at a station that has a machine for every pallet in the mix.
+  claim if succeeds { has_no_needless_wait(network_of(work), result.counts) }
 
   // No mix with fewer pallets would have done, and none with as many does better.
   claim if succeeds { none_will_do(network_of(work), result.counts.sum() - 1) }
@@ -113,6 +137,7 @@ pub fn smallest_mix(work: Workload, available: Size, ruled_out: fn(Int)) -> Outc
     best = analysis.add_pallet()
     if best.score >= mva.on_target {
       proof meets_every_target(network, best)
+      proof nobody_waits(network, best.counts)
       return best
     }
 

@@ -106,6 +106,11 @@ pub spec fn estimate(network: Network, counts: [Int], index: Int) -> F64 {
   output_given(network.products[index], counts[index], found)
 }
 
+// The hours that one of a product's pallets waits at a station, each time that it comes.
+pub spec fn wait(network: Network, counts: [Int], index: Int, station: Int) -> F64 {
+  item(backlogs(network, one_fewer(counts, index), network.products.size), station)
+}
+
 // The share of a station's time that the estimates give to the products before `end`.
 pub spec fn busy(network: Network, counts: [Int], station: Int, end: Int) -> F64 {
   decreases end

@@ -223,6 +223,16 @@ pub spec fn Machine.stands_for(self, station: StationLoad) -> Bool {
   station.kind is :machines(count)
     and @name == station.name
     and @load.value() == rational.total(values(station.loads)).over(whole(count))
+    and @is_full() != station.can_cope()
+}
+
+// Whether an hour's targets bring less work than the station's machines can do in an hour.
+pub spec fn StationLoad.can_cope(self) -> Bool {
+  if @kind is :machines(count) {
+    rational.total(values(@loads)).is_below(whole(count))
+  } else {
+    true
+  }
 }
 
 // Returns none for a delay.
@@ -230,7 +240,17 @@ pub fn StationLoad.machine(self) -> Machine? {
   claim (result is none) == (@kind == :delay)
   claim if result is some(machine) { machine.stands_for(self) }
 
-  Machine { name: @name, load: fraction.sum(@loads).div(Fraction(try @kind.count())) }
+  count = try @kind.count()
+  work = fraction.sum(@loads)
+  proof sharing_the_work(work.value(), count)
+  Machine { name: @name, load: work.div(Fraction(count)) }
+}
+
+proof fn sharing_the_work(work: Rational, count: Int) {
+  require work.top >= 0, work.bottom > 0, count > 0
+  claim work.over(whole(count)).is_below(whole(1)) == work.is_below(whole(count))
+
+  rational.order_of_ratios(work.top, work.bottom * count, 1, 1)
 }
 
 // Leaves out the delays, which can't fill up.

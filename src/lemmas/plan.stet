@@ -1,4 +1,4 @@
-// What a mix's score says about each of its network.products.
+// What a mix's score says about each of its products, and where none of its pallets waits.
 part of plan
 
 proof fn no_pallet_no_output(network: Network, counts: [Int], index: Int) {
@@ -60,4 +60,52 @@ proof fn is_below_the_whole(number: Rational, amount: Rational, share: Rational)
     0 <= share.top <= share.bottom,
     share.bottom > 0
   claim if number.is_below(amount.times(share)) { number.is_below(amount) }
+}
+
+proof fn nobody_waits(network: Network, counts: [Int]) {
+  require every count in counts { count >= 1 }
+  require every product in network.products { product.loads.size == network.machines.size }
+  claim has_no_needless_wait(network, counts)
+
+  prove every station, machines in network.machines {
+    every product in 0..counts.size {
+      if machines >= counts.sum() {
+        not textbook.wait(network, counts, product, station).abs() > 0.0
+      }
+    }
+  } by {
+    if machines >= counts.sum() {
+      no_backlog(network, mixes.one_fewer(counts, product), network.products.size, station)
+    }
+  }
+}
+
+proof fn no_backlog(network: Network, counts: [Int], end: Int, station: Int) {
+  require 0 <= station < network.machines.size, counts.sum() < network.machines[station]
+  claim not textbook.backlogs(network, counts, end)[station].abs() > 0.0
+  decreases (max(counts.sum(), 0), end)
+
+  if 0 < end <= min(counts.size, network.products.size) and counts.sum() > 0 {
+    index = end - 1
+    no_backlog(network, counts, index, station)
+    if counts[index] != 0 {
+      fewer = mixes.one_fewer(counts, index)
+      no_backlog(network, fewer, network.products.size, station)
+      in_hand = textbook.holdups(network, counts, index)
+      prove identical(in_hand.get(station) else 0.0, 0.0)
+      found = textbook.backlogs(network, fewer, network.products.size)
+      product = network.products[index]
+      zeros_stay_zero(
+        textbook.backlogs(network, counts, index)[station],
+        textbook.output_given(product, counts[index], found),
+        product.loads.get(station) else 0.0,
+        found[station],
+      )
+    }
+  }
+}
+
+proof fn zeros_stay_zero(others: F64, output: F64, load: F64, wait: F64) {
+  require not others.abs() > 0.0, not wait.abs() > 0.0
+  claim not (others + output * (0.0 + load * wait)).abs() > 0.0
 }
