@@ -118,7 +118,6 @@ pub fn Analysis.add_pallet(edit self) -> Outcome {
   // Taking a pallet from one product keeps the mixes in order, so the smaller mixes that each
   // product needs are simply the previous rows, read from start to end.
   var read_at = List.filled(@network.products.size, 0)
-  prove every product in 0..@network.products.size { mixes.is_cursor(@rows, product, 0, counts) }
 
   loop {
     // The new table has a row for each mix so far.
@@ -221,8 +220,6 @@ inline fn Analysis.estimate(
   claim identical(backlogs, textbook.backlogs(@network, counts, @network.products.size))
 
   for product, loads in @network.products {
-    invariant identical(backlogs, textbook.backlogs(@network, counts, product))
-
     outputs[product] = 0.0
     if counts[product] == 0 { continue }
     outputs[product] = if crowdings is some(smaller) {

@@ -249,8 +249,6 @@ pub fn StationLoad.machine(self) -> Machine? {
 proof fn sharing_the_work(work: Rational, count: Int) {
   require work.top >= 0, work.bottom > 0, count > 0
   claim work.over(whole(count)).is_below(whole(1)) == work.is_below(whole(count))
-
-  rational.order_of_ratios(work.top, work.bottom * count, 1, 1)
 }
 
 // Leaves out the delays, which can't fill up.
