@@ -23,7 +23,8 @@ None.
 ## Other rules
 - Step times vary widely (exponentially). A station's machines share one queue, in order of arrival,
   and a step takes its whole time on the first that's free. Each pallet ahead counts for its own
-  product's average time there. That's exact when all of the steps at each station take equally long.
+  product's average time there. That's exact when all of the steps at each station take equally
+  long.
 - Otherwise a plan can miss its target on the floor. The report cautions, but no simulation tops up
   a plan, and no pallets are added for safety.
 - The smallest mix has the fewest pallets in total. All pallets are alike and come from one pool,
@@ -35,8 +36,8 @@ None.
   shorten a step, so they change neither the lead time nor the pallets needed with no queues.
 - Of the smallest mixes, the one whose worst-off product is furthest above its target wins. In a
   tie, the products listed first get the pallets.
-- Outputs are compared to the nearest billionth of the target, so one that's exactly on target counts.
-  The count of pallets needed with no queues allows a billionth too.
+- Outputs are compared to the nearest billionth of the target, so one that's exactly on target
+  counts. The count of pallets needed with no queues allows a billionth too.
 - If the approximation would keep a station's machines busy for more than 100% of the time, every
   product that visits it loses the same share of its output until it fits, even one that sends it
   only a rare rework. The pallets that this holds back are counted in that station's queue.
@@ -47,12 +48,13 @@ None.
 - The gain at which the bottleneck moves is rounded up. A share just under 100% shows as `>99.9%`.
 - The caution names each station where one step is more than 10% longer than another, however many
   machines it has. A step that no part gets to doesn't count.
-- With `--speed-up` or `--machines`, the exit code is for the changed line, and the bottleneck's move
-  is printed even if that line's targets are refused. A delay can be sped up too.
+- With `--speed-up` or `--machines`, the exit code is for the changed line, and the bottleneck's
+  move is printed even if that line's targets are refused. A delay can be sped up too.
 - The first line lists the speed-ups and then the counts, each in the order given. With any
-  `--machines`, even one that repeats the file's count, the last line begins "With today's machines,"
-  and is about the file's line with neither kind of change.
-- With `--machines`, a refusal is reported before the search of today's line, which can be far longer.
+  `--machines`, even one that repeats the file's count, the last line begins "With today's
+  machines," and is about the file's line with neither kind of change.
+- With `--machines`, a refusal is reported before the search of today's line, which can be far
+  longer.
 - The station table has a `Machines` column only if the planned line has a station of several.
 - A step that no other step leads to is a mistake. A 0% branch counts as leading to a step, but not
   as a way out.

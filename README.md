@@ -7,10 +7,14 @@ analysis to every mix of pallets, adding one at a time until a mix meets all of 
     stet build -o tmp/pallets
     tmp/pallets examples/gearbox.txt
     tmp/pallets examples/gearbox.txt --speed-up mill=50%
+    tmp/pallets examples/gearbox.txt --machines mill=2
 
 `--speed-up` says where the bottleneck moves, and plans for the faster line. 50% faster means half
-as much work again in the same time. Repeat it for several machines. After the plan, it says how many
-pallets the line needs today, which can take much longer to find. A FILE of `-` is standard input.
+as much work again in the same time. It speeds up all of a station's machines. `--machines` plans
+for a count from 1 to 20 in place of the file's, to show what another machine buys, or what happens
+while one is down. Repeat either for several stations, or combine them. After the plan, the last
+line says how many pallets the file's own line needs, which can take much longer to find. A FILE of
+`-` is standard input.
 
 The exit code is 0 for a plan, 1 if the targets can't be met, 2 for a mistake in the file or the
 options (including a route that can never finish), and 3 if the output couldn't be written. A closed
@@ -47,6 +51,7 @@ product shaft 12/h
 |-|-|
 | `pallets COUNT` | The pallets available to all of the products together. |
 | `station NAME` | One machine, which takes pallets in order of arrival. List it before it's used. |
+| `station NAME x4` | Four like machines, or any count from 1 to 20. They share one queue, and a step takes its whole time on the first that's free. |
 | `delay NAME` | A place with no queue, such as a conveyor or a cooling rack. |
 | `product NAME RATE/h` | A product and its target in good parts. Its steps follow, and parts start at the first. |
 | `STATION TIME` | A step, named after its station. A time is written as `45s`, `2.5m` or `1h`. |
@@ -87,28 +92,49 @@ Caution: short and long steps share load, mill and gauge.
 Outputs and lead times may be off by 10% or more, so leave a margin in the targets.
 ```
 
+If any station has several machines, the station table has a `Machines` column too.
+
 - **Lead time** is a pallet's average round trip, over good and scrapped parts, with any rework.
-- **Load at targets** is the share of a machine's time that the targets need. It decides the
+- **Load at targets** is the share of each machine's time that the targets need. It decides the
   bottleneck, and targets that make it 100% or more are refused.
 - **Use with this mix** is usually a little higher, since whole pallets overshoot the targets.
-- **Pallets here** counts those waiting and the one being worked on.
+- **Pallets here** counts those waiting and those on all of the station's machines.
 
 ## How far to trust it
 The figures are long-run averages for step times that vary widely (exponentially), with room for
 every queue and no breakdowns or changeovers. A steadier line usually does better. They're exact
-for that model when all of the steps at each machine take equally long, and otherwise approximate.
+for that model when all of the steps at each station take equally long, with any counts of machines,
+and otherwise approximate.
 A simulation of the example makes 11.7 shafts an hour, not 12.04, so leave a margin in a target
-that matters. Where one step at a machine is more than 10% longer than another, the report prints a
+that matters. Where one step at a station is more than 10% longer than another, the report prints a
 caution, since the error can then pass 10% either way. Where a quick product is stuck behind a slow
 one, with four machines in a row and a fourfold difference, it can be 26%. Of 1,500 random factories
 with steps from 15 seconds to 20 minutes, one plan in 12 missed a target by more than 5% in
 simulation, and the worst by 39%. All of those had the caution.
 
-The search grows quickly with the number of products. With 10 to 20 machines, trying every mix takes
-about 10 seconds and up to 1.2 GB for 4 products and 200 pallets, 5 and 100, or 6 and 60. It stops
-at the answer, so spare pallets cost nothing. A long search reports its progress on standard error.
-Pallets that only sit in a delay count too, so several products with a day's curing can be out of
-reach, as are more than about 15 products.
+Stations of several machines were compared with a simulation too. These random factories had one to
+three products, two to five stations of up to 20 machines, a peak load of 70% to 97%, and steps from
+15 seconds to 20 minutes. The error is in the output of a plan's worst-predicted product, either way.
+
+| Steps at each station | Plans | Median error | Nine in ten within | Worst |
+|-|-:|-:|-:|-:|
+| Equally long, so the error is the simulation's own | 298 | 0.1% | 0.4% | 0.9% |
+| Within 10% of each other, so there's no caution | 296 | 0.1% | 0.4% | 1.7% |
+| Of any lengths | 1,500 | 1.4% | 15% | 82% |
+
+Of the last group, 31 plans missed a target by more than 5%, and the worst by 24%. All of those had
+the caution.
+
+The search grows quickly with the number of products. With 10 to 20 single machines, trying every
+mix takes about 10 seconds and up to 1.2 GB for 4 products and 200 pallets, 5 and 100, or 6 and 60.
+It stops at the answer, so spare pallets cost nothing. A long search reports its progress on
+standard error. Pallets that only sit in a delay count too, so several products with a day's curing
+can be out of reach, as are more than about 15 products.
+
+Stations of several machines shorten that reach. With ten stations, three of which have 4, 4 and 8
+machines, 3 products and 60 pallets take under 0.1 s, and 3 and 300 take 3 s. 4 and 120 take 9 s and
+0.6 GB, 5 and 65 take 15 s and 1.6 GB, and 6 and 45 take 25 s and 4 GB. If four of the ten have 20
+machines each, 3 and 220 take 3 s, and 4 and 92 take 7 s and 1 GB.
 
 ## What's proved, checked and tested
 **Proved**
@@ -116,13 +142,14 @@ reach, as are more than about 15 products.
   a path to `done` or `scrap`. Every step's shares add up to exactly 100%. No route can be analyzed
   without both.
 - Fractions are added, subtracted, multiplied, divided and compared exactly.
-- Given the visit rates, a machine's load is the sum, over every product and each of its steps
+- Given the visit rates, a station's work is the sum, over every product and each of its steps
   there, of the parts started, times their visits, times the step's length. The parts started are
-  the target divided by the yield.
+  the target divided by the yield. Its load is that work divided by its count of machines.
 - Speeding a station up divides its loads and step times by its new speed, and changes no other.
-- There's never a plan if a machine's load is 100% or more, and the refusal lists exactly those
-  machines.
-- The machines picked as the bottleneck are exactly those with the highest load, and never an idle
+  Changing its count of machines changes no station's work, and no other station's count.
+- There's never a plan if a station's work would fill all of its machines, and the refusal lists
+  exactly those stations.
+- The stations picked as the bottleneck are exactly those with the highest load, and never an idle
   one. Those that it moves to are the busiest of the rest, and the gain that's worked out is exactly
   the one beyond which the bottleneck drops below them.
 - A plan has a whole number of pallets for each product, at least one, and they add up to no more
@@ -130,16 +157,21 @@ reach, as are more than about 15 products.
 - A plan's outputs are those that the analysis gives for its mix, and each meets its target to
   within a billionth.
 - By the analysis, no mix with fewer pallets meets the targets, and none with as many does better
-  for its worst-off product. That holds for any number of products and pallets.
+  for its worst-off product. That holds for any number of products, pallets and machines.
+- By the analysis, no pallet of a plan waits at a station that has a machine for every pallet in the
+  mix, however uneven its steps. That "Pallets here" shows this is only tested.
 - After a search, the pallets are called too few only if no mix of them meets the targets by the
   analysis, and none does better for its worst-off product than the one that's called the closest.
 - Without a search, a number of pallets is called needed only if it's more than are available, and
-  every mix of fewer leaves some product short of what it has in process at its target, with no queues.
-- With `--speed-up`, the search at today's speeds never comes before the faster line's plan.
+  every mix of fewer leaves some product short of what it has in process at its target, with no
+  queues.
+- With `--speed-up` or `--machines`, the search of today's line never comes before the plan.
 
 The proofs start from the factory as it was read, and stop before the report is worded. In them,
-"the analysis" is the plain recursion in src/textbook.stet, in floating point. They don't say that
-it describes a real line, or that a run ends without a crash or running out of memory.
+"the analysis" is the plain recursion in src/textbook.stet, in floating point. It shares one step
+with the program: src/crowding.stet, which finds how often a station's machines are all but full,
+and is only tested. The proofs don't say that the analysis describes a real line, or that a run ends
+without a crash or running out of memory.
 
 **Checked on every run:** the visit rates balance exactly, at every step and at the exits, so every
 pass through rework counts. That this check tests the right equations is proved.
@@ -148,9 +180,14 @@ pass through rework counts. That this check tests the right equations is proved.
 - Reading the file and the options, turning exact loads into the analysis's rates and average times,
   and all that the report adds: rounding, lead times, station use and the caution. One test compares
   the printed mix, outputs, lead times, loads, station use, bottleneck, caution and refusals with a
-  plain model, on random factories of up to four products and 24 pallets, with and without a speed-up.
+  plain model, on random factories of up to four products and 24 pallets, with up to four machines
+  at a station, and with and without a what-if.
 - That the analysis is right, against the exact distribution, a recursion in exact fractions and a
   simulation, and against the known answers for one machine and for one product. The pallets at each
-  machine are tested against the exact distribution, and to add up, with those in delays, to the mix.
-- That a plan with no caution is within 10% of a simulation, on rows of up to 12 machines.
+  station are tested against the exact distribution, and to add up, with those in delays, to the
+  mix. Use is tested to stay within 100%. Twenty nearly full machines are compared with the exact
+  answer for up to 2,000 pallets.
+- That a plan with no caution is within 10% of a simulation, on rows of up to 12 stations, of one
+  machine or three.
+- That with `--machines`, a refusal doesn't wait for the search of today's line.
 - That a refusal without a search agrees with the analysis, and which mix wins a tie.
