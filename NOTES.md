@@ -1,7 +1,10 @@
 # Notes
 
 ## Open questions about the spec
-None.
+1. **Should `--pallets` show a plan in which a named product misses its target?** The ticket speaks
+   only of the other products' targets. Rule 4 stands, so such counts are refused with exit code 1,
+   even if every product is named. So today's counts get a report only if they meet the targets. The
+   alternative is to print the report, with an output below its target.
 
 ## Rules that must always hold
 1. I'm never given a plan for targets that would load a station's machines to 100% or more. I'm
@@ -9,16 +12,19 @@ None.
 2. A route is rejected as one that can never finish if, and only if, it has a step with no way out
    of the line, or never makes a good part.
 3. The pallet counts are whole numbers, and add up to no more than I have.
-4. With any counts of machines, the mix that I'm given has a pallet for every product, and meets
-   every target by the analysis.
+4. With any counts of machines or pallets, the mix that I'm given has a pallet for every product,
+   and meets every target by the analysis.
 5. No mix with fewer pallets would have done, and I'm told that my pallets are too few only if no
-   mix of them meets the targets.
+   mix of them meets the targets. With `--pallets`, that's among the mixes that have my counts, so
+   the other products never get more in total than are needed beside them.
 6. Every pass through rework, and every scrapped part, counts in the loads and the lead times.
 7. The bottleneck that's named is the station with the highest load per machine at my targets,
    before and after a speed-up or a change of counts.
 8. No pallet waits at a station that has a machine for every pallet in the mix, however uneven its
    steps.
 9. A station's use is at most 100%, and the pallets at the stations add up to the mix.
+10. In any plan, a product that I named with `--pallets` has exactly the count that I gave.
+11. Every output, lead time and queue in the report is for the mix that it shows.
 
 ## Other rules
 - Step times vary widely (exponentially). A station's machines share one queue, in order of arrival,
@@ -35,7 +41,12 @@ None.
 - A station has 1 to 20 like machines, and a delay has no count, not even `x1`. More machines don't
   shorten a step, so they change neither the lead time nor the pallets needed with no queues.
 - Of the smallest mixes, the one whose worst-off product is furthest above its target wins. In a
-  tie, the products listed first get the pallets.
+  tie, the products listed first get the pallets. The worst-off may be one that `--pallets` names.
+- A pallet for one product can raise another's output. So in rare cases the other products get more
+  than their own targets need, because a named product would miss its target with any fewer.
+- Counts from `--pallets` that exceed the pallets available, or leave too few for the rest, are
+  refused with exit code 1, and aren't a mistake in the options. A refusal that depends on the
+  counts says so, and its closest mix has them.
 - Outputs are compared to the nearest billionth of the target, so one that's exactly on target
   counts. The count of pallets needed with no queues allows a billionth too.
 - If the approximation would keep a station's machines busy for more than 100% of the time, every
@@ -53,8 +64,8 @@ None.
 - The first line lists the speed-ups and then the counts, each in the order given. With any
   `--machines`, even one that repeats the file's count, the last line begins "With today's
   machines," and is about the file's line with neither kind of change.
-- With `--machines`, a refusal is reported before the search of today's line, which can be far
-  longer.
+- With `--machines` or `--pallets`, a refusal is reported before the search of today's line, which
+  can be far longer.
 - The station table has a `Machines` column only if the planned line has a station of several.
 - A step that no other step leads to is a mistake. A 0% branch counts as leading to a step, but not
   as a way out.
