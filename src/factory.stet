@@ -5,6 +5,7 @@ import ./route { Route }
 pub const max_machines = 20
 
 pub type MachineCount = Int where 1 <= it <= max_machines
+pub type PalletCount = Int where it >= 1
 
 pub type Kind =
   | machines(MachineCount)  // each works on one pallet at a time, and the others share one queue

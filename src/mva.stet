@@ -17,7 +17,7 @@ part lemmas/mva
 
 import math
 import ./crowding { Crowding }
-import ./factory { MachineCount }
+import ./factory { MachineCount, PalletCount }
 import ./mixes { comes_before, first_mix, is_mix_of, next_mix, one_fewer }
 import ./textbook { billionths }
 
@@ -29,10 +29,19 @@ pub data Loads {
   loads: List<F64>,     // on each of the station's machines
   // What it makes others wait: the load times an average visit's hours, shared among the machines.
   in_hand: List<F64>,
+  pallets: PalletCount? = none,  // its count, if that's already decided
 } where arrivals.size == loads.size and in_hand.size == loads.size
 
 // `machines` has each station's count. Delays have no queues, so here they aren't stations.
 pub data Network { machines: List<MachineCount>, products: List<Loads> }
+
+fn Network.keeps_set_counts(self, counts: [Int]) -> Bool {
+  for at, product in @products {
+    if product.pallets is some(count) and counts[at] != count { return false }
+  }
+
+  true
+}
 
 // How a mix of pallets performs.
 pub data Outcome {
@@ -100,8 +109,9 @@ pub fn Analysis.new(take network: Network) -> Analysis {
   Analysis { network, pallets: 0, station_count, rows: proof_only([empty]), backlogs, crowdings }
 }
 
-// Analyzes every mix that has one more pallet in total, and returns the one with the best score.
-// In a tie, the earlier products get the pallets.
+// Analyzes every mix that has one more pallet in total. Of those that keep the set counts, it
+// returns the one with the best score, which is -1 if there's none. In a tie, the earlier products
+// get the pallets.
 pub fn Analysis.add_pallet(edit self) -> Outcome {
   claim @pallets == old @pallets + 1 and identical(@network, old @network)
   claim result.counts.size == @network.products.size and is_mix_of(result.counts, @pallets)
@@ -150,7 +160,7 @@ pub fn Analysis.add_pallet(edit self) -> Outcome {
     // Cutting back never raises a score, so most mixes are ruled out without it.
     ceiling = score_of(outputs)
     proof cutting_back_never_helps(@network, counts, outputs, ceiling)
-    if ceiling > best.score {
+    if ceiling > best.score and @network.keeps_set_counts(counts) {
       possible = @cut_back(counts, outputs)
       score = score_of(possible)
       if score > best.score {

@@ -1,4 +1,5 @@
-// Finds the smallest mix of pallets that meets every target, or says why there's none.
+// Finds the smallest mix of pallets that meets every target and keeps any counts that are set, or
+// says why there's none.
 part lemmas/plan
 
 import ./fraction { Fraction }
@@ -9,8 +10,10 @@ import ./mva { Analysis, Loads, Network, Outcome }
 import ./workload { Machine, Workload }
 
 pub type Refusal =
-  | overloaded(List<Machine>)      // No number of pallets would do.
-  | needs_at_least(Fraction)       // There are too few pallets, even if none ever had to wait.
+  | overloaded(List<Machine>)  // No number of pallets would do.
+  | too_many_set  // The set counts add up to more than are available.
+  | set_too_low(product: Size, needed: Fraction)  // It would miss its target even with no queues.
+  | needs_at_least(Fraction)  // There are too few pallets, even if none ever had to wait.
   | falls_short(closest: Outcome)  // There are too few pallets, once they queue.
 
 // Whether every mix of up to `pallets` leaves some product below its target, by the analysis.
@@ -110,7 +113,9 @@ pub fn smallest_mix(work: Workload, available: Size, ruled_out: fn(Int)) -> Outc
   full = workload.overloaded(work.machines())
   if not full.is_empty() { fail Refusal.overloaded(full) }
 
-  needed = List.filled_by(work.products.size, at => fewest_for(work.pallets_in_process(at)))
+  if work.pallets_set() > available { fail Refusal.too_many_set }
+
+  needed = fewest_for_each(work)
   fewest = fraction.sum(needed)
   if Fraction(available).is_below(fewest) {
     prove every mix: List<Int> {
@@ -124,10 +129,12 @@ pub fn smallest_mix(work: Workload, available: Size, ruled_out: fn(Int)) -> Outc
     fail Refusal.needs_at_least(fewest)
   }
 
+  is_all_set = work.products.all(product => product.pallets is not none)
+  most = if is_all_set { Int(work.pallets_set()) } else { available }
   var analysis = Analysis(network_of(work))
   spec network = analysis.network
   var closest: Outcome? = none
-  while analysis.pallets < available {
+  while analysis.pallets < most {
     invariant identical(analysis.network, network) and none_will_do(network, analysis.pallets)
     invariant none_scores_above(network, analysis.pallets, closest?.score else 0)
     invariant if closest is some(mix) {
@@ -146,6 +153,19 @@ pub fn smallest_mix(work: Workload, available: Size, ruled_out: fn(Int)) -> Outc
   }
 
   fail Refusal.falls_short(closest else panic("every product needs a pallet, so there's one"))
+}
+
+// Each product's set count, or else the pallets that it needs even if none ever waits.
+fn fewest_for_each(work: Workload) -> List<Fraction> {
+  var counts = List<Fraction>()
+  for at, product in work.products {
+    needed = fewest_for(work.pallets_in_process(at))
+    count = if product.pallets is some(pallets) { Fraction(pallets) } else { needed }
+    if count.is_below(needed) { fail Refusal.set_too_low(at, needed) }
+    counts.push(count)
+  }
+
+  counts
 }
 
 // The pallets that a product needs even if none ever waits. Outputs are compared to the nearest
@@ -194,6 +214,7 @@ fn loads_of(work: Workload, product: Size) -> Loads {
     arrivals: arrivals.map(float),
     loads: loads.map(float),
     in_hand: List.filled_by(loads.size, at => float(in_hand(loads[at], arrivals[at]))),
+    pallets: work.products[product].pallets,
   }
 }
 

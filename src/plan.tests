@@ -1,4 +1,4 @@
-import ./factory { Factory }
+import ./factory { Factory, PalletCount }
 import ./oracle { Place }
 import ./parse
 import ./simulation
@@ -66,6 +66,66 @@ test "the smallest numbers that can be written still get a plan" {
   tiny = ".{"0".repeat(29)}1"
   expect plan_for("product p {tiny}/h\na {tiny}s\nproduct q {tiny}/h\na {tiny}s", 9).counts
     == [1, 1]
+}
+
+// With p and q pallets, the products make 60 * p / (p + q + 1) and 60 * q / (p + q + 1) an hour.
+const twins = "product p 24/h\na 1m\nb 1m\nproduct q 24/h\na 1m\nb 1m"
+
+fn with_set(products: Str, counts: [PalletCount?]) -> Workload {
+  var work = Workload.of(factory_of(products))
+  for at, count in counts {
+    if count is some(pallets) { work.set_pallets(at, pallets) }
+  }
+
+  work
+}
+
+fn plan_beside(counts: [PalletCount?], products: Str, available: Size) -> List<Int> {
+  smallest_mix(with_set(products, counts), available, _ => {}).counts
+}
+
+test "the other products get the fewest pallets that do beside a set count" {
+  expect plan_beside([none, none], twins, 40) == [2, 2]
+  expect plan_beside([8, none], twins, each(14, 40)) == [8, 6]
+  expect plan_beside([none, 9], twins, 40) == [7, 9]
+  expect plan_beside([10, 9], twins, each(19, 40)) == [10, 9]
+}
+
+test "the closest mix keeps the set counts" {
+  expect plan_beside([8, none], twins, 13) fails Refusal.falls_short(Outcome { counts: [8, 5], .. })
+}
+
+test "a set count that misses its own target gets no plan" {
+  expect plan_beside([1, none], twins, 40) fails Refusal.falls_short(Outcome { counts: [1, 1], .. })
+  expect plan_beside([2, 9], twins, 40) fails Refusal.falls_short(Outcome { counts: [2, 9], .. })
+}
+
+test "if every count is set, the search ends at their total" {
+  var totals = List<Int>()
+  expect smallest_mix(
+    with_set(twins, [1, 2]),
+    1000,
+    total => totals.push(total),
+  ) fails Refusal.falls_short(_)
+  expect totals == [1, 2, 3]
+}
+
+fn refusal_without_search(counts: [PalletCount?], available: Size) -> Refusal? {
+  work = with_set("product p 3/h\nbelt 1h\nproduct q 5/h\nbelt 1h", counts)
+  _ = smallest_mix(work, available, _ => panic("it searched")) catch Refusal(refusal) {
+    return refusal
+  }
+
+  none
+}
+
+test "set counts that can't do even with no queues are refused without a search" {
+  expect refusal_without_search([11, none], 10) == Refusal.too_many_set
+  expect refusal_without_search([5, 6], 10) == Refusal.too_many_set
+  expect refusal_without_search([Int.max_value(), Int.max_value()], 10) == Refusal.too_many_set
+  expect refusal_without_search([3, 4], 10) == Refusal.set_too_low(1, Fraction(5))
+  expect refusal_without_search([6, none], 10) == Refusal.needs_at_least(Fraction(11))
+  expect refusal_without_search([10, none], 10) == Refusal.needs_at_least(Fraction(15))
 }
 
 type Minutes = Int where 1 <= it <= 6

@@ -24,11 +24,15 @@ fn caution(uneven_machines: [Text]) -> Text {
 }
 
 pub fn describe_refusal(work: Workload, refusal: Refusal, available: Size) -> Text {
-  too_few = "the targets can't be met with {pallets(available)}"
+  too_few = "the targets can't be met with {pallets(available)}{condition(work)}"
   match refusal {
     :overloaded(machines) => {
       loads = machines.map(machine => "{machine.name} to {load_percent(machine.load)}")
       "the targets are refused, since they would load {listed(loads)} of capacity"
+    }
+    :too_many_set => "--pallets asks for more than the {pallets(available)} available"
+    :set_too_low(at, needed) => {
+      "{too_few}: {work.products[at].name} would need {needed.to_fixed(0)} even with no queues"
     }
     :needs_at_least(fewest) => "{too_few}: they would need {fewest.to_fixed(0)} even with no queues"
     :falls_short(closest) => {
@@ -39,6 +43,15 @@ pub fn describe_refusal(work: Workload, refusal: Refusal, available: Size) -> Te
       "{too_few}: the closest mix has {listed(shares)}"
     }
   }
+}
+
+// The pallets might be enough without the set counts, so a refusal has to mention them.
+fn condition(work: Workload) -> Text {
+  counts = work.products.filter_map(product => {
+    product.pallets.map(count => "{product.name} has exactly {count}")
+  })
+
+  if counts.is_empty() { "" } else { " if {listed(counts)}" }
 }
 
 // Compares the line as it is with the line after `changes`, such as "mill 20% faster".

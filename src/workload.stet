@@ -1,5 +1,5 @@
 // The exact load that the targets put on each station, which doesn't depend on the pallets.
-import ./factory { Factory, Kind, MachineCount, Product }
+import ./factory { Factory, Kind, MachineCount, PalletCount, Product }
 import ./fraction { Fraction, values }
 import ./rational { Rational, whole }
 import ./route { Step }
@@ -8,7 +8,8 @@ import ./visits { Flow }
 pub const seconds_per_hour = 3600
 
 // `target` is in good parts an hour, and `starts` adds the parts that will be scrapped.
-pub data Demand { name: Text, target: Fraction, starts: Fraction }
+// `pallets` is none unless the product's count is already decided.
+pub data Demand { name: Text, target: Fraction, starts: Fraction, pallets: PalletCount? = none }
 
 // `visits` and `loads` have an item for each product.
 pub data StationLoad {
@@ -215,6 +216,15 @@ pub fn Workload.set_machines(edit self, station: Size, count: MachineCount) {
 
   @stations[station].kind = :machines(count)
 }
+
+pub fn Workload.set_pallets(edit self, product: Size, count: PalletCount) {
+  require product < @products.size
+
+  @products[product].pallets = count
+}
+
+// The total of the counts that are already decided, which may not fit in an Int.
+pub fn Workload.pallets_set(self) -> i128 { @products.sum(product => i128(product.pallets else 0)) }
 
 // A station's name, and the load from all of the products on each one of its machines.
 pub data Machine { name: Text, load: Fraction }
