@@ -1,4 +1,5 @@
 // pallets FILE [--speed-up STATION=PERCENT]... [--machines STATION=COUNT]...
+//              [--pallets PRODUCT=COUNT]...
 //
 // Reads a factory file, and prints the smallest mix of pallets that meets its targets.
 import cli
@@ -17,10 +18,14 @@ data Options {
   file: cli.FileOrDash,          // the stations, routes and targets, or - for standard input
   speed_up: List<(Text, Text)>,  // plan for a faster machine, as in mill=20%
   machines: List<(Text, Text)>,  // plan for more or fewer machines, as in mill=3
+  pallets: List<(Text, Text)>,   // give a product exactly this many pallets, as in housing=6
 }
 
 Options is cli.Cli {
-  file as "FILE", speed_up as "--speed-up STATION=PERCENT", machines as "--machines STATION=COUNT"
+  file as "FILE",
+  speed_up as "--speed-up STATION=PERCENT",
+  machines as "--machines STATION=COUNT",
+  pallets as "--pallets PRODUCT=COUNT"
 }
 
 // The ways that a run can end without an answer. Each one holds the message for the user.
@@ -75,6 +80,24 @@ fn read_count(name: Str, text: Str) -> MachineCount {
   )
 }
 
+fn with_pallets(work: Workload, counts: [(Text, Text)]) -> Workload {
+  var decided = work
+  for (name, text) in counts {
+    product = work.products.find_where(each => each.name == name)
+      else fail Failure.bad_input("--pallets: there's no product named '{name}'")
+    count = quantity.pallets(text) else fail Failure.bad_input(
+      "--pallets: expected a whole number of at least 1, as in {name}=6"
+    )
+    if counts.count(((other, _)) => other == name) > 1 {
+      fail Failure.bad_input("--pallets: '{name}' is given more than once")
+    }
+
+    decided.set_pallets(product, count)
+  }
+
+  decided
+}
+
 // Many products with many pallets can take minutes, so this says how far it has got.
 fn search(work: Workload, available: Size, goal: Str) -> Outcome {
   var last_note = Clock.monotonic()
@@ -109,7 +132,7 @@ fn run(options: Options) -> u8 {
   factory = read_factory(options.file)
   today = Workload.of(factory)
   counts = options.machines.map(((name, text)) => (name, read_count(name, text)))
-  work = with_counts(sped_up(today, options.speed_up), counts)
+  work = with_pallets(with_counts(sped_up(today, options.speed_up), counts), options.pallets)
   changes = options.speed_up.map(((name, percent)) => "{name} {percent} faster")
     + counts.map(((name, count)) => "{count.with_noun("machine", "machines")} at {name}")
   baseline: Baseline? = if changes.is_empty() {
@@ -122,12 +145,17 @@ fn run(options: Options) -> u8 {
 
   if baseline is not none { print("{report.describe_change(changes, today, work)}\n") }
 
-  mix = search(work, factory.pallets, "the targets") catch refusal {
+  goal = if options.pallets.is_empty() { "the targets" } else { "the targets with your counts" }
+  mix = search(work, factory.pallets, goal) catch refusal {
     // After speed-ups alone, today's search is no longer than the one that has just failed. But too
-    // few machines can be refused at once, and that shouldn't wait for it.
-    if baseline == :speeds { print(comparison(today, factory.pallets, :speeds)) }
+    // few machines or a set count can be refused at once, and that shouldn't wait for it.
+    compares_first = baseline == :speeds and options.pallets.is_empty()
+    if compares_first { print(comparison(today, factory.pallets, :speeds)) }
     exit_code = report_error(1, report.describe_refusal(work, refusal, factory.pallets))
-    if baseline == :machines { print(comparison(today, factory.pallets, :machines)) }
+    if not compares_first and baseline is some(wording) {
+      print(comparison(today, factory.pallets, wording))
+    }
+
     return exit_code
   }
 

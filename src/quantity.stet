@@ -1,5 +1,5 @@
 // Reads numbers with their units. Each reader returns none for text that isn't what it reads.
-import ./factory { MachineCount }
+import ./factory { MachineCount, PalletCount }
 import ./fraction { Fraction }
 
 // More than a spreadsheet writes, and few enough that no load is too small for a float.
@@ -33,6 +33,13 @@ pub fn share(text: Str) -> Fraction? { (try number_before(text, "%")).div(Fracti
 // Reads a plain count from 1 to 20.
 pub fn machines(text: Str) -> MachineCount? { MachineCount.of(try text.parse_digits(10)) }
 
+// Reads a plain count of at least 1. No file can have as many pallets as the largest Int, so that
+// stands for any larger count, and gets the same refusal.
+pub fn pallets(text: Str) -> PalletCount? {
+  if text.is_empty() or not text.bytes.all(byte => byte.is_digit()) { return none }
+  PalletCount.of(text.parse_digits(10) else Int.max_value())
+}
+
 test "times are read in any unit" {
   expect seconds(each("90s", "1.5m", "1.5min", "0.025h")) == Fraction(90)
   expect seconds(each("90", "s", "0s", "-1s", "5ms", "1m30s")) is none
@@ -49,6 +56,12 @@ test "rates and shares need their units" {
 test "a count of machines is a whole number from 1 to 20" {
   expect machines("1") == 1 and machines("20") == 20
   expect machines(each("0", "21", "", "-1", "+2", "2.0", "x2", "9".repeat(30))) is none
+}
+
+test "a count of pallets is any whole number from 1 up" {
+  expect pallets("1") == 1 and pallets("0600") == 600
+  expect pallets("9".repeat(30)) == Int.max_value()
+  expect pallets(each("0", "0".repeat(30), "", "-1", "+2", "2.0", "1e3", "six")) is none
 }
 
 test "a number has at most 30 digits" {

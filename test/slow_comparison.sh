@@ -29,3 +29,14 @@ wait "$search" || true
 cat down_out down_err
 head -n 1 down_err | grep -q 'would load saw to 199.8% of capacity'
 grep -q "meets the targets with today's machines" down_err
+
+# Nor must the refusal of a set count, even after speed-ups alone.
+timeout 60 "$PROGRAM" nearly_full --speed-up saw=50% --pallets a=1001 > set_out 2> set_err &
+search=$!
+until grep -qs 'still searching' set_err || ! kill -0 "$search"; do sleep 0.2; done
+kill "$search"
+wait "$search" || true
+
+cat set_out set_err
+head -n 1 set_err | grep -q 'more than the 1,000 pallets available'
+grep -q "meets the targets at today's speeds" set_err
