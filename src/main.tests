@@ -715,6 +715,7 @@ fn expect_best_plan(line: Line, report: Str) {
   counts = rows.map(cells => cells[1].to_int() else panic("a count is a whole number"))
   total = counts.sum()
   expect row(report, "Circulate")[1] == "{total}" and total <= line.pallets
+  expect line.allows(counts)
 
   var plain = Model(line)
   expect plain.lowest_output(counts) > max(1.0, plain.best_with(total)) - 1e-9
@@ -727,6 +728,9 @@ fn expect_best_plan(line: Line, report: Str) {
   }
 
   expect_stations(line, plain.outputs(counts), total, report)
+  for at, queue in plain.queues(counts) {
+    expect shows(station_row(line, report, at)[3], queue, 0.01)
+  }
 }
 
 // A station's row, without the count of machines that's there only if some station has several.
@@ -761,7 +765,7 @@ fn expect_closest_mix(line: Line, message: Str) {
   expect entries.map(words => words[2]) == List.filled_by(line.jobs.size, at => "p{at}")
 
   counts = entries.map(words => words[0].to_int() else panic("a count is a whole number"))
-  expect counts.sum() <= line.pallets
+  expect counts.sum() <= line.pallets and line.allows(counts)
 
   var plain = Model(line)
   for total in 0..=line.pallets {
@@ -842,4 +846,27 @@ test "a what-if gets the answer for its own counts, whatever the file's are" (se
   today = Line { ..line.slowed(1), machines: [line.machines[0], 2, 1] }
   options = "--machines m2={line.machines[2]} --speed-up m1=100% --machines m1={line.machines[1]}"
   with_tool(() => expect_right_answer(line, run_command("- {options}", input: today.text())))
+}
+
+test "with set counts, what's printed matches a plain trial of the mixes that have them" (seed: u64)
+    with scenarios {
+  line = model.random_line(seed, each(1, 4)).with_random_counts(seed)
+  with_tool(() => {
+    expect_right_answer(line, run_command("-{line.pallet_options()}", input: line.text()))
+  })
+}
+
+test "set counts change a what-if's plan, but not its first and last lines" (seed: u64)
+    with scenarios {
+  line = model.random_line(seed, 4).with_random_counts(seed)
+  today = Line { ..line.slowed(3), machines: line.machines[..2] + [4] }.text()
+  what_if = "- --machines m2={line.machines[2]} --speed-up m3=100%"
+  with_tool(() => {
+    result = run_command(what_if + line.pallet_options(), input: today)
+    expect_right_answer(line, result)
+
+    without = run_command(what_if, input: today)
+    expect result.stdout.lines().first() == without.stdout.lines().first()
+    expect result.stdout.lines().last() == without.stdout.lines().last()
+  })
 }

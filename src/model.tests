@@ -6,7 +6,8 @@ pub const station_count = 3  // m0 to m2, and m3 is a conveyor
 pub data Visit { station: Int, seconds: Int }
 
 // After its last step, a part is scrapped, starts over or is done. The shares are in percent.
-pub data Job { target: Int, visits: List<Visit>, rework: Int, scrap: Int }
+// `pallets` is the count that an option gives it.
+pub data Job { target: Int, visits: List<Visit>, rework: Int, scrap: Int, pallets: Int? = none }
 
 // `machines` has a count for each of m0 to m2.
 pub data Line { pallets: Int, machines: List<Int>, jobs: List<Job> }
@@ -35,6 +36,35 @@ pub fn random_line(seed: u64, most_machines: Int) -> Line {
   }
 
   line
+}
+
+// Gives some or all of the products a count. Those are near a good mix's, so that many get a plan.
+pub fn Line.with_random_counts(self, seed: u64) -> Line {
+  var rng = random.new(~seed), line = self, plain = Model(self)
+  good = mixes_of(rng.between(@pallets / 2, @pallets), @jobs.size)
+      .max_by(counts => plain.lowest_output(counts))
+    else panic("every total has a mix")
+  always_named = rng.below(@jobs.size)
+  for at, count in good {
+    if at == always_named or rng.below(3) == 0 {
+      line.jobs[at].pallets = max(count + rng.between(-2, 1), 1)
+    }
+  }
+
+  line
+}
+
+pub fn Line.pallet_options(self) -> Text {
+  var options = ""
+  for index, job in @jobs {
+    if job.pallets is some(count) { options = " --pallets p{index}={count}{options}" }
+  }
+
+  options
+}
+
+pub fn Line.allows(self, counts: [Int]) -> Bool {
+  every at, job in @jobs { job.pallets is none or job.pallets == counts[at] }
 }
 
 pub fn Line.text(self) -> Text {
@@ -167,9 +197,8 @@ fn Model.means(edit self, counts: [Int]) -> Means {
   means
 }
 
-// Each product's output as a share of its target, cut back to what its machines can do.
-pub fn Model.outputs(edit self, counts: [Int]) -> List<F64> {
-  passes = @means(counts).passes
+// The share of each station's time that these passes would take. The conveyor's is 0.
+fn Model.busy(self, passes: [F64]) -> List<F64> {
   var busy = List.filled(station_count + 1, 0.0)
   for product, job in @line.jobs {
     for visit in job.visits.filter(each => each.station < station_count) {
@@ -178,21 +207,60 @@ pub fn Model.outputs(edit self, counts: [Int]) -> List<F64> {
     }
   }
 
+  busy
+}
+
+fn Job.slowdown(self, busy: [F64]) -> F64 {
+  max(@visits.map(visit => busy[visit.station]).max() else panic("a job has steps"), 1.0)
+}
+
+// Each product's output as a share of its target, cut back to what its machines can do.
+pub fn Model.outputs(edit self, counts: [Int]) -> List<F64> {
+  passes = @means(counts).passes
+  busy = @busy(passes)
   List.filled_by(counts.size, product => {
     job = @line.jobs[product]
-    excess = job.visits.map(visit => busy[visit.station]).max() else panic("a job has steps")
-    passes[product] * 36.0 * F64(job.done()) / F64(job.target) / max(excess, 1.0)
+    passes[product] * 36.0 * F64(job.done()) / F64(job.target) / job.slowdown(busy)
   })
+}
+
+// The pallets at each station and on the conveyor. Those that are held back wait at the overfull
+// stations on their route, in proportion to how overfull those are.
+pub fn Model.queues(edit self, counts: [Int]) -> List<F64> {
+  passes = @means(counts).passes
+  busy = @busy(passes)
+  var queues = List.filled(station_count + 1, 0.0)
+  for product, job in copy @line.jobs {
+    var fewer = copy counts
+    fewer[product] -= 1
+    waits = @means(fewer).backlogs
+    var held_back = F64(counts[product])
+    for visit in job.visits {
+      here = passes[product] / job.slowdown(busy) * (F64(visit.seconds) + waits[visit.station])
+      queues[visit.station] += here
+      held_back -= here
+    }
+
+    overfull = Set.of(job.visits.map(visit => visit.station)).keys().filter(at => busy[at] > 1.0)
+    for at in overfull {
+      queues[at] += held_back * (busy[at] - 1.0) / overfull.sum(other => busy[other] - 1.0)
+    }
+  }
+
+  queues
 }
 
 pub fn Model.lowest_output(edit self, counts: [Int]) -> F64 {
   @outputs(counts).min() else panic("a line has a product")
 }
 
-// The most that any mix of `total` pallets does for its worst-off product.
+// The most that any allowed mix of `total` pallets does for its worst-off product.
 pub fn Model.best_with(edit self, total: Int) -> F64 {
   var best = 0.0
-  for counts in mixes_of(total, @line.jobs.size) { best = max(best, @lowest_output(counts)) }
+  for counts in mixes_of(total, @line.jobs.size) {
+    if @line.allows(counts) { best = max(best, @lowest_output(counts)) }
+  }
+
   best
 }
 
