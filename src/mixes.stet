@@ -1,8 +1,19 @@
 // A mix is a list of pallet counts, one for each product. This puts the mixes of a total in order.
 part lemmas/mixes
 
+import ./factory { PalletCount }
+
+pub const no_limit = Int.max_value()
+
 pub spec fn is_mix_of(counts: [Int], total: Int) -> Bool {
   counts.sum() == total and every count in counts { count >= 0 }
+}
+
+// `limits` has the most that each product may have.
+pub spec fn is_mix_within(counts: [Int], total: Int, limits: [PalletCount]) -> Bool {
+  is_mix_of(counts, total)
+    and counts.size == limits.size
+    and every at, count in counts { count <= limits[at] }
 }
 
 pub spec fn one_fewer(counts: [Int], product: Int) -> [Int] {
@@ -21,42 +32,61 @@ spec fn first_exceeds_at(a: [Int], b: [Int], at: Int) -> Bool {
   0 <= at < a.size and a.size == b.size and a[at] > b[at] and every i in 0..at { a[i] == b[i] }
 }
 
-pub fn first_mix(products: Size, total: Size) -> List<Int> {
-  require products > 0
-  claim result.size == products and is_mix_of(result, total)
+pub fn first_mix(limits: [PalletCount], total: Size) -> List<Int> {
+  claim is_mix_within(result, total, limits)
   claim every mix: List<Int> {
-    if is_mix_of(mix, total) { not comes_before(mix, result) }
+    if is_mix_within(mix, total, limits) { not comes_before(mix, result) }
   }
 
-  var counts = List.filled(products, 0)
-  counts[0] = total
+  var counts = List.filled(limits.size, 0)
+  fill_from(edit counts, limits, 0, total)
   counts
 }
 
-// Steps to the next mix that has the same total, and skips none. Returns false at the last one.
-pub fn next_mix(edit counts: [Int]) -> Bool {
-  require counts.size > 0
-  proved require is_mix_of(counts, counts.sum())
-  claim is_mix_of(counts, (old counts).sum())
+// Steps to the next mix that has the same total, and skips only those that are over a limit.
+// Returns false at the last one.
+pub fn next_mix(edit counts: [Int], limits: [PalletCount]) -> Bool {
+  require counts.size == limits.size
+  proved require is_mix_within(counts, counts.sum(), limits)
+  claim is_mix_within(counts, (old counts).sum(), limits)
   claim if result { comes_before(old counts, counts) } else { counts == old counts }
   claim every mix: List<Int> {
-    if is_mix_of(mix, (old counts).sum()) and comes_before(old counts, mix) {
+    if is_mix_within(mix, (old counts).sum(), limits) and comes_before(old counts, mix) {
       result and not comes_before(mix, counts)
     }
   }
 
-  spec before = counts
+  // The last product that can pass a pallet on to a later one does so. That's nearly always the
+  // last but one, which is worth a shortcut.
   last = counts.size - 1
-  giver = counts[..last].find_last_where(count => count > 0) else return false
-  moved = counts[last] + 1
-  counts[last] = 0
-  counts[giver] -= 1
-  counts[giver + 1] += moved
-  prove every mix: List<Int> {
-    if is_mix_of(mix, before.sum()) and comes_before(before, mix) { not comes_before(mix, counts) }
-  } by {
-    none_between(before, mix, counts, giver)
+  if last > 0 and counts[last - 1] > 0 and counts[last] < limits[last] {
+    counts[last - 1] -= 1
+    counts[last] += 1
+    return true
   }
 
-  true
+  var later = 0, has_room = false
+  for giver in reverse 0..counts.size {
+    if has_room and counts[giver] > 0 {
+      counts[giver] -= 1
+      fill_from(edit counts, limits, giver + 1, later + 1)
+      return true
+    }
+
+    later += counts[giver]
+    if counts[giver] < limits[giver] { has_room = true }
+  }
+
+  false
+}
+
+// Shares out `pallets` among the products from `start` on. Each in turn takes all that it may.
+inline fn fill_from(edit counts: [Int], limits: [PalletCount], start: Size, pallets: Int) {
+  var left = pallets
+  for at in start..counts.size {
+    counts[at] = min(left, limits[at])
+    left -= counts[at]
+  }
+
+  if left > 0 { panic("the limits leave room for every pallet") }
 }

@@ -1,9 +1,22 @@
 import ./oracle
 
+fn listed(limits: [PalletCount], total: Size) -> List<List<Int>> {
+  var counts = first_mix(limits, total)
+  var seen: List<List<Int>> = [counts]
+  while next_mix(edit counts, limits) { seen.push(counts) }
+  seen
+}
+
 test "the mixes come in falling dictionary order, each once" {
   (total, products) = (each(0..5), each(1..5))
-  var counts = first_mix(products, total)
-  var seen: List<List<Int>> = [counts]
-  while next_mix(edit counts) { seen.push(counts) }
-  expect seen == oracle.mixes_of(total, products).sorted().reversed()
+  expect listed(List.filled(products, PalletCount(no_limit)), total)
+    == oracle.mixes_of(total, products).sorted().reversed()
+}
+
+test "limits leave out just the mixes that are over one" {
+  limits = List.filled_by(4, _ => PalletCount(each(1, 2, no_limit)))
+  for total in 0..=8 {
+    within = oracle.mixes_of(total, 4).filter(mix => every at, count in mix { count <= limits[at] })
+    if not within.is_empty() { expect listed(limits, total) == within.sorted().reversed() }
+  }
 }

@@ -76,9 +76,12 @@ pub type Analysis {
   pub readonly network: Network,
   pub readonly pallets: Size,
   station_count: Size,
+  // A mix follows from smaller ones, so none over a set count is needed.
+  limits: List<PalletCount>,
   rows: ProofOnly<List<List<Int>>>,  // each mix of `pallets`, in the order that `next_mix` gives
   backlogs: List<F64>,  // a row for each of those mixes, with its backlog at each station
   crowdings: List<Crowding>?,  // one for each of them too, unless every station is a single machine
+  at_limit: List<List<Bool>>?,  // for each product, the rows where it's at its limit, if any is set
 }
   claim @station_count == @network.machines.size
   claim @network.products.size > 0
@@ -98,7 +101,8 @@ pub fn Analysis.new(take network: Network) -> Analysis {
   claim result.pallets == 0 and identical(result.network, old network)
 
   station_count = network.machines.size
-  spec empty = first_mix(network.products.size, 0)
+  limits = network.products.map(product => PalletCount(product.pallets else mixes.no_limit))
+  spec empty = first_mix(limits, 0)
   backlogs = List.filled(station_count, 0.0)
   crowdings: List<Crowding>? = if network.machines.any(count => count > 1) {
     [Crowding(network.machines)]
@@ -106,7 +110,14 @@ pub fn Analysis.new(take network: Network) -> Analysis {
     none
   }
 
-  Analysis { network, pallets: 0, station_count, rows: proof_only([empty]), backlogs, crowdings }
+  at_limit: List<List<Bool>>? = if limits.any(limit => limit < mixes.no_limit) {
+    List.filled(limits.size, List.filled(1, false))
+  } else {
+    none
+  }
+
+  rows: ProofOnly<List<List<Int>>> = proof_only([empty])
+  Analysis { network, pallets: 0, station_count, limits, rows, backlogs, crowdings, at_limit }
 }
 
 // Analyzes every mix that has one more pallet in total. Of those that keep the set counts, it
@@ -119,14 +130,16 @@ pub fn Analysis.add_pallet(edit self) -> Outcome {
   claim none_beats(@network, @pallets, max(result.score, 0))
 
   total = @pallets + 1
-  var counts = first_mix(@network.products.size, total)
+  var counts = first_mix(@limits, total)
   var outputs = List.filled(@network.products.size, 0.0)
   var best = Outcome { counts, outputs, queues: [], score: -1 }
   var backlogs = List<F64>(), crowdings = List<Crowding>()
+  var at_limit = List.filled(counts.size, List<Bool>())
   spec var seen = List<List<Int>>()
 
   // Taking a pallet from one product keeps the mixes in order, so the smaller mixes that each
-  // product needs are simply the previous rows, read from start to end.
+  // product needs are simply the previous rows, read from start to end. It skips those where it's
+  // at its limit.
   var read_at = List.filled(@network.products.size, 0)
 
   loop {
@@ -142,6 +155,11 @@ pub fn Analysis.add_pallet(edit self) -> Outcome {
     // `best` has a real mix's figures, and no mix so far beats it.
     invariant best.score >= -1 and if best.score >= 0 { best.is_analysis_of(@network) }
     invariant every mix in seen { textbook.scores_at_most(@network, mix, max(best.score, 0)) }
+
+    if @at_limit is some(skipped) {
+      skip_rows(edit read_at, skipped)
+      mark_limits(edit at_limit, counts, @limits)
+    }
 
     spec earlier = backlogs
     start = backlogs.size
@@ -173,7 +191,7 @@ pub fn Analysis.add_pallet(edit self) -> Outcome {
     spec current = counts
     spec was_at = read_at
     advance(edit read_at, counts)
-    has_next = next_mix(edit counts)
+    has_next = next_mix(edit counts, @limits)
     proof mixes.listing_grows(seen, current, counts, has_next, total)
     spec seen = seen + [current]
     if not has_next { break }
@@ -188,7 +206,18 @@ pub fn Analysis.add_pallet(edit self) -> Outcome {
   @rows = proof_only(seen)
   @backlogs = backlogs
   if @crowdings is not none { @crowdings = crowdings }
+  if @at_limit is not none { @at_limit = at_limit }
   best
+}
+
+fn skip_rows(edit read_at: [Int], skipped: [List<Bool>]) {
+  for product, is_skipped in skipped {
+    while is_skipped.get(read_at[product]) == true { read_at[product] += 1 }
+  }
+}
+
+fn mark_limits(edit at_limit: [List<Bool>], counts: [Int], limits: [PalletCount]) {
+  for product, count in counts { at_limit[product].push(count == limits[product]) }
 }
 
 inline fn advance(edit read_at: [Int], counts: [Int]) {

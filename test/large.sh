@@ -42,3 +42,11 @@ grep -q '^Circulate 1 pallet,' out
 timeout 20 "$PROGRAM" side_by_side > out
 grep -q '^Circulate 60 pallets' out
 test "$(grep -cE '^[abc] +20 +19\.92 +19\.92 ' out)" = 3
+
+# No product is tried with more than its set count, or this refusal would take days. With 20 pallets
+# each, the products get 20 / 91 of the time, which is 97.7% of the 22.5% that they need.
+sed 's/^pallets 500/pallets 3000/' wide > spare
+code=0
+timeout 60 "$PROGRAM" spare --pallets a=20 --pallets b=20 --pallets d=20 2> err || code=$?
+test "$code" = 1
+grep -qF '20 for c (97.7% of target)' err
