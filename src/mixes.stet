@@ -40,6 +40,12 @@ pub fn first_mix(limits: [PalletCount], total: Size) -> List<Int> {
 
   var counts = List.filled(limits.size, 0)
   fill_from(edit counts, limits, 0, total)
+  prove every mix: List<Int> {
+    if is_mix_within(mix, total, limits) { not comes_before(mix, counts) }
+  } by {
+    early_comes_first(counts, mix, 0, limits)
+  }
+
   counts
 }
 
@@ -56,20 +62,28 @@ pub fn next_mix(edit counts: [Int], limits: [PalletCount]) -> Bool {
     }
   }
 
+  spec before = counts
+
   // The last product that can pass a pallet on to a later one does so. That's nearly always the
   // last but one, which is worth a shortcut.
   last = counts.size - 1
   if last > 0 and counts[last - 1] > 0 and counts[last] < limits[last] {
     counts[last - 1] -= 1
     counts[last] += 1
+    proof none_between(before, counts, last - 1, limits)
     return true
   }
 
   var later = 0, has_room = false
   for giver in reverse 0..counts.size {
+    invariant counts == before and later == counts[giver..].sum()
+    invariant has_room == any at in giver..counts.size { counts[at] < limits[at] }
+    invariant is_packed_late(counts, giver, limits)
+
     if has_room and counts[giver] > 0 {
       counts[giver] -= 1
       fill_from(edit counts, limits, giver + 1, later + 1)
+      proof none_between(before, counts, giver, limits)
       return true
     }
 
@@ -82,8 +96,21 @@ pub fn next_mix(edit counts: [Int], limits: [PalletCount]) -> Bool {
 
 // Shares out `pallets` among the products from `start` on. Each in turn takes all that it may.
 inline fn fill_from(edit counts: [Int], limits: [PalletCount], start: Size, pallets: Int) {
+  proved require start <= counts.size, counts.size == limits.size, pallets >= 0
+  claim counts[..start] == (old counts)[..start] and counts.sum() == counts[..start].sum() + pallets
+  claim every at in start..counts.size { 0 <= counts[at] <= limits[at] }
+  claim is_packed_early(counts, start, limits)
+
   var left = pallets
   for at in start..counts.size {
+    invariant counts[..start] == (old counts)[..start]
+    invariant left >= 0 and counts[..at].sum() + left == counts[..start].sum() + pallets
+    invariant every done in start..at {
+      0 <= counts[done] <= limits[done] and (left == 0 or counts[done] == limits[done])
+    }
+
+    invariant is_packed_early(counts[..at], start, limits[..at])
+
     counts[at] = min(left, limits[at])
     left -= counts[at]
   }

@@ -35,7 +35,17 @@ pub data Loads {
 // `machines` has each station's count. Delays have no queues, so here they aren't stations.
 pub data Network { machines: List<MachineCount>, products: List<Loads> }
 
+// Whether the mix has a count for each product, and the right one wherever that's set.
+pub spec fn Network.allows(self, counts: [Int]) -> Bool {
+  counts.size == @products.size and every at, product in @products {
+    if product.pallets is some(count) { counts[at] == count }
+  }
+}
+
 fn Network.keeps_set_counts(self, counts: [Int]) -> Bool {
+  proved require counts.size == @products.size
+  claim result == @allows(counts)
+
   for at, product in @products {
     if product.pallets is some(count) and counts[at] != count { return false }
   }
@@ -63,10 +73,10 @@ pub spec fn Outcome.is_analysis_of(self, network: Network) -> Bool {
     and any output in @outputs { @score == billionths(output) }
 }
 
-// Whether no mix of this total does better than `score` for its worst-off product.
+// Whether no allowed mix of this total does better than `score` for its worst-off product.
 pub spec fn none_beats(network: Network, total: Int, score: Int) -> Bool {
   every mix: List<Int> {
-    if mix.size == network.products.size and is_mix_of(mix, total) {
+    if network.allows(mix) and is_mix_of(mix, total) {
       textbook.scores_at_most(network, mix, score)
     }
   }
@@ -86,7 +96,14 @@ pub type Analysis {
   claim @station_count == @network.machines.size
   claim @network.products.size > 0
     and every product in @network.products { product.loads.size == @station_count }
-  claim mixes.lists_all(@rows, @network.products.size, @pallets)
+  claim are_limits(@limits, @network)
+  claim mixes.lists_all(@rows, @pallets, @limits)
+  claim if @at_limit is some(marks) {
+    are_marks(marks, @rows, @limits)
+  } else {
+    every limit in @limits { limit == mixes.no_limit }
+  }
+
   claim is_table(@backlogs, @network, @rows)
   claim if @crowdings is some(all) {
     are_crowdings(all, @network, @rows)
@@ -102,7 +119,7 @@ pub fn Analysis.new(take network: Network) -> Analysis {
 
   station_count = network.machines.size
   limits = network.products.map(product => PalletCount(product.pallets else mixes.no_limit))
-  spec empty = first_mix(limits, 0)
+  spec empty = List.filled(limits.size, 0)
   backlogs = List.filled(station_count, 0.0)
   crowdings: List<Crowding>? = if network.machines.any(count => count > 1) {
     [Crowding(network.machines)]
@@ -126,7 +143,10 @@ pub fn Analysis.new(take network: Network) -> Analysis {
 pub fn Analysis.add_pallet(edit self) -> Outcome {
   claim @pallets == old @pallets + 1 and identical(@network, old @network)
   claim result.counts.size == @network.products.size and is_mix_of(result.counts, @pallets)
-  claim if result.score >= 0 { result.is_analysis_of(@network) }
+  claim if result.score >= 0 {
+    result.is_analysis_of(@network) and @network.allows(result.counts)
+  }
+
   claim none_beats(@network, @pallets, max(result.score, 0))
 
   total = @pallets + 1
@@ -144,22 +164,50 @@ pub fn Analysis.add_pallet(edit self) -> Outcome {
 
   loop {
     // The new table has a row for each mix so far.
-    invariant mixes.lists_before(seen, counts, total) and is_table(backlogs, @network, seen)
+    invariant mixes.is_mix_within(counts, total, @limits)
+    invariant mixes.lists_before(seen, counts, total, @limits)
+      and is_table(backlogs, @network, seen)
     invariant if @crowdings is not none { are_crowdings(crowdings, @network, seen) }
+    invariant if @at_limit is not none { are_marks(at_limit, seen, @limits) }
 
     // Each product has read just the previous rows that those mixes needed.
     invariant every product in 0..@network.products.size {
-      mixes.is_cursor(@rows, product, read_at[product], counts)
+      mixes.is_cursor(@rows, product, read_at[product], counts, @limits)
     }
 
-    // `best` has a real mix's figures, and no mix so far beats it.
+    // `best` has a real mix's figures, and no allowed mix so far beats it.
     invariant best.score >= -1 and if best.score >= 0 { best.is_analysis_of(@network) }
-    invariant every mix in seen { textbook.scores_at_most(@network, mix, max(best.score, 0)) }
+    invariant if best.score >= 0 { @network.allows(best.counts) }
+    invariant every mix in seen {
+      if @network.allows(mix) { textbook.scores_at_most(@network, mix, max(best.score, 0)) }
+    }
 
     if @at_limit is some(skipped) {
+      spec unskipped = read_at
       skip_rows(edit read_at, skipped)
-      mark_limits(edit at_limit, counts, @limits)
+      prove every product in 0..counts.size {
+        mixes.is_cursor(@rows, product, read_at[product], counts, @limits)
+          and mixes.has_skipped(@rows, product, read_at[product], @limits)
+      } by {
+        skipping_is_safe(
+          skipped,
+          @rows,
+          product,
+          unskipped[product],
+          read_at[product],
+          counts,
+          @limits,
+        )
+      }
+
+      mark_limits(edit at_limit, proof_only(seen), counts, @limits)
     }
+
+    prove every product in 0..counts.size {
+      mixes.has_skipped(@rows, product, read_at[product], @limits)
+    }
+
+    proof cursors_find(self, counts, read_at)
 
     spec earlier = backlogs
     start = backlogs.size
@@ -187,21 +235,25 @@ pub fn Analysis.add_pallet(edit self) -> Outcome {
       }
     }
 
-    prove textbook.scores_at_most(@network, counts, max(best.score, 0))
+    prove if @network.allows(counts) {
+      textbook.scores_at_most(@network, counts, max(best.score, 0))
+    }
+
     spec current = counts
     spec was_at = read_at
     advance(edit read_at, counts)
     has_next = next_mix(edit counts, @limits)
-    proof mixes.listing_grows(seen, current, counts, has_next, total)
+    proof mixes.listing_grows(seen, current, counts, has_next, total, @limits)
     spec seen = seen + [current]
     if not has_next { break }
     prove every product in 0..@network.products.size {
-      mixes.is_cursor(@rows, product, read_at[product], counts)
+      mixes.is_cursor(@rows, product, read_at[product], counts, @limits)
     } by {
-      mixes.cursor_moves(@rows, product, was_at[product], current, counts, total)
+      mixes.cursor_moves(@rows, product, was_at[product], current, counts, total, @limits)
     }
   }
 
+  proof limits_lose_nothing(@network, seen, total, @limits, max(best.score, 0))
   @pallets = total
   @rows = proof_only(seen)
   @backlogs = backlogs
@@ -211,13 +263,28 @@ pub fn Analysis.add_pallet(edit self) -> Outcome {
 }
 
 fn skip_rows(edit read_at: [Int], skipped: [List<Bool>]) {
+  proved require read_at.size == skipped.size
+  claim every product, marks in skipped {
+    is_next_unmarked(marks, (old read_at)[product], read_at[product])
+  }
+
   for product, is_skipped in skipped {
-    while is_skipped.get(read_at[product]) == true { read_at[product] += 1 }
+    var at = read_at[product]
+    while is_skipped.get(at) == true { at += 1 }
+    read_at[product] = at
   }
 }
 
-fn mark_limits(edit at_limit: [List<Bool>], counts: [Int], limits: [PalletCount]) {
-  for product, count in counts { at_limit[product].push(count == limits[product]) }
+fn mark_limits(
+  edit at_limit: [List<Bool>],
+  rows: ProofOnly<List<List<Int>>>,
+  counts: List<Int>,
+  limits: [PalletCount],
+) {
+  proved require are_marks(at_limit, rows, limits), counts.size == limits.size
+  claim are_marks(at_limit, rows + [counts], limits)
+
+  for product, count in counts { at_limit[product].push(count >= limits[product]) }
 }
 
 inline fn advance(edit read_at: [Int], counts: [Int]) {

@@ -16,14 +16,15 @@ pub type Refusal =
   | needs_at_least(Fraction)  // There are too few pallets, even if none ever had to wait.
   | falls_short(closest: Outcome)  // There are too few pallets, once they queue.
 
-// Whether every mix of up to `pallets` leaves some product below its target, by the analysis.
+// Whether every allowed mix of up to `pallets` leaves some product below its target, by the
+// analysis.
 pub spec fn none_will_do(network: Network, pallets: Int) -> Bool {
   none_scores_above(network, pallets, mva.on_target - 1)
 }
 
 pub spec fn none_scores_above(network: Network, pallets: Int, score: Int) -> Bool {
   every mix: List<Int> {
-    if mix.size == network.products.size and is_mix_of(mix, mix.sum()) and mix.sum() <= pallets {
+    if network.allows(mix) and is_mix_of(mix, mix.sum()) and mix.sum() <= pallets {
       textbook.scores_at_most(network, mix, score)
     }
   }
@@ -74,6 +75,9 @@ pub fn smallest_mix(work: Workload, available: Size, ruled_out: fn(Int)) -> Outc
     result.counts.size == work.products.size and result.counts.sum() <= available
   }
 
+  // A product whose count is set has exactly that many.
+  claim if succeeds { work.allows(result.counts) }
+
   // Every product gets a pallet, and meets its target to the nearest billionth.
   claim if succeeds {
     (every count in result.counts { count >= 1 })
@@ -85,7 +89,7 @@ pub fn smallest_mix(work: Workload, available: Size, ruled_out: fn(Int)) -> Outc
   // No pallet waits at a station that has a machine for every pallet in the mix.
   claim if succeeds { has_no_needless_wait(network_of(work), result.counts) }
 
-  // No mix with fewer pallets would have done, and none with as many does better.
+  // Beside any set counts, no fewer pallets would have done, and no mix of as many does better.
   claim if succeeds { none_will_do(network_of(work), result.counts.sum() - 1) }
   claim if succeeds {
     mva.none_beats(network_of(work), result.counts.sum(), result.score)
@@ -96,19 +100,25 @@ pub fn smallest_mix(work: Workload, available: Size, ruled_out: fn(Int)) -> Outc
   // The mix that's called the closest fits the pallets, and no other that fits them comes closer.
   claim if fails Refusal.falls_short(mix) {
     mix.counts.sum() <= available
+      and work.allows(mix.counts)
       and mix.is_analysis_of(network_of(work))
       and none_scores_above(network_of(work), available, mix.score)
   }
 
-  // Without a search, more pallets are asked for only if every mix of fewer than that leaves some
-  // product with fewer than it has in process at its target.
+  // Without a search, more pallets are asked for only if every allowed mix of fewer than that
+  // leaves some product with fewer than it has in process at its target.
   claim if fails Refusal.needs_at_least(asked) {
     whole(available).is_below(asked.value()) and every mix: List<Int> {
-      if mix.size == work.products.size and whole(mix.sum()).is_below(asked.value()) {
+      if work.allows(mix) and whole(mix.sum()).is_below(asked.value()) {
         any at, count in mix { whole(count).is_below(work.in_process(at)) }
       }
     }
   }
+
+  // Nor are set counts blamed, unless they don't fit, or one is below what its product has in
+  // process.
+  claim if fails Refusal.too_many_set { work.set_counts().sum() > available }
+  claim if fails Refusal.set_too_low(product, asked) { is_too_low(work, product, asked.value()) }
 
   full = workload.overloaded(work.machines())
   if not full.is_empty() { fail Refusal.overloaded(full) }
@@ -119,7 +129,7 @@ pub fn smallest_mix(work: Workload, available: Size, ruled_out: fn(Int)) -> Outc
   fewest = fraction.sum(needed)
   if Fraction(available).is_below(fewest) {
     prove every mix: List<Int> {
-      if mix.size == work.products.size and whole(mix.sum()).is_below(fewest.value()) {
+      if work.allows(mix) and whole(mix.sum()).is_below(fewest.value()) {
         any at, count in mix { whole(count).is_below(work.in_process(at)) }
       }
     } by {
@@ -138,7 +148,10 @@ pub fn smallest_mix(work: Workload, available: Size, ruled_out: fn(Int)) -> Outc
     invariant identical(analysis.network, network) and none_will_do(network, analysis.pallets)
     invariant none_scores_above(network, analysis.pallets, closest?.score else 0)
     invariant if closest is some(mix) {
-      mix.score >= 0 and mix.counts.sum() <= available and mix.is_analysis_of(network)
+      mix.score >= 0
+        and mix.counts.sum() <= available
+        and mix.is_analysis_of(network)
+        and network.allows(mix.counts)
     }
 
     best = analysis.add_pallet()
@@ -152,13 +165,31 @@ pub fn smallest_mix(work: Workload, available: Size, ruled_out: fn(Int)) -> Outc
     ruled_out(analysis.pallets)
   }
 
+  prove every mix: List<Int> {
+    if is_all_set and network.allows(mix) { mix.sum() == most }
+  } by {
+    prove mix == work.set_counts()
+  }
+
   fail Refusal.falls_short(closest else panic("every product needs a pallet, so there's one"))
 }
 
 // Each product's set count, or else the pallets that it needs even if none ever waits.
 fn fewest_for_each(work: Workload) -> List<Fraction> {
+  claim if succeeds {
+    result.size == work.products.size
+      and every at, count in result { is_fewest(work, at, count.value()) }
+  }
+
+  claim if fails Refusal(refusal) {
+    refusal is :set_too_low(product, asked) and is_too_low(work, product, asked.value())
+  }
+
   var counts = List<Fraction>()
   for at, product in work.products {
+    invariant counts.size == at
+      and every done, pallets in counts { is_fewest(work, done, pallets.value()) }
+
     needed = fewest_for(work.pallets_in_process(at))
     count = if product.pallets is some(pallets) { Fraction(pallets) } else { needed }
     if count.is_below(needed) { fail Refusal.set_too_low(at, needed) }
@@ -188,8 +219,24 @@ spec fn is_needed(pallets: Rational, in_process: Rational) -> Bool {
   pallets.bottom == 1 and whole(pallets.top - 1).is_below(in_process)
 }
 
+spec fn is_fewest(work: Workload, product: Int, pallets: Rational) -> Bool {
+  demand = work.products.get(product) else return false
+  if demand.pallets is some(count) {
+    pallets == whole(count)
+  } else {
+    is_needed(pallets, work.in_process(product))
+  }
+}
+
+spec fn is_too_low(work: Workload, product: Int, needed: Rational) -> Bool {
+  work.products.get(product)?.pallets is some(count)
+    and whole(count).is_below(needed)
+    and is_needed(needed, work.in_process(product))
+}
+
 fn network_of(work: Workload) -> Network {
   claim result.products.size == work.products.size
+  claim every at, product in result.products { product.pallets == work.products[at].pallets }
 
   machines = work.stations.filter_map(station => station.kind.count())
   products = List.filled_by(work.products.size, product => loads_of(work, product))
@@ -197,6 +244,9 @@ fn network_of(work: Workload) -> Network {
 }
 
 fn loads_of(work: Workload, product: Size) -> Loads {
+  require product < work.products.size
+  claim result.pallets == work.products[product].pallets
+
   var arrivals = List<Fraction>(), loads = List<Fraction>(), in_delays = Fraction(0)
   for station in work.stations {
     match station.kind {

@@ -59,6 +59,7 @@ pub spec fn Workload.counts(self, index: Int, product: Product, flow: Flow) -> B
   @products.get(index) is some(demand)
     and demand.name == product.name
     and demand.target == product.target
+    and demand.pallets is none
     and demand.starts.value() == starts
     and every at, station in @stations {
       station.has(index, figures_for(product.route.steps, starts, flow.visits, at))
@@ -219,12 +220,28 @@ pub fn Workload.set_machines(edit self, station: Size, count: MachineCount) {
 
 pub fn Workload.set_pallets(edit self, product: Size, count: PalletCount) {
   require product < @products.size
+  claim @stations == old @stations
+  claim @products
+    == (old @products).with_item_at(product, Demand { ..(old @products)[product], pallets: count })
 
   @products[product].pallets = count
 }
 
+// Whether the mix has a count for each product, and the right one wherever that's set.
+pub spec fn Workload.allows(self, mix: [Int]) -> Bool {
+  mix.size == @products.size and every at, product in @products {
+    if product.pallets is some(count) { mix[at] == count }
+  }
+}
+
+pub spec fn Workload.set_counts(self) -> [Int] { @products.map(product => product.pallets else 0) }
+
 // The total of the counts that are already decided, which may not fit in an Int.
-pub fn Workload.pallets_set(self) -> i128 { @products.sum(product => i128(product.pallets else 0)) }
+pub fn Workload.pallets_set(self) -> i128 {
+  claim result == @set_counts().sum()
+
+  @products.sum(product => i128(product.pallets else 0))
+}
 
 // A station's name, and the load from all of the products on each one of its machines.
 pub data Machine { name: Text, load: Fraction }

@@ -1,46 +1,91 @@
 // Why no mix is skipped.
 part of mixes
 
-proof fn none_between(before: [Int], mix: [Int], after: [Int], giver: Int) {
-  require is_mix_of(mix, before.sum()), is_mix_of(after, before.sum())
-  require first_exceeds_at(before, after, giver), after[giver] == before[giver] - 1
-  require giver + 1 < after.size
-  require every at in giver + 1..before.size - 1 { before[at] <= 0 }
-  require every at in giver + 2..after.size { after[at] == 0 }
-  require comes_before(before, mix)
-  claim not comes_before(mix, after)
+// Whether, from `start` on, a product has pallets only if those before it are at their limits.
+spec fn is_packed_early(counts: [Int], start: Int, limits: [PalletCount]) -> Bool {
+  start >= 0 and counts.size == limits.size and every later in start..counts.size {
+    every earlier in start..later { counts[later] == 0 or counts[earlier] == limits[earlier] }
+  }
 }
 
-spec fn is_in_order(rows: [List<Int>], products: Int, total: Int) -> Bool {
-  (every row in rows { row.size == products and is_mix_of(row, total) })
-    and every later in 0..rows.size {
-      every earlier in 0..later { comes_before(rows[earlier], rows[later]) }
+// Whether, from `start` on, a product has pallets only if those after it are at their limits.
+spec fn is_packed_late(counts: [Int], start: Int, limits: [PalletCount]) -> Bool {
+  start >= 0 and counts.size == limits.size and every later in start..counts.size {
+    every earlier in start..later { counts[earlier] == 0 or counts[later] == limits[later] }
+  }
+}
+
+proof fn sum_is_greater(a: [Int], b: [Int], at: Int) {
+  require first_exceeds_at(a, b, at), every i in at..a.size { a[i] >= b[i] }
+  claim a.sum() > b.sum()
+}
+
+proof fn early_comes_first(counts: [Int], mix: [Int], start: Int, limits: [PalletCount]) {
+  require is_packed_early(counts, start, limits), is_mix_within(mix, counts.sum(), limits)
+  claim every at in start..counts.size { not first_exceeds_at(mix, counts, at) } by {
+    if first_exceeds_at(mix, counts, at) { sum_is_greater(mix, counts, at) }
+  }
+}
+
+proof fn late_comes_last(counts: [Int], mix: [Int], start: Int, limits: [PalletCount]) {
+  require is_packed_late(counts, start, limits), is_mix_within(mix, counts.sum(), limits)
+  claim every at in start..counts.size { not first_exceeds_at(counts, mix, at) } by {
+    if first_exceeds_at(counts, mix, at) { sum_is_greater(counts, mix, at) }
+  }
+}
+
+proof fn none_between(before: [Int], after: [Int], giver: Int, limits: [PalletCount]) {
+  require after.sum() == before.sum()
+  require first_exceeds_at(before, after, giver), after[giver] == before[giver] - 1
+  require is_packed_late(before, giver + 1, limits), is_packed_early(after, giver + 1, limits)
+  claim is_next(before, after, before.sum(), limits)
+
+  prove every mix: List<Int> {
+    if is_mix_within(mix, before.sum(), limits) and comes_before(before, mix) {
+      not comes_before(mix, after)
     }
+  } by {
+    late_comes_last(before, mix, giver + 1, limits)
+    early_comes_first(after, mix, giver + 1, limits)
+  }
+}
+
+spec fn is_in_order(rows: [List<Int>], total: Int, limits: [PalletCount]) -> Bool {
+  (every row in rows { is_mix_within(row, total, limits) }) and every later in 0..rows.size {
+    every earlier in 0..later { comes_before(rows[earlier], rows[later]) }
+  }
 }
 
 // Whether `rows` has every mix of this total, in order.
-pub spec fn lists_all(rows: [List<Int>], products: Int, total: Int) -> Bool {
+pub spec fn lists_all(rows: [List<Int>], total: Int, limits: [PalletCount]) -> Bool {
   opaque
 
-  is_in_order(rows, products, total) and every mix: List<Int> {
-    if mix.size == products and is_mix_of(mix, total) { rows.has(mix) }
+  is_in_order(rows, total, limits) and every mix: List<Int> {
+    if is_mix_within(mix, total, limits) { rows.has(mix) }
   }
 }
 
 // Whether `rows` has just the mixes that come before `counts`, in order.
-pub spec fn lists_before(rows: [List<Int>], counts: [Int], total: Int) -> Bool {
+pub spec fn lists_before(
+  rows: [List<Int>],
+  counts: [Int],
+  total: Int,
+  limits: [PalletCount],
+) -> Bool {
   opaque
 
-  is_in_order(rows, counts.size, total)
+  is_in_order(rows, total, limits)
     and (every row in rows { comes_before(row, counts) })
     and every mix: List<Int> {
-      if is_mix_of(mix, total) and comes_before(mix, counts) { rows.has(mix) }
+      if is_mix_within(mix, total, limits) and comes_before(mix, counts) { rows.has(mix) }
     }
 }
 
-spec fn is_next(current: [Int], next: [Int], total: Int) -> Bool {
+spec fn is_next(current: [Int], next: [Int], total: Int, limits: [PalletCount]) -> Bool {
   comes_before(current, next) and every mix: List<Int> {
-    if is_mix_of(mix, total) and comes_before(current, mix) { not comes_before(mix, next) }
+    if is_mix_within(mix, total, limits) and comes_before(current, mix) {
+      not comes_before(mix, next)
+    }
   }
 }
 
@@ -49,13 +94,26 @@ spec fn one_more(counts: [Int], product: Int) -> [Int] {
   counts.with_item_at(product, counts[product] + 1)
 }
 
-// Whether the rows before `at` are just those that come before `counts` once `product` is given one
-// more pallet.
-pub spec fn is_cursor(rows: [List<Int>], product: Int, at: Int, counts: [Int]) -> Bool {
+pub spec fn has_room_for(counts: [Int], product: Int, limits: [PalletCount]) -> Bool {
+  0 <= product < min(counts.size, limits.size) and counts[product] < limits[product]
+}
+
+// Of the rows that have room for one more of `product`, whether those before `at` are just those
+// that then come before `counts`.
+pub spec fn is_cursor(
+  rows: [List<Int>],
+  product: Int,
+  at: Int,
+  counts: [Int],
+  limits: [PalletCount],
+) -> Bool {
   opaque
 
-  0 <= at <= rows.size
-    and every index, row in rows { (index < at) == comes_before(one_more(row, product), counts) }
+  0 <= at <= rows.size and every index, row in rows {
+    if has_room_for(row, product, limits) {
+      (index < at) == comes_before(one_more(row, product), counts)
+    }
+  }
 }
 
 proof fn order_is_total(a: [Int], b: [Int]) {
@@ -70,8 +128,10 @@ proof fn one_more_keeps_order(a: [Int], b: [Int], product: Int) {
 }
 
 // What comes before the next mix is this one, and what comes before this one.
-proof fn before_next(mix: [Int], current: [Int], next: [Int], total: Int) {
-  require is_next(current, next, total), is_mix_of(mix, total), fits(mix.size, total)
+proof fn before_next(mix: [Int], current: [Int], next: [Int], total: Int, limits: [PalletCount]) {
+  require is_next(current, next, total, limits),
+    is_mix_within(mix, total, limits),
+    fits(mix.size, total)
   require mix.size == current.size
   claim comes_before(mix, next) == (mix == current or comes_before(mix, current))
 
@@ -87,46 +147,63 @@ pub proof fn listing_grows(
   next: [Int],
   has_next: Bool,
   total: Int,
+  limits: [PalletCount],
 ) {
-  require lists_before(rows, current, total), is_mix_of(current, total), fits(current.size, total)
+  require lists_before(rows, current, total, limits),
+    is_mix_within(current, total, limits),
+    fits(current.size, total)
   require next.size == current.size
   require if has_next {
-    is_next(current, next, total)
+    is_next(current, next, total, limits)
   } else {
     every mix: List<Int> {
-      if is_mix_of(mix, total) { not comes_before(current, mix) }
+      if is_mix_within(mix, total, limits) { not comes_before(current, mix) }
     }
   }
 
   claim if has_next {
-    lists_before(rows + [current], next, total)
+    lists_before(rows + [current], next, total, limits)
   } else {
-    lists_all(rows + [current], current.size, total)
+    lists_all(rows + [current], total, limits)
   }
 
   grown = rows + [current]
   if has_next {
     prove every mix: List<Int> {
-      if is_mix_of(mix, total) and comes_before(mix, next) { grown.has(mix) }
+      if is_mix_within(mix, total, limits) and comes_before(mix, next) { grown.has(mix) }
     } by {
-      before_next(mix, current, next, total)
+      before_next(mix, current, next, total, limits)
     }
   } else {
     prove every mix: List<Int> {
-      if mix.size == current.size and is_mix_of(mix, total) { grown.has(mix) }
+      if is_mix_within(mix, total, limits) { grown.has(mix) }
     } by {
       order_is_total(mix, current)
     }
   }
 }
 
-proof fn cursor_finds(rows: [List<Int>], product: Int, at: Int, counts: [Int], total: Int) {
-  require lists_all(rows, counts.size, total - 1), is_cursor(rows, product, at, counts)
-  require is_mix_of(counts, total), fits(counts.size, total)
+// Whether the product has got past any rows where it's at its limit.
+pub spec fn has_skipped(rows: [List<Int>], product: Int, at: Int, limits: [PalletCount]) -> Bool {
+  if rows.get(at) is some(row) { has_room_for(row, product, limits) } else { true }
+}
+
+pub proof fn cursor_finds(
+  rows: [List<Int>],
+  product: Int,
+  at: Int,
+  counts: [Int],
+  total: Int,
+  limits: [PalletCount],
+) {
+  require lists_all(rows, total - 1, limits), is_cursor(rows, product, at, counts, limits)
+  require has_skipped(rows, product, at, limits)
+  require is_mix_within(counts, total, limits), fits(counts.size, total)
   require 0 <= product < counts.size, counts[product] > 0
   claim 0 <= at < rows.size and rows[at] == one_fewer(counts, product)
 
   fewer = one_fewer(counts, product)
+  prove is_mix_within(fewer, total - 1, limits)
   if rows.find_where(row => row == fewer) is some(index) {
     if index > at { one_more_keeps_order(rows[at], fewer, product) }
   }
@@ -139,13 +216,15 @@ pub proof fn cursor_moves(
   current: [Int],
   next: [Int],
   total: Int,
+  limits: [PalletCount],
 ) {
-  require lists_all(rows, current.size, total - 1), is_cursor(rows, product, at, current)
-  require is_mix_of(current, total), fits(current.size, total), is_next(current, next, total)
+  require lists_all(rows, total - 1, limits), is_cursor(rows, product, at, current, limits)
+  require has_skipped(rows, product, at, limits), is_next(current, next, total, limits)
+  require is_mix_within(current, total, limits), fits(current.size, total)
   require 0 <= product < current.size
-  claim is_cursor(rows, product, at + if current[product] > 0 { 1 } else { 0 }, next)
+  claim is_cursor(rows, product, at + if current[product] > 0 { 1 } else { 0 }, next, limits)
 
-  if current[product] > 0 { cursor_finds(rows, product, at, current, total) }
+  if current[product] > 0 { cursor_finds(rows, product, at, current, total, limits) }
   prove every index, row in rows {
     (one_more(row, product) == current) == (index == at and current[product] > 0)
   } by {
@@ -153,9 +232,11 @@ pub proof fn cursor_moves(
   }
 
   prove every row in rows {
-    comes_before(one_more(row, product), next)
-      == (one_more(row, product) == current or comes_before(one_more(row, product), current))
+    if has_room_for(row, product, limits) {
+      comes_before(one_more(row, product), next)
+        == (one_more(row, product) == current or comes_before(one_more(row, product), current))
+    }
   } by {
-    before_next(one_more(row, product), current, next, total)
+    before_next(one_more(row, product), current, next, total, limits)
   }
 }

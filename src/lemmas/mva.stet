@@ -26,6 +26,25 @@ spec fn are_crowdings(crowdings: [Crowding], network: Network, rows: [List<Int>]
   crowdings.size == rows.size and every at, mix in rows { is_crowding(crowdings[at], network, mix) }
 }
 
+spec fn are_limits(limits: [PalletCount], network: Network) -> Bool {
+  limits.size == network.products.size and every at, product in network.products {
+    limits[at] == (product.pallets else mixes.no_limit)
+  }
+}
+
+spec fn are_marks(at_limit: [List<Bool>], rows: [List<Int>], limits: [PalletCount]) -> Bool {
+  opaque
+
+  at_limit.size == limits.size and every product, marks in at_limit {
+    marks.size == rows.size
+      and every at, mix in rows { marks[at] != mixes.has_room_for(mix, product, limits) }
+  }
+}
+
+spec fn is_next_unmarked(marks: [Bool], from: Int, to: Int) -> Bool {
+  from <= to and marks.get(to) != true and every at in from..to { marks.get(at) == true }
+}
+
 spec fn Network.is_all_single(self) -> Bool {
   every count in @machines { count == 1 }
 }
@@ -62,6 +81,65 @@ spec fn Analysis.finds_smaller_crowdings(
         and smaller.get(at) is some(found)
         and is_crowding(found, @network, one_fewer(counts, product))
     }
+  }
+}
+
+proof fn skipping_is_safe(
+  at_limit: [List<Bool>],
+  rows: [List<Int>],
+  product: Int,
+  from: Int,
+  to: Int,
+  counts: [Int],
+  limits: [PalletCount],
+) {
+  require are_marks(at_limit, rows, limits), 0 <= product < at_limit.size
+  require mixes.is_cursor(rows, product, from, counts, limits)
+  require is_next_unmarked(at_limit[product], from, to)
+  claim mixes.is_cursor(rows, product, to, counts, limits)
+  claim mixes.has_skipped(rows, product, to, limits)
+
+  if from < to { prove at_limit[product].get(to - 1) == true }
+}
+
+proof fn cursors_find(analysis: Analysis, counts: [Int], read_at: [Int]) {
+  require mixes.is_mix_within(counts, analysis.pallets + 1, analysis.limits)
+  require read_at.size == counts.size
+  require every product, at in read_at {
+    mixes.is_cursor(analysis.rows, product, at, counts, analysis.limits)
+      and mixes.has_skipped(analysis.rows, product, at, analysis.limits)
+  }
+
+  claim analysis.finds_smaller_mixes(counts, read_at)
+  claim if analysis.crowdings is some(smaller) {
+    analysis.finds_smaller_crowdings(counts, read_at, smaller)
+  }
+
+  prove every product, at in read_at {
+    if counts[product] > 0 {
+      0 <= at < analysis.rows.size and analysis.rows[at] == one_fewer(counts, product)
+    }
+  } by {
+    mixes.cursor_finds(analysis.rows, product, at, counts, analysis.pallets + 1, analysis.limits)
+  }
+}
+
+proof fn limits_lose_nothing(
+  network: Network,
+  rows: [List<Int>],
+  total: Int,
+  limits: [PalletCount],
+  score: Int,
+) {
+  require are_limits(limits, network), mixes.lists_all(rows, total, limits)
+  require every mix in rows {
+    if network.allows(mix) { textbook.scores_at_most(network, mix, score) }
+  }
+
+  claim none_beats(network, total, score)
+
+  prove every mix: List<Int> {
+    if network.allows(mix) and is_mix_of(mix, total) { mixes.is_mix_within(mix, total, limits) }
   }
 }
 

@@ -31,9 +31,8 @@ proof fn rounds_to_target(share: F64) {
 
 proof fn one_is_short(work: Workload, needed: [Rational], mix: [Int]) {
   require mix.size == needed.size, whole(mix.sum()).is_below(rational.total(needed))
-  require every at, pallets in needed {
-    pallets.top >= 0 and is_needed(pallets, work.in_process(at))
-  }
+  require work.allows(mix)
+  require every at, pallets in needed { pallets.top >= 0 and is_fewest(work, at, pallets) }
 
   claim any at, count in mix { whole(count).is_below(work.in_process(at)) }
 
