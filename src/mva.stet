@@ -69,6 +69,7 @@ pub const on_target = 1_000_000_000
 pub spec fn Outcome.is_analysis_of(self, network: Network) -> Bool {
   @outputs.size == network.products.size
     and (every at, output in @outputs { identical(output, textbook.output(network, @counts, at)) })
+    and are_queues(@queues, network, @counts, network.products.size)
     and (every output in @outputs { @score <= billionths(output) })
     and any output in @outputs { @score == billionths(output) }
 }
@@ -424,22 +425,41 @@ fn Analysis.queues(
   possible: [F64],
   read_at: [Int],
 ) -> List<F64> {
-  proved require counts.size == @network.products.size and are_estimates(outputs, @network, counts)
+  proved require @finds_smaller_mixes(counts, read_at) and are_estimates(outputs, @network, counts)
+  proved require every at, output in possible {
+    identical(output, textbook.output(@network, counts, at))
+  }
+
+  claim are_queues(result, @network, counts, @network.products.size)
 
   busy = List.filled_by(@station_count, at => @busy_share(counts, outputs, at))
   var queues = List.filled(@station_count, 0.0)
   for index, product in @network.products {
+    invariant are_queues(queues, @network, counts, index)
+
     if counts[index] == 0 { continue }
     held_back = F64(counts[index]) * (1.0 - possible[index] / outputs[index])
     overflows = List.filled_by(@station_count, at => {
       if product.loads[at] > 0.0 { max(busy[at] - 1.0, 0.0) } else { 0.0 }
     })
 
+    prove identical(overflows, textbook.overflows(@network, counts, product.loads))
     total_overflow = overflows.sum()
+    prove identical(total_overflow, textbook.overflows(@network, counts, product.loads).sum())
     for at, wait in @row(read_at[index]) {
+      invariant every station, queue in queues {
+        identical(
+          queue,
+          textbook.queue(@network, counts, station, if station < at { index + 1 } else { index }),
+        )
+      }
+
+      prove identical(queues[at], textbook.queue(@network, counts, at, index))
+      prove identical(wait, textbook.wait(@network, counts, index, at))
       on_machines = product.loads[at] * F64(@network.machines[at])
       queues[at] += possible[index] * (on_machines + product.arrivals[at] * wait)
       if overflows[at] > 0.0 { queues[at] += held_back * overflows[at] / total_overflow }
+      prove identical(queues[at], textbook.queue(@network, counts, at, index + 1))
     }
   }
 

@@ -140,6 +140,37 @@ pub spec fn output(network: Network, counts: [Int], index: Int) -> F64 {
   estimate(network, counts, index) / excess(network, counts, product.loads, product.loads.size)
 }
 
+// How far over capacity the estimates put each station that has one of these loads.
+pub spec fn overflows(network: Network, counts: [Int], loads: [F64]) -> [F64] {
+  range_list(0, network.machines.size).map(at => {
+    share = busy(network, counts, at, network.products.size)
+    if item(loads, at) > 0.0 { max(share - 1.0, 0.0) } else { 0.0 }
+  })
+}
+
+// The pallets at a station that belong to the products before `end`, with any that it holds back.
+pub spec fn queue(network: Network, counts: [Int], station: Int, end: Int) -> F64 {
+  opaque
+
+  decreases end
+
+  if not 0 < end <= min(counts.size, network.products.size) { return 0.0 }
+  machines = network.machines.get(station) else return 0.0
+  index = end - 1
+  others = queue(network, counts, station, index)
+  if not 0 < counts[index] <= Int.max_value() { return others }
+
+  product = network.products[index]
+  made = output(network, counts, index)
+  on_machines = item(product.loads, station) * F64(machines)
+  waiting = item(product.arrivals, station) * wait(network, counts, index, station)
+  here = others + made * (on_machines + waiting)
+  over = overflows(network, counts, product.loads)
+  if not over[station] > 0.0 { return here }
+  held_back = F64(counts[index]) * (1.0 - made / estimate(network, counts, index))
+  here + held_back * over[station] / over.sum()
+}
+
 pub spec fn billionths(share: F64) -> Int { (share * 1e9).round().to_int_clamped() }
 
 // Whether some product makes no more than `score` billionths of its target.

@@ -54,6 +54,11 @@ spec fn are_estimates(outputs: [F64], network: Network, counts: [Int]) -> Bool {
     and every at, output in outputs { identical(output, textbook.estimate(network, counts, at)) }
 }
 
+spec fn are_queues(queues: [F64], network: Network, counts: [Int], end: Int) -> Bool {
+  queues.size == network.machines.size
+    and every at, queue in queues { identical(queue, textbook.queue(network, counts, at, end)) }
+}
+
 // Whether each product's row is for this mix with one of that product's pallets left out.
 spec fn Analysis.finds_smaller_mixes(self, counts: [Int], read_at: [Int]) -> Bool {
   counts.size == @network.products.size
