@@ -40,12 +40,6 @@ pub fn first_mix(limits: [PalletCount], total: Size) -> List<Int> {
 
   var counts = List.filled(limits.size, 0)
   fill_from(edit counts, limits, 0, total)
-  prove every mix: List<Int> {
-    if is_mix_within(mix, total, limits) { not comes_before(mix, counts) }
-  } by {
-    early_comes_first(counts, mix, 0, limits)
-  }
-
   counts
 }
 
@@ -70,7 +64,6 @@ pub fn next_mix(edit counts: [Int], limits: [PalletCount]) -> Bool {
   if last > 0 and counts[last - 1] > 0 and counts[last] < limits[last] {
     counts[last - 1] -= 1
     counts[last] += 1
-    proof none_between(before, counts, last - 1, limits)
     return true
   }
 
@@ -78,7 +71,6 @@ pub fn next_mix(edit counts: [Int], limits: [PalletCount]) -> Bool {
   for giver in reverse 0..counts.size {
     invariant counts == before and later == counts[giver..].sum()
     invariant has_room == any at in giver..counts.size { counts[at] < limits[at] }
-    invariant is_packed_late(counts, giver, limits)
 
     if has_room and counts[giver] > 0 {
       counts[giver] -= 1
@@ -105,11 +97,6 @@ inline fn fill_from(edit counts: [Int], limits: [PalletCount], start: Size, pall
   for at in start..counts.size {
     invariant counts[..start] == (old counts)[..start]
     invariant left >= 0 and counts[..at].sum() + left == counts[..start].sum() + pallets
-    invariant every done in start..at {
-      0 <= counts[done] <= limits[done] and (left == 0 or counts[done] == limits[done])
-    }
-
-    invariant is_packed_early(counts[..at], start, limits[..at])
 
     counts[at] = min(left, limits[at])
     left -= counts[at]

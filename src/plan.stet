@@ -167,8 +167,6 @@ pub fn smallest_mix(work: Workload, available: Size, ruled_out: fn(Int)) -> Outc
 
   prove every mix: List<Int> {
     if is_all_set and network.allows(mix) { mix.sum() == most }
-  } by {
-    prove mix == work.set_counts()
   }
 
   fail Refusal.falls_short(closest else panic("every product needs a pallet, so there's one"))

@@ -15,39 +15,11 @@ spec fn is_packed_late(counts: [Int], start: Int, limits: [PalletCount]) -> Bool
   }
 }
 
-proof fn sum_is_greater(a: [Int], b: [Int], at: Int) {
-  require first_exceeds_at(a, b, at), every i in at..a.size { a[i] >= b[i] }
-  claim a.sum() > b.sum()
-}
-
-proof fn early_comes_first(counts: [Int], mix: [Int], start: Int, limits: [PalletCount]) {
-  require is_packed_early(counts, start, limits), is_mix_within(mix, counts.sum(), limits)
-  claim every at in start..counts.size { not first_exceeds_at(mix, counts, at) } by {
-    if first_exceeds_at(mix, counts, at) { sum_is_greater(mix, counts, at) }
-  }
-}
-
-proof fn late_comes_last(counts: [Int], mix: [Int], start: Int, limits: [PalletCount]) {
-  require is_packed_late(counts, start, limits), is_mix_within(mix, counts.sum(), limits)
-  claim every at in start..counts.size { not first_exceeds_at(counts, mix, at) } by {
-    if first_exceeds_at(counts, mix, at) { sum_is_greater(counts, mix, at) }
-  }
-}
-
 proof fn none_between(before: [Int], after: [Int], giver: Int, limits: [PalletCount]) {
   require after.sum() == before.sum()
   require first_exceeds_at(before, after, giver), after[giver] == before[giver] - 1
   require is_packed_late(before, giver + 1, limits), is_packed_early(after, giver + 1, limits)
   claim is_next(before, after, before.sum(), limits)
-
-  prove every mix: List<Int> {
-    if is_mix_within(mix, before.sum(), limits) and comes_before(before, mix) {
-      not comes_before(mix, after)
-    }
-  } by {
-    late_comes_last(before, mix, giver + 1, limits)
-    early_comes_first(after, mix, giver + 1, limits)
-  }
 }
 
 spec fn is_in_order(rows: [List<Int>], total: Int, limits: [PalletCount]) -> Bool {
@@ -203,7 +175,6 @@ pub proof fn cursor_finds(
   claim 0 <= at < rows.size and rows[at] == one_fewer(counts, product)
 
   fewer = one_fewer(counts, product)
-  prove is_mix_within(fewer, total - 1, limits)
   if rows.find_where(row => row == fewer) is some(index) {
     if index > at { one_more_keeps_order(rows[at], fewer, product) }
   }

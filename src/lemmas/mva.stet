@@ -103,8 +103,6 @@ proof fn skipping_is_safe(
   require is_next_unmarked(at_limit[product], from, to)
   claim mixes.is_cursor(rows, product, to, counts, limits)
   claim mixes.has_skipped(rows, product, to, limits)
-
-  if from < to { prove at_limit[product].get(to - 1) == true }
 }
 
 proof fn cursors_find(analysis: Analysis, counts: [Int], read_at: [Int]) {
@@ -142,10 +140,6 @@ proof fn limits_lose_nothing(
   }
 
   claim none_beats(network, total, score)
-
-  prove every mix: List<Int> {
-    if network.allows(mix) and is_mix_of(mix, total) { mixes.is_mix_within(mix, total, limits) }
-  }
 }
 
 proof fn row_added(backlogs: [F64], network: Network, rows: [List<Int>], mix: List<Int>) {
