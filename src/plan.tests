@@ -100,6 +100,13 @@ test "a set count that misses its own target gets no plan" {
   expect plan_beside([2, 9], twins, 40) fails Refusal.falls_short(Outcome { counts: [2, 9], .. })
 }
 
+test "a set count isn't refused if more pallets for another product would rescue it" {
+  // r's pallets keep q's at b, and so out of p's way at a.
+  chain = "product p 50/h\na 1m\nproduct q 1/h\na 1m\nb 1m\nproduct r 1/h\nb 1m"
+  expect plan_beside([1, none, none], chain, 20) == [1, 1, 3]
+  expect plan_beside([1, none, 2], chain, 20) fails Refusal.falls_short(_)
+}
+
 test "if every count is set, the search ends at their total" {
   var totals = List<Int>()
   expect smallest_mix(
