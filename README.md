@@ -8,6 +8,7 @@ analysis to every mix of pallets, adding one at a time until a mix meets all of 
     tmp/pallets examples/gearbox.txt
     tmp/pallets examples/gearbox.txt --speed-up mill=50%
     tmp/pallets examples/gearbox.txt --machines mill=2
+    tmp/pallets examples/gearbox.txt --pallets housing=6
 
 `--speed-up` says where the bottleneck moves, and plans for the faster line. 50% faster means half
 as much work again in the same time. It speeds up all of a station's machines. `--machines` plans
@@ -15,6 +16,12 @@ for a count from 1 to 20 in place of the file's, to show what another machine bu
 while one is down. Repeat either for several stations, or combine them. After the plan, the last
 line says how many pallets the file's own line needs, which can take much longer to find. A FILE of
 `-` is standard input.
+
+`--pallets` gives a product exactly that many pallets, a whole number of at least 1. They count in
+the mix's total, and the other products get the fewest that will do beside them. Repeat it for
+several products, or name them all to see what today's counts cost in lead time. A product that you
+name still has to meet its target, or the counts are refused. With `--speed-up` or `--machines`, your
+counts apply to the changed line, and the last line is about the file's own, without them.
 
 The exit code is 0 for a plan, 1 if the targets can't be met, 2 for a mistake in the file or the
 options (including a route that can never finish), and 3 if the output couldn't be written. A closed
@@ -136,6 +143,11 @@ machines, 3 products and 60 pallets take under 0.1 s, and 3 and 300 take 3 s. 4 
 0.6 GB, 5 and 65 take 15 s and 1.6 GB, and 6 and 45 take 25 s and 4 GB. If four of the ten have 20
 machines each, 3 and 220 take 3 s, and 4 and 92 take 7 s and 1 GB.
 
+`--pallets` tries no more for a product than you gave it, so five products with 30 each take 2 s on
+12 single machines. But if a count is too low and other products are left open, the refusal can come
+only after every total up to the pallets available. With one of four products named, that takes 5 s
+for 300 pallets, and grows with the cube of their number.
+
 ## What's proved, checked and tested
 **Proved**
 - The route check accepts a route exactly when a new part can become a good one, and every step has
@@ -154,8 +166,11 @@ machines each, 3 and 220 take 3 s, and 4 and 92 take 7 s and 1 GB.
   the one beyond which the bottleneck drops below them.
 - A plan has a whole number of pallets for each product, at least one, and they add up to no more
   than are available.
-- A plan's outputs are those that the analysis gives for its mix, and each meets its target to
-  within a billionth.
+- A product whose count is set has exactly that many pallets, in a plan and in a refusal's closest
+  mix. Where the rules below compare mixes, they mean those that have the set counts.
+- A plan's outputs, and its queues at the machines, are those that the analysis gives for its mix.
+  Each output meets its target to within a billionth. Working out the lead times and the pallets in
+  delays from those outputs is only tested.
 - By the analysis, no mix with fewer pallets meets the targets, and none with as many does better
   for its worst-off product. That holds for any number of products, pallets and machines.
 - By the analysis, no pallet of a plan waits at a station that has a machine for every pallet in the
@@ -165,6 +180,8 @@ machines each, 3 and 220 take 3 s, and 4 and 92 take 7 s and 1 GB.
 - Without a search, a number of pallets is called needed only if it's more than are available, and
   every mix of fewer leaves some product short of what it has in process at its target, with no
   queues.
+- Without a search, set counts are called too many only if they add up to more than are available.
+  One is called too low only if it's below what its product has in process at its target.
 - With `--speed-up` or `--machines`, the search of today's line never comes before the plan.
 
 The proofs start from the factory as it was read, and stop before the report is worded. In them,
@@ -179,9 +196,9 @@ pass through rework counts. That this check tests the right equations is proved.
 **Only tested**
 - Reading the file and the options, turning exact loads into the analysis's rates and average times,
   and all that the report adds: rounding, lead times, station use and the caution. One test compares
-  the printed mix, outputs, lead times, loads, station use, bottleneck, caution and refusals with a
-  plain model, on random factories of up to four products and 24 pallets, with up to four machines
-  at a station, and with and without a what-if.
+  the printed mix, outputs, lead times, loads, station use, queues, bottleneck, caution and refusals
+  with a plain model, on random factories of up to four products and 24 pallets, with up to four
+  machines at a station, and with and without a what-if or set counts.
 - That the analysis is right, against the exact distribution, a recursion in exact fractions and a
   simulation, and against the known answers for one machine and for one product. The pallets at each
   station are tested against the exact distribution, and to add up, with those in delays, to the
@@ -189,5 +206,6 @@ pass through rework counts. That this check tests the right equations is proved.
   answer for up to 2,000 pallets.
 - That a plan with no caution is within 10% of a simulation, on rows of up to 12 stations, of one
   machine or three.
-- That with `--machines`, a refusal doesn't wait for the search of today's line.
+- That with `--machines` or `--pallets`, a refusal doesn't wait for the search of today's line.
+- That `--pallets` leaves a what-if's first and last lines as they are.
 - That a refusal without a search agrees with the analysis, and which mix wins a tie.
