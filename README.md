@@ -149,56 +149,59 @@ only after every total up to the pallets available. With one of four products na
 for 300 pallets, and grows with the cube of their number.
 
 ## What's proved, checked and tested
-**Proved**
-- The route check accepts a route exactly when a new part can become a good one, and every step has
-  a path to `done` or `scrap`. Every step's shares add up to exactly 100%. No route can be analyzed
-  without both.
+**Proved, of routes and loads**
+- A route is accepted exactly when a new part can become a good one, and every step has a path to
+  `done` or `scrap`. Every step's shares add up to exactly 100%.
 - Fractions are added, subtracted, multiplied, divided and compared exactly.
-- Given the visit rates, a station's work is the sum, over every product and each of its steps
-  there, of the parts started, times their visits, times the step's length. The parts started are
-  the target divided by the yield. Its load is that work divided by its count of machines.
+- A station's work counts every product's steps there: the parts started, times their visits, times
+  the step's length. The parts started are the target divided by the yield. Its load is that work
+  divided by its count of machines.
 - Speeding a station up divides its loads and step times by its new speed, and changes no other.
   Changing its count of machines changes no station's work, and no other station's count.
 - There's never a plan if a station's work would fill all of its machines, and the refusal lists
   exactly those stations.
-- The stations picked as the bottleneck are exactly those with the highest load, and never an idle
-  one. Those that it moves to are the busiest of the rest, and the gain that's worked out is exactly
-  the one beyond which the bottleneck drops below them.
+- The bottleneck is the station with the highest load, or all that tie, and never an idle one. It
+  moves to the busiest of the rest, and does so exactly when it's sped up by more than the gain
+  that's worked out.
+
+**Proved, of plans,** for any number of products, pallets and machines. With `--pallets`, a "mix"
+is one that has your counts, and "every target" includes those of the products that you named.
 - A plan has a whole number of pallets for each product, at least one, and they add up to no more
   than are available.
-- A product whose count is set has exactly that many pallets, in a plan and in a refusal's closest
-  mix. Where the rules below compare mixes, they mean those that have the set counts.
-- A plan's outputs, and its queues at the machines, are those that the analysis gives for its mix.
-  Each output meets its target to within a billionth. Working out the lead times and the pallets in
-  delays from those outputs is only tested.
-- By the analysis, no mix with fewer pallets meets the targets, and none with as many does better
-  for its worst-off product. That holds for any number of products, pallets and machines.
-- By the analysis, no pallet of a plan waits at a station that has a machine for every pallet in the
-  mix, however uneven its steps. That "Pallets here" shows this is only tested.
-- After a search, the pallets are called too few only if no mix of them meets the targets by the
-  analysis, and none does better for its worst-off product than the one that's called the closest.
-- Without a search, a number of pallets is called needed only if it's more than are available, and
-  every mix of fewer leaves some product short of what it has in process at its target, with no
-  queues.
-- Without a search, set counts are called too many only if they add up to more than are available.
-  One is called too low only if it's below what its product has in process at its target.
-- With `--speed-up` or `--machines`, the search of today's line never comes before the plan.
+- A product that you named has exactly your count, in a plan and in a refusal's closest mix.
+- A plan's outputs, and its queues at the machines, are those of its own mix. It meets every target,
+  to within a billionth.
+- No mix with fewer pallets meets every target, and none with as many does better for its worst-off
+  product.
+- No pallet waits at a station that has a machine for every pallet in the mix.
+- If a refusal gives a closest mix, then no mix of the pallets available meets every target, and
+  none does better for its worst-off product.
+- If it says that the products would need some number "even with no queues", that's more than are
+  available, and fewer couldn't carry the parts that are being worked on or moved at the targets.
+  If it says so of a product that you named, your count couldn't carry that product's. Either way,
+  the number may not be enough once pallets queue.
+- Your counts are called too many only if they add up to more than are available.
+- With `--speed-up` or `--machines`, a plan never waits for the search of today's line.
 
-The proofs start from the factory as it was read, and stop before the report is worded. In them,
-"the analysis" is the plain recursion in src/textbook.stet, in floating point. It shares one step
-with the program: src/crowding.stet, which finds how often a station's machines are all but full,
-and is only tested. The proofs don't say that the analysis describes a real line, or that a run ends
-without a crash or running out of memory.
+**What the proofs leave out**
+- They go by the outputs and queues that the analysis gives, and don't say that a real line will
+  match. Where a station's steps are uneven, a plan can fall short on the floor, fewer pallets might
+  do, and pallets that are called too few might be enough.
+- "The analysis" is the plain recursion in src/textbook.stet, in floating point. Two steps that feed
+  both it and the program are only tested: turning the exact loads and counts of machines into its
+  inputs, and finding how often a station's machines are all but full (src/crowding.stet).
+- They start once the file and the options have been read, and stop before the report is worded.
+- They don't say that a run ends without a crash or running out of memory.
 
 **Checked on every run:** the visit rates balance exactly, at every step and at the exits, so every
 pass through rework counts. That this check tests the right equations is proved.
 
 **Only tested**
-- Reading the file and the options, turning exact loads into the analysis's rates and average times,
-  and all that the report adds: rounding, lead times, station use and the caution. One test compares
-  the printed mix, outputs, lead times, loads, station use, queues, bottleneck, caution and refusals
-  with a plain model, on random factories of up to four products and 24 pallets, with up to four
-  machines at a station, and with and without a what-if or set counts.
+- Reading the file and the options, and all that the report adds: rounding, lead times, station use,
+  the pallets in delays and the caution. One test compares the printed mix, outputs, lead times,
+  loads, station use, queues, bottleneck, caution and refusals with a plain model, on random
+  factories of up to four products and 24 pallets, with up to four machines at a station, and with
+  and without a what-if or set counts.
 - That the analysis is right, against the exact distribution, a recursion in exact fractions and a
   simulation, and against the known answers for one machine and for one product. The pallets at each
   station are tested against the exact distribution, and to add up, with those in delays, to the
