@@ -82,3 +82,69 @@ With `--pallets p=1`, one pallet each makes 15 and 45 times the targets of q and
 short. The program says "Circulate 29 pallets", with 27 for r, which only serve to keep q's pallet
 out of p's way. This goes with the open question in NOTES.md: whether to show a plan in which a named
 product misses its target.
+
+## 2027-01-08, of 61f4a1a
+A second look at the same code, where the first didn't go. One bug, and one gap for the owner to
+decide. The findings above still stand.
+
+**Tried, and found right**
+- 40,000 random files with tangled routes, against exact fractions worked out separately. They had
+  loops, 0% branches, traps, scrap, tied loads and both what-ifs. Every rejection, overload, visit
+  rate, bottleneck, gain, caution and what-if's first line agreed. Each last line matched a plain run.
+- Long routes. 300 steps, each with scrap and rework, take 0.4 s, or 5 s with 15-digit shares. 30
+  steps that all lead to each other take 0.2 s. A chain of 249 branches of 1% doesn't crash.
+- Options that are misspelt, joined, empty or not UTF-8. A folder as the file, closed input and
+  output, and a refusal that has to name 300 stations.
+
+### Bug: a long step on one of two machines holds up the other one too
+```
+pallets 200
+station mill x2
+station wash
+product frame 0.2/h
+  mill 4h
+product pin 35/h
+  mill 1m
+  wash 1m
+```
+**Right:** 3 pallets, one for frame and two for pin. Frame's one pallet can hold only one mill, so
+pin always has the other. The program itself says that two pallets make 40 pins an hour on one mill,
+if frame is left out. A simulation of the whole line, by the rules in NOTES.md, makes 40.0 pins and
+0.25 frames an hour with that mix.
+
+**Seen:**
+- "Circulate 36 pallets", with 35 for pin. That's twelve times the work in progress.
+- That report puts 34.66 pallets at the mill and 1.34 at the wash, with 35.23 pins an hour. The same
+  mix in simulation has 15 and 21, and makes 59.
+- With `pallets 30`, the targets are refused, with no caution.
+- `--pallets frame=1 --pallets pin=2` is refused, with pin at "10.5% of target", or 3.7 an hour. Yet
+  with a target of 25/h, the program says that a single pallet makes 30.
+- With frame at `20m` and `2.5/h`, it asks for 6 pallets, where the same 3 do.
+
+The plan has the caution, and README.md says that fewer pallets might do where steps are uneven. I
+count it as a bug all the same: the output is a tenth of what a mill that frame can't touch would
+make, and the advice is to add pallets that only queue, which the program is meant to prevent.
+
+### For the owner to decide
+**4. Is it acceptable that uneven steps can multiply the pallets, even on single machines?** README.md
+measures the error in output, but not in pallets, which is the answer that a supervisor acts on.
+```
+pallets 200
+station mill
+station gauge
+product housing 1.2/h
+  mill 20m
+  gauge 5m
+product pin 188/h
+  gauge 15s
+```
+- The program says "Circulate 28 pallets", with 27 for pin. One each will do: housing then takes the
+  gauge for 5 minutes in about 25, and pin has the rest. A simulation makes 2.38 and 192 an hour.
+- Naming those counts is refused, with pin at "25.5% of target". So is the file with `pallets 20`.
+  Neither refusal has a caution.
+- It isn't rare. I simulated 2,400 random lines of two products, with two to four stations, steps of
+  15 seconds to 20 minutes, and a peak load of 70% to 95%. Half had only single machines. On 259, the
+  program asked for at least 1.5 times the pallets of a mix that met every target in simulation, and
+  on 144 for at least twice as many. The rate was about the same in both halves.
+- The caution's advice, to "leave a margin in the targets", adds still more pallets here. It does fit
+  the 138 plans that missed a target by more than 5%, all of which had it.
