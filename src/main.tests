@@ -76,6 +76,21 @@ test "a few short steps among many long ones get the caution too" with scenarios
   })
 }
 
+test "a refusal that's only rough says so" with scenarios {
+  line = gearbox.utf8_lossy().replace("pallets 40", "pallets 5")
+  with_tool(() => {
+    result = run_command("-", input: line)
+    expect result.exit_code == 1 and result.stdout == ""
+    expect result.stderr.starts_with(
+      "pallets: the targets can't be met with 5 pallets: the closest"
+    )
+    expect result.stderr.lines()[1..] == [
+      "Caution: short and long steps share load, mill and gauge.",
+      "Outputs may be off by 10% or more, so these pallets might still do.",
+    ]
+  })
+}
+
 test "targets that can't be met exit with 1" with scenarios {
   with_tool(() => {
     expect run_command("-", input: two_machines(9, 60)) == refused(
