@@ -811,29 +811,36 @@ fn expect_bottleneck(line: Line, report: Str) {
 }
 
 // Any two of the model's step times differ by more than 10%.
-fn expect_caution(line: Line, report: Str) {
+fn uneven_machines(line: Line) -> List<Int> {
   visits = line.jobs.flat_map(job => job.visits)
-  uneven = List.filled_by(station_count, at => at).filter(at => {
+  List.filled_by(station_count, at => at).filter(at => {
     Set.of(visits.filter(visit => visit.station == at).map(visit => visit.seconds)).size > 1
   })
+}
 
-  (_, caution) = report.cut_text("Caution:")
-  expect machines_in(caution else "") == uneven
+// Whatever gives a mix's outputs has to say where they're rough, and nothing else does.
+fn expect_caution(line: Line, printed: Str) {
+  has_outputs = printed.contains("Output/h") or printed.contains("of target")
+  (_, caution) = printed.cut_text("Caution:")
+  expect machines_in(caution else "") == if has_outputs { uneven_machines(line) } else { [] }
 }
 
 fn expect_right_answer(line: Line, result: CommandResult) {
   full = machines_where(line, load => load >= full_load)
-  expect machines_in(result.stderr) == full
+  (refusal, _) = result.stderr.cut('\n')
+  expect machines_in(refusal) == full
+  expect_caution(line, result.stdout)
+  expect_caution(line, result.stderr)
   if result.exit_code == 0 {
     expect_best_plan(line, result.stdout)
     expect_bottleneck(line, result.stdout)
-    expect_caution(line, result.stdout)
+    expect result.stderr == ""
     return
   }
 
   expect result.exit_code == 1 and not result.stdout.contains("Circulate")
   if full.is_empty() {
-    expect_closest_mix(line, result.stderr)
+    expect_closest_mix(line, refusal)
     var plain = Model(line)
     for total in 0..=line.pallets { expect plain.best_with(total) < 1.0 - 1e-9 }
   }
