@@ -58,7 +58,8 @@
   station never is.
 - The gain at which the bottleneck moves is rounded up. A share just under 100% shows as `>99.9%`.
 - The caution names each station where one step is more than 10% longer than another, however many
-  machines it has. A step that no part gets to doesn't count.
+  machines it has. A step that no part gets to doesn't count. A refusal has it only with a closest
+  mix, and a what-if's last line never does.
 - With `--speed-up` or `--machines`, the exit code is for the changed line, and the bottleneck's
   move is printed even if that line's targets are refused. A delay can be sped up too.
 - The first line lists the speed-ups and then the counts, each in the order given. With any

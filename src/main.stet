@@ -152,6 +152,7 @@ fn run(options: Options) -> u8 {
     compares_first = baseline == :speeds and options.pallets.is_empty()
     if compares_first { print(comparison(today, factory.pallets, :speeds)) }
     exit_code = report_error(1, report.describe_refusal(work, refusal, factory.pallets))
+    if report.refusal_caution(work, refusal) is some(caution) { io.print_error(caution) }
     if not compares_first and baseline is some(wording) {
       print(comparison(today, factory.pallets, wording))
     }

@@ -14,13 +14,22 @@ pub fn describe_plan(work: Workload, mix: Outcome, available: Size) -> Text {
     visit_table(work),
     describe_bottleneck(work.machines()),
   ]
-  sections.join("\n") + caution(work.uneven_machines())
+  report = sections.join("\n")
+  warning = caution(work) else return report
+  "{report}\n{warning}\n"
+    + "Outputs and lead times may be off by 10% or more, so leave a margin in the targets.\n"
 }
 
-fn caution(uneven_machines: [Text]) -> Text {
-  if uneven_machines.is_empty() { return "" }
-  "\nCaution: short and long steps share {listed(uneven_machines)}.\n"
-    + "Outputs and lead times may be off by 10% or more, so leave a margin in the targets.\n"
+fn caution(work: Workload) -> Text? {
+  uneven = work.uneven_machines()
+  if uneven.is_empty() { return none }
+  "Caution: short and long steps share {listed(uneven)}."
+}
+
+// Only a closest mix rests on the analysis. The other refusals are exact.
+pub fn refusal_caution(work: Workload, refusal: Refusal) -> Text? {
+  if refusal is not :falls_short(_) { return none }
+  "{try caution(work)}\nOutputs may be off by 10% or more, so these pallets might still do."
 }
 
 pub fn describe_refusal(work: Workload, refusal: Refusal, available: Size) -> Text {

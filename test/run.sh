@@ -28,6 +28,11 @@ sed 's|housing 10/h|housing 14/h|' "$example" > overloaded
 expect_exit 1 "$PROGRAM" - < overloaded
 expect_text err 'would load mill to'
 
+# The caution comes after the refusal, on the same stream.
+sed 's/^pallets 40/pallets 5/' "$example" > too_few
+expect_exit 1 "$PROGRAM" too_few
+test "$(sed -n 2p err)" = 'Caution: short and long steps share load, mill and gauge.'
+
 expect_exit 3 sh -c '"$0" "$1" > /dev/full' "$PROGRAM" "$example"
 expect_text err 'the output is incomplete'
 
