@@ -43,3 +43,22 @@ If each of those runs more than 35.5% faster, it moves to load (51.7% load).
 END
 timeout 5 "$PROGRAM" eight --pallets housing=38 > out
 diff expected out
+
+# Whichever products have the large counts, and however many do, the rest need a pallet or two each.
+# The plan has to come as quickly, and be the one that naming them all gives.
+for large in a=60 d=60 g=60 'a=20 g=20' 'c=30 d=9' 'b=8 d=8 f=8'; do
+  for machines in 1 2; do
+    {
+      printf 'pallets 200\nstation load x%s\ndelay rack\n' "$machines"
+      for product in a b c d e f g; do
+        printf 'product %s 6/h\nload 2s\nrack 5m\n' "$product"
+      done
+      printf 'product last 6/h\nload 2s\nrack 15m\n'
+    } > line
+
+    timeout 20 "$PROGRAM" line $(printf -- '--pallets %s ' $large) > out \
+      || { echo "no plan in time for $large, with x$machines"; exit 1; }
+    grep -qE '^last +2 ' out
+    "$PROGRAM" line $(awk 'NR >= 4 && NR <= 11 { print "--pallets", $1 "=" $2 }' out) | diff - out
+  done
+done
