@@ -1,7 +1,7 @@
 // A mix is a list of pallet counts, one for each product. This puts the mixes of a total in order.
 part lemmas/mixes
 
-import ./factory { PalletCount }
+pub type Limit = Int where it >= 0
 
 pub const no_limit = Int.max_value()
 
@@ -10,7 +10,7 @@ pub spec fn is_mix_of(counts: [Int], total: Int) -> Bool {
 }
 
 // `limits` has the most that each product may have.
-pub spec fn is_mix_within(counts: [Int], total: Int, limits: [PalletCount]) -> Bool {
+pub spec fn is_mix_within(counts: [Int], total: Int, limits: [Limit]) -> Bool {
   is_mix_of(counts, total)
     and counts.size == limits.size
     and every at, count in counts { count <= limits[at] }
@@ -32,7 +32,7 @@ spec fn first_exceeds_at(a: [Int], b: [Int], at: Int) -> Bool {
   0 <= at < a.size and a.size == b.size and a[at] > b[at] and every i in 0..at { a[i] == b[i] }
 }
 
-pub fn first_mix(limits: [PalletCount], total: Size) -> List<Int> {
+pub fn first_mix(limits: [Limit], total: Size) -> List<Int> {
   claim is_mix_within(result, total, limits)
   claim every mix: List<Int> {
     if is_mix_within(mix, total, limits) { not comes_before(mix, result) }
@@ -45,7 +45,7 @@ pub fn first_mix(limits: [PalletCount], total: Size) -> List<Int> {
 
 // Steps to the next mix that has the same total, and skips only those that are over a limit.
 // Returns false at the last one.
-pub fn next_mix(edit counts: [Int], limits: [PalletCount]) -> Bool {
+pub fn next_mix(edit counts: [Int], limits: [Limit]) -> Bool {
   require counts.size == limits.size
   proved require is_mix_within(counts, counts.sum(), limits)
   claim is_mix_within(counts, (old counts).sum(), limits)
@@ -87,7 +87,7 @@ pub fn next_mix(edit counts: [Int], limits: [PalletCount]) -> Bool {
 }
 
 // Shares out `pallets` among the products from `start` on. Each in turn takes all that it may.
-inline fn fill_from(edit counts: [Int], limits: [PalletCount], start: Size, pallets: Int) {
+inline fn fill_from(edit counts: [Int], limits: [Limit], start: Size, pallets: Int) {
   proved require start <= counts.size, counts.size == limits.size, pallets >= 0
   claim counts[..start] == (old counts)[..start] and counts.sum() == counts[..start].sum() + pallets
   claim every at in start..counts.size { 0 <= counts[at] <= limits[at] }

@@ -18,7 +18,8 @@ part lemmas/mva
 import math
 import ./crowding { Crowding }
 import ./factory { MachineCount, PalletCount }
-import ./mixes { comes_before, first_mix, is_mix_of, next_mix, one_fewer }
+import ./mixes { Limit, first_mix, is_mix_of, next_mix, one_fewer }
+import ./parts { Parts }
 import ./textbook { billionths }
 
 // What one product asks of the line at its target. Each list has an item for each station.
@@ -83,209 +84,188 @@ pub spec fn none_beats(network: Network, total: Int, score: Int) -> Bool {
   }
 }
 
+// What some mixes leave for one more pallet to find.
+data Table {
+  rows: ProofOnly<List<List<Int>>> = proof_only([]),  // the mixes
+  size: Size = 0,
+  backlogs: List<F64> = [],        // a row for each of them, with its backlog at each station
+  crowdings: List<Crowding> = [],  // one for each too, unless every station is a single machine
+}
+
+// The search adds pallets to the open products, and has the set counts in place from the start.
+// Each way to share out the open pallets has a block of rows: one for each part of the set counts.
+// So a large set count only multiplies the work, where each open pallet compounds it.
 pub type Analysis {
   pub readonly network: Network,
-  pub readonly pallets: Size,
+  pub readonly pallets: Int,
+  open_pallets: Int,
   station_count: Size,
-  // A mix follows from smaller ones, so none over a set count is needed.
-  limits: List<PalletCount>,
-  rows: ProofOnly<List<List<Int>>>,  // each mix of `pallets`, in the order that `next_mix` gives
-  backlogs: List<F64>,  // a row for each of those mixes, with its backlog at each station
-  crowdings: List<Crowding>?,  // one for each of them too, unless every station is a single machine
-  at_limit: List<List<Bool>>?,  // for each product, the rows where it's at its limit, if any is set
+  has_crowding: Bool,
+  limits: List<Limit>,  // on each product's share of the open pallets, which is 0 unless it's open
+  parts: Parts,
+  shares: ProofOnly<List<List<Int>>>,  // each mix of `open_pallets`, in the order of `next_mix`
+  table: Table,
 }
-  claim @station_count == @network.machines.size
+  claim @station_count == @network.machines.size and @has_crowding != @network.is_all_single()
   claim @network.products.size > 0
     and every product in @network.products { product.loads.size == @station_count }
-  claim are_limits(@limits, @network)
-  claim mixes.lists_all(@rows, @pallets, @limits)
-  claim if @at_limit is some(marks) {
-    are_marks(marks, @rows, @limits)
-  } else {
-    every limit in @limits { limit == mixes.no_limit }
-  }
+  claim are_limits(@limits, @parts, @network)
+  claim @open_pallets >= -1 and @pallets == @open_pallets + whole_of(@parts).sum()
+  claim mixes.lists_all(@shares, @open_pallets, @limits)
+  claim are_blocks(@table.rows, @shares, @parts.mixes) and @table.is_for(@network)
 
-  claim is_table(@backlogs, @network, @rows)
-  claim if @crowdings is some(all) {
-    are_crowdings(all, @network, @rows)
-  } else {
-    @network.is_all_single()
-  }
-
-// Starts with an empty line.
+// Starts with just the set counts on the line.
 pub fn Analysis.new(take network: Network) -> Analysis {
   require network.products.size > 0
   require every product in network.products { product.loads.size == network.machines.size }
-  claim result.pallets == 0 and identical(result.network, old network)
-
-  station_count = network.machines.size
-  limits = network.products.map(product => PalletCount(product.pallets else mixes.no_limit))
-  spec empty = List.filled(limits.size, 0)
-  backlogs = List.filled(station_count, 0.0)
-  crowdings: List<Crowding>? = if network.machines.any(count => count > 1) {
-    [Crowding(network.machines)]
-  } else {
-    none
+  claim identical(result.network, old network)
+  claim every total: Int {
+    if total <= result.pallets { none_beats(result.network, total, 0) }
   }
 
-  at_limit: List<List<Bool>>? = if limits.any(limit => limit < mixes.no_limit) {
-    List.filled(limits.size, List.filled(1, false))
-  } else {
-    none
+  set_counts = network.starting_counts()
+  var analysis = Analysis {
+    pallets: set_counts.sum() - 1,
+    open_pallets: -1,
+    station_count: network.machines.size,
+    has_crowding: network.machines.any(count => count > 1),
+    limits: set_counts.map(count => Limit(if count == 0 { mixes.no_limit } else { 0 })),
+    parts: Parts(set_counts),
+    shares: proof_only([]),
+    table: Table {},
+    network,
   }
 
-  rows: ProofOnly<List<List<Int>>> = proof_only([empty])
-  Analysis { network, pallets: 0, station_count, limits, rows, backlogs, crowdings, at_limit }
+  _ = analysis.add_pallet()
+  analysis
 }
 
-// Analyzes every mix that has one more pallet in total. Of those that keep the set counts, it
-// returns the one with the best score, which is -1 if there's none. In a tie, the earlier products
-// get the pallets.
+// The set counts, with 0 for each open product. If they're all set, the largest is left open, since
+// a block with every part of every count could be too large to hold.
+fn Network.starting_counts(self) -> List<Int> {
+  require @products.size > 0
+  claim result.size == @products.size and result.has(0)
+  claim every at, count in result { count == 0 or @products[at].pallets == count }
+
+  var counts = @products.map(product => Int(product.pallets else 0))
+  if not counts.has(0) {
+    largest = counts.find_max_by(count => count) else panic("there's at least one product")
+    counts[largest] = 0
+  }
+
+  counts
+}
+
+// Analyzes every mix that has one more pallet in total, and keeps the set counts. It returns the
+// one with the best score, which is -1 if there's none. In a tie, the earlier products get the
+// pallets.
 pub fn Analysis.add_pallet(edit self) -> Outcome {
   claim @pallets == old @pallets + 1 and identical(@network, old @network)
-  claim result.counts.size == @network.products.size and is_mix_of(result.counts, @pallets)
   claim if result.score >= 0 {
-    result.is_analysis_of(@network) and @network.allows(result.counts)
+    result.is_analysis_of(@network)
+      and @network.allows(result.counts)
+      and is_mix_of(result.counts, @pallets)
   }
 
   claim none_beats(@network, @pallets, max(result.score, 0))
 
-  total = @pallets + 1
-  var counts = first_mix(@limits, total)
-  var outputs = List.filled(@network.products.size, 0.0)
-  var best = Outcome { counts, outputs, queues: [], score: -1 }
-  var backlogs = List<F64>(), crowdings = List<Crowding>()
-  var at_limit = List.filled(counts.size, List<Bool>())
+  total = @open_pallets + 1
+  products = @network.products.size
+  var share = first_mix(@limits, total)
+  var mix = Draft {
+    counts: List.filled(products, 0),
+    read_at: List.filled(products, 0),
+    outputs: List.filled(products, 0.0),
+    backlogs: List.filled(@station_count, 0.0),
+  }
+
+  var best = Outcome { counts: [], outputs: [], queues: [], score: -1 }
+  var table = Table {}
   spec var seen = List<List<Int>>()
 
-  // Taking a pallet from one product keeps the mixes in order, so the smaller mixes that each
-  // product needs are simply the previous rows, read from start to end. It skips those where it's
-  // at its limit.
-  var read_at = List.filled(@network.products.size, 0)
+  // Taking a pallet from one product keeps the shares in order, so the blocks that each open
+  // product needs are simply the previous table's, read from start to end.
+  var blocks = List.filled(products, 0)
 
   loop {
-    // The new table has a row for each mix so far.
-    invariant mixes.is_mix_within(counts, total, @limits)
-    invariant mixes.lists_before(seen, counts, total, @limits)
-      and is_table(backlogs, @network, seen)
-    invariant if @crowdings is not none { are_crowdings(crowdings, @network, seen) }
-    invariant if @at_limit is not none { are_marks(at_limit, seen, @limits) }
+    // The new table has a block for each share so far.
+    invariant mixes.is_mix_within(share, total, @limits)
+    invariant mixes.lists_before(seen, share, total, @limits)
+    invariant are_blocks(table.rows, seen, @parts.mixes) and table.is_for(@network)
 
-    // Each product has read just the previous rows that those mixes needed.
-    invariant every product in 0..@network.products.size {
-      mixes.is_cursor(@rows, product, read_at[product], counts, @limits)
+    // Each product has read just the previous blocks that those shares needed.
+    invariant every product in 0..products {
+      mixes.is_cursor(@shares, product, blocks[product], share, @limits)
     }
 
     // `best` has a real mix's figures, and no allowed mix so far beats it.
     invariant best.score >= -1 and if best.score >= 0 { best.is_analysis_of(@network) }
     invariant if best.score >= 0 { @network.allows(best.counts) }
-    invariant every mix in seen {
-      if @network.allows(mix) { textbook.scores_at_most(@network, mix, max(best.score, 0)) }
-    }
 
-    if @at_limit is some(skipped) {
-      spec unskipped = read_at
-      skip_rows(edit read_at, skipped)
-      prove every product in 0..counts.size {
-        mixes.is_cursor(@rows, product, read_at[product], counts, @limits)
-          and mixes.has_skipped(@rows, product, read_at[product], @limits)
-      } by {
-        skipping_is_safe(
-          skipped,
-          @rows,
-          product,
-          unskipped[product],
-          read_at[product],
-          counts,
-          @limits,
-        )
-      }
-
-      mark_limits(edit at_limit, proof_only(seen), counts, @limits)
-    }
-
-    prove every product in 0..counts.size {
-      mixes.has_skipped(@rows, product, read_at[product], @limits)
-    }
-
-    proof cursors_find(self, counts, read_at)
-
-    spec earlier = backlogs
-    start = backlogs.size
-    backlogs.grow_by(@station_count, 0.0)
-
-    // With two calls, a line of single machines gets a loop of its own, which is quicker.
-    if @crowdings is some(smaller) {
-      @estimate(counts, read_at, smaller[..], edit outputs, edit backlogs[start..])
-      crowdings.push(@crowding_of(counts, read_at, smaller))
-    } else {
-      @estimate(counts, read_at, none, edit outputs, edit backlogs[start..])
-    }
-
-    proof row_added(earlier, @network, seen, counts)
+    @add_block(share, blocks, edit table, edit mix)
 
     // Cutting back never raises a score, so most mixes are ruled out without it.
-    ceiling = score_of(outputs)
-    proof cutting_back_never_helps(@network, counts, outputs, ceiling)
-    if ceiling > best.score and @network.keeps_set_counts(counts) {
-      possible = @cut_back(counts, outputs)
+    ceiling = score_of(mix.outputs)
+    proof cutting_back_never_helps(@network, mix.counts, mix.outputs, ceiling)
+    if ceiling > best.score and @network.keeps_set_counts(mix.counts) {
+      possible = @cut_back(mix.counts, mix.outputs)
       score = score_of(possible)
       if score > best.score {
-        queues = @queues(counts, outputs, possible, read_at)
-        best = Outcome { counts, outputs: possible, queues, score }
+        queues = @queues(mix.counts, mix.outputs, possible, @waits(table, mix))
+        best = Outcome { counts: mix.counts, outputs: possible, queues, score }
       }
     }
 
-    prove if @network.allows(counts) {
-      textbook.scores_at_most(@network, counts, max(best.score, 0))
-    }
-
-    spec current = counts
-    spec was_at = read_at
-    advance(edit read_at, counts)
-    has_next = next_mix(edit counts, @limits)
-    proof mixes.listing_grows(seen, current, counts, has_next, total, @limits)
+    spec current = share
+    spec was_at = blocks
+    advance(edit blocks, share)
+    has_next = next_mix(edit share, @limits)
+    proof mixes.listing_grows(seen, current, share, has_next, total, @limits)
     spec seen = seen + [current]
     if not has_next { break }
-    prove every product in 0..@network.products.size {
-      mixes.is_cursor(@rows, product, read_at[product], counts, @limits)
+    prove every product in 0..products {
+      mixes.is_cursor(@shares, product, blocks[product], share, @limits)
     } by {
-      mixes.cursor_moves(@rows, product, was_at[product], current, counts, total, @limits)
+      mixes.cursor_moves(@shares, product, was_at[product], current, share, total, @limits)
     }
   }
 
-  proof limits_lose_nothing(@network, seen, total, @limits, max(best.score, 0))
-  @pallets = total
-  @rows = proof_only(seen)
-  @backlogs = backlogs
-  if @crowdings is not none { @crowdings = crowdings }
-  if @at_limit is not none { @at_limit = at_limit }
+  @pallets += 1
+  @open_pallets = total
+  @shares = proof_only(seen)
+  @table = table
   best
 }
 
-fn skip_rows(edit read_at: [Int], skipped: [List<Bool>]) {
-  proved require read_at.size == skipped.size
-  claim every product, marks in skipped {
-    is_next_unmarked(marks, (old read_at)[product], read_at[product])
-  }
-
-  for product, is_skipped in skipped {
-    var at = read_at[product]
-    while is_skipped.get(at) == true { at += 1 }
-    read_at[product] = at
-  }
+// The mix that's being worked on. Its lists are reused, since there can be many millions of mixes.
+data Draft {
+  counts: List<Int>,
+  read_at: List<Int>,  // for each product, the row of the mix that has one fewer of its pallets
+  outputs: List<F64>,  // the estimates
+  backlogs: List<F64>,
 }
 
-fn mark_limits(
-  edit at_limit: [List<Bool>],
-  rows: ProofOnly<List<List<Int>>>,
-  counts: List<Int>,
-  limits: [PalletCount],
+// Adds a row for `share` with each part of the set counts. The last has them whole, and is left in
+// `mix`.
+inline fn Analysis.add_block(
+  self,
+  share: [Int],
+  blocks: [Int],
+  edit table: Table,
+  edit mix: Draft,
 ) {
-  proved require are_marks(at_limit, rows, limits), counts.size == limits.size
-  claim are_marks(at_limit, rows + [counts], limits)
+  for at, part in @parts.mixes {
+    for product, limit in @limits {
+      mix.counts[product] = share[product] + part[product]
+      mix.read_at[product] = if limit > 0 {
+        blocks[product] * @parts.mixes.size + at
+      } else {
+        table.size - @parts.strides[product]
+      }
+    }
 
-  for product, count in counts { at_limit[product].push(count >= limits[product]) }
+    @add_row(edit table, edit mix)
+  }
 }
 
 inline fn advance(edit read_at: [Int], counts: [Int]) {
@@ -299,76 +279,62 @@ inline fn advance(edit read_at: [Int], counts: [Int]) {
   }
 }
 
-inline fn Analysis.row(self, at: Int) -> [F64] {
-  claim identical(result, row_of(@backlogs, at, @station_count))
-
-  @backlogs[at * @station_count..][..@station_count]
+// An open product's smaller mixes are in the previous table, and any other's are in the new one.
+inline fn Analysis.source(self, table: Table, product: Size) -> read Table {
+  if @limits[product] > 0 { @table } else { table }
 }
 
-// Works out each product's output for a mix, and adds up its backlogs, which start at 0.
-inline fn Analysis.estimate(
-  self,
-  counts: [Int],
-  read_at: [Int],
-  crowdings: [Crowding]?,
-  edit outputs: [F64],
-  edit backlogs: [F64],
-) {
-  proved require @finds_smaller_mixes(counts, read_at) and outputs.size == counts.size
-  proved require if crowdings is some(smaller) {
-    @finds_smaller_crowdings(counts, read_at, smaller)
-  } else {
-    @network.is_all_single()
-  }
+// The backlogs that one of a product's pallets finds when it arrives.
+inline fn Analysis.found(self, table: Table, mix: Draft, product: Size) -> [F64] {
+  @source(table, product).backlogs[mix.read_at[product] * @station_count..][..@station_count]
+}
 
-  proved require backlogs.size == @station_count
-    and every hours in backlogs { identical(hours, 0.0) }
-  claim are_estimates(outputs, @network, counts)
-  claim identical(backlogs, textbook.backlogs(@network, counts, @network.products.size))
+fn Analysis.waits(self, table: Table, mix: Draft) -> List<List<F64>> {
+  List.filled_by(mix.counts.size, product => {
+    if mix.counts[product] == 0 { return List.filled(@station_count, 0.0) }
+    copy @found(table, mix, product)
+  })
+}
 
+// Works out each product's output for the mix, and adds its row to the table.
+inline fn Analysis.add_row(self, edit table: Table, edit mix: Draft) {
+  for edit hours in mix.backlogs { hours = 0.0 }
+
+  var sum: Crowding? = none
   for product, loads in @network.products {
-    outputs[product] = 0.0
-    if counts[product] == 0 { continue }
-    outputs[product] = if crowdings is some(smaller) {
-      in_hand = @holdups(loads, smaller[read_at[product]])
-      prove identical(in_hand, textbook.holdups(@network, counts, product))
-      crowded = Loads { ..copy loads, in_hand }
-      circulate(crowded, counts[product], @row(read_at[product]), edit backlogs)
+    mix.outputs[product] = 0.0
+    pallets = mix.counts[product]
+    if pallets == 0 { continue }
+    at = mix.read_at[product]
+    found = @source(table, product).backlogs[at * @station_count..][..@station_count]
+    mix.outputs[product] = if @has_crowding {
+      smaller = @source(table, product).crowdings[at]
+      sum = crowding.with_product(sum, @network.machines, loads.loads, loads.in_delays, smaller)
+      crowded = Loads { ..copy loads, in_hand: @holdups(loads, mix.counts.sum(), smaller) }
+      circulate(crowded, pallets, found, edit mix.backlogs)
     } else {
-      prove identical(loads.in_hand, textbook.holdups(@network, counts, product))
-      circulate(loads, counts[product], @row(read_at[product]), edit backlogs)
+      circulate(loads, pallets, found, edit mix.backlogs)
     }
   }
+
+  if @has_crowding { table.crowdings.push(sum else Crowding(@network.machines)) }
+  proof row_added(table.backlogs, @network, table.rows, mix.counts)
+  table.backlogs.extend(mix.backlogs)
+  table.size += 1
+  table.rows = proof_only(table.rows + [mix.counts])
 }
 
 // The part of a product's work in hand that makes others wait, given the crowding that one of its
 // pallets finds. With fewer pallets than machines, it's none at all.
-fn Analysis.holdups(self, product: Loads, found: Crowding) -> List<F64> {
-  claim identical(result, textbook.holdups_given(@network.machines, product, @pallets + 1, found))
+fn Analysis.holdups(self, product: Loads, total: Int, found: Crowding) -> List<F64> {
+  claim identical(result, textbook.holdups_given(@network.machines, product, total, found))
 
   List.filled_by(@station_count, at => {
     machines = @network.machines[at]
     if machines == 1 { return product.in_hand[at] }
-    if @pallets + 1 < machines { return 0.0 }
+    if total < machines { return 0.0 }
     product.in_hand[at] * found.chance_of_filling(at)
   })
-}
-
-fn Analysis.crowding_of(self, counts: [Int], read_at: [Int], smaller: [Crowding]) -> Crowding {
-  proved require @finds_smaller_mixes(counts, read_at)
-    and @finds_smaller_crowdings(counts, read_at, smaller)
-  claim is_crowding(result, @network, counts)
-
-  var sum: Crowding? = none
-  for index, product in @network.products {
-    invariant identical(sum, textbook.crowding_of(@network, counts, index))
-
-    if counts[index] == 0 { continue }
-    found = smaller[read_at[index]]
-    sum = crowding.with_product(sum, @network.machines, product.loads, product.in_delays, found)
-  }
-
-  sum else panic("a mix has a pallet")
 }
 
 // Returns the output of a product's pallets, given the backlogs that one finds when it arrives, and
@@ -423,9 +389,9 @@ fn Analysis.queues(
   counts: [Int],
   outputs: [F64],
   possible: [F64],
-  read_at: [Int],
+  waits: [List<F64>],
 ) -> List<F64> {
-  proved require @finds_smaller_mixes(counts, read_at) and are_estimates(outputs, @network, counts)
+  proved require are_estimates(outputs, @network, counts)
   proved require every at, output in possible {
     identical(output, textbook.output(@network, counts, at))
   }
@@ -446,7 +412,7 @@ fn Analysis.queues(
     prove identical(overflows, textbook.overflows(@network, counts, product.loads))
     total_overflow = overflows.sum()
     prove identical(total_overflow, textbook.overflows(@network, counts, product.loads).sum())
-    for at, wait in @row(read_at[index]) {
+    for at, wait in waits[index] {
       invariant every station, queue in queues {
         identical(
           queue,

@@ -114,7 +114,7 @@ test "if every count is set, the search ends at their total" {
     1000,
     total => totals.push(total),
   ) fails Refusal.falls_short(_)
-  expect totals == [1, 2, 3]
+  expect totals == [2, 3]
 }
 
 fn refusal_without_search(counts: [PalletCount?], available: Size) -> Refusal? {

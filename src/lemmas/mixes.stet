@@ -2,34 +2,34 @@
 part of mixes
 
 // Whether, from `start` on, a product has pallets only if those before it are at their limits.
-spec fn is_packed_early(counts: [Int], start: Int, limits: [PalletCount]) -> Bool {
+spec fn is_packed_early(counts: [Int], start: Int, limits: [Limit]) -> Bool {
   start >= 0 and counts.size == limits.size and every later in start..counts.size {
     every earlier in start..later { counts[later] == 0 or counts[earlier] == limits[earlier] }
   }
 }
 
 // Whether, from `start` on, a product has pallets only if those after it are at their limits.
-spec fn is_packed_late(counts: [Int], start: Int, limits: [PalletCount]) -> Bool {
+spec fn is_packed_late(counts: [Int], start: Int, limits: [Limit]) -> Bool {
   start >= 0 and counts.size == limits.size and every later in start..counts.size {
     every earlier in start..later { counts[earlier] == 0 or counts[later] == limits[later] }
   }
 }
 
-proof fn none_between(before: [Int], after: [Int], giver: Int, limits: [PalletCount]) {
+proof fn none_between(before: [Int], after: [Int], giver: Int, limits: [Limit]) {
   require after.sum() == before.sum()
   require first_exceeds_at(before, after, giver), after[giver] == before[giver] - 1
   require is_packed_late(before, giver + 1, limits), is_packed_early(after, giver + 1, limits)
   claim is_next(before, after, before.sum(), limits)
 }
 
-spec fn is_in_order(rows: [List<Int>], total: Int, limits: [PalletCount]) -> Bool {
+spec fn is_in_order(rows: [List<Int>], total: Int, limits: [Limit]) -> Bool {
   (every row in rows { is_mix_within(row, total, limits) }) and every later in 0..rows.size {
     every earlier in 0..later { comes_before(rows[earlier], rows[later]) }
   }
 }
 
 // Whether `rows` has every mix of this total, in order.
-pub spec fn lists_all(rows: [List<Int>], total: Int, limits: [PalletCount]) -> Bool {
+pub spec fn lists_all(rows: [List<Int>], total: Int, limits: [Limit]) -> Bool {
   opaque
 
   is_in_order(rows, total, limits) and every mix: List<Int> {
@@ -38,12 +38,7 @@ pub spec fn lists_all(rows: [List<Int>], total: Int, limits: [PalletCount]) -> B
 }
 
 // Whether `rows` has just the mixes that come before `counts`, in order.
-pub spec fn lists_before(
-  rows: [List<Int>],
-  counts: [Int],
-  total: Int,
-  limits: [PalletCount],
-) -> Bool {
+pub spec fn lists_before(rows: [List<Int>], counts: [Int], total: Int, limits: [Limit]) -> Bool {
   opaque
 
   is_in_order(rows, total, limits)
@@ -53,7 +48,7 @@ pub spec fn lists_before(
     }
 }
 
-spec fn is_next(current: [Int], next: [Int], total: Int, limits: [PalletCount]) -> Bool {
+spec fn is_next(current: [Int], next: [Int], total: Int, limits: [Limit]) -> Bool {
   comes_before(current, next) and every mix: List<Int> {
     if is_mix_within(mix, total, limits) and comes_before(current, mix) {
       not comes_before(mix, next)
@@ -66,7 +61,7 @@ spec fn one_more(counts: [Int], product: Int) -> [Int] {
   counts.with_item_at(product, counts[product] + 1)
 }
 
-pub spec fn has_room_for(counts: [Int], product: Int, limits: [PalletCount]) -> Bool {
+pub spec fn has_room_for(counts: [Int], product: Int, limits: [Limit]) -> Bool {
   0 <= product < min(counts.size, limits.size) and counts[product] < limits[product]
 }
 
@@ -77,7 +72,7 @@ pub spec fn is_cursor(
   product: Int,
   at: Int,
   counts: [Int],
-  limits: [PalletCount],
+  limits: [Limit],
 ) -> Bool {
   opaque
 
@@ -100,7 +95,7 @@ proof fn one_more_keeps_order(a: [Int], b: [Int], product: Int) {
 }
 
 // What comes before the next mix is this one, and what comes before this one.
-proof fn before_next(mix: [Int], current: [Int], next: [Int], total: Int, limits: [PalletCount]) {
+proof fn before_next(mix: [Int], current: [Int], next: [Int], total: Int, limits: [Limit]) {
   require is_next(current, next, total, limits),
     is_mix_within(mix, total, limits),
     fits(mix.size, total)
@@ -119,7 +114,7 @@ pub proof fn listing_grows(
   next: [Int],
   has_next: Bool,
   total: Int,
-  limits: [PalletCount],
+  limits: [Limit],
 ) {
   require lists_before(rows, current, total, limits),
     is_mix_within(current, total, limits),
@@ -156,7 +151,7 @@ pub proof fn listing_grows(
 }
 
 // Whether the product has got past any rows where it's at its limit.
-pub spec fn has_skipped(rows: [List<Int>], product: Int, at: Int, limits: [PalletCount]) -> Bool {
+pub spec fn has_skipped(rows: [List<Int>], product: Int, at: Int, limits: [Limit]) -> Bool {
   if rows.get(at) is some(row) { has_room_for(row, product, limits) } else { true }
 }
 
@@ -166,7 +161,7 @@ pub proof fn cursor_finds(
   at: Int,
   counts: [Int],
   total: Int,
-  limits: [PalletCount],
+  limits: [Limit],
 ) {
   require lists_all(rows, total - 1, limits), is_cursor(rows, product, at, counts, limits)
   require has_skipped(rows, product, at, limits)
@@ -187,7 +182,7 @@ pub proof fn cursor_moves(
   current: [Int],
   next: [Int],
   total: Int,
-  limits: [PalletCount],
+  limits: [Limit],
 ) {
   require lists_all(rows, total - 1, limits), is_cursor(rows, product, at, current, limits)
   require has_skipped(rows, product, at, limits), is_next(current, next, total, limits)

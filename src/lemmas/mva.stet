@@ -26,23 +26,37 @@ spec fn are_crowdings(crowdings: [Crowding], network: Network, rows: [List<Int>]
   crowdings.size == rows.size and every at, mix in rows { is_crowding(crowdings[at], network, mix) }
 }
 
-spec fn are_limits(limits: [PalletCount], network: Network) -> Bool {
-  limits.size == network.products.size and every at, product in network.products {
-    limits[at] == (product.pallets else mixes.no_limit)
-  }
+spec fn Table.is_for(self, network: Network) -> Bool {
+  @size == @rows.size
+    and is_table(@backlogs, network, @rows)
+    and (network.is_all_single() or are_crowdings(@crowdings, network, @rows))
 }
 
-spec fn are_marks(at_limit: [List<Bool>], rows: [List<Int>], limits: [PalletCount]) -> Bool {
+spec fn whole_of(parts: Parts) -> [Int] { parts.mixes[parts.mixes.size - 1] }
+
+// Whether each product is either open, with no pallets in any part, or has its set count.
+spec fn are_limits(limits: [Limit], parts: Parts, network: Network) -> Bool {
+  limits.size == network.products.size
+    and parts.strides.size == limits.size
+    and every at, product in network.products {
+      if limits[at] > 0 {
+        limits[at] == mixes.no_limit and every part in parts.mixes { part[at] == 0 }
+      } else {
+        product.pallets == whole_of(parts)[at]
+      }
+    }
+}
+
+spec fn together(share: [Int], part: [Int]) -> [Int] {
+  range_list(0, share.size).map(at => share[at] + (part.get(at) else 0))
+}
+
+spec fn are_blocks(rows: [List<Int>], shares: [List<Int>], parts: [List<Int>]) -> Bool {
   opaque
 
-  at_limit.size == limits.size and every product, marks in at_limit {
-    marks.size == rows.size
-      and every at, mix in rows { marks[at] != mixes.has_room_for(mix, product, limits) }
+  rows.size == shares.size * parts.size and every block, share in shares {
+    every at, part in parts { rows[block * parts.size + at] == together(share, part) }
   }
-}
-
-spec fn is_next_unmarked(marks: [Bool], from: Int, to: Int) -> Bool {
-  from <= to and marks.get(to) != true and every at in from..to { marks.get(at) == true }
 }
 
 spec fn Network.is_all_single(self) -> Bool {
@@ -57,89 +71,6 @@ spec fn are_estimates(outputs: [F64], network: Network, counts: [Int]) -> Bool {
 spec fn are_queues(queues: [F64], network: Network, counts: [Int], end: Int) -> Bool {
   queues.size == network.machines.size
     and every at, queue in queues { identical(queue, textbook.queue(network, counts, at, end)) }
-}
-
-// Whether each product's row is for this mix with one of that product's pallets left out.
-spec fn Analysis.finds_smaller_mixes(self, counts: [Int], read_at: [Int]) -> Bool {
-  counts.size == @network.products.size
-    and read_at.size == counts.size
-    and is_mix_of(counts, @pallets + 1)
-    and every product, count in counts {
-      if count > 0 {
-        identical(
-          row_of(@backlogs, read_at[product], @station_count),
-          textbook.backlogs(@network, one_fewer(counts, product), @network.products.size),
-        )
-      }
-    }
-}
-
-spec fn Analysis.finds_smaller_crowdings(
-  self,
-  counts: [Int],
-  read_at: [Int],
-  smaller: [Crowding],
-) -> Bool {
-  every product, count in counts {
-    if count > 0 {
-      read_at.get(product) is some(at)
-        and smaller.get(at) is some(found)
-        and is_crowding(found, @network, one_fewer(counts, product))
-    }
-  }
-}
-
-proof fn skipping_is_safe(
-  at_limit: [List<Bool>],
-  rows: [List<Int>],
-  product: Int,
-  from: Int,
-  to: Int,
-  counts: [Int],
-  limits: [PalletCount],
-) {
-  require are_marks(at_limit, rows, limits), 0 <= product < at_limit.size
-  require mixes.is_cursor(rows, product, from, counts, limits)
-  require is_next_unmarked(at_limit[product], from, to)
-  claim mixes.is_cursor(rows, product, to, counts, limits)
-  claim mixes.has_skipped(rows, product, to, limits)
-}
-
-proof fn cursors_find(analysis: Analysis, counts: [Int], read_at: [Int]) {
-  require mixes.is_mix_within(counts, analysis.pallets + 1, analysis.limits)
-  require read_at.size == counts.size
-  require every product, at in read_at {
-    mixes.is_cursor(analysis.rows, product, at, counts, analysis.limits)
-      and mixes.has_skipped(analysis.rows, product, at, analysis.limits)
-  }
-
-  claim analysis.finds_smaller_mixes(counts, read_at)
-  claim if analysis.crowdings is some(smaller) {
-    analysis.finds_smaller_crowdings(counts, read_at, smaller)
-  }
-
-  prove every product, at in read_at {
-    if counts[product] > 0 {
-      0 <= at < analysis.rows.size and analysis.rows[at] == one_fewer(counts, product)
-    }
-  } by {
-    mixes.cursor_finds(analysis.rows, product, at, counts, analysis.pallets + 1, analysis.limits)
-  }
-}
-
-proof fn limits_lose_nothing(
-  network: Network,
-  rows: [List<Int>],
-  total: Int,
-  limits: [PalletCount],
-  score: Int,
-) {
-  require are_limits(limits, network), mixes.lists_all(rows, total, limits)
-  require every mix in rows {
-    if network.allows(mix) { textbook.scores_at_most(network, mix, score) }
-  }
-
-  claim none_beats(network, total, score)
 }
 
 proof fn row_added(backlogs: [F64], network: Network, rows: [List<Int>], mix: List<Int>) {
