@@ -1,10 +1,7 @@
 # Notes
 
 ## Open questions about the spec
-1. **Should `--pallets` show a plan in which a named product misses its target?** The ticket speaks
-   only of the other products' targets. Rule 4 stands, so such counts are refused with exit code 1,
-   even if every product is named. So today's counts get a report only if they meet the targets. The
-   alternative is to print the report, with an output below its target.
+None.
 
 ## Rules that must always hold
 1. I'm never given a plan for targets that would load a station's machines to 100% or more. I'm
@@ -42,8 +39,6 @@
   shorten a step, so they change neither the lead time nor the pallets needed with no queues.
 - Of the smallest mixes, the one whose worst-off product is furthest above its target wins. In a
   tie, the products listed first get the pallets. The worst-off may be one that `--pallets` names.
-- A pallet for one product can raise another's output. So in rare cases the other products get more
-  than their own targets need, because a named product would miss its target with any fewer.
 - Counts from `--pallets` that exceed the pallets available, or leave too few for the rest, are
   refused with exit code 1, and aren't a mistake in the options. A refusal that depends on the
   counts says so, and its closest mix has them.

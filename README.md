@@ -20,8 +20,10 @@ line says how many pallets the file's own line needs, which can take much longer
 `--pallets` gives a product exactly that many pallets, a whole number of at least 1. They count in
 the mix's total, and the other products get the fewest that will do beside them. Repeat it for
 several products, or name them all to see what today's counts cost in lead time. A product that you
-name still has to meet its target, or the counts are refused. With `--speed-up` or `--machines`, your
-counts apply to the changed line, and the last line is about the file's own, without them.
+name still has to meet its target, or the counts are refused, even if you name them all. A pallet for
+one product can raise another's output, so the others may get more than their own targets need, just
+to lift one that you named. With `--speed-up` or `--machines`, your counts apply to the changed line,
+and the last line is about the file's own, without them.
 
 The exit code is 0 for a plan, 1 if the targets can't be met, 2 for a mistake in the file or the
 options (including a route that can never finish), and 3 if the output couldn't be written. A closed
