@@ -1,6 +1,8 @@
 // These tests run the real main on a simulated machine.
 import server/scenarios { CommandResult, run_command, start_command }
 import ./model { Line, Model, full_load, station_count }
+import ./parse
+import ./simulation
 
 const gearbox: [u8] = embed "../examples/gearbox.txt"
 const gearbox_plan: [u8] = embed "../test/gearbox.out"
@@ -706,6 +708,36 @@ test "pallets are held back only on their own route" with scenarios {
     + "product plate 10/h\ndrill 5m\nproduct pin 40/h\ndrill 10s\nrack 5m"
   with_tool(() => {
     expect row(run_command("-", input: line).stdout, "saw")[3] == "14.39"
+  })
+}
+
+// Checks that a plan shows a product within 3% of `wanted` parts an hour, as a simulation is too.
+fn expect_output(line: Str, report: Str, counts: [Int], product: Size, wanted: F64) {
+  factory = parse.read_factory(line)
+  expect factory.products.map(each => row(report, each.name)[1].to_int() else 0) == counts
+
+  shown = row(report, factory.products[product].name)[3].to_float() else panic("it's a number")
+  simulated = simulation.hourly_output(factory, counts, 1_000_000)[product]
+  expect (shown / wanted - 1.0).abs() < 0.03 and (simulated / wanted - 1.0).abs() < 0.03
+}
+
+fn rare_rework(share: Str) -> Text {
+  "pallets 60\nstation mill\nstation wash\nstation lathe\nstation drill\nstation polish\n"
+    + "product slow 1/h\nmill 5m\nproduct quick 20/h\nmill 30s\nwash 1m\n"
+    + "product shaft 50/h\nlathe 1m -> {share} fix, done\nfix at mill 1m\n"
+}
+
+test "a rare rework at a full mill costs a product next to nothing" with scenarios {
+  (share, shown) = each(("0.0001%", "120.0%"), ("0.01%", "119.8%"))
+  counts = "- --pallets slow=1 --pallets quick=20 --pallets shaft=1"
+  with_cover = rare_rework(share) + "product cover 45/h\ndrill 1m\npolish 1m\n"
+  with_tool(() => {
+    result = run_command("{counts} --pallets cover=2", input: with_cover)
+    expect result.exit_code == 1 and result.stdout == ""
+    expect result.stderr.contains("1 for shaft ({shown} of target)")
+
+    report = run_command(counts, input: rare_rework(share)).stdout
+    expect_output(rare_rework(share), report, [1, 20, 1], 2, 59.9)
   })
 }
 
