@@ -1,0 +1,123 @@
+// The limits on how far other products can hold one up, on random lines with very uneven steps.
+// These go from a factory file to its outputs, and don't depend on how the limits are kept.
+import random
+import ./factory { PalletCount }
+import ./oracle
+import ./parse
+import ./plan
+import ./workload { Workload }
+
+// One part in `one_in` takes the step. A job has at most one at each station.
+data Step { station: Int, seconds: Int, one_in: Int }
+data Job { steps: List<Step>, pallets: Int }
+data Line { machines: List<Int>, jobs: List<Job> }
+
+fn random_line(seed: u64, most_machines: Int) -> Line {
+  var rng = random.new(seed)
+  machines = List.filled_by(rng.between(1, 4), _ => rng.between(1, most_machines))
+  jobs = List.filled_by(rng.between(2, 4), _ => {
+    var stations = List.filled_by(machines.size, at => at)
+    rng.shuffle(edit stations)
+    steps = List.filled_by(rng.between(1, machines.size), at => Step {
+      station: stations[at],
+      seconds: rng.between(10, 20) * 2.pow(rng.below(10)),
+      one_in: if at > 0 and rng.below(3) == 0 { 10.pow(rng.between(1, 6)) } else { 1 },
+    })
+
+    Job { steps, pallets: rng.between(1, if rng.below(3) == 0 { 12 } else { 3 }) }
+  })
+
+  Line { machines, jobs }
+}
+
+fn Step.text(self) -> Text { "m{@station} {@seconds}s" }
+
+// The targets are so low that any counts get a plan.
+fn Line.text(self) -> Text {
+  var text = "pallets 99\n"
+  for at, count in @machines { text.add("station m{at} x{count}\n") }
+  for index, job in @jobs {
+    text.add("product p{index} 0.001/h\n")
+    usual = job.steps.filter(step => step.one_in == 1)
+    rare = job.steps.filter(step => step.one_in > 1)
+    branches = rare.map(step => "{(100.0 / F64(step.one_in)).to_fixed(10)}% m{step.station}, ")
+    text.add(usual.map(step => step.text()).join("\n") + " -> {branches.join("")}done\n")
+    for step in rare { text.add("{step.text()} -> done\n") }
+  }
+
+  text
+}
+
+fn hourly_outputs(text: Str, counts: [Int]) -> List<F64> {
+  factory = parse.read_factory(text)
+  var work = Workload.of(factory)
+  for at, count in counts { work.set_pallets(at, PalletCount(count)) }
+  shares = plan.smallest_mix(work, factory.pallets, _ => {}).outputs
+  List.filled_by(counts.size, at => shares[at] * plan.float(factory.products[at].target))
+}
+
+fn Line.outputs(self) -> List<F64> { hourly_outputs(@text(), @jobs.map(job => job.pallets)) }
+
+fn Job.step_at(self, station: Int) -> Step? { @steps.first_where(step => step.station == station) }
+
+fn Step.hours(self) -> F64 { F64(@seconds) / 3600.0 }
+
+// The hours that an average part needs at a station.
+fn Job.work(self, station: Int) -> F64 {
+  @step_at(station).map(step => step.hours() / F64(step.one_in)) else 0.0
+}
+
+// The share of a station's time that goes to all but one of the products, or to all of them.
+fn Line.use(self, outputs: [F64], station: Int, but: Int?) -> F64 {
+  work = List.filled_by(outputs.size, at => if but == at {
+    0.0
+  } else {
+    outputs[at] * @jobs[at].work(station)
+  })
+
+  work.sum() / F64(@machines[station])
+}
+
+fn is_at_least(output: F64, limit: F64) -> Bool { output >= limit * (1.0 - 1e-8) }
+
+test "at worst, a visit waits for one step of every other pallet, and no station is overfull" (
+  seed: u64,
+) {
+  line = random_line(seed, each(1, 4, 20))
+  outputs = line.outputs()
+  for station in 0..line.machines.size { expect line.use(outputs, station, none) < 1.0 + 1e-12 }
+  for index, job in line.jobs {
+    var round_trip = 0.0
+    for step in job.steps {
+      steps =
+        line.jobs.map(other => F64(other.pallets) * (other.step_at(step.station)?.hours() else 0.0))
+      wait = (steps.sum() - step.hours()) / F64(line.machines[step.station])
+      round_trip += (step.hours() + wait) / F64(step.one_in)
+    }
+
+    expect is_at_least(outputs[index], F64(job.pallets) / round_trip)
+  }
+}
+
+// What a product makes with these machines to itself.
+fn Job.output_alone(self, machines: [Int]) -> F64 {
+  stations = List.filled_by(machines.size, at => (machines[at], @work(at)))
+  oracle.outputs_of_one(stations, @pallets)[@pallets]
+}
+
+test "a product with machines of its own loses nothing by a very rare rework" (seed: u64) {
+  var line = random_line(seed, each(1, 4))
+  shared = line.machines.size
+  line.machines.extend([1, 2])
+  job = Job {
+    steps: [
+      Step { station: shared, seconds: 60, one_in: 1 },
+      Step { station: shared + 1, seconds: 100, one_in: 1 },
+      Step { station: each(0..shared), seconds: 60, one_in: 1_000_000_000_000 },
+    ],
+    pallets: each(1, 5),
+  }
+
+  line.jobs.insert(0, job)
+  expect (line.outputs()[0] / job.output_alone(line.machines) - 1.0).abs() < 1e-6
+}
