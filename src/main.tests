@@ -691,14 +691,15 @@ fn row(report: Str, name: Str) -> List<Text> {
   line.words().map(word => "{word}")
 }
 
+// With 20 pegs, each waits for the beam and the other 19, so a round trip takes 23m 20s.
 test "pallets that a full machine holds back are counted in its queue" with scenarios {
   line = "pallets 50\nstation saw\ndelay belt\n"
     + "product beam 5/h\nsaw 10m\nproduct peg 50/h\nsaw 10s\nbelt 10m"
   with_tool(() => {
     report = run_command("-", input: line).stdout
-    expect report.starts_with("Circulate 23 pallets")
-    expect row(report, "belt")[3] == "8.61"
-    expect row(report, "saw")[3] == "14.39"
+    expect report.starts_with("Circulate 21 pallets")
+    expect row(report, "belt")[3] == "8.57"
+    expect row(report, "saw")[3] == "12.43"
   })
 }
 
@@ -707,7 +708,7 @@ test "pallets are held back only on their own route" with scenarios {
     + "product beam 5/h\nsaw 10m\nproduct peg 50/h\nsaw 10s\nbelt 10m\n"
     + "product plate 10/h\ndrill 5m\nproduct pin 40/h\ndrill 10s\nrack 5m"
   with_tool(() => {
-    expect row(run_command("-", input: line).stdout, "saw")[3] == "14.39"
+    expect row(run_command("-", input: line).stdout, "saw")[3] == "12.43"
   })
 }
 

@@ -1,5 +1,6 @@
 // Random factories, and a plain model of the whole command that shares no code with it.
 import random
+import ./corrections { Floor, Route }
 
 pub const station_count = 3  // m0 to m2, and m3 is a conveyor
 
@@ -115,17 +116,30 @@ pub fn Job.lead_time(self, pallets: Int, output: F64) -> F64 {
   3600.0 * F64(pallets) / starts
 }
 
-// `passes` is how often each product gets through its steps, in a second. `backlogs` is in seconds.
-data Means { passes: List<F64>, backlogs: List<F64> }
-
 // Remembers each mix by its counts, so it doesn't depend on any order of mixes.
 pub type Model {
   line: Line,
-  known: Map<List<Int>, Means> = Map(),
+  floor: Floor,
+  known: Map<List<Int>, List<F64>> = Map(),
+  known_waits: Map<List<Int>, List<List<F64>>> = Map(),
   known_chances: Map<List<Int>, List<List<F64>>> = Map(),
 }
 
-pub fn Model.new(line: Line) -> Model { Model { line } }
+pub fn Model.new(line: Line) -> Model {
+  Model { line, floor: Floor(line.machines, line.jobs.map(job => job.route())) }
+}
+
+fn Job.route(self) -> Route {
+  passes = F64(100 * @target) / F64(@done())
+  visits = List.filled_by(station_count, at => F64(@visits.count(visit => visit.station == at)))
+  Route {
+    arrivals: visits.map(count => passes * count),
+    hours: List.filled_by(station_count, at => {
+      if visits[at] > 0.0 { F64(@seconds_at(at)) / visits[at] / 3600.0 } else { 0.0 }
+    }),
+    in_delays: passes * F64(@seconds_at(station_count)) / 3600.0,
+  }
+}
 
 // For each station, the chance of each number of pallets there, if its steps took equally long.
 // This is the textbook's way (Reiser and Lavenberg, 1980), which is accurate enough on a small
@@ -166,84 +180,62 @@ fn Model.chance_of_filling(edit self, counts: [Int], station: Int) -> F64 {
   1.0 - @chances(counts)[station].first_items(machines - 1).sum()
 }
 
-fn Model.means(edit self, counts: [Int]) -> Means {
-  if @known.get(counts) is some(means) { return means }
-  var means = Means { passes: [], backlogs: List.filled(station_count + 1, 0.0) }
+// The seconds that one more pallet would wait at each station, and on the conveyor.
+fn Model.backlogs(edit self, counts: [Int]) -> List<F64> {
+  if @known.get(counts) is some(backlogs) { return backlogs }
+  var backlogs = List.filled(station_count + 1, 0.0)
   for product, count in counts {
-    if count == 0 {
-      means.passes.push(0.0)
-      continue
-    }
-
+    if count == 0 { continue }
     var fewer = copy counts
     fewer[product] -= 1
-    waits = @means(fewer).backlogs
+    waits = @backlogs(fewer)
     visits = @line.jobs[product].visits
     stays = visits.map(visit => F64(visit.seconds) + waits[visit.station])
     passes = F64(count) / stays.sum()
-    means.passes.push(passes)
     for visit in visits {
       if visit.station == station_count { continue }
       here = visits.filter(other => other.station == visit.station)
       average = F64(here.sum(other => other.seconds)) / F64(here.size)
       machines = F64(@line.machines[visit.station])
       in_the_way = F64(visit.seconds) / machines * @chance_of_filling(fewer, visit.station)
-      means.backlogs[visit.station] += passes * (waits[visit.station] + in_the_way) * average
-        / machines
+      backlogs[visit.station] += passes * (waits[visit.station] + in_the_way) * average / machines
     }
   }
 
-  @known[counts] = means
-  means
+  @known[counts] = backlogs
+  backlogs
 }
 
-// The share of each station's time that these passes would take. The conveyor's is 0.
-fn Model.busy(self, passes: [F64]) -> List<F64> {
-  var busy = List.filled(station_count + 1, 0.0)
-  for product, job in @line.jobs {
-    for visit in job.visits.filter(each => each.station < station_count) {
-      busy[visit.station] += passes[product] * F64(visit.seconds)
-        / F64(@line.machines[visit.station])
-    }
-  }
-
-  busy
-}
-
-fn Job.slowdown(self, busy: [F64]) -> F64 {
-  max(@visits.map(visit => busy[visit.station]).max() else panic("a job has steps"), 1.0)
-}
-
-// Each product's output as a share of its target, cut back to what its machines can do.
-pub fn Model.outputs(edit self, counts: [Int]) -> List<F64> {
-  passes = @means(counts).passes
-  busy = @busy(passes)
-  List.filled_by(counts.size, product => {
-    job = @line.jobs[product]
-    passes[product] * 36.0 * F64(job.done()) / F64(job.target) / job.slowdown(busy)
-  })
-}
-
-// The pallets at each station and on the conveyor. Those that are held back wait at the overfull
-// stations on their route, in proportion to how overfull those are.
-pub fn Model.queues(edit self, counts: [Int]) -> List<F64> {
-  passes = @means(counts).passes
-  busy = @busy(passes)
-  var queues = List.filled(station_count + 1, 0.0)
-  for product, job in copy @line.jobs {
+// Each product's hours of waiting at each station.
+fn Model.waits(edit self, counts: [Int]) -> List<List<F64>> {
+  if @known_waits.get(counts) is some(waits) { return waits }
+  estimates = List.filled_by(counts.size, product => {
     var fewer = copy counts
-    fewer[product] -= 1
-    waits = @means(fewer).backlogs
-    var held_back = F64(counts[product])
-    for visit in job.visits {
-      here = passes[product] / job.slowdown(busy) * (F64(visit.seconds) + waits[visit.station])
-      queues[visit.station] += here
-      held_back -= here
-    }
+    fewer[product] = max(fewer[product] - 1, 0)
+    @backlogs(fewer)[..station_count].map(seconds => seconds / 3600.0)
+  })
 
-    overfull = Set.of(job.visits.map(visit => visit.station)).keys().filter(at => busy[at] > 1.0)
-    for at in overfull {
-      queues[at] += held_back * (busy[at] - 1.0) / overfull.sum(other => busy[other] - 1.0)
+  waits = @floor.corrected(counts, estimates)
+  @known_waits[counts] = waits
+  waits
+}
+
+// Each product's output as a share of its target.
+pub fn Model.outputs(edit self, counts: [Int]) -> List<F64> {
+  waits = @waits(counts)
+  @floor.outputs(counts, waits)
+}
+
+// The pallets at each station and on the conveyor.
+pub fn Model.queues(edit self, counts: [Int]) -> List<F64> {
+  waits = @waits(counts)
+  var queues = List.filled(station_count + 1, 0.0)
+  for product, output in @outputs(counts) {
+    job = @line.jobs[product]
+    passes = output * F64(100 * job.target) / F64(job.done())
+    for visit in job.visits {
+      wait = waits[product].get(visit.station) else 0.0
+      queues[visit.station] += passes * (F64(visit.seconds) / 3600.0 + wait)
     }
   }
 
@@ -251,6 +243,7 @@ pub fn Model.queues(edit self, counts: [Int]) -> List<F64> {
 }
 
 pub fn Model.lowest_output(edit self, counts: [Int]) -> F64 {
+  if counts.has(0) { return 0.0 }
   @outputs(counts).min() else panic("a line has a product")
 }
 

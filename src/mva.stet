@@ -16,22 +16,34 @@
 part lemmas/mva
 
 import math
+import ./bounds { Mix }
 import ./crowding { Crowding }
 import ./factory { MachineCount, PalletCount }
 import ./mixes { Limit, first_mix, is_mix_of, next_mix, one_fewer }
 import ./parts { Parts }
-import ./textbook { billionths }
+import ./textbook
 
 // What one product asks of the line at its target. Each list has an item for each station.
 pub data Loads {
   in_process: F64,      // the sum of its loads, on every machine and in every delay
   in_delays: F64,       // the part of that which is in delays
   arrivals: List<F64>,  // pallets an hour
+  hours: List<F64>,     // an average visit's, or 0 if there's none
   loads: List<F64>,     // on each of the station's machines
   // What it makes others wait: the load times an average visit's hours, shared among the machines.
   in_hand: List<F64>,
   pallets: PalletCount? = none,  // its count, if that's already decided
-} where arrivals.size == loads.size and in_hand.size == loads.size
+} where arrivals.size == loads.size and hours.size == loads.size and in_hand.size == loads.size
+
+// The output of a product's pallets as a share of its target, given their wait at each station.
+// This is Little's law.
+pub inline fn Loads.output(self, pallets: Int, waits: [F64]) -> F64 {
+  require waits.size == @loads.size, pallets >= 0
+  claim identical(result, textbook.output_given(self, pallets, waits))
+
+  if pallets == 0 { return 0.0 }
+  F64(pallets) / (@in_process + math.dot(@arrivals, waits))
+}
 
 // `machines` has each station's count. Delays have no queues, so here they aren't stations.
 pub data Network { machines: List<MachineCount>, products: List<Loads> }
@@ -71,8 +83,8 @@ pub spec fn Outcome.is_analysis_of(self, network: Network) -> Bool {
   @outputs.size == network.products.size
     and (every at, output in @outputs { identical(output, textbook.output(network, @counts, at)) })
     and are_queues(@queues, network, @counts, network.products.size)
-    and (every output in @outputs { @score <= billionths(output) })
-    and any output in @outputs { @score == billionths(output) }
+    and (every output in @outputs { @score <= textbook.billionths(output) })
+    and any output in @outputs { @score == textbook.billionths(output) }
 }
 
 // Whether no allowed mix of this total does better than `score` for its worst-off product.
@@ -176,7 +188,6 @@ pub fn Analysis.add_pallet(edit self) -> Outcome {
     counts: List.filled(products, 0),
     read_at: List.filled(products, 0),
     outputs: List.filled(products, 0.0),
-    backlogs: List.filled(@station_count, 0.0),
   }
 
   var best = Outcome { counts: [], outputs: [], queues: [], score: -1 }
@@ -205,14 +216,12 @@ pub fn Analysis.add_pallet(edit self) -> Outcome {
     @add_block(share, blocks, edit table, edit mix)
 
     // Cutting back never raises a score, so most mixes are ruled out without it.
-    ceiling = score_of(mix.outputs)
-    proof cutting_back_never_helps(@network, mix.counts, mix.outputs, ceiling)
-    if ceiling > best.score and @network.keeps_set_counts(mix.counts) {
-      possible = @cut_back(mix.counts, mix.outputs)
-      score = score_of(possible)
-      if score > best.score {
-        queues = @queues(mix.counts, mix.outputs, possible, @waits(table, mix))
-        best = Outcome { counts: mix.counts, outputs: possible, queues, score }
+    if score_of(mix.outputs) > best.score and @network.keeps_set_counts(mix.counts) {
+      waits = @waits(table, mix)
+      outputs = Mix { network: @network, counts: mix.counts }.outputs(waits)
+      if score_of(outputs) > best.score {
+        queues = @network.queues(outputs, waits)
+        best = Outcome { counts: mix.counts, outputs, queues, score: score_of(outputs) }
       }
     }
 
@@ -242,7 +251,6 @@ data Draft {
   counts: List<Int>,
   read_at: List<Int>,  // for each product, the row of the mix that has one fewer of its pallets
   outputs: List<F64>,  // the estimates
-  backlogs: List<F64>,
 }
 
 // Adds a row for `share` with each part of the set counts. The last has them whole, and is left in
@@ -279,49 +287,83 @@ inline fn advance(edit read_at: [Int], counts: [Int]) {
   }
 }
 
-// An open product's smaller mixes are in the previous table, and any other's are in the new one.
-inline fn Analysis.source(self, table: Table, product: Size) -> read Table {
-  if @limits[product] > 0 { @table } else { table }
+// The backlogs that one of a product's pallets finds in row `at`. An open product's smaller mixes
+// are in the previous table, and any other's are among the `recent` rows of the new one.
+inline fn Analysis.found(self, recent: [F64], product: Size, at: Int) -> [F64] {
+  backlogs = if @limits[product] > 0 { @table.backlogs[..] } else { recent }
+  backlogs[at * @station_count..][..@station_count]
 }
 
-// The backlogs that one of a product's pallets finds when it arrives.
-inline fn Analysis.found(self, table: Table, mix: Draft, product: Size) -> [F64] {
-  @source(table, product).backlogs[mix.read_at[product] * @station_count..][..@station_count]
+inline fn Analysis.found_crowding(
+  self,
+  recent: [Crowding],
+  product: Size,
+  at: Int,
+) -> read Crowding {
+  if @limits[product] > 0 { @table.crowdings[at] } else { recent[at] }
 }
 
 fn Analysis.waits(self, table: Table, mix: Draft) -> List<List<F64>> {
-  List.filled_by(mix.counts.size, product => {
+  estimates = List.filled_by(mix.counts.size, product => {
     if mix.counts[product] == 0 { return List.filled(@station_count, 0.0) }
-    copy @found(table, mix, product)
+    copy @found(table.backlogs, product, mix.read_at[product])
   })
+
+  Mix { network: @network, counts: mix.counts }.corrected(estimates)
 }
 
 // Works out each product's output for the mix, and adds its row to the table.
 inline fn Analysis.add_row(self, edit table: Table, edit mix: Draft) {
-  for edit hours in mix.backlogs { hours = 0.0 }
+  start = table.backlogs.size
+  table.backlogs.grow_by(@station_count, 0.0)
 
-  var sum: Crowding? = none
+  // With two calls, a line of single machines gets a loop of its own, which is quicker.
+  if @has_crowding {
+    @estimate(edit mix, table.crowdings[..], table.backlogs[..start], edit table.backlogs[start..])
+    table.crowdings.push(@crowding_of(mix, table.crowdings))
+  } else {
+    @estimate(edit mix, none, table.backlogs[..start], edit table.backlogs[start..])
+  }
+
+  proof row_added(table.backlogs, @network, table.rows, mix.counts)
+  table.size += 1
+  table.rows = proof_only(table.rows + [mix.counts])
+}
+
+// Works out each product's output for a mix, and adds up its backlogs, which start at 0.
+inline fn Analysis.estimate(
+  self,
+  edit mix: Draft,
+  crowdings: [Crowding]?,
+  recent: [F64],
+  edit backlogs: [F64],
+) {
   for product, loads in @network.products {
     mix.outputs[product] = 0.0
     pallets = mix.counts[product]
     if pallets == 0 { continue }
-    at = mix.read_at[product]
-    found = @source(table, product).backlogs[at * @station_count..][..@station_count]
-    mix.outputs[product] = if @has_crowding {
-      smaller = @source(table, product).crowdings[at]
-      sum = crowding.with_product(sum, @network.machines, loads.loads, loads.in_delays, smaller)
-      crowded = Loads { ..copy loads, in_hand: @holdups(loads, mix.counts.sum(), smaller) }
-      circulate(crowded, pallets, found, edit mix.backlogs)
+    found = @found(recent, product, mix.read_at[product])
+    mix.outputs[product] = if crowdings is some(smaller) {
+      in_hand =
+        @holdups(loads, mix.counts.sum(), @found_crowding(smaller, product, mix.read_at[product]))
+      circulate(loads, in_hand, pallets, found, edit backlogs)
     } else {
-      circulate(loads, pallets, found, edit mix.backlogs)
+      circulate(loads, loads.in_hand, pallets, found, edit backlogs)
     }
   }
+}
 
-  if @has_crowding { table.crowdings.push(sum else Crowding(@network.machines)) }
-  proof row_added(table.backlogs, @network, table.rows, mix.counts)
-  table.backlogs.extend(mix.backlogs)
-  table.size += 1
-  table.rows = proof_only(table.rows + [mix.counts])
+fn Analysis.crowding_of(self, mix: Draft, recent: [Crowding]) -> Crowding {
+  var sum: Crowding? = none
+  for index, product in @network.products {
+    invariant identical(sum, textbook.crowding_of(@network, mix.counts, index))
+
+    if mix.counts[index] == 0 { continue }
+    found = @found_crowding(recent, index, mix.read_at[index])
+    sum = crowding.with_product(sum, @network.machines, product.loads, product.in_delays, found)
+  }
+
+  sum else Crowding(@network.machines)
 }
 
 // The part of a product's work in hand that makes others wait, given the crowding that one of its
@@ -339,120 +381,58 @@ fn Analysis.holdups(self, product: Loads, total: Int, found: Crowding) -> List<F
 
 // Returns the output of a product's pallets, given the backlogs that one finds when it arrives, and
 // adds their work to `backlogs`. Both steps are Little's law.
-fn circulate(product: Loads, pallets: Int, found: [F64], edit backlogs: [F64]) -> F64 {
-  require backlogs.size == found.size
+inline fn circulate(
+  product: Loads,
+  in_hand: [F64],
+  pallets: Int,
+  found: [F64],
+  edit backlogs: [F64],
+) -> F64 {
+  require backlogs.size == found.size, in_hand.size == found.size
   require product.loads.size == found.size, pallets > 0
   claim identical(result, textbook.output_given(product, pallets, found))
-  claim identical(
-    backlogs,
-    textbook.with_product(old backlogs, product, product.in_hand, pallets, found),
-  )
+  claim identical(backlogs, textbook.with_product(old backlogs, product, in_hand, pallets, found))
 
-  output = F64(pallets) / (product.in_process + math.dot(product.arrivals, found))
-  spec wanted = textbook.with_product(backlogs, product, product.in_hand, pallets, found)
+  output = product.output(pallets, found)
+  spec wanted = textbook.with_product(backlogs, product, in_hand, pallets, found)
   for at, wait in found {
     invariant every done in 0..at { identical(backlogs[done], wanted[done]) }
     invariant every left in at..found.size { identical(backlogs[left], (old backlogs)[left]) }
 
-    backlogs[at] += output * (product.in_hand[at] + product.loads[at] * wait)
+    backlogs[at] += output * (in_hand[at] + product.loads[at] * wait)
   }
 
   output
 }
 
-// The approximation can keep a machine busy for more than all of the time. No machine does that,
-// so the products that visit its station are slowed until it fits.
-fn Analysis.cut_back(self, counts: [Int], outputs: [F64]) -> List<F64> {
-  proved require counts.size == @network.products.size and are_estimates(outputs, @network, counts)
-  claim result.size == @network.products.size
-  claim every at, output in result { identical(output, textbook.output(@network, counts, at)) }
-
-  busy = List.filled_by(@station_count, at => @busy_share(counts, outputs, at))
-  var possible = List<F64>()
-  for index, product in @network.products {
-    var excess = 1.0
-    for at, load in product.loads {
-      invariant identical(excess, textbook.excess(@network, counts, product.loads, at))
-
-      if load > 0.0 { excess = max(excess, busy[at]) }
+// The pallets at each station, on its machines or waiting for one.
+fn Network.queues(self, outputs: [F64], waits: [List<F64>]) -> List<F64> {
+  List.filled_by(@machines.size, at => {
+    var queue = 0.0
+    for index, product in @products {
+      on_machines = product.loads[at] * F64(@machines[at])
+      queue += outputs[index] * (on_machines + product.arrivals[at] * waits[index][at])
     }
 
-    possible.push(outputs[index] / excess)
-  }
-
-  possible
-}
-
-// The pallets that cutting back takes off the rest of a route wait at its overfull stations.
-fn Analysis.queues(
-  self,
-  counts: [Int],
-  outputs: [F64],
-  possible: [F64],
-  waits: [List<F64>],
-) -> List<F64> {
-  proved require are_estimates(outputs, @network, counts)
-  proved require every at, output in possible {
-    identical(output, textbook.output(@network, counts, at))
-  }
-
-  claim are_queues(result, @network, counts, @network.products.size)
-
-  busy = List.filled_by(@station_count, at => @busy_share(counts, outputs, at))
-  var queues = List.filled(@station_count, 0.0)
-  for index, product in @network.products {
-    invariant are_queues(queues, @network, counts, index)
-
-    if counts[index] == 0 { continue }
-    held_back = F64(counts[index]) * (1.0 - possible[index] / outputs[index])
-    overflows = List.filled_by(@station_count, at => {
-      if product.loads[at] > 0.0 { max(busy[at] - 1.0, 0.0) } else { 0.0 }
-    })
-
-    prove identical(overflows, textbook.overflows(@network, counts, product.loads))
-    total_overflow = overflows.sum()
-    prove identical(total_overflow, textbook.overflows(@network, counts, product.loads).sum())
-    for at, wait in waits[index] {
-      invariant every station, queue in queues {
-        identical(
-          queue,
-          textbook.queue(@network, counts, station, if station < at { index + 1 } else { index }),
-        )
-      }
-
-      prove identical(queues[at], textbook.queue(@network, counts, at, index))
-      prove identical(wait, textbook.wait(@network, counts, index, at))
-      on_machines = product.loads[at] * F64(@network.machines[at])
-      queues[at] += possible[index] * (on_machines + product.arrivals[at] * wait)
-      if overflows[at] > 0.0 { queues[at] += held_back * overflows[at] / total_overflow }
-      prove identical(queues[at], textbook.queue(@network, counts, at, index + 1))
-    }
-  }
-
-  queues
-}
-
-fn Analysis.busy_share(self, counts: [Int], outputs: [F64], station: Size) -> F64 {
-  proved require counts.size == @network.products.size and are_estimates(outputs, @network, counts)
-  claim identical(result, textbook.busy(@network, counts, station, @network.products.size))
-
-  var share = 0.0
-  for index, product in @network.products {
-    if counts[index] != 0 { share += outputs[index] * product.loads[station] }
-  }
-
-  share
+    queue
+  })
 }
 
 // The score stops growing at billions of times the target, where there's nothing left to choose.
 pub fn score_of(outputs: [F64]) -> Int {
-  claim every output in outputs { result <= billionths(output) }
-  claim any output in outputs { result == billionths(output) }
+  claim every output in outputs { result <= textbook.billionths(output) }
+  claim any output in outputs { result == textbook.billionths(output) }
 
   lowest = outputs.min() else panic("there's at least one product")
-  prove every output in outputs { billionths(lowest) <= billionths(output) } by {
+  prove every output in outputs { textbook.billionths(lowest) <= textbook.billionths(output) } by {
     rounding_keeps_order(lowest, output)
   }
 
-  (lowest * F64(on_target)).round().to_int_clamped()
+  billionths(lowest)
+}
+
+pub inline fn billionths(share: F64) -> Int {
+  claim result == textbook.billionths(share)
+
+  (share * F64(on_target)).round().to_int_clamped()
 }

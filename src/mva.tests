@@ -8,6 +8,7 @@ fn loads_of(machines: [MachineCount], work: [F64], hours: [F64], delay: F64) -> 
     in_process: work.sum() + delay,
     in_delays: delay,
     arrivals: List.filled_by(work.size, at => work[at] / hours[at]),
+    hours: List.filled_by(work.size, at => if work[at] > 0.0 { hours[at] } else { 0.0 }),
     loads,
     in_hand: List.filled_by(work.size, at => loads[at] * hours[at] / F64(machines[at])),
   }
@@ -108,9 +109,9 @@ test "with unequal visits, the best mix matches the plain recursion" (rows: [Row
   for total in 1..=5 {
     best = analysis.add_pallet()
     plain = oracle.outputs_in_turn(places, best.counts)
-    for at, output in best.outputs { expect is_near(output, plain[at]) }
+    for at, output in best.outputs { expect (output - plain[at]).abs() <= 1e-12 * plain[at] }
     for other in oracle.mixes_of(total, 3) {
-      expect is_no_better(oracle.outputs_in_turn(places, other), plain)
+      expect score_of(oracle.outputs_in_turn(places, other)) <= score_of(plain)
     }
   }
 }

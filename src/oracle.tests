@@ -1,4 +1,5 @@
 // Slow, plain answers, mostly in exact fractions, which share no code with the analysis.
+import ./corrections { Floor, Route }
 import ./fraction { Fraction }
 
 // Both lists have an item for each product. `loads` is the work for all of the machines together,
@@ -102,13 +103,13 @@ pub fn outputs_of_one(stations: [(Int, F64)], most: Int) -> List<F64> {
 
 // The textbook recursion for single machines that serve in order of arrival, where visits differ.
 
-data Means { outputs: List<Fraction>, queues: List<List<Fraction>> }  // by product, then by place
+data Means { waits: List<List<Fraction>>, queues: List<List<Fraction>> }  // by product and place
 
 fn means(places: [Place], counts: [Int]) -> Means {
-  var found = Means { outputs: [], queues: [] }
+  var found = Means { waits: [], queues: [] }
   for product, count in counts {
     if count == 0 {
-      found.outputs.push(Fraction(0))
+      found.waits.push(places.map(_ => Fraction(0)))
       found.queues.push(places.map(_ => Fraction(0)))
       continue
     }
@@ -116,36 +117,43 @@ fn means(places: [Place], counts: [Int]) -> Means {
     var fewer = copy counts
     fewer[product] -= 1
     ahead = means(places, fewer).queues
+    waits = List.filled_by(places.size, at => {
+      if places[at].is_delay { return Fraction(0) }
+      fraction.sum(
+        List.filled_by(counts.size, other => ahead[other][at].mul(places[at].hours[other]))
+      )
+    })
+
     stays = List.filled_by(places.size, at => {
-      place = places[at]
-      if place.is_delay { return place.loads[product] }
-      wait =
-        fraction.sum(List.filled_by(counts.size, other => ahead[other][at].mul(place.hours[other])))
-      place.loads[product].div(place.hours[product]).mul(place.hours[product].add(wait))
+      hours = places[at].hours[product]
+      places[at].loads[product].div(hours).mul(hours.add(waits[at]))
     })
 
     output = Fraction(count).div(fraction.sum(stays))
-    found.outputs.push(output)
+    found.waits.push(waits)
     found.queues.push(stays.map(stay => stay.mul(output)))
   }
 
   found
 }
 
-// The recursion's outputs, each cut back to what the machines that it visits can do.
-pub fn outputs_in_turn(places: [Place], counts: [Int]) -> List<Fraction> {
-  estimates = means(places, counts).outputs
-  var possible = copy estimates
-  for place in places.filter(each => not each.is_delay) {
-    busy = fraction.sum(List.filled_by(counts.size, at => estimates[at].mul(place.loads[at])))
-    for at, estimate in estimates {
-      if place.loads[at].is_zero() or estimate.is_zero() { continue }
-      if estimate.div(busy).is_below(possible[at]) { possible[at] = estimate.div(busy) }
-    }
-  }
+// The outputs once the recursion's waits are corrected. The one delay has to come last.
+pub fn outputs_in_turn(places: [Place], counts: [Int]) -> List<F64> {
+  stations = places[..places.size - 1]
+  var floor = Floor(
+    stations.map(_ => 1),
+    List.filled_by(counts.size, product => Route {
+      arrivals: stations.map(place => float(place.loads[product].div(place.hours[product]))),
+      hours: stations.map(place => float(place.hours[product])),
+      in_delays: float(places[stations.size].loads[product]),
+    }),
+  )
 
-  possible
+  estimates = means(places, counts).waits.map(waits => waits[..stations.size].map(float))
+  floor.outputs(counts, floor.corrected(counts, estimates))
 }
+
+fn float(number: Fraction) -> F64 { number.to_float() else panic("a test's numbers are small") }
 
 pub fn is_near(found: F64, exact: Fraction) -> Bool {
   exact.to_float() is some(wanted) and (found - wanted).abs() <= 1e-12 * wanted

@@ -245,12 +245,18 @@ fn loads_of(work: Workload, product: Size) -> Loads {
   require product < work.products.size
   claim result.pallets == work.products[product].pallets
 
-  var arrivals = List<Fraction>(), loads = List<Fraction>(), in_delays = Fraction(0)
+  var arrivals = List<Fraction>(), hours = List<Fraction>(), loads = List<Fraction>()
+  var in_hand = List<Fraction>(), in_delays = Fraction(0)
   for station in work.stations {
     match station.kind {
       :machines(count) => {
-        arrivals.push(work.products[product].starts.mul(station.visits[product]))
-        loads.push(station.loads[product].div(Fraction(count)))
+        visits = work.products[product].starts.mul(station.visits[product])
+        length = if visits.is_zero() { Fraction(0) } else { station.loads[product].div(visits) }
+        load = station.loads[product].div(Fraction(count))
+        arrivals.push(visits)
+        hours.push(length)
+        loads.push(load)
+        in_hand.push(load.mul(length).div(Fraction(count)))
       }
       :delay => in_delays = in_delays.add(station.loads[product])
     }
@@ -260,17 +266,11 @@ fn loads_of(work: Workload, product: Size) -> Loads {
     in_process: float(work.pallets_in_process(product)),
     in_delays: float(in_delays),
     arrivals: arrivals.map(float),
+    hours: hours.map(float),
     loads: loads.map(float),
-    in_hand: List.filled_by(loads.size, at => float(in_hand(loads[at], arrivals[at]))),
+    in_hand: in_hand.map(float),
     pallets: work.products[product].pallets,
   }
-}
-
-// `load` is for one machine, so the hours come out shared among the station's machines.
-fn in_hand(load: Fraction, arrivals: Fraction) -> Fraction {
-  if arrivals.is_zero() { return Fraction(0) }
-  average_hours = load.div(arrivals)
-  load.mul(average_hours)
 }
 
 // For the figures of a line that passed the exact checks in `smallest_mix`.

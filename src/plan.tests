@@ -153,7 +153,7 @@ fn Job.load(self, at: Size) -> Fraction {
 }
 
 fn is_adequate(places: [Place], counts: [Int]) -> Bool {
-  oracle.outputs_in_turn(places, counts).all(output => not output.is_below(Fraction(1)))
+  oracle.outputs_in_turn(places, counts).all(output => output > 1.0 - 5e-10)
 }
 
 test "the answer matches an exact trial of every mix" (p: Job, q: Job, available: Available) {

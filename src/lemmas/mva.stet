@@ -63,11 +63,6 @@ spec fn Network.is_all_single(self) -> Bool {
   every count in @machines { count == 1 }
 }
 
-spec fn are_estimates(outputs: [F64], network: Network, counts: [Int]) -> Bool {
-  outputs.size == network.products.size
-    and every at, output in outputs { identical(output, textbook.estimate(network, counts, at)) }
-}
-
 spec fn are_queues(queues: [F64], network: Network, counts: [Int], end: Int) -> Bool {
   queues.size == network.machines.size
     and every at, queue in queues { identical(queue, textbook.queue(network, counts, at, end)) }
@@ -82,27 +77,9 @@ proof fn row_added(backlogs: [F64], network: Network, rows: [List<Int>], mix: Li
   )
 }
 
-proof fn cutting_back_never_helps(network: Network, counts: [Int], estimates: [F64], score: Int) {
-  require are_estimates(estimates, network, counts)
-  require any estimate in estimates { score == billionths(estimate) }
-  claim textbook.scores_at_most(network, counts, max(score, 0))
-
-  if estimates.find_where(estimate => score == billionths(estimate)) is some(at) {
-    loads = network.products[at].loads
-    dividing_never_helps(estimates[at], textbook.excess(network, counts, loads, loads.size))
-  }
-}
-
-proof fn dividing_never_helps(share: F64, excess: F64) {
-  require not excess < 1.0
-  claim billionths(share / excess) <= max(billionths(share), 0)
-
-  if share / excess > 0.0 { rounding_keeps_order(share / excess, share) }
-}
-
 proof fn rounding_keeps_order(low: F64, high: F64) {
   require low <= high or low != low
-  claim billionths(low) <= billionths(high)
+  claim textbook.billionths(low) <= textbook.billionths(high)
 
   if low == low {
     a = low * 1e9

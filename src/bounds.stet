@@ -1,0 +1,107 @@
+// Where steps are uneven, the estimated waits can be ones that no line would have. This corrects
+// them, and leaves the rest alone. Waits are in hours, with a list for each product and an item in
+// it for each station.
+//
+// They're too short if they keep a machine busy for more than all of the time.
+import ./mva { Network }
+
+pub data Mix { network: read Network, counts: [Int] }
+
+pub fn Mix.corrected(self, estimates: List<List<F64>>) -> List<List<F64>> {
+  var waits = estimates
+  @cut_back(edit waits)
+  waits
+}
+
+// A product's output, as a share of its target.
+fn Mix.output(self, product: Size, waits: [F64]) -> F64 {
+  @network.products[product].output(@counts[product], waits)
+}
+
+pub fn Mix.outputs(self, waits: [List<F64>]) -> List<F64> {
+  List.filled_by(@counts.size, product => @output(product, waits[product]))
+}
+
+// Whether the product has pallets that come to the station, which hasn't a machine for every
+// pallet.
+fn Mix.can_wait(self, product: Size, station: Size) -> Bool {
+  @counts[product] > 0
+    and @network.products[product].arrivals[station] > 0.0
+    and @network.machines[station] < @counts.sum()
+}
+
+// The most of one product's pallets that can be ahead of a pallet of `product`.
+inline fn Mix.ahead(self, product: Size, other: Size) -> Int {
+  if other == product { @counts[other] - 1 } else { @counts[other] }
+}
+
+// The wait of a visit that finds every other pallet ahead of it.
+fn Mix.longest_wait(self, product: Size, station: Size) -> F64 {
+  var pallets = 0, work = 0.0
+  for other, loads in @network.products {
+    if loads.hours[station] > 0.0 { pallets += @ahead(product, other) }
+    work += F64(@ahead(product, other)) * loads.hours[station]
+  }
+
+  machines = @network.machines[station]
+  if pallets < machines { 0.0 } else { work / F64(machines) }
+}
+
+// No machine works for more than all of the time, so the products that visit an overfull station
+// wait there until it fits. One that visits several is slowed by the worst of them, and the pallets
+// that this holds back are shared among them in proportion.
+fn Mix.cut_back(self, edit waits: List<List<F64>>) {
+  outputs = @outputs(waits)
+  extra = List.filled_by(@network.machines.size, at => @waits_to_fit(at, waits, outputs))
+  for product, loads in @network.products {
+    var most = 0.0, total = 0.0
+    for station, hours in extra {
+      held_back = loads.arrivals[station] * (hours.get(product) else 0.0)
+      most = max(most, held_back)
+      total += held_back
+    }
+
+    if not total > 0.0 { continue }
+    for station, hours in extra {
+      if @can_wait(product, station) and not hours.is_empty() {
+        waits[product][station] += hours[product] * (most / total)
+      }
+    }
+  }
+}
+
+// How much longer each product has to wait at a station for its work to fit, or an empty list if it
+// fits already. They all lose the same share of their output, except that none waits longer than it
+// could. At their longest waits they always fit, since the pallets then simply take turns.
+fn Mix.waits_to_fit(self, station: Size, waits: [List<F64>], outputs: [F64]) -> List<F64> {
+  var busy = 0.0
+  for product, loads in @network.products { busy += outputs[product] * loads.loads[station] }
+  if not busy > 1.0 { return [] }
+
+  room = List.filled_by(@counts.size, product => {
+    if not @can_wait(product, station) { return 0.0 }
+    max(@longest_wait(product, station) - waits[product][station], 0.0)
+  })
+
+  // The wait that would double a product's round trip.
+  doubling = List.filled_by(@counts.size, product => {
+    if not @can_wait(product, station) { return F64.infinity() }
+    F64(@counts[product]) / (outputs[product] * @network.products[product].arrivals[station])
+  })
+
+  var stretch = busy - 1.0
+  loop {
+    var kept = 0.0, shared = 0.0
+    for product, loads in @network.products {
+      share = outputs[product] * loads.loads[station]
+      most = room[product] / doubling[product]
+      if most < stretch { kept += share / (1.0 + most) } else { shared += share }
+    }
+
+    needed = if kept < 1.0 { shared / (1.0 - kept) - 1.0 } else { F64.infinity() }
+    if not needed > stretch { break }
+    stretch = needed
+  }
+
+  List.filled_by(@counts.size, product => min(room[product], stretch * doubling[product]))
+}

@@ -1,0 +1,90 @@
+// A slow, plain version of the corrections to a mix's waits, which shares no code with them.
+
+// What a product asks of each station at its target: pallets an hour, and a visit's hours.
+pub data Route { arrivals: List<F64>, hours: List<F64>, in_delays: F64 }
+
+fn Route.work(self, station: Int) -> F64 { @arrivals[station] * @hours[station] }
+
+// The pallets that it takes to make the target with these waits.
+fn Route.needed(self, waits: [F64]) -> F64 {
+  @in_delays + List.filled_by(waits.size, at => @work(at) + @arrivals[at] * waits[at]).sum()
+}
+
+pub type Floor { machines: List<Int>, routes: List<Route> }
+
+pub fn Floor.new(machines: [Int], routes: [Route]) -> Floor { Floor { machines, routes } }
+
+pub fn Floor.outputs(self, counts: [Int], waits: [List<F64>]) -> List<F64> {
+  List.filled_by(counts.size, at => F64(counts[at]) / @routes[at].needed(waits[at]))
+}
+
+pub fn Floor.corrected(self, counts: [Int], estimates: [List<F64>]) -> List<List<F64>> {
+  @fitted(counts, estimates)
+}
+
+// The steps of all the other pallets that come to a station, longest first.
+fn Floor.steps_ahead(self, counts: [Int], product: Int, station: Int) -> List<F64> {
+  var steps = List<F64>()
+  for at, route in @routes {
+    pallets = if at == product { counts[at] - 1 } else { counts[at] }
+    if route.arrivals[station] > 0.0 and pallets > 0 {
+      steps.grow_by(pallets, route.hours[station])
+    }
+  }
+
+  steps.sorted_by(hours => -hours)
+}
+
+fn Floor.longest_wait(self, counts: [Int], product: Int, station: Int) -> F64 {
+  steps = @steps_ahead(counts, product, station)
+  if steps.size < @machines[station] { 0.0 } else { steps.sum() / F64(@machines[station]) }
+}
+
+// The outputs that one station can make, found by halving. Each product keeps the same share of
+// its output, or what it would make with the longest wait here.
+fn Floor.fitting(self, counts: [Int], waits: [List<F64>], station: Int) -> List<F64> {
+  outputs = @outputs(counts, waits)
+  if @busy(outputs, station) <= 1.0 { return outputs }
+  var longest = copy waits
+  for at, edit own in longest {
+    own[station] = max(own[station], @longest_wait(counts, at, station))
+  }
+
+  least = @outputs(counts, longest)
+  var low = 0.0, high = 1.0
+  for _ in 0..55 {
+    middle = (low + high) / 2.0
+    if @busy(kept(outputs, middle, least), station) > 1.0 { high = middle } else { low = middle }
+  }
+
+  kept(outputs, low, least)
+}
+
+fn kept(outputs: [F64], share: F64, least: [F64]) -> List<F64> {
+  List.filled_by(outputs.size, at => max(share * outputs[at], least[at]))
+}
+
+fn Floor.busy(self, outputs: [F64], station: Int) -> F64 {
+  List.filled_by(outputs.size, at => outputs[at] * @routes[at].work(station)).sum()
+    / F64(@machines[station])
+}
+
+// Each product makes the least that any station allows it. The pallets that this holds back are
+// shared among the stations, in proportion to what each would hold back by itself.
+fn Floor.fitted(self, counts: [Int], waits: [List<F64>]) -> List<List<F64>> {
+  outputs = @outputs(counts, waits)
+  allowed = List.filled_by(@machines.size, station => @fitting(counts, waits, station))
+  var longer = copy waits
+  for at, route in @routes {
+    if counts[at] == 0 { continue }
+    held = allowed.map(fits => F64(counts[at]) / fits[at] - F64(counts[at]) / outputs[at])
+    most = held.max() else 0.0
+    for station, pallets in held {
+      if pallets > 0.0 {
+        longer[at][station] += most * pallets / held.sum() / route.arrivals[station]
+      }
+    }
+  }
+
+  longer
+}
