@@ -742,6 +742,33 @@ test "a rare rework at a full mill costs a product next to nothing" with scenari
   })
 }
 
+test "a slow product costs a quick one only the time that it takes" with scenarios {
+  line = "pallets 200\nstation mill\nstation gauge\n"
+    + "product housing 1.2/h\nmill 20m\ngauge 5m\nproduct pin 188/h\ngauge 15s\n"
+  with_tool(() => {
+    result = run_command("- --machines mill=1 --pallets housing=201", input: line)
+    expect result.exit_code == 1
+    expect result.stdout
+      == "With 1 machine at mill, the bottleneck is still gauge (88.3% load).\n\n"
+        + "With today's machines, the line needs 2 pallets.\n"
+    expect_output(line, run_command("-", input: line).stdout, [1, 1], 1, 192.0)
+  })
+}
+
+test "a few pallets aren't refused beside a product that has the mill half of the time"
+    with scenarios {
+  line = "pallets 6\nstation oven\nstation mill\n"
+    + "product quick 23.6/h\nmill 37s\nproduct slow 0.6/h\noven 1187s\nmill 1284s\n"
+  with_tool(() => {
+    result = run_command("- --machines mill=1 --pallets slow=7", input: line)
+    expect result.exit_code == 1
+    expect result.stdout
+      == "With 1 machine at mill, the bottleneck is still mill (45.7% load).\n\n"
+        + "With today's machines, the line needs 2 pallets.\n"
+    expect_output(line, run_command("-", input: line).stdout, [1, 1], 0, 47.0)
+  })
+}
+
 fn shows(cell: Str, number: F64, last_place: F64) -> Bool {
   cell.to_float() is some(shown) and (shown - number).abs() <= 0.501 * last_place
 }
