@@ -121,3 +121,12 @@ test "a product with machines of its own loses nothing by a very rare rework" (s
   line.jobs.insert(0, job)
   expect (line.outputs()[0] / job.output_alone(line.machines) - 1.0).abs() < 1e-6
 }
+
+test "other products hold one up only for as long as they work at its stations" (seed: u64) {
+  line = random_line(seed, each(1, 4, 20))
+  outputs = line.outputs()
+  for index, job in line.jobs {
+    lost = job.steps.map(step => line.use(outputs, step.station, index)).sum()
+    expect is_at_least(outputs[index], job.output_alone(line.machines) * (1.0 - lost))
+  }
+}
