@@ -10,7 +10,11 @@ fn Route.needed(self, waits: [F64]) -> F64 {
   @in_delays + List.filled_by(waits.size, at => @work(at) + @arrivals[at] * waits[at]).sum()
 }
 
-pub type Floor { machines: List<Int>, routes: List<Route> }
+pub type Floor {
+  machines: List<Int>,
+  routes: List<Route>,
+  known_alone: Map<(Int, Int, List<Int>), List<F64>> = Map(),
+}
 
 pub fn Floor.new(machines: [Int], routes: [Route]) -> Floor { Floor { machines, routes } }
 
@@ -87,4 +91,49 @@ fn Floor.fitted(self, counts: [Int], waits: [List<F64>]) -> List<List<F64>> {
   }
 
   longer
+}
+
+// The weight of each number of pallets at some of a product's stations, and in its delays.
+fn Route.weights(self, machines: [Int], left_out: Int?, most: Int) -> List<F64> {
+  var totals: List<F64> = [1.0]
+  for pallets in 1..=most { totals.push(totals[pallets - 1] * @in_delays / F64(pallets)) }
+  for station, count in machines {
+    if left_out == station { continue }
+    own = @weights_at(station, count, most)
+    totals = List.filled_by(most + 1, pallets => {
+      List.filled_by(pallets + 1, here => own[here] * totals[pallets - here]).sum()
+    })
+  }
+
+  totals
+}
+
+fn Route.weights_at(self, station: Int, machines: Int, most: Int) -> List<F64> {
+  var weights: List<F64> = [1.0]
+  for here in 1..=most {
+    weights.push(weights[here - 1] * @work(station) / F64(min(here, machines)))
+  }
+
+  weights
+}
+
+// The waits of a product's pallets alone on these machines, from the exact distribution.
+pub fn Floor.alone(edit self, product: Int, pallets: Int, machines: List<Int>) -> List<F64> {
+  if @known_alone.get((product, pallets, machines)) is some(waits) { return waits }
+  route = @routes[product]
+  others = pallets - 1
+  total = route.weights(machines, none, others)[others]
+  waits = List.filled_by(machines.size, station => {
+    count = machines[station]
+    own = route.weights_at(station, count, others)
+    rest = route.weights(machines, station, others)
+    turns = List.filled_by(
+      pallets,
+      here => F64(max(here - count + 1, 0)) * own[here] * rest[others - here],
+    )
+    turns.sum() / total * route.hours[station] / F64(count)
+  })
+
+  @known_alone[(product, pallets, machines)] = waits
+  waits
 }
