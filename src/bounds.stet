@@ -2,15 +2,33 @@
 // them, and leaves the rest alone. Waits are in hours, with a list for each product and an item in
 // it for each station.
 //
-// They're too short if they keep a machine busy for more than all of the time.
+// They're too short if they keep a machine busy for more than all of the time. They're too long if
+// the other products cost one more than their pallets and their work could. That happens beside a
+// slow product: a quick pallet is taken to meet the long step on many of its visits, where in truth
+// it's caught once, and then makes all of those visits with the machine to itself.
+part lifting
+
 import ./mva { Network }
+import ./solo { Solo }
+
+// Making room for one product can let another off, so it may take a few rounds to settle.
+const max_rounds = 200
 
 pub data Mix { network: read Network, counts: [Int] }
 
-pub fn Mix.corrected(self, estimates: List<List<F64>>) -> List<List<F64>> {
-  var waits = estimates
-  @cut_back(edit waits)
-  waits
+// `alone` has the waits that each product's pallets would have with the line to themselves.
+pub fn Mix.corrected(self, estimates: List<List<F64>>, alone: [List<F64>]) -> List<List<F64>> {
+  var waits = estimates, rounds = 0
+  loop {
+    @cut_back(edit waits)
+    rounds += 1
+    if rounds == max_rounds or not @lift(edit waits, alone) { return waits }
+  }
+}
+
+// The waits that a product's pallets would have with the line to themselves.
+pub inline fn Mix.alone(self, product: Size, solos: [List<Solo>]) -> [F64] {
+  solos[product][max(@counts[product] - 1, 0)].waits
 }
 
 // A product's output, as a share of its target.

@@ -22,8 +22,23 @@ pub fn Floor.outputs(self, counts: [Int], waits: [List<F64>]) -> List<F64> {
   List.filled_by(counts.size, at => F64(counts[at]) / @routes[at].needed(waits[at]))
 }
 
-pub fn Floor.corrected(self, counts: [Int], estimates: [List<F64>]) -> List<List<F64>> {
-  @fitted(counts, estimates)
+pub fn Floor.corrected(edit self, counts: [Int], estimates: [List<F64>]) -> List<List<F64>> {
+  var waits = copy estimates
+  for _ in 0..1000 {
+    waits = @fitted(counts, waits)
+    outputs = @outputs(counts, waits)
+    nobody = counts.map(_ => false)
+    short = List.filled_by(counts.size, at => {
+      counts[at] > 0 and @owed(counts, at, outputs, nobody).output > outputs[at] * (1.0 + 1e-10)
+    })
+
+    if not short.has(true) { return waits }
+    for at, is_short in short {
+      if is_short { waits[at] = @owed(counts, at, outputs, short).waits }
+    }
+  }
+
+  panic("the waits should settle")
 }
 
 // The steps of all the other pallets that come to a station, longest first.
@@ -136,4 +151,53 @@ pub fn Floor.alone(edit self, product: Int, pallets: Int, machines: List<Int>) -
 
   @known_alone[(product, pallets, machines)] = waits
   waits
+}
+
+// The share of a station's time that goes to some of the products.
+fn Floor.taken(self, outputs: [F64], station: Int, is_counted: fn(Int) -> Bool) -> F64 {
+  @busy(List.filled_by(outputs.size, at => if is_counted(at) { outputs[at] } else { 0.0 }), station)
+}
+
+data Owed { output: F64, waits: List<F64> }
+
+// What a product makes if all of its pallets stop while others work at a shared station, or else
+// have the longest wait there. The products that are rising keep pace with it.
+fn Floor.stopped(
+  self,
+  counts: [Int],
+  product: Int,
+  own: [F64],
+  shared: [Int],
+  outputs: [F64],
+  rising: [Bool],
+) -> Owed {
+  route = @routes[product]
+  pallets = F64(counts[product])
+  var waits = copy own, lost = own.map(_ => 0.0)
+  for station in shared.filter(at => route.arrivals[at] > 0.0) {
+    visits = outputs[product] * route.arrivals[station]
+    longest = @longest_wait(counts, product, station)
+    if pallets * @taken(outputs, station, at => at != product) < visits * (longest - own[station]) {
+      waits[station] += pallets * @taken(outputs, station, at => at != product and rising[at])
+        / visits
+      lost[station] = @taken(outputs, station, at => at != product and not rising[at])
+    } else {
+      waits[station] = longest
+    }
+  }
+
+  output = (1.0 - lost.sum()) * pallets / route.needed(waits)
+  for station, share in lost {
+    if share > 0.0 {
+      waits[station] += pallets * share / (output * route.arrivals[station])
+    }
+  }
+
+  Owed { output, waits }
+}
+
+fn Floor.owed(edit self, counts: [Int], product: Int, outputs: [F64], rising: [Bool]) -> Owed {
+  stations = List.filled_by(@machines.size, at => at)
+  whole = @alone(product, counts[product], @machines)
+  @stopped(counts, product, whole, stations, outputs, rising)
 }

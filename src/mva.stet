@@ -21,6 +21,7 @@ import ./crowding { Crowding }
 import ./factory { MachineCount, PalletCount }
 import ./mixes { Limit, first_mix, is_mix_of, next_mix, one_fewer }
 import ./parts { Parts }
+import ./solo { Solo }
 import ./textbook
 
 // What one product asks of the line at its target. Each list has an item for each station.
@@ -47,6 +48,15 @@ pub inline fn Loads.output(self, pallets: Int, waits: [F64]) -> F64 {
 
 // `machines` has each station's count. Delays have no queues, so here they aren't stations.
 pub data Network { machines: List<MachineCount>, products: List<Loads> }
+
+// Whether the products' visits take equally long at each station, which makes the estimates exact.
+pub fn Network.is_even(self) -> Bool {
+  @products.all(one => @products.all(other => {
+    one.hours.size == other.hours.size and every at, hours in one.hours {
+      hours == 0.0 or other.hours[at] == 0.0 or hours == other.hours[at]
+    }
+  }))
+}
 
 // Whether the mix has a count for each product, and the right one wherever that's set.
 pub spec fn Network.allows(self, counts: [Int]) -> Bool {
@@ -117,6 +127,9 @@ pub type Analysis {
   parts: Parts,
   shares: ProofOnly<List<List<Int>>>,  // each mix of `open_pallets`, in the order of `next_mix`
   table: Table,
+  // For each product and count, the line that one of its pallets would find if they were alone.
+  // An even line has no need of them.
+  solos: List<List<Solo>>?,
 }
   claim @station_count == @network.machines.size and @has_crowding != @network.is_all_single()
   claim @network.products.size > 0
@@ -145,6 +158,11 @@ pub fn Analysis.new(take network: Network) -> Analysis {
     parts: Parts(set_counts),
     shares: proof_only([]),
     table: Table {},
+    solos: if network.is_even() {
+      none
+    } else {
+      network.products.map(_ => [Solo(network.machines)])
+    },
     network,
   }
 
@@ -181,6 +199,7 @@ pub fn Analysis.add_pallet(edit self) -> Outcome {
 
   claim none_beats(@network, @pallets, max(result.score, 0))
 
+  @extend_solos()
   total = @open_pallets + 1
   products = @network.products.size
   var share = first_mix(@limits, total)
@@ -215,8 +234,7 @@ pub fn Analysis.add_pallet(edit self) -> Outcome {
 
     @add_block(share, blocks, edit table, edit mix)
 
-    // Cutting back never raises a score, so most mixes are ruled out without it.
-    if score_of(mix.outputs) > best.score and @network.keeps_set_counts(mix.counts) {
+    if not @cannot_beat(mix, best.score) and @network.keeps_set_counts(mix.counts) {
       waits = @waits(table, mix)
       outputs = Mix { network: @network, counts: mix.counts }.outputs(waits)
       if score_of(outputs) > best.score {
@@ -309,7 +327,31 @@ fn Analysis.waits(self, table: Table, mix: Draft) -> List<List<F64>> {
     copy @found(table.backlogs, product, mix.read_at[product])
   })
 
-  Mix { network: @network, counts: mix.counts }.corrected(estimates)
+  solos = @solos else return estimates
+  line = Mix { network: @network, counts: mix.counts }
+  line.corrected(estimates, List.filled_by(solos.size, product => copy line.alone(product, solos)))
+}
+
+// Only an even line's estimates are sure not to be lifted.
+inline fn Analysis.cannot_beat(self, mix: Draft, score: Int) -> Bool {
+  @solos is none and score_of(mix.outputs) <= score
+}
+
+// Gives each product a line for every count that it can have with one more open pallet.
+fn Analysis.extend_solos(edit self) {
+  edit solos = @solos else return
+  for product, loads in @network.products {
+    most = if @limits[product] > 0 {
+      @open_pallets + 1
+    } else {
+      @parts.mixes[@parts.mixes.size - 1][product]
+    }
+
+    edit lines = solos[product]
+    while lines.size < most {
+      lines.push(lines[lines.size - 1].with_one_more(@network.machines, loads))
+    }
+  }
 }
 
 // Works out each product's output for the mix, and adds its row to the table.
