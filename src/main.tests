@@ -769,6 +769,21 @@ test "a few pallets aren't refused beside a product that has the mill half of th
   })
 }
 
+test "a long step on one of two machines leaves the other free" with scenarios {
+  (target, step, load) = each(("0.2/h", "4h", "138.3%"), ("2.5/h", "20m", "141.7%"))
+  line = "pallets 200\nstation mill x2\nstation wash\n"
+    + "product frame {target}\nmill {step}\nproduct pin 35/h\nmill 1m\nwash 1m\n"
+  with_tool(() => {
+    expect run_command("- --machines mill=1", input: line) == CommandResult {
+      ..refused("the targets are refused, since they would load mill to {load} of capacity"),
+      stdout: "With 1 machine at mill, the bottleneck is still mill ({load} load).\n\n"
+        + "With today's machines, the line needs 3 pallets.\n",
+    }
+
+    expect_output(line, run_command("-", input: line).stdout, [1, 2], 1, 40.0)
+  })
+}
+
 fn shows(cell: Str, number: F64, last_place: F64) -> Bool {
   cell.to_float() is some(shown) and (shown - number).abs() <= 0.501 * last_place
 }
