@@ -130,3 +130,26 @@ test "other products hold one up only for as long as they work at its stations" 
     expect is_at_least(outputs[index], job.output_alone(line.machines) * (1.0 - lost))
   }
 }
+
+test "other products hold one up only on the machines that their pallets can fill" (seed: u64) {
+  var line = random_line(seed, each(2, 6, 20))
+
+  // Few random lines have a product with the pallets to want a machine that's held.
+  line.jobs[0].pallets = each(1, 2, 4, 12, 30)
+  line.jobs.truncate(each(2, 4))
+  outputs = line.outputs()
+  for index, job in line.jobs {
+    var left = copy line.machines, lost = 0.0
+    for step in job.steps {
+      visitors = line.jobs.filter(other => other.step_at(step.station) is not none)
+      rivals = visitors.sum(other => other.pallets) - job.pallets
+      if rivals < left[step.station] {
+        left[step.station] -= rivals
+      } else {
+        lost += line.use(outputs, step.station, index)
+      }
+    }
+
+    expect is_at_least(outputs[index], job.output_alone(left) * (1.0 - lost))
+  }
+}
