@@ -22,7 +22,8 @@ None.
 9. A station's use is at most 100%, and the pallets at the stations add up to the mix.
 10. In any plan, a product that I named with `--pallets` has exactly the count that I gave.
 11. Every output, lead time and queue in the report is for the mix that it shows.
-12. Other products hold mine up only for as long as they work at its stations. At worst, a visit waits for one step of every other pallet.
+12. Other products hold mine up only on the machines that their pallets can fill, and only for as
+    long as they work there. At worst, a visit waits for one step of every other pallet.
 
 ## Other rules
 - Step times vary widely (exponentially). A station's machines share one queue, in order of arrival,
@@ -48,6 +49,8 @@ None.
 - Where the approximation puts a product below what rule 12 leaves it, its output is lifted to just
   that. The others' work is counted at the outputs that the report gives them. Products that are
   lifted together keep their proportions, until each has what it's owed.
+- For rule 12, a pallet can be at any station that its route reaches, however rarely. A machine is
+  kept for a product only if all of the others' pallets together can't fill the station.
 - If the approximation would keep a station's machines busy for more than 100% of the time, the
   products that visit it lose the same share of their output until it fits, but none loses more than
   rule 12 allows. The pallets that this holds back are counted in that station's queue.

@@ -8,6 +8,7 @@
 // it's caught once, and then makes all of those visits with the machine to itself.
 part lifting
 
+import ./factory { MachineCount }
 import ./mva { Network }
 import ./solo { Solo }
 
@@ -18,11 +19,12 @@ pub data Mix { network: read Network, counts: [Int] }
 
 // `alone` has the waits that each product's pallets would have with the line to themselves.
 pub fn Mix.corrected(self, estimates: List<List<F64>>, alone: [List<F64>]) -> List<List<F64>> {
+  displaced = List.filled_by(@counts.size, product => @displaced_waits(product))
   var waits = estimates, rounds = 0
   loop {
     @cut_back(edit waits)
     rounds += 1
-    if rounds == max_rounds or not @lift(edit waits, alone) { return waits }
+    if rounds == max_rounds or not @lift(edit waits, alone, displaced) { return waits }
   }
 }
 
@@ -53,16 +55,23 @@ inline fn Mix.ahead(self, product: Size, other: Size) -> Int {
   if other == product { @counts[other] - 1 } else { @counts[other] }
 }
 
-// The wait of a visit that finds every other pallet ahead of it.
+// The wait of a visit that finds every other pallet ahead of it. A pallet holds only one machine,
+// so a step that outlasts the wait just leaves the rest of the work to the other machines.
 fn Mix.longest_wait(self, product: Size, station: Size) -> F64 {
-  var pallets = 0, work = 0.0
-  for other, loads in @network.products {
-    if loads.hours[station] > 0.0 { pallets += @ahead(product, other) }
-    work += F64(@ahead(product, other)) * loads.hours[station]
-  }
-
   machines = @network.machines[station]
-  if pallets < machines { 0.0 } else { work / F64(machines) }
+  var wait = F64.infinity()
+  loop {
+    var held = 0, work = 0.0
+    for other, loads in @network.products {
+      ahead = @ahead(product, other)
+      hours = loads.hours[station]
+      if hours > wait { held += ahead } else { work += F64(ahead) * hours }
+    }
+
+    if machines == 1 { return work }
+    if held >= machines or not work / F64(machines - held) < wait { return wait }
+    wait = work / F64(machines - held)
+  }
 }
 
 // No machine works for more than all of the time, so the products that visit an overfull station

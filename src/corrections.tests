@@ -54,9 +54,13 @@ fn Floor.steps_ahead(self, counts: [Int], product: Int, station: Int) -> List<F6
   steps.sorted_by(hours => -hours)
 }
 
+// The longest few steps can each have a machine, and leave the rest to the others.
 fn Floor.longest_wait(self, counts: [Int], product: Int, station: Int) -> F64 {
   steps = @steps_ahead(counts, product, station)
-  if steps.size < @machines[station] { 0.0 } else { steps.sum() / F64(@machines[station]) }
+  machines = @machines[station]
+  if steps.size < machines { return 0.0 }
+  List.filled_by(machines, held => steps[held..].sum() / F64(machines - held)).min()
+    else panic("a station has a machine")
 }
 
 // The outputs that one station can make, found by halving. Each product keeps the same share of
@@ -153,6 +157,14 @@ pub fn Floor.alone(edit self, product: Int, pallets: Int, machines: List<Int>) -
   waits
 }
 
+fn Floor.rivals(self, counts: [Int], product: Int, station: Int) -> Int {
+  List
+    .filled_by(counts.size, at => {
+      if at != product and @routes[at].arrivals[station] > 0.0 { counts[at] } else { 0 }
+    })
+    .sum()
+}
+
 // The share of a station's time that goes to some of the products.
 fn Floor.taken(self, outputs: [F64], station: Int, is_counted: fn(Int) -> Bool) -> F64 {
   @busy(List.filled_by(outputs.size, at => if is_counted(at) { outputs[at] } else { 0.0 }), station)
@@ -196,8 +208,31 @@ fn Floor.stopped(
   Owed { output, waits }
 }
 
+// A product either shares every station, or does without the machines that the others' pallets can
+// fill, for as long as those are there.
 fn Floor.owed(edit self, counts: [Int], product: Int, outputs: [F64], rising: [Bool]) -> Owed {
   stations = List.filled_by(@machines.size, at => at)
   whole = @alone(product, counts[product], @machines)
-  @stopped(counts, product, whole, stations, outputs, rising)
+  sharing = @stopped(counts, product, whole, stations, outputs, rising)
+
+  route = @routes[product]
+  var left = copy @machines, shared = List<Int>(), without = 0.0
+  for station, count in @machines {
+    rivals = @rivals(counts, product, station)
+    if route.arrivals[station] > 0.0 and 0 < rivals < count < rivals + counts[product] {
+      left[station] -= rivals
+      without += @taken(outputs, station, at => at != product) * F64(count) / F64(rivals)
+    } else {
+      shared.push(station)
+    }
+  }
+
+  fewer = @alone(product, counts[product], left)
+  [slow, quick] = [
+    min(without, 1.0) / route.needed(fewer),
+    max(1.0 - without, 0.0) / route.needed(whole),
+  ]
+  own = stations.map(at => (slow * fewer[at] + quick * whole[at]) / (slow + quick))
+  apart = @stopped(counts, product, own, shared, outputs, rising)
+  if apart.output > sharing.output { apart } else { sharing }
 }

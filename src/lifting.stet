@@ -1,5 +1,5 @@
-// Other products hold one up only for as long as they work at its stations. This lifts any output
-// that the estimates put below what that leaves.
+// Other products hold one up only on the machines that their pallets can fill, and only for as long
+// as they work there. This lifts any output that the estimates put below what that leaves.
 part of bounds
 
 // A smaller shortfall is float error, and can't move a score by a whole billionth.
@@ -7,18 +7,25 @@ const tolerance = 1e-10
 
 // Gives each product that's held up for longer than the others can account for the waits that they
 // can. Returns false if there's none.
-fn Mix.lift(self, edit waits: List<List<F64>>, alone: [List<F64>]) -> Bool {
+fn Mix.lift(
+  self,
+  edit waits: List<List<F64>>,
+  alone: [List<F64>],
+  displaced: [Displaced?],
+) -> Bool {
   outputs = @outputs(waits)
   is_short = List.filled_by(@counts.size, product => {
     @counts[product] > 0
-      and @held_up(product, alone[product], outputs, _ => false) is some(allowed)
+      and @allowed(product, alone[product], displaced[product], outputs, _ => false)
+        is some(allowed)
       and @output(product, allowed) > outputs[product] * (1.0 + tolerance)
   })
 
   // They rise together, or the first would take the time that the rest are about to claim.
   for product in 0..@counts.size {
     if is_short[product]
-        and @held_up(product, alone[product], outputs, at => is_short[at]) is some(allowed) {
+        and @allowed(product, alone[product], displaced[product], outputs, at => is_short[at])
+          is some(allowed) {
       waits[product] = allowed
     }
   }
@@ -26,7 +33,34 @@ fn Mix.lift(self, edit waits: List<List<F64>>, alone: [List<F64>]) -> Bool {
   is_short.has(true)
 }
 
-// Adds to a product's `own` waits what the others can cost it at each station. That's no
+// The most that the others can hold a product up, by the better of two accounts. Either they may
+// use any machine, or it gives up those that their pallets can fill, and has the rest to itself.
+fn Mix.allowed(
+  self,
+  product: Size,
+  alone: [F64],
+  displaced: Displaced?,
+  outputs: [F64],
+  is_rising: fn(Size) -> Bool,
+) -> List<F64>? {
+  sharing = @held_up(product, alone, _ => true, outputs, is_rising)
+  fewer = displaced else return sharing
+  own = @part_time_waits(product, alone, fewer, outputs)
+  apart = @held_up(
+    product,
+    own,
+    at => fewer.machines[at] == @network.machines[at],
+    outputs,
+    is_rising,
+  ) else return sharing
+  if sharing is some(waits) and @output(product, waits) >= @output(product, apart) {
+    waits
+  } else {
+    apart
+  }
+}
+
+// Adds to a product's `own` waits what the others can cost it at each shared station. That's no
 // more than stopping all of its pallets for as long as they work there, and no visit has more than
 // the longest wait. Any product that's rising is taken to keep pace with this one.
 // Returns none if that would stop it for all of the time.
@@ -34,6 +68,7 @@ fn Mix.held_up(
   self,
   product: Size,
   own: [F64],
+  is_shared: fn(Size) -> Bool,
   outputs: [F64],
   is_rising: fn(Size) -> Bool,
 ) -> List<F64>? {
@@ -45,6 +80,7 @@ fn Mix.held_up(
   for station, wait in own {
     if not @can_wait(product, station) { continue }
     waits[station] = wait
+    if not is_shared(station) { continue }
 
     stoppage = pallets / (outputs[product] * arrivals[station])
     taken = @taken(product, station, other => outputs[other])
@@ -68,6 +104,58 @@ fn Mix.held_up(
   }
 
   waits
+}
+
+// A product's waits alone, with only the machines that other pallets can't fill.
+data Displaced { machines: List<MachineCount>, waits: List<F64> }
+
+// A station that the others can fill completely keeps its count. Returns none if they all do.
+fn Mix.displaced_waits(self, product: Size) -> Displaced? {
+  machines = List.filled_by(@network.machines.size, station => {
+    count = @network.machines[station]
+    left = count - @rivals(product, station)
+    if @can_wait(product, station) and 0 < left < @counts[product] {
+      MachineCount(left)
+    } else {
+      count
+    }
+  })
+
+  if machines == @network.machines { return none }
+  Displaced { machines, waits: solo.waits(machines, @network.products[product], @counts[product]) }
+}
+
+// A product has to do without those machines only while the others work on them.
+fn Mix.part_time_waits(
+  self,
+  product: Size,
+  alone: [F64],
+  fewer: Displaced,
+  outputs: [F64],
+) -> List<F64> {
+  var share = 0.0
+  for station, count in @network.machines {
+    lost = count - fewer.machines[station]
+    if lost > 0 {
+      share += @taken(product, station, other => outputs[other]) * F64(count) / F64(lost)
+    }
+  }
+
+  without = min(share, 1.0) * @output(product, fewer.waits)
+  with_all = (1.0 - min(share, 1.0)) * @output(product, alone)
+  List.filled_by(alone.size, at => {
+    (without * fewer.waits[at] + with_all * alone[at]) / (without + with_all)
+  })
+}
+
+// The other products' pallets that come to the station.
+fn Mix.rivals(self, product: Size, station: Size) -> Int {
+  var pallets = 0
+  for other, loads in @network.products {
+    if other != product and loads.arrivals[station] > 0.0 { pallets += @counts[other] }
+  }
+
+  pallets
 }
 
 // The share of the station's time that goes to the other products, at these outputs.
