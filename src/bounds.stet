@@ -6,10 +6,10 @@
 // the other products cost one more than their pallets and their work could. That happens beside a
 // slow product: a quick pallet is taken to meet the long step on many of its visits, where in truth
 // it's caught once, and then makes all of those visits with the machine to itself.
-part lifting
+part lifting, ceiling
 
 import ./factory { MachineCount }
-import ./mva { Network }
+import ./mva { Network, billionths }
 import ./solo { Solo }
 
 // Making room for one product can let another off, so it may take a few rounds to settle.
@@ -23,6 +23,7 @@ pub fn Mix.corrected(self, estimates: List<List<F64>>, alone: [List<F64>]) -> Li
   var waits = estimates, rounds = 0
   loop {
     @cut_back(edit waits)
+    @take_back(edit waits, estimates, alone)
     rounds += 1
     if rounds == max_rounds or not @lift(edit waits, alone, displaced) { return waits }
   }

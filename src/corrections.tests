@@ -25,7 +25,7 @@ pub fn Floor.outputs(self, counts: [Int], waits: [List<F64>]) -> List<F64> {
 pub fn Floor.corrected(edit self, counts: [Int], estimates: [List<F64>]) -> List<List<F64>> {
   var waits = copy estimates
   for _ in 0..1000 {
-    waits = @fitted(counts, waits)
+    waits = @under_ceilings(counts, @fitted(counts, waits), estimates)
     outputs = @outputs(counts, waits)
     nobody = counts.map(_ => false)
     short = List.filled_by(counts.size, at => {
@@ -235,4 +235,47 @@ fn Floor.owed(edit self, counts: [Int], product: Int, outputs: [F64], rising: [B
   own = stations.map(at => (slow * fewer[at] + quick * whole[at]) / (slow + quick))
   apart = @stopped(counts, product, own, shared, outputs, rising)
   if apart.output > sharing.output { apart } else { sharing }
+}
+
+// No product stays lifted above what it's owed beside others that all do better than that.
+fn Floor.under_ceilings(
+  edit self,
+  counts: [Int],
+  waits: [List<F64>],
+  estimates: [List<F64>],
+) -> List<List<F64>> {
+  var lowered = copy waits
+  if counts.has(0) { return lowered }
+  estimated = @outputs(counts, estimates)
+  leader = estimated.find_max_by(output => output) else panic("a line has a product")
+  for at in 0..counts.size {
+    lowest = @outputs(counts, lowered).min() else panic("a line has a product")
+    if lowest < estimated[at] + 1e-9 { continue }
+    var pace = counts.map(_ => 1.0)
+    owed = @paced(counts, at, pace).output
+    if leader != at { pace[leader] = max(@least(counts, leader) / owed, 1.0) }
+    ceiling = @paced(counts, at, pace)
+    if lowest > ceiling.output + 1e-9 {
+      lowered[at] = if ceiling.output > estimated[at] { ceiling.waits } else { estimates[at] }
+    }
+  }
+
+  lowered
+}
+
+fn Floor.paced(edit self, counts: [Int], product: Int, pace: [F64]) -> Owed {
+  own = @alone(product, counts[product], @machines)
+  shared =
+    List.filled_by(own.size, at => at).filter(at => @rivals(counts, product, at) >= @machines[at])
+  @stopped(counts, product, own, shared, pace, counts.map(_ => true))
+}
+
+// What a product makes with the longest wait at every station that it shares.
+fn Floor.least(edit self, counts: [Int], product: Int) -> F64 {
+  var waits = @alone(product, counts[product], @machines)
+  for at, edit wait in waits {
+    if @rivals(counts, product, at) > 0 { wait = @longest_wait(counts, product, at) }
+  }
+
+  F64(counts[product]) / @routes[product].needed(waits)
 }

@@ -189,7 +189,7 @@ fn Network.starting_counts(self) -> List<Int> {
 // Analyzes every mix that has one more pallet in total, and keeps the set counts. It returns the
 // one with the best score, which is -1 if there's none. In a tie, the earlier products get the
 // pallets.
-pub fn Analysis.add_pallet(edit self) -> Outcome {
+pub fn Analysis.add_pallet(edit self, to_beat: Int = -1) -> Outcome {
   claim @pallets == old @pallets + 1 and identical(@network, old @network)
   claim if result.score >= 0 {
     result.is_analysis_of(@network)
@@ -197,7 +197,7 @@ pub fn Analysis.add_pallet(edit self) -> Outcome {
       and is_mix_of(result.counts, @pallets)
   }
 
-  claim none_beats(@network, @pallets, max(result.score, 0))
+  claim none_beats(@network, @pallets, max(result.score, max(to_beat, 0)))
 
   @extend_solos()
   total = @open_pallets + 1
@@ -234,10 +234,11 @@ pub fn Analysis.add_pallet(edit self) -> Outcome {
 
     @add_block(share, blocks, edit table, edit mix)
 
-    if not @cannot_beat(mix, best.score) and @network.keeps_set_counts(mix.counts) {
+    score = max(best.score, to_beat)
+    if not @cannot_beat(mix, score) and @network.keeps_set_counts(mix.counts) {
       waits = @waits(table, mix)
       outputs = Mix { network: @network, counts: mix.counts }.outputs(waits)
-      if score_of(outputs) > best.score {
+      if score_of(outputs) > score {
         queues = @network.queues(outputs, waits)
         best = Outcome { counts: mix.counts, outputs, queues, score: score_of(outputs) }
       }
@@ -332,9 +333,10 @@ fn Analysis.waits(self, table: Table, mix: Draft) -> List<List<F64>> {
   line.corrected(estimates, List.filled_by(solos.size, product => copy line.alone(product, solos)))
 }
 
-// Only an even line's estimates are sure not to be lifted.
+// Correcting the waits is slow, and most mixes are ruled out without it.
 inline fn Analysis.cannot_beat(self, mix: Draft, score: Int) -> Bool {
-  @solos is none and score_of(mix.outputs) <= score
+  solos = @solos else return score_of(mix.outputs) <= score
+  Mix { network: @network, counts: mix.counts }.cannot_beat(mix.outputs, solos, score)
 }
 
 // Gives each product a line for every count that it can have with one more open pallet.

@@ -154,7 +154,7 @@ pub fn smallest_mix(work: Workload, available: Size, ruled_out: fn(Int)) -> Outc
         and network.allows(mix.counts)
     }
 
-    best = analysis.add_pallet()
+    best = analysis.add_pallet(closest?.score else -1)
     if best.score >= mva.on_target {
       proof meets_every_target(network, best)
       proof nobody_waits(network, best.counts)

@@ -1,0 +1,117 @@
+// A limit on a mix's score that's quick to work out, so that the search needn't correct every mix.
+//
+// A mix scores more than some figure only if every product does, and then they all take at least
+// that much time from each other. So no score is above both a product's estimate, and what it's
+// owed while the rest keep pace with it.
+part of bounds
+
+// Whether the mix is sure to score no more than `score`, given its estimated outputs. `solos` has
+// the lines that each product's pallets would find alone, by how many others they find.
+pub inline fn Mix.cannot_beat(self, estimates: [F64], solos: [List<Solo>], score: Int) -> Bool {
+  // The worst-off product nearly always settles it.
+  worst = estimates.find_min_by(output => output) else panic("there's at least one product")
+  if @is_stuck(worst, estimates, solos, score) { return true }
+  for product in 0..estimates.size {
+    if product != worst and @is_stuck(product, estimates, solos, score) { return true }
+  }
+
+  false
+}
+
+inline fn Mix.is_stuck(
+  self,
+  product: Size,
+  estimates: [F64],
+  solos: [List<Solo>],
+  score: Int,
+) -> Bool {
+  if billionths(estimates[product]) > score { return false }
+  if @counts[product] == 0 { return true }
+  alone = @alone(product, solos)
+  paced = @output(product, @paced_waits(product, alone, product, 1.0))
+  if billionths(paced) <= score { return true }
+
+  leader = leader_of(estimates)
+  lead = @lead(leader, @alone(leader, solos), paced)
+  billionths(@output(product, @paced_waits(product, alone, leader, lead))) <= score
+}
+
+// A lift can overshoot, if the others then rise by more than it allowed for. Where that puts the
+// score above a product's ceiling, the product goes back to it.
+fn Mix.take_back(self, edit waits: List<List<F64>>, estimates: [List<F64>], alone: [List<F64>]) {
+  estimated = @outputs(estimates)
+  leader = leader_of(estimated)
+  var score = mva.score_of(@outputs(waits))
+  for product, estimate in estimates {
+    if score <= billionths(estimated[product]) { continue }
+    paced = @paced_waits(product, alone[product], product, 1.0)
+    lead = @lead(leader, alone[leader], @output(product, paced))
+    outpaced = @paced_waits(product, alone[product], leader, lead)
+    owed = if @score(product, outpaced) < @score(product, paced) { outpaced } else { paced }
+    highest = if @score(product, owed) > @score(product, estimate) { owed } else { estimate }
+    if @score(product, highest) < score {
+      score = @score(product, highest)
+      waits[product] = highest
+    }
+  }
+}
+
+fn Mix.score(self, product: Size, waits: [F64]) -> Int { billionths(@output(product, waits)) }
+
+fn leader_of(estimates: [F64]) -> Size {
+  estimates.find_max_by(output => output) else panic("there's at least one product")
+}
+
+// How many times `pace` the leader is sure to make, even with the longest wait at every station
+// that it shares. On a line with one bottleneck, that's what keeps the others down.
+fn Mix.lead(self, leader: Size, alone: [F64], pace: F64) -> F64 {
+  waits = List.filled_by(alone.size, station => {
+    is_shared = @can_wait(leader, station) and @rivals(leader, station) > 0
+    if is_shared { @longest_wait(leader, station) } else { alone[station] }
+  })
+
+  max(@output(leader, waits) / pace, 1.0)
+}
+
+// The waits that a product is allowed if every other makes the same share of its target, but for
+// `leader`, which makes `lead` times that. A station that they can't fill is taken to cost nothing.
+inline fn Mix.paced_waits(self, product: Size, alone: [F64], leader: Size, lead: F64) -> List<F64> {
+  // Nearly every mix comes here. So all stations are first done together, as if they were single.
+  var waits = List.filled(alone.size, 0.0), taken = List.filled(alone.size, 0.0)
+  for other, loads in @network.products {
+    add_scaled(edit waits, F64(@ahead(product, other)), loads.hours)
+    if other != product {
+      add_scaled(
+        edit taken,
+        F64(@counts[product]) * if other == leader { lead } else { 1.0 },
+        loads.loads,
+      )
+    }
+  }
+
+  for station, arrivals in @network.products[product].arrivals {
+    stopped = alone[station] + taken[station] / arrivals
+    if stopped < waits[station] { waits[station] = stopped }
+  }
+
+  total = @counts.sum()
+  for station, machines in @network.machines {
+    if machines >= total {
+      waits[station] = 0.0
+    } else if machines > 1 {
+      waits[station] = if @rivals(product, station) < machines {
+        alone[station]
+      } else {
+        min(waits[station], @longest_wait(product, station))
+      }
+    }
+  }
+
+  waits
+}
+
+inline fn add_scaled(edit sums: [F64], factor: F64, figures: [F64]) {
+  require figures.size == sums.size
+
+  for at, figure in figures { sums[at] += factor * figure }
+}
