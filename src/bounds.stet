@@ -6,11 +6,12 @@
 // the other products cost one more than their pallets and their work could. That happens beside a
 // slow product: a quick pallet is taken to meet the long step on many of its visits, where in truth
 // it's caught once, and then makes all of those visits with the machine to itself.
-part lifting, ceiling
+part lifting, ceiling, lemmas/bounds
 
 import ./factory { MachineCount }
 import ./mva { Network, billionths }
 import ./solo { Solo }
+import ./textbook
 
 // Making room for one product can let another off, so it may take a few rounds to settle.
 const max_rounds = 200
@@ -19,9 +20,14 @@ pub data Mix { network: read Network, counts: [Int] }
 
 // `alone` has the waits that each product's pallets would have with the line to themselves.
 pub fn Mix.corrected(self, estimates: List<List<F64>>, alone: [List<F64>]) -> List<List<F64>> {
+  claim if @waits_only_in_queues(estimates) { @waits_only_in_queues(result) }
+  claim @is_under_ceilings(result, @outputs_given(estimates), alone)
+
   displaced = List.filled_by(@counts.size, product => @displaced_waits(product))
   var waits = estimates, rounds = 0
   loop {
+    invariant if @waits_only_in_queues(estimates) { @waits_only_in_queues(waits) }
+
     @cut_back(edit waits)
     @take_back(edit waits, estimates, alone)
     rounds += 1
@@ -31,6 +37,9 @@ pub fn Mix.corrected(self, estimates: List<List<F64>>, alone: [List<F64>]) -> Li
 
 // The waits that a product's pallets would have with the line to themselves.
 pub inline fn Mix.alone(self, product: Size, solos: [List<Solo>]) -> [F64] {
+  proved require are_solos(solos, @network)
+  claim identical(result, textbook.waits_alone(@network, @counts)[product])
+
   solos[product][max(@counts[product] - 1, 0)].waits
 }
 
@@ -40,6 +49,8 @@ fn Mix.output(self, product: Size, waits: [F64]) -> F64 {
 }
 
 pub fn Mix.outputs(self, waits: [List<F64>]) -> List<F64> {
+  claim identical(result, @outputs_given(waits))
+
   List.filled_by(@counts.size, product => @output(product, waits[product]))
 }
 
@@ -79,6 +90,8 @@ fn Mix.longest_wait(self, product: Size, station: Size) -> F64 {
 // wait there until it fits. One that visits several is slowed by the worst of them, and the pallets
 // that this holds back are shared among them in proportion.
 fn Mix.cut_back(self, edit waits: List<List<F64>>) {
+  claim if @waits_only_in_queues(old waits) { @waits_only_in_queues(waits) }
+
   outputs = @outputs(waits)
   extra = List.filled_by(@network.machines.size, at => @waits_to_fit(at, waits, outputs))
   for product, loads in @network.products {

@@ -8,41 +8,62 @@ part of bounds
 // Whether the mix is sure to score no more than `score`, given its estimated outputs. `solos` has
 // the lines that each product's pallets would find alone, by how many others they find.
 pub inline fn Mix.cannot_beat(self, estimates: [F64], solos: [List<Solo>], score: Int) -> Bool {
-  // The worst-off product nearly always settles it.
+  proved require are_solos(solos, @network)
+  claim if result {
+    @is_held_to(estimates, textbook.waits_alone(@network, @counts), score)
+  }
+
+  // The worst-off product nearly always settles it, so that one goes first.
   worst = estimates.find_min_by(output => output) else panic("there's at least one product")
-  if @is_stuck(worst, estimates, solos, score) { return true }
-  for product in 0..estimates.size {
-    if product != worst and @is_stuck(product, estimates, solos, score) { return true }
+  leader = leader_of(estimates)
+  ahead = @alone(leader, solos)
+  for turn in 0..estimates.size {
+    product = if turn == 0 { worst } else if turn == worst { 0 } else { turn }
+    if @is_stuck(product, estimates[product], @alone(product, solos), leader, ahead, score) {
+      return true
+    }
   }
 
   false
 }
 
-inline fn Mix.is_stuck(
+// Whether a product's ceiling is no more than `score`. `ahead` has the leader's waits alone.
+fn Mix.is_stuck(
   self,
   product: Size,
-  estimates: [F64],
-  solos: [List<Solo>],
+  estimate: F64,
+  alone: [F64],
+  leader: Size,
+  ahead: [F64],
   score: Int,
 ) -> Bool {
-  if billionths(estimates[product]) > score { return false }
+  if billionths(estimate) > score { return false }
   if @counts[product] == 0 { return true }
-  alone = @alone(product, solos)
   paced = @output(product, @paced_waits(product, alone, product, 1.0))
-  if billionths(paced) <= score { return true }
-
-  leader = leader_of(estimates)
-  lead = @lead(leader, @alone(leader, solos), paced)
-  billionths(@output(product, @paced_waits(product, alone, leader, lead))) <= score
+  billionths(paced) <= score
+    or @score(product, @paced_waits(product, alone, leader, @lead(leader, ahead, paced))) <= score
 }
 
 // A lift can overshoot, if the others then rise by more than it allowed for. Where that puts the
 // score above a product's ceiling, the product goes back to it.
 fn Mix.take_back(self, edit waits: List<List<F64>>, estimates: [List<F64>], alone: [List<F64>]) {
+  claim if @waits_only_in_queues(old waits) and @waits_only_in_queues(estimates) {
+    @waits_only_in_queues(waits)
+  }
+
+  claim @is_under_ceilings(waits, @outputs_given(estimates), alone)
+
   estimated = @outputs(estimates)
   leader = leader_of(estimated)
   var score = mva.score_of(@outputs(waits))
   for product, estimate in estimates {
+    invariant @has_score(waits, score)
+    invariant every done in 0..product {
+      every limit: Int {
+        if @is_held(done, leader, estimated, alone, limit) { score <= limit }
+      }
+    }
+
     if score <= billionths(estimated[product]) { continue }
     paced = @paced_waits(product, alone[product], product, 1.0)
     lead = @lead(leader, alone[leader], @output(product, paced))
@@ -76,6 +97,8 @@ fn Mix.lead(self, leader: Size, alone: [F64], pace: F64) -> F64 {
 // The waits that a product is allowed if every other makes the same share of its target, but for
 // `leader`, which makes `lead` times that. A station that they can't fill is taken to cost nothing.
 inline fn Mix.paced_waits(self, product: Size, alone: [F64], leader: Size, lead: F64) -> List<F64> {
+  claim @is_only_in_queues(result)
+
   // Nearly every mix comes here. So all stations are first done together, as if they were single.
   var waits = List.filled(alone.size, 0.0), taken = List.filled(alone.size, 0.0)
   for other, loads in @network.products {

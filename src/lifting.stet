@@ -13,6 +13,9 @@ fn Mix.lift(
   alone: [List<F64>],
   displaced: [Displaced?],
 ) -> Bool {
+  claim if @waits_only_in_queues(old waits) { @waits_only_in_queues(waits) }
+  claim result or identical(waits, old waits)
+
   outputs = @outputs(waits)
   is_short = List.filled_by(@counts.size, product => {
     @counts[product] > 0
@@ -43,6 +46,8 @@ fn Mix.allowed(
   outputs: [F64],
   is_rising: fn(Size) -> Bool,
 ) -> List<F64>? {
+  claim if result is some(waits) { @is_only_in_queues(waits) }
+
   sharing = @held_up(product, alone, _ => true, outputs, is_rising)
   fewer = displaced else return sharing
   own = @part_time_waits(product, alone, fewer, outputs)
@@ -72,6 +77,8 @@ fn Mix.held_up(
   outputs: [F64],
   is_rising: fn(Size) -> Bool,
 ) -> List<F64>? {
+  claim if result is some(waits) { @is_only_in_queues(waits) }
+
   arrivals = @network.products[product].arrivals
   pallets = F64(@counts[product])
 

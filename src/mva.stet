@@ -6,7 +6,7 @@
 // Stations take pallets in order of arrival, so a queue is measured by its backlog: the hours until
 // a machine is free for one more. That's exact if all of the steps at each station take equally
 // long, and is otherwise Reiser's approximation (1979), in which each visit takes its product's
-// average there.
+// average there. bounds.stet then corrects any waits that a line couldn't have.
 // Counting the pallets in the queue instead would be simpler, but it lets a quick product overtake
 // a slow one, and promises output that never comes.
 //
@@ -138,6 +138,11 @@ pub type Analysis {
   claim @open_pallets >= -1 and @pallets == @open_pallets + whole_of(@parts).sum()
   claim mixes.lists_all(@shares, @open_pallets, @limits)
   claim are_blocks(@table.rows, @shares, @parts.mixes) and @table.is_for(@network)
+  claim if @solos is some(solos) {
+    not @network.is_even() and bounds.are_solos(solos, @network)
+  } else {
+    @network.is_even()
+  }
 
 // Starts with just the set counts on the line.
 pub fn Analysis.new(take network: Network) -> Analysis {
@@ -167,6 +172,7 @@ pub fn Analysis.new(take network: Network) -> Analysis {
   }
 
   _ = analysis.add_pallet()
+  proof an_open_product_has_none(analysis.network, set_counts)
   analysis
 }
 
@@ -187,8 +193,8 @@ fn Network.starting_counts(self) -> List<Int> {
 }
 
 // Analyzes every mix that has one more pallet in total, and keeps the set counts. It returns the
-// one with the best score, which is -1 if there's none. In a tie, the earlier products get the
-// pallets.
+// one with the best score, or a score of -1 if none is above `to_beat`. In a tie, the earlier
+// products get the pallets.
 pub fn Analysis.add_pallet(edit self, to_beat: Int = -1) -> Outcome {
   claim @pallets == old @pallets + 1 and identical(@network, old @network)
   claim if result.score >= 0 {
@@ -230,19 +236,29 @@ pub fn Analysis.add_pallet(edit self, to_beat: Int = -1) -> Outcome {
 
     // `best` has a real mix's figures, and no allowed mix so far beats it.
     invariant best.score >= -1 and if best.score >= 0 { best.is_analysis_of(@network) }
-    invariant if best.score >= 0 { @network.allows(best.counts) }
+    invariant if best.score >= 0 {
+      @network.allows(best.counts) and is_mix_of(best.counts, @pallets + 1)
+    }
 
+    invariant every done in seen { @scores_at_most(done, max(best.score, max(to_beat, 0))) }
+
+    proof cursors_find(self, share, blocks)
+    spec earlier = table.rows
     @add_block(share, blocks, edit table, edit mix)
+    proof block_added(earlier, table.rows, seen, share, @parts.mixes)
+    proof sums_add(share, whole_of(@parts))
 
     score = max(best.score, to_beat)
     if not @cannot_beat(mix, score) and @network.keeps_set_counts(mix.counts) {
       waits = @waits(table, mix)
       outputs = Mix { network: @network, counts: mix.counts }.outputs(waits)
       if score_of(outputs) > score {
-        queues = @network.queues(outputs, waits)
+        queues = @network.queues(proof_only(mix.counts), outputs, waits)
         best = Outcome { counts: mix.counts, outputs, queues, score: score_of(outputs) }
       }
     }
+
+    prove @scores_at_most(share, max(best.score, max(to_beat, 0)))
 
     spec current = share
     spec was_at = blocks
@@ -258,6 +274,7 @@ pub fn Analysis.add_pallet(edit self, to_beat: Int = -1) -> Outcome {
     }
   }
 
+  proof shares_lose_nothing(self, seen, max(best.score, max(to_beat, 0)))
   @pallets += 1
   @open_pallets = total
   @shares = proof_only(seen)
@@ -281,8 +298,27 @@ inline fn Analysis.add_block(
   edit table: Table,
   edit mix: Draft,
 ) {
+  proved require @finds_smaller_shares(share, blocks) and table.is_for(@network) and @fits(mix)
+  claim table.is_for(@network) and @fits(mix)
+  claim is_block_after(table.rows, (old table).rows, share, @parts.mixes)
+  claim mix.counts == together(share, whole_of(@parts))
+  claim @finds_smaller_mixes(table.rows, mix) and are_estimates(mix.outputs, @network, mix.counts)
+
   for at, part in @parts.mixes {
+    invariant table.is_for(@network) and @fits(mix)
+    invariant is_block_after(table.rows, (old table).rows, share, @parts.mixes[..at])
+    invariant if at > 0 {
+      mix.counts == together(share, @parts.mixes[at - 1])
+        and @finds_smaller_mixes(table.rows, mix)
+        and are_estimates(mix.outputs, @network, mix.counts)
+    }
+
     for product, limit in @limits {
+      invariant @fits(mix) and every done in 0..product {
+        mix.counts[done] == share[done] + part[done]
+          and mix.read_at[done] == @smaller_row(blocks, table.size, at, done)
+      }
+
       mix.counts[product] = share[product] + part[product]
       mix.read_at[product] = if limit > 0 {
         blocks[product] * @parts.mixes.size + at
@@ -291,6 +327,7 @@ inline fn Analysis.add_block(
       }
     }
 
+    proof rows_are_found(self, share, blocks, (old table).rows, table.rows, at, mix)
     @add_row(edit table, edit mix)
   }
 }
@@ -309,6 +346,11 @@ inline fn advance(edit read_at: [Int], counts: [Int]) {
 // The backlogs that one of a product's pallets finds in row `at`. An open product's smaller mixes
 // are in the previous table, and any other's are among the `recent` rows of the new one.
 inline fn Analysis.found(self, recent: [F64], product: Size, at: Int) -> [F64] {
+  claim identical(
+    result,
+    row_of(if @limits[product] > 0 { @table.backlogs[..] } else { recent }, at, @station_count),
+  )
+
   backlogs = if @limits[product] > 0 { @table.backlogs[..] } else { recent }
   backlogs[at * @station_count..][..@station_count]
 }
@@ -323,24 +365,40 @@ inline fn Analysis.found_crowding(
 }
 
 fn Analysis.waits(self, table: Table, mix: Draft) -> List<List<F64>> {
+  proved require table.is_for(@network) and @finds_smaller_mixes(table.rows, mix)
+  claim identical(result, textbook.waits(@network, mix.counts))
+
+  proof backlogs_are_found(self, table, mix)
   estimates = List.filled_by(mix.counts.size, product => {
     if mix.counts[product] == 0 { return List.filled(@station_count, 0.0) }
     copy @found(table.backlogs, product, mix.read_at[product])
   })
 
+  prove identical(estimates, textbook.estimated_waits(@network, mix.counts))
   solos = @solos else return estimates
   line = Mix { network: @network, counts: mix.counts }
-  line.corrected(estimates, List.filled_by(solos.size, product => copy line.alone(product, solos)))
+  alone = List.filled_by(solos.size, product => copy line.alone(product, solos))
+  prove identical(alone, textbook.waits_alone(@network, mix.counts))
+  line.corrected(estimates, alone)
 }
 
 // Correcting the waits is slow, and most mixes are ruled out without it.
 inline fn Analysis.cannot_beat(self, mix: Draft, score: Int) -> Bool {
+  proved require textbook.is_mix_for(@network, mix.counts)
+    and are_estimates(mix.outputs, @network, mix.counts)
+  claim if result { textbook.scores_at_most(@network, mix.counts, max(score, 0)) }
+
   solos = @solos else return score_of(mix.outputs) <= score
-  Mix { network: @network, counts: mix.counts }.cannot_beat(mix.outputs, solos, score)
+  line = Mix { network: @network, counts: mix.counts }
+  if not line.cannot_beat(mix.outputs, solos, score) { return false }
+  proof ceiling_holds(@network, mix.counts, mix.outputs, score)
+  true
 }
 
 // Gives each product a line for every count that it can have with one more open pallet.
 fn Analysis.extend_solos(edit self) {
+  claim identical(self, Analysis { ..old self, solos: @solos })
+
   edit solos = @solos else return
   for product, loads in @network.products {
     most = if @limits[product] > 0 {
@@ -358,6 +416,13 @@ fn Analysis.extend_solos(edit self) {
 
 // Works out each product's output for the mix, and adds its row to the table.
 inline fn Analysis.add_row(self, edit table: Table, edit mix: Draft) {
+  proved require table.is_for(@network) and @fits(mix) and @finds_smaller_mixes(table.rows, mix)
+  claim table.is_for(@network) and table.rows == (old table).rows + [mix.counts]
+  claim mix.counts == (old mix).counts and mix.read_at == (old mix).read_at
+  claim are_estimates(mix.outputs, @network, mix.counts)
+
+  proof backlogs_are_found(self, table, mix)
+  spec earlier = table.backlogs
   start = table.backlogs.size
   table.backlogs.grow_by(@station_count, 0.0)
 
@@ -369,7 +434,7 @@ inline fn Analysis.add_row(self, edit table: Table, edit mix: Draft) {
     @estimate(edit mix, none, table.backlogs[..start], edit table.backlogs[start..])
   }
 
-  proof row_added(table.backlogs, @network, table.rows, mix.counts)
+  proof row_added(earlier, @network, table.rows, mix.counts)
   table.size += 1
   table.rows = proof_only(table.rows + [mix.counts])
 }
@@ -382,6 +447,19 @@ inline fn Analysis.estimate(
   recent: [F64],
   edit backlogs: [F64],
 ) {
+  proved require @fits(mix) and @finds_backlogs(recent, mix)
+  proved require if crowdings is some(smaller) {
+    @finds_crowdings(smaller, mix)
+  } else {
+    @network.is_all_single()
+  }
+
+  proved require backlogs.size == @station_count
+    and every hours in backlogs { identical(hours, 0.0) }
+  claim mix.counts == (old mix).counts and mix.read_at == (old mix).read_at
+  claim are_estimates(mix.outputs, @network, mix.counts)
+  claim identical(backlogs, textbook.backlogs(@network, mix.counts, @network.products.size))
+
   for product, loads in @network.products {
     mix.outputs[product] = 0.0
     pallets = mix.counts[product]
@@ -390,14 +468,20 @@ inline fn Analysis.estimate(
     mix.outputs[product] = if crowdings is some(smaller) {
       in_hand =
         @holdups(loads, mix.counts.sum(), @found_crowding(smaller, product, mix.read_at[product]))
+      prove identical(in_hand, textbook.holdups(@network, mix.counts, product))
       circulate(loads, in_hand, pallets, found, edit backlogs)
     } else {
+      prove identical(loads.in_hand, textbook.holdups(@network, mix.counts, product))
       circulate(loads, loads.in_hand, pallets, found, edit backlogs)
     }
   }
 }
 
 fn Analysis.crowding_of(self, mix: Draft, recent: [Crowding]) -> Crowding {
+  proved require @fits(mix) and @finds_crowdings(recent, mix)
+  claim is_crowding(result, @network, mix.counts)
+
+  if mix.counts.sum() == 0 { return Crowding(@network.machines) }
   var sum: Crowding? = none
   for index, product in @network.products {
     invariant identical(sum, textbook.crowding_of(@network, mix.counts, index))
@@ -407,7 +491,7 @@ fn Analysis.crowding_of(self, mix: Draft, recent: [Crowding]) -> Crowding {
     sum = crowding.with_product(sum, @network.machines, product.loads, product.in_delays, found)
   }
 
-  sum else Crowding(@network.machines)
+  sum else panic("the mix has a pallet")
 }
 
 // The part of a product's work in hand that makes others wait, given the crowding that one of its
@@ -450,10 +534,24 @@ inline fn circulate(
 }
 
 // The pallets at each station, on its machines or waiting for one.
-fn Network.queues(self, outputs: [F64], waits: [List<F64>]) -> List<F64> {
+fn Network.queues(
+  self,
+  counts: ProofOnly<List<Int>>,
+  outputs: [F64],
+  waits: [List<F64>],
+) -> List<F64> {
+  proved require identical(waits, textbook.waits(self, counts))
+  proved require every at, output in outputs {
+    identical(output, textbook.output(self, counts, at))
+  }
+
+  claim are_queues(result, self, counts, @products.size)
+
   List.filled_by(@machines.size, at => {
     var queue = 0.0
     for index, product in @products {
+      invariant identical(queue, textbook.queue(self, counts, at, index))
+
       on_machines = product.loads[at] * F64(@machines[at])
       queue += outputs[index] * (on_machines + product.arrivals[at] * waits[index][at])
     }

@@ -17,6 +17,21 @@ pub spec fn are_strided(parts: [List<Int>], strides: [Int]) -> Bool {
   }
 }
 
+// Whether the last part has the counts before `product` and this many of its own, and no part has
+// more.
+spec fn ends_with(parts: [List<Int>], counts: [Int], product: Int, pallets: Int) -> Bool {
+  most = range_list(0, counts.size)
+    .map(at => if at < product { counts[at] } else if at == product { pallets } else { 0 })
+  parts.last() == most and every part in parts {
+    part.size == most.size and every at, count in part { count <= most[at] }
+  }
+}
+
+// Whether each part is the one a stride before it, with one more of the product's pallets.
+spec fn repeats(parts: [List<Int>], stride: Size, product: Int) -> Bool {
+  every at in stride..parts.size { parts[at - stride] == one_fewer(parts[at], product) }
+}
+
 pub fn Parts.new(counts: [Int]) -> Parts {
   require every count in counts { count >= 0 }
   claim result.strides.size == counts.size and result.mixes[result.mixes.size - 1] == counts
@@ -27,10 +42,23 @@ pub fn Parts.new(counts: [Int]) -> Parts {
   var parts: List<List<Int>> = [List.filled(counts.size, 0)]
   var strides = List.filled(counts.size, 0)
   for product, count in counts {
+    invariant parts.size > 0 and strides.size == counts.size and are_strided(parts, strides)
+    invariant ends_with(parts, counts, product, 0)
+
     stride = parts.size
     strides[product] = stride
-    for _ in 0..count {
-      for _ in 0..stride {
+    for done in 0..count {
+      invariant parts.size >= stride
+        and are_strided(parts, strides)
+        and ends_with(parts, counts, product, done)
+      invariant every at in parts.size - stride..parts.size { parts[at][product] == done }
+      invariant repeats(parts, stride, product)
+
+      spec before = parts
+      for added in 0..stride {
+        invariant parts.size == before.size + added and parts[..before.size] == before
+        invariant repeats(parts, stride, product) and are_strided(parts, strides)
+
         var part = copy parts[parts.size - stride]
         part[product] += 1
         parts.push(part)

@@ -148,7 +148,7 @@ pub fn smallest_mix(work: Workload, available: Size, ruled_out: fn(Int)) -> Outc
     invariant identical(analysis.network, network) and none_will_do(network, analysis.pallets)
     invariant none_scores_above(network, analysis.pallets, closest?.score else 0)
     invariant if closest is some(mix) {
-      mix.score >= 0
+      0 <= mix.score < mva.on_target
         and mix.counts.sum() <= available
         and mix.is_analysis_of(network)
         and network.allows(mix.counts)

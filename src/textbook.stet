@@ -1,10 +1,12 @@
 // The analysis of a single mix, as a plain recursion with no table and no shortcuts. Claims use it
 // to speak of any mix, whether or not the search looked at it. None of this is built.
 import math
+import ./bounds { Mix }
 import ./crowding { Crowding }
 import ./factory { MachineCount }
 import ./mixes { one_fewer }
 import ./mva { Loads, Network }
+import ./solo { Solo }
 
 spec fn item(figures: [F64], at: Int) -> F64 { figures.get(at) else 0.0 }
 
@@ -106,69 +108,77 @@ pub spec fn estimate(network: Network, counts: [Int], index: Int) -> F64 {
   output_given(network.products[index], counts[index], found)
 }
 
-// The hours that one of a product's pallets waits at a station, each time that it comes.
+// The backlogs that one of a product's pallets finds when it arrives.
+pub spec fn found_by(network: Network, counts: [Int], index: Int) -> [F64] {
+  claim result.size == network.machines.size
+
+  if counts.get(index) == 0 { return range_list(0, network.machines.size).map(_ => 0.0) }
+  backlogs(network, one_fewer(counts, index), network.products.size)
+}
+
+// The line with just this many pallets of one product. It shares its one step with the program.
+pub spec fn solo(network: Network, product: Loads, pallets: Int) -> Solo {
+  opaque
+
+  decreases max(pallets, 0)
+
+  if pallets <= 0 { return Solo(network.machines) }
+  solo(network, product, pallets - 1).with_one_more(network.machines, product)
+}
+
+pub spec fn estimated_waits(network: Network, counts: [Int]) -> [List<F64>] {
+  range_list(0, network.products.size).map(index => found_by(network, counts, index))
+}
+
+pub spec fn waits_alone(network: Network, counts: [Int]) -> [List<F64>] {
+  range_list(0, network.products.size).map(index => {
+    solo(network, network.products[index], max((counts.get(index) else 0) - 1, 0)).waits
+  })
+}
+
+// Whether the program could hold this mix.
+pub spec fn is_mix_for(network: Network, counts: [Int]) -> Bool {
+  counts.size == network.products.size and every count in counts { 0 <= count <= Int.max_value() }
+}
+
+// The hours that each product's pallets wait at each station, each time that they come. It shares
+// the corrections with the program.
+pub spec fn waits(network: Network, counts: [Int]) -> [List<F64>] {
+  opaque
+
+  estimates = estimated_waits(network, counts)
+  if not is_mix_for(network, counts) or network.is_even() { return estimates }
+
+  // Nothing proves that the corrections can't crash, and a mix on which they would is no plan.
+  mix = Mix { network, counts }
+  if not mix.corrected(estimates, waits_alone(network, counts)) returns _ { return [] }
+  mix.corrected(estimates, waits_alone(network, counts))
+}
+
 pub spec fn wait(network: Network, counts: [Int], index: Int, station: Int) -> F64 {
-  item(backlogs(network, one_fewer(counts, index), network.products.size), station)
-}
-
-// The share of a station's time that the estimates give to the products before `end`.
-pub spec fn busy(network: Network, counts: [Int], station: Int, end: Int) -> F64 {
-  decreases end
-
-  if not 0 < end <= min(counts.size, network.products.size) { return 0.0 }
-  index = end - 1
-  others = busy(network, counts, station, index)
-  if counts[index] == 0 { return others }
-  others + estimate(network, counts, index) * item(network.products[index].loads, station)
-}
-
-// How far over capacity the estimates put the stations before `end` that have one of these loads.
-pub spec fn excess(network: Network, counts: [Int], loads: [F64], end: Int) -> F64 {
-  decreases end
-  claim not result < 1.0
-
-  if end <= 0 { return 1.0 }
-  station = end - 1
-  others = excess(network, counts, loads, station)
-  if not item(loads, station) > 0.0 { return others }
-  max(others, busy(network, counts, station, network.products.size))
+  item(waits(network, counts).get(index) else [], station)
 }
 
 // A product's output, as a share of its target.
 pub spec fn output(network: Network, counts: [Int], index: Int) -> F64 {
   product = network.products.get(index) else return 0.0
-  estimate(network, counts, index) / excess(network, counts, product.loads, product.loads.size)
+  own = waits(network, counts).get(index) else return 0.0
+  output_given(product, counts.get(index) else 0, own)
 }
 
-// How far over capacity the estimates put each station that has one of these loads.
-pub spec fn overflows(network: Network, counts: [Int], loads: [F64]) -> [F64] {
-  range_list(0, network.machines.size).map(at => {
-    share = busy(network, counts, at, network.products.size)
-    if item(loads, at) > 0.0 { max(share - 1.0, 0.0) } else { 0.0 }
-  })
-}
-
-// The pallets at a station that belong to the products before `end`, with any that it holds back.
+// The pallets at a station that belong to the products before `end`.
 pub spec fn queue(network: Network, counts: [Int], station: Int, end: Int) -> F64 {
   opaque
 
   decreases end
 
-  if not 0 < end <= min(counts.size, network.products.size) { return 0.0 }
+  if not 0 < end <= network.products.size { return 0.0 }
   machines = network.machines.get(station) else return 0.0
   index = end - 1
-  others = queue(network, counts, station, index)
-  if not 0 < counts[index] <= Int.max_value() { return others }
-
   product = network.products[index]
-  made = output(network, counts, index)
   on_machines = item(product.loads, station) * F64(machines)
   waiting = item(product.arrivals, station) * wait(network, counts, index, station)
-  here = others + made * (on_machines + waiting)
-  over = overflows(network, counts, product.loads)
-  if not over[station] > 0.0 { return here }
-  held_back = F64(counts[index]) * (1.0 - made / estimate(network, counts, index))
-  here + held_back * over[station] / over.sum()
+  queue(network, counts, station, index) + output(network, counts, index) * (on_machines + waiting)
 }
 
 pub spec fn billionths(share: F64) -> Int { (share * 1e9).round().to_int_clamped() }

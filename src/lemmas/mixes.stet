@@ -150,9 +150,9 @@ pub proof fn listing_grows(
   }
 }
 
-// Whether the product has got past any rows where it's at its limit.
-pub spec fn has_skipped(rows: [List<Int>], product: Int, at: Int, limits: [Limit]) -> Bool {
-  if rows.get(at) is some(row) { has_room_for(row, product, limits) } else { true }
+// Whether each product may have any number of pallets, or none.
+pub spec fn are_open_or_closed(limits: [Limit]) -> Bool {
+  every limit in limits { limit == 0 or limit == no_limit }
 }
 
 pub proof fn cursor_finds(
@@ -164,7 +164,7 @@ pub proof fn cursor_finds(
   limits: [Limit],
 ) {
   require lists_all(rows, total - 1, limits), is_cursor(rows, product, at, counts, limits)
-  require has_skipped(rows, product, at, limits)
+  require are_open_or_closed(limits)
   require is_mix_within(counts, total, limits), fits(counts.size, total)
   require 0 <= product < counts.size, counts[product] > 0
   claim 0 <= at < rows.size and rows[at] == one_fewer(counts, product)
@@ -185,7 +185,7 @@ pub proof fn cursor_moves(
   limits: [Limit],
 ) {
   require lists_all(rows, total - 1, limits), is_cursor(rows, product, at, current, limits)
-  require has_skipped(rows, product, at, limits), is_next(current, next, total, limits)
+  require are_open_or_closed(limits), is_next(current, next, total, limits)
   require is_mix_within(current, total, limits), fits(current.size, total)
   require 0 <= product < current.size
   claim is_cursor(rows, product, at + if current[product] > 0 { 1 } else { 0 }, next, limits)

@@ -63,9 +63,245 @@ spec fn Network.is_all_single(self) -> Bool {
   every count in @machines { count == 1 }
 }
 
+spec fn are_estimates(outputs: [F64], network: Network, counts: [Int]) -> Bool {
+  outputs.size == network.products.size
+    and every at, output in outputs { identical(output, textbook.estimate(network, counts, at)) }
+}
+
 spec fn are_queues(queues: [F64], network: Network, counts: [Int], end: Int) -> Bool {
   queues.size == network.machines.size
     and every at, queue in queues { identical(queue, textbook.queue(network, counts, at, end)) }
+}
+
+// Whether `rows` is `earlier`, and then a row for `share` with each of the parts.
+spec fn is_block_after(
+  rows: [List<Int>],
+  earlier: [List<Int>],
+  share: [Int],
+  parts: [List<Int>],
+) -> Bool {
+  rows.size == earlier.size + parts.size
+    and rows[..earlier.size] == earlier
+    and every at, part in parts { rows[earlier.size + at] == together(share, part) }
+}
+
+spec fn Analysis.fits(self, mix: Draft) -> Bool {
+  mix.counts.size == @network.products.size
+    and mix.read_at.size == mix.counts.size
+    and mix.outputs.size == mix.counts.size
+}
+
+// Whether this share of the open pallets, with the set counts, is either not allowed or does no
+// better than `score`.
+spec fn Analysis.scores_at_most(self, share: [Int], score: Int) -> Bool {
+  counts = together(share, whole_of(@parts))
+  not textbook.is_mix_for(@network, counts)
+    or not @network.allows(counts)
+    or textbook.scores_at_most(@network, counts, score)
+}
+
+// Whether each product's block is for this share with one of that product's pallets left out.
+spec fn Analysis.finds_smaller_shares(self, share: [Int], blocks: [Int]) -> Bool {
+  mixes.is_mix_within(share, @open_pallets + 1, @limits)
+    and blocks.size == share.size
+    and every product, count in share {
+      if count > 0 {
+        0 <= blocks[product] < @shares.size
+          and @shares[blocks[product]] == one_fewer(share, product)
+      }
+    }
+}
+
+spec fn Analysis.smaller_row(self, blocks: [Int], rows: Int, part: Int, product: Int) -> Int {
+  if (@limits.get(product) else 0) > 0 {
+    (blocks.get(product) else 0) * @parts.mixes.size + part
+  } else {
+    rows - (@parts.strides.get(product) else 0)
+  }
+}
+
+spec fn is_reading(mix: Draft, products: Int) -> Bool {
+  mix.counts.size == products
+    and mix.read_at.size == products
+    and every count in mix.counts { count >= 0 }
+}
+
+// Whether each product's row is for this mix with one of that product's pallets left out.
+spec fn Analysis.finds_smaller_mixes(self, recent: [List<Int>], mix: Draft) -> Bool {
+  is_reading(mix, @limits.size) and every product, count in mix.counts {
+    if count > 0 {
+      rows: [List<Int>] = if @limits[product] > 0 { @table.rows } else { recent }
+      0 <= mix.read_at[product] < rows.size
+        and rows[mix.read_at[product]] == one_fewer(mix.counts, product)
+    }
+  }
+}
+
+spec fn Analysis.finds_backlogs(self, recent: [F64], mix: Draft) -> Bool {
+  is_reading(mix, @limits.size) and every product, count in mix.counts {
+    if count > 0 {
+      identical(
+        row_of(
+          if @limits[product] > 0 { @table.backlogs[..] } else { recent },
+          mix.read_at[product],
+          @station_count,
+        ),
+        textbook.backlogs(@network, one_fewer(mix.counts, product), @network.products.size),
+      )
+    }
+  }
+}
+
+spec fn Analysis.finds_crowdings(self, recent: [Crowding], mix: Draft) -> Bool {
+  is_reading(mix, @limits.size) and every product, count in mix.counts {
+    if count > 0 {
+      crowdings = if @limits[product] > 0 { @table.crowdings[..] } else { recent }
+      crowdings.get(mix.read_at[product]) is some(found)
+        and is_crowding(found, @network, one_fewer(mix.counts, product))
+    }
+  }
+}
+
+proof fn cursors_find(analysis: Analysis, share: [Int], blocks: [Int]) {
+  require mixes.is_mix_within(share, analysis.open_pallets + 1, analysis.limits)
+  require blocks.size == share.size, analysis.open_pallets < Int.max_value()
+  require every product, at in blocks {
+    mixes.is_cursor(analysis.shares, product, at, share, analysis.limits)
+  }
+
+  claim analysis.finds_smaller_shares(share, blocks)
+
+  prove every product, at in blocks {
+    if share[product] > 0 {
+      0 <= at < analysis.shares.size and analysis.shares[at] == one_fewer(share, product)
+    }
+  } by {
+    mixes.cursor_finds(
+      analysis.shares,
+      product,
+      at,
+      share,
+      analysis.open_pallets + 1,
+      analysis.limits,
+    )
+  }
+}
+
+proof fn rows_are_found(
+  analysis: Analysis,
+  share: [Int],
+  blocks: [Int],
+  earlier: [List<Int>],
+  rows: [List<Int>],
+  at: Int,
+  mix: Draft,
+) {
+  require analysis.finds_smaller_shares(share, blocks), analysis.fits(mix)
+  require 0 <= at < analysis.parts.mixes.size
+  require is_block_after(rows, earlier, share, analysis.parts.mixes[..at])
+  require mix.counts == together(share, analysis.parts.mixes[at])
+  require every product, row in mix.read_at {
+    row == analysis.smaller_row(blocks, rows.size, at, product)
+  }
+
+  claim analysis.finds_smaller_mixes(rows, mix)
+}
+
+proof fn backlogs_are_found(analysis: Analysis, table: Table, mix: Draft) {
+  require table.is_for(analysis.network), analysis.finds_smaller_mixes(table.rows, mix)
+  claim analysis.finds_backlogs(table.backlogs, mix)
+  claim if analysis.has_crowding { analysis.finds_crowdings(table.crowdings, mix) }
+}
+
+proof fn block_added(
+  earlier: [List<Int>],
+  rows: [List<Int>],
+  shares: [List<Int>],
+  share: List<Int>,
+  parts: [List<Int>],
+) {
+  require are_blocks(earlier, shares, parts), is_block_after(rows, earlier, share, parts)
+  claim are_blocks(rows, shares + [share], parts)
+}
+
+proof fn sums_add(share: [Int], part: [Int]) {
+  require share.size == part.size
+  claim together(share, part).sum() == share.sum() + part.sum()
+}
+
+proof fn shares_lose_nothing(analysis: Analysis, shares: [List<Int>], score: Int) {
+  require mixes.lists_all(shares, analysis.open_pallets + 1, analysis.limits)
+  require analysis.open_pallets < Int.max_value()
+  require every share in shares { analysis.scores_at_most(share, score) }
+  claim none_beats(analysis.network, analysis.pallets + 1, score)
+
+  whole = whole_of(analysis.parts)
+  prove every mix: List<Int> {
+    if analysis.network.allows(mix) and is_mix_of(mix, analysis.pallets + 1) {
+      textbook.scores_at_most(analysis.network, mix, score)
+    }
+  } by {
+    share = range_list(0, mix.size).map(at => mix[at] - whole[at])
+    prove mix == together(share, whole)
+    sums_add(share, whole)
+    prove mixes.is_mix_within(share, analysis.open_pallets + 1, analysis.limits)
+    prove shares.has(share)
+  }
+}
+
+proof fn an_open_product_has_none(network: Network, set_counts: [Int]) {
+  require set_counts.size == network.products.size, set_counts.has(0)
+  require every at, count in set_counts { count == 0 or network.products[at].pallets == count }
+  claim every total: Int {
+    if total <= set_counts.sum() { none_beats(network, total, 0) }
+  }
+
+  prove every mix: List<Int> {
+    if network.allows(mix) and is_mix_of(mix, mix.sum()) and mix.sum() <= set_counts.sum() {
+      textbook.scores_at_most(network, mix, 0)
+    }
+  } by {
+    share = range_list(0, mix.size).map(at => mix[at] - set_counts[at])
+    prove mix == together(share, set_counts)
+    sums_add(share, set_counts)
+    if set_counts.find_where(count => count == 0) is some(open) {
+      prove mix[open] == 0
+      prove identical(textbook.output(network, mix, open), 0.0)
+      prove textbook.billionths(textbook.output(network, mix, open)) <= 0
+    }
+  }
+}
+
+proof fn ceiling_holds(network: Network, counts: List<Int>, estimates: List<F64>, score: Int) {
+  require textbook.is_mix_for(network, counts), not network.is_even()
+  require are_estimates(estimates, network, counts)
+  require Mix { network, counts }.is_held_to(
+    estimates,
+    textbook.waits_alone(network, counts),
+    score,
+  )
+  claim textbook.scores_at_most(network, counts, max(score, 0))
+
+  mix = Mix { network, counts }
+  outputs = mix.outputs_given(textbook.estimated_waits(network, counts))
+  prove every product, estimate in estimates { identical(outputs[product], estimate) }
+  prove identical(outputs, estimates)
+  if mix.corrected(
+    textbook.estimated_waits(network, counts),
+    textbook.waits_alone(network, counts),
+  ) returns waits {
+    prove mix.has_score(waits, score)
+    prove identical(waits, textbook.waits(network, counts))
+    prove textbook.scores_at_most(network, counts, score)
+  }
+
+  if not mix.corrected(
+    textbook.estimated_waits(network, counts),
+    textbook.waits_alone(network, counts),
+  ) returns _ {
+    prove textbook.waits(network, counts).size == 0
+    prove textbook.billionths(textbook.output(network, counts, 0)) <= 0
+  }
 }
 
 proof fn row_added(backlogs: [F64], network: Network, rows: [List<Int>], mix: List<Int>) {

@@ -7,7 +7,7 @@ proof fn no_pallet_no_output(network: Network, counts: [Int], index: Int) {
     counts[index] <= 0
   claim textbook.billionths(textbook.output(network, counts, index)) <= 0
 
-  prove identical(textbook.estimate(network, counts, index), 0.0)
+  prove identical(textbook.output(network, counts, index), 0.0)
 }
 
 proof fn meets_every_target(network: Network, mix: Outcome) {
@@ -66,11 +66,10 @@ proof fn nobody_waits(network: Network, counts: [Int]) {
   require every product in network.products { product.loads.size == network.machines.size }
   claim has_no_needless_wait(network, counts)
 
-  prove every station, machines in network.machines {
-    every product in 0..counts.size {
-      if machines >= counts.sum() {
-        not textbook.wait(network, counts, product, station).abs() > 0.0
-      }
+  estimates = textbook.estimated_waits(network, counts)
+  prove every product, waits in estimates {
+    every station, machines in network.machines {
+      if machines >= counts.sum() { not waits[station].abs() > 0.0 }
     }
   } by {
     if machines >= counts.sum() {
