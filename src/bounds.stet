@@ -26,8 +26,6 @@ pub fn Mix.corrected(self, estimates: List<List<F64>>, alone: [List<F64>]) -> Li
   displaced = List.filled_by(@counts.size, product => @displaced_waits(product))
   var waits = estimates, rounds = 0
   loop {
-    invariant if @waits_only_in_queues(estimates) { @waits_only_in_queues(waits) }
-
     @cut_back(edit waits)
     @take_back(edit waits, estimates, alone)
     rounds += 1

@@ -95,7 +95,6 @@ inline fn fill_from(edit counts: [Int], limits: [Limit], start: Size, pallets: I
 
   var left = pallets
   for at in start..counts.size {
-    invariant counts[..start] == (old counts)[..start]
     invariant left >= 0 and counts[..at].sum() + left == counts[..start].sum() + pallets
     invariant every later in start..at {
       (left == 0 or counts[later] == limits[later]) and every earlier in start..later {

@@ -305,8 +305,9 @@ inline fn Analysis.add_block(
   claim @finds_smaller_mixes(table.rows, mix) and are_estimates(mix.outputs, @network, mix.counts)
 
   for at, part in @parts.mixes {
-    invariant table.is_for(@network) and @fits(mix)
+    // The block has a row for each part so far.
     invariant is_block_after(table.rows, (old table).rows, share, @parts.mixes[..at])
+    invariant table.is_for(@network) and @fits(mix)
     invariant if at > 0 {
       mix.counts == together(share, @parts.mixes[at - 1])
         and @finds_smaller_mixes(table.rows, mix)
@@ -314,11 +315,6 @@ inline fn Analysis.add_block(
     }
 
     for product, limit in @limits {
-      invariant @fits(mix) and every done in 0..product {
-        mix.counts[done] == share[done] + part[done]
-          and mix.read_at[done] == @smaller_row(blocks, table.size, at, done)
-      }
-
       mix.counts[product] = share[product] + part[product]
       mix.read_at[product] = if limit > 0 {
         blocks[product] * @parts.mixes.size + at
@@ -522,11 +518,7 @@ inline fn circulate(
   claim identical(backlogs, textbook.with_product(old backlogs, product, in_hand, pallets, found))
 
   output = product.output(pallets, found)
-  spec wanted = textbook.with_product(backlogs, product, in_hand, pallets, found)
   for at, wait in found {
-    invariant every done in 0..at { identical(backlogs[done], wanted[done]) }
-    invariant every left in at..found.size { identical(backlogs[left], (old backlogs)[left]) }
-
     backlogs[at] += output * (in_hand[at] + product.loads[at] * wait)
   }
 

@@ -42,16 +42,12 @@ pub fn Parts.new(counts: [Int]) -> Parts {
   var parts: List<List<Int>> = [List.filled(counts.size, 0)]
   var strides = List.filled(counts.size, 0)
   for product, count in counts {
-    invariant parts.size > 0 and strides.size == counts.size and are_strided(parts, strides)
-    invariant ends_with(parts, counts, product, 0)
-
     stride = parts.size
     strides[product] = stride
     for done in 0..count {
       invariant parts.size >= stride
         and are_strided(parts, strides)
         and ends_with(parts, counts, product, done)
-      invariant every at in parts.size - stride..parts.size { parts[at][product] == done }
       invariant repeats(parts, stride, product)
 
       spec before = parts

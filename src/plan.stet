@@ -145,6 +145,7 @@ pub fn smallest_mix(work: Workload, available: Size, ruled_out: fn(Int)) -> Outc
   spec network = analysis.network
   var closest: Outcome? = none
   while analysis.pallets < most {
+    // No mix so far will do, and none does better than `closest`.
     invariant identical(analysis.network, network) and none_will_do(network, analysis.pallets)
     invariant none_scores_above(network, analysis.pallets, closest?.score else 0)
     invariant if closest is some(mix) {

@@ -1,25 +1,12 @@
 // What a mix's score says about each of its products, and where none of its pallets waits.
 part of plan
 
-proof fn no_pallet_no_output(network: Network, counts: [Int], index: Int) {
-  require 0 <= index < network.products.size,
-    counts.size == network.products.size,
-    counts[index] <= 0
-  claim textbook.billionths(textbook.output(network, counts, index)) <= 0
-
-  prove identical(textbook.output(network, counts, index), 0.0)
-}
-
 proof fn meets_every_target(network: Network, mix: Outcome) {
   require mix.is_analysis_of(network),
     mix.counts.size == network.products.size,
     mix.score >= mva.on_target
   claim every count in mix.counts { count >= 1 }
   claim every output in mix.outputs { output >= 0.999_999_999 }
-
-  prove every at, count in mix.counts { count >= 1 } by {
-    if count <= 0 { no_pallet_no_output(network, mix.counts, at) }
-  }
 
   prove every output in mix.outputs { output >= 0.999_999_999 } by { rounds_to_target(output) }
 }
