@@ -62,6 +62,14 @@ test "an output that's exactly on target is printed as the target is" with scena
   })
 }
 
+test "float error at a full station doesn't tip a round lead time" with scenarios {
+  line = "pallets 9\nstation mill x3\nproduct p 86/h\nmill 2m"
+  with_tool(() => {
+    report = run_command("- --pallets p=3", input: line).stdout
+    expect row(report, "p")[5..] == ["2.0", "min", "2.0", "min"]
+  })
+}
+
 test "a plan that's only rough says so" with scenarios {
   with_tool(() => {
     result = run_command("-", input: two_machines(30, 20) + "product beam 2/h\nsaw 10m\ndrill 1m")

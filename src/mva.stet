@@ -249,9 +249,11 @@ pub fn Analysis.add_pallet(edit self, to_beat: Int = -1) -> Outcome {
     proof sums_add(share, whole_of(@parts))
 
     score = max(best.score, to_beat)
-    if not @cannot_beat(mix, score) and @network.keeps_set_counts(mix.counts) {
+    if @cannot_beat(mix, score) {
+      proof trimming_never_helps(@network, mix.counts, max(score, 0))
+    } else if @network.keeps_set_counts(mix.counts) {
       waits = @waits(table, mix)
-      outputs = Mix { network: @network, counts: mix.counts }.outputs(waits)
+      outputs = @network.outputs(mix.counts, waits)
       if score_of(outputs) > score {
         queues = @network.queues(proof_only(mix.counts), outputs, waits)
         best = Outcome { counts: mix.counts, outputs, queues, score: score_of(outputs) }
@@ -382,7 +384,9 @@ fn Analysis.waits(self, table: Table, mix: Draft) -> List<List<F64>> {
 inline fn Analysis.cannot_beat(self, mix: Draft, score: Int) -> Bool {
   proved require textbook.is_mix_for(@network, mix.counts)
     and are_estimates(mix.outputs, @network, mix.counts)
-  claim if result { textbook.scores_at_most(@network, mix.counts, max(score, 0)) }
+  claim if result {
+    textbook.untrimmed_at_most(@network, mix.counts, max(score, 0))
+  }
 
   solos = @solos else return score_of(mix.outputs) <= score
   line = Mix { network: @network, counts: mix.counts }
@@ -523,6 +527,42 @@ inline fn circulate(
   }
 
   output
+}
+
+// Float error can put a full station a hair over 100%, so the outputs there are trimmed to fit.
+// That decides which way a round figure, such as a lead time of 2.25 minutes, is shown.
+fn Network.outputs(self, counts: [Int], waits: [List<F64>]) -> List<F64> {
+  proved require counts.size == @products.size and identical(waits, textbook.waits(self, counts))
+  claim result.size == @products.size
+  claim every at, output in result { identical(output, textbook.output(self, counts, at)) }
+
+  untrimmed = Mix { network: self, counts }.outputs(waits)
+  busy = List.filled_by(@machines.size, at => @busy_share(counts, untrimmed, at))
+  var outputs = List<F64>()
+  for index, product in @products {
+    var excess = 1.0
+    for at, load in product.loads {
+      invariant identical(excess, textbook.excess(self, counts, product.loads, at))
+
+      if load > 0.0 { excess = max(excess, busy[at]) }
+    }
+
+    outputs.push(untrimmed[index] / excess)
+  }
+
+  outputs
+}
+
+fn Network.busy_share(self, counts: [Int], outputs: [F64], station: Size) -> F64 {
+  proved require every at, output in outputs {
+    identical(output, textbook.untrimmed(self, counts, at))
+  }
+
+  claim identical(result, textbook.busy(self, counts, station, @products.size))
+
+  var share = 0.0
+  for index, product in @products { share += outputs[index] * product.loads[station] }
+  share
 }
 
 // The pallets at each station, on its machines or waiting for one.

@@ -159,11 +159,39 @@ pub spec fn wait(network: Network, counts: [Int], index: Int, station: Int) -> F
   item(waits(network, counts).get(index) else [], station)
 }
 
-// A product's output, as a share of its target.
-pub spec fn output(network: Network, counts: [Int], index: Int) -> F64 {
+// What a product makes with those waits, as a share of its target.
+pub spec fn untrimmed(network: Network, counts: [Int], index: Int) -> F64 {
   product = network.products.get(index) else return 0.0
   own = waits(network, counts).get(index) else return 0.0
   output_given(product, counts.get(index) else 0, own)
+}
+
+// The share of a station's time that those outputs give to the products before `end`.
+pub spec fn busy(network: Network, counts: [Int], station: Int, end: Int) -> F64 {
+  decreases end
+
+  if not 0 < end <= network.products.size { return 0.0 }
+  index = end - 1
+  others = busy(network, counts, station, index)
+  others + untrimmed(network, counts, index) * item(network.products[index].loads, station)
+}
+
+// How far over capacity they put the stations before `end` that have one of these loads.
+pub spec fn excess(network: Network, counts: [Int], loads: [F64], end: Int) -> F64 {
+  decreases end
+  claim not result < 1.0
+
+  if end <= 0 { return 1.0 }
+  station = end - 1
+  others = excess(network, counts, loads, station)
+  if not item(loads, station) > 0.0 { return others }
+  max(others, busy(network, counts, station, network.products.size))
+}
+
+// A product's output, as a share of its target.
+pub spec fn output(network: Network, counts: [Int], index: Int) -> F64 {
+  product = network.products.get(index) else return 0.0
+  untrimmed(network, counts, index) / excess(network, counts, product.loads, product.loads.size)
 }
 
 // The pallets at a station that belong to the products before `end`.
@@ -186,4 +214,8 @@ pub spec fn billionths(share: F64) -> Int { (share * 1e9).round().to_int_clamped
 // Whether some product makes no more than `score` billionths of its target.
 pub spec fn scores_at_most(network: Network, counts: [Int], score: Int) -> Bool {
   any index in 0..network.products.size { billionths(output(network, counts, index)) <= score }
+}
+
+pub spec fn untrimmed_at_most(network: Network, counts: [Int], score: Int) -> Bool {
+  any index in 0..network.products.size { billionths(untrimmed(network, counts, index)) <= score }
 }

@@ -266,8 +266,7 @@ proof fn an_open_product_has_none(network: Network, set_counts: [Int]) {
     sums_add(share, set_counts)
     if set_counts.find_where(count => count == 0) is some(open) {
       prove mix[open] == 0
-      prove identical(textbook.output(network, mix, open), 0.0)
-      prove textbook.billionths(textbook.output(network, mix, open)) <= 0
+      no_pallet_no_output(network, mix, open)
     }
   }
 }
@@ -280,7 +279,7 @@ proof fn ceiling_holds(network: Network, counts: List<Int>, estimates: List<F64>
     textbook.waits_alone(network, counts),
     score,
   )
-  claim textbook.scores_at_most(network, counts, max(score, 0))
+  claim textbook.untrimmed_at_most(network, counts, max(score, 0))
 
   mix = Mix { network, counts }
   outputs = mix.outputs_given(textbook.estimated_waits(network, counts))
@@ -292,7 +291,7 @@ proof fn ceiling_holds(network: Network, counts: List<Int>, estimates: List<F64>
   ) returns waits {
     prove mix.has_score(waits, score)
     prove identical(waits, textbook.waits(network, counts))
-    prove textbook.scores_at_most(network, counts, score)
+    prove textbook.untrimmed_at_most(network, counts, score)
   }
 
   if not mix.corrected(
@@ -300,7 +299,7 @@ proof fn ceiling_holds(network: Network, counts: List<Int>, estimates: List<F64>
     textbook.waits_alone(network, counts),
   ) returns _ {
     prove textbook.waits(network, counts).size == 0
-    prove textbook.billionths(textbook.output(network, counts, 0)) <= 0
+    prove textbook.billionths(textbook.untrimmed(network, counts, 0)) <= 0
   }
 }
 
@@ -311,6 +310,37 @@ proof fn row_added(backlogs: [F64], network: Network, rows: [List<Int>], mix: Li
     network,
     rows + [mix],
   )
+}
+
+pub proof fn no_pallet_no_output(network: Network, counts: [Int], index: Int) {
+  require 0 <= index < network.products.size,
+    counts.size == network.products.size,
+    counts[index] <= 0
+  claim textbook.billionths(textbook.output(network, counts, index)) <= 0
+
+  prove identical(textbook.untrimmed(network, counts, index), 0.0)
+}
+
+proof fn trimming_never_helps(network: Network, counts: [Int], score: Int) {
+  require score >= 0, textbook.untrimmed_at_most(network, counts, score)
+  claim textbook.scores_at_most(network, counts, score)
+
+  prove every at, product in network.products {
+    textbook.billionths(textbook.output(network, counts, at))
+      <= max(textbook.billionths(textbook.untrimmed(network, counts, at)), 0)
+  } by {
+    dividing_never_helps(
+      textbook.untrimmed(network, counts, at),
+      textbook.excess(network, counts, product.loads, product.loads.size),
+    )
+  }
+}
+
+proof fn dividing_never_helps(share: F64, excess: F64) {
+  require not excess < 1.0
+  claim textbook.billionths(share / excess) <= max(textbook.billionths(share), 0)
+
+  if share / excess > 0.0 { rounding_keeps_order(share / excess, share) }
 }
 
 proof fn rounding_keeps_order(low: F64, high: F64) {

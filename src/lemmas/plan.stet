@@ -8,6 +8,10 @@ proof fn meets_every_target(network: Network, mix: Outcome) {
   claim every count in mix.counts { count >= 1 }
   claim every output in mix.outputs { output >= 0.999_999_999 }
 
+  prove every at, count in mix.counts { count >= 1 } by {
+    if count <= 0 { mva.no_pallet_no_output(network, mix.counts, at) }
+  }
+
   prove every output in mix.outputs { output >= 0.999_999_999 } by { rounds_to_target(output) }
 }
 
