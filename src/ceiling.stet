@@ -16,10 +16,10 @@ pub inline fn Mix.cannot_beat(self, estimates: [F64], solos: [List<Solo>], score
   // The worst-off product nearly always settles it, so that one goes first.
   worst = estimates.find_min_by(output => output) else panic("there's at least one product")
   leader = leader_of(estimates)
-  ahead = @alone(leader, solos)
+  leader_alone = @alone(leader, solos)
   for turn in 0..estimates.size {
     product = if turn == 0 { worst } else if turn == worst { 0 } else { turn }
-    if @is_stuck(product, estimates[product], @alone(product, solos), leader, ahead, score) {
+    if @is_stuck(product, estimates[product], @alone(product, solos), leader, leader_alone, score) {
       return true
     }
   }
@@ -27,21 +27,22 @@ pub inline fn Mix.cannot_beat(self, estimates: [F64], solos: [List<Solo>], score
   false
 }
 
-// Whether a product's ceiling is no more than `score`. `ahead` has the leader's waits alone.
+// Whether a product's ceiling is no more than `score`.
 fn Mix.is_stuck(
   self,
   product: Size,
   estimate: F64,
   alone: [F64],
   leader: Size,
-  ahead: [F64],
+  leader_alone: [F64],
   score: Int,
 ) -> Bool {
   if billionths(estimate) > score { return false }
   if @counts[product] == 0 { return true }
   paced = @output(product, @paced_waits(product, alone, product, 1.0))
   billionths(paced) <= score
-    or @score(product, @paced_waits(product, alone, leader, @lead(leader, ahead, paced))) <= score
+    or @score(product, @paced_waits(product, alone, leader, @lead(leader, leader_alone, paced)))
+      <= score
 }
 
 // A lift can overshoot, if the others then rise by more than it allowed for. Where that puts the
