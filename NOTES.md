@@ -24,14 +24,15 @@ None.
 11. Every output, lead time and queue in the report is for the mix that it shows.
 12. Other products hold mine up only on the machines that their pallets can fill, and only for as
     long as they work there. At worst, a visit waits for one step of every other pallet.
+13. Where all of the steps at each station take equally long, the figures are exact, and nothing
+    corrects them.
 
 ## Other rules
 - Step times vary widely (exponentially). A station's machines share one queue, in order of arrival,
   and a step takes its whole time on the first that's free. Each pallet ahead counts for its own
-  product's average time there. That's exact when all of the steps at each station take equally
-  long.
-- Otherwise a plan can miss its target on the floor. The report cautions, but no simulation tops up
-  a plan, and no pallets are added for safety.
+  product's average time there.
+- Where steps are uneven, a plan can miss its target on the floor. The report cautions, but no
+  simulation tops up a plan, and no pallets are added for safety.
 - The smallest mix has the fewest pallets in total. All pallets are alike and come from one pool,
   and each stays with its product.
 - Every mix is tried, with no limit on time or memory. README.md gives the search's reach.
@@ -46,7 +47,7 @@ None.
   counts says so, and its closest mix has them.
 - Outputs are compared to the nearest billionth of the target, so one that's exactly on target
   counts. The count of pallets needed with no queues allows a billionth too.
-- Where the approximation puts a product below what rule 12 leaves it, its output is lifted to just
+- Where the approximation puts a product below what rule 12 leaves it, its output is lifted to
   that. The others' work is counted at the outputs that the report gives them. Products that are
   lifted together keep their proportions, until each has what it's owed.
 - For rule 12, a pallet can be at any station that its route reaches, however rarely. A machine is

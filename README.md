@@ -20,10 +20,10 @@ line says how many pallets the file's own line needs, which can take much longer
 `--pallets` gives a product exactly that many pallets, a whole number of at least 1. They count in
 the mix's total, and the other products get the fewest that will do beside them. Repeat it for
 several products, or name them all to see what today's counts cost in lead time. A product that you
-name still has to meet its target, or the counts are refused, even if you name them all. A pallet for
-one product can raise another's output, so the others may get more than their own targets need, just
-to lift one that you named. With `--speed-up` or `--machines`, your counts apply to the changed line,
-and the last line is about the file's own, without them.
+name still has to meet its target, or the counts are refused, even if you name them all. A pallet
+for one product can raise another's output, so the others may get more than their own targets need,
+just to lift one that you named. With `--speed-up` or `--machines`, your counts apply to the changed
+line, and the last line is about the file's own, without them.
 
 The exit code is 0 for a plan, 1 if the targets can't be met, 2 for a mistake in the file or the
 options (including a route that can never finish), and 3 if the output couldn't be written. A closed
@@ -114,41 +114,65 @@ The figures are long-run averages for step times that vary widely (exponentially
 every queue and no breakdowns or changeovers. A steadier line usually does better. They're exact
 for that model when all of the steps at each station take equally long, with any counts of machines,
 and otherwise approximate.
+
+Where steps are uneven, the approximation is kept within what a line can do. No station's use is
+over 100%. Other products hold yours up only on the machines that their pallets can fill, and only
+for as long as they work there. At worst, a visit waits for one step of every other pallet.
+
 A simulation of the example makes 11.7 shafts an hour, not 12.04, so leave a margin in a target
 that matters. Where one step at a station is more than 10% longer than another, the report prints a
-caution, since the error can then pass 10% either way. Where a quick product is stuck behind a slow
-one, with four machines in a row and a fourfold difference, it can be 26%. Of 1,500 random factories
-with steps from 15 seconds to 20 minutes, one plan in 12 missed a target by more than 5% in
-simulation, and the worst by 39%. All of those had the caution.
+caution, since the error can then pass 10% either way. So does a refusal that gives a closest mix.
+Where a quick product is stuck behind a slow one, with four machines in a row and a fourfold
+difference, it can be 26%.
 
-Stations of several machines were compared with a simulation too. These random factories had one to
-three products, two to five stations of up to 20 machines, a peak load of 70% to 97%, and steps from
-15 seconds to 20 minutes. The error is in the output of a plan's worst-predicted product, either way.
+On about 300 random factories with equal steps at each station, a plan's outputs were within 0.9% of
+a simulation's, which is the simulation's own error. On as many with steps within 10% of each other,
+and so no caution, they were within 1.7%. Both had stations of up to 20 machines.
 
-| Steps at each station | Plans | Median error | Nine in ten within | Worst |
-|-|-:|-:|-:|-:|
-| Equally long, so the error is the simulation's own | 298 | 0.1% | 0.4% | 0.9% |
-| Within 10% of each other, so there's no caution | 296 | 0.1% | 0.4% | 1.7% |
-| Of any lengths | 1,500 | 1.4% | 15% | 82% |
+The random factories below had two or three products, two to five stations, a peak load of up to
+95%, and steps of any length from 15 seconds to 20 minutes. The error in output is that of a plan's
+worst-predicted product, either way. The pallets needed were found by simulation, giving one at a
+time to the worst-off product until every target was met.
 
-Of the last group, 31 plans missed a target by more than 5%, and the worst by 24%. All of those had
-the caution.
+| Machines at a station | 1 | 1 to 4 | 1 to 20 |
+|-|-:|-:|-:|
+| Plans | 1,500 | 1,500 | 1,493 |
+| Median error in output | 6.8% | 3.7% | 1.2% |
+| Nine in ten within | 20% | 14% | 11% |
+| Worst error in output | 101% | 210% | 44% |
+| Plans that missed a target by more than 5% | 18% | 4.3% | 0.5% |
+| Worst miss | 35% | 58% | 10% |
+| Plans with just the pallets needed | 53% | 62% | 69% |
+| With fewer | 30% | 11% | 1.7% |
+| With more | 17% | 27% | 29% |
+| With at least 1.5 times as many | 4.7% | 4.3% | 3.5% |
+| With at least twice as many | 1.7% | 1.6% | 0.9% |
+| The most, as a multiple of those needed | 3.7 | 4.5 | 5.2 |
+| The fewest, as a share of those needed | 21% | 21% | 67% |
+
+Every plan that missed by more than 5% had the caution. The largest errors were for a quick product
+that lives on the time that a slow one leaves at a busy station, since a small error in the slow
+one's use is a large part of what's left.
 
 The search grows quickly with the number of products. With 10 to 20 single machines, trying every
-mix takes about 10 seconds and up to 1.2 GB for 4 products and 200 pallets, 5 and 100, or 6 and 60.
+mix takes about 10 seconds and up to 2 GB for 4 products and 200 pallets, 5 and 100, or 6 and 60.
+Uneven steps about double the time, and can do more than that if one station has nearly all of the
+queue, or a slow product holds a few of a station's machines beside thousands of pallets.
 It stops at the answer, so spare pallets cost nothing. A long search reports its progress on
 standard error. Pallets that only sit in a delay count too, so several products with a day's curing
 can be out of reach, as are more than about 15 products.
 
 Stations of several machines shorten that reach. With ten stations, three of which have 4, 4 and 8
-machines, 3 products and 60 pallets take under 0.1 s, and 3 and 300 take 3 s. 4 and 120 take 9 s and
-0.6 GB, 5 and 65 take 15 s and 1.6 GB, and 6 and 45 take 25 s and 4 GB. If four of the ten have 20
-machines each, 3 and 220 take 3 s, and 4 and 92 take 7 s and 1 GB.
+machines, 3 products and 60 pallets take under 0.1 s, and 3 and 300 take 5 s. 4 and 120 take 12 s
+and 0.6 GB, 5 and 65 take 18 s and 1.6 GB, and 6 and 45 take 25 s and 4 GB. If four of the ten have
+20 machines each, 3 and 220 take 3 s, and 4 and 92 take 7 s and 1 GB.
 
-`--pallets` tries no more for a product than you gave it, so five products with 30 each take 2 s on
-12 single machines. But if a count is too low and other products are left open, the refusal can come
-only after every total up to the pallets available. With one of four products named, that takes 5 s
-for 300 pallets, and grows with the cube of their number.
+`--pallets` searches only among the pallets that are left to choose, and each count that you set
+multiplies that work by about its size. So 38 for one of eight products takes a moment if the rest
+need one each, and five products with 30 each take 3 s on 12 single machines. But if a count is too
+low and other products are left open, the refusal can come only after every total up to the pallets
+available. With one of four products named, that takes 5 s for 300 pallets. With one of eight named,
+it takes 2 s for 30 pallets, 8 s for 40, and about 140 s and 12 GB for 60.
 
 ## What's proved, checked and tested
 **Proved, of routes and loads**
@@ -189,9 +213,12 @@ is one that has your counts, and "every target" includes those of the products t
 - They go by the outputs and queues that the analysis gives, and don't say that a real line will
   match. Where a station's steps are uneven, a plan can fall short on the floor, fewer pallets might
   do, and pallets that are called too few might be enough.
-- "The analysis" is the plain recursion in src/textbook.stet, in floating point. Two steps that feed
-  both it and the program are only tested: turning the exact loads and counts of machines into its
-  inputs, and finding how often a station's machines are all but full (src/crowding.stet).
+- "The analysis" is the plain recursion in src/textbook.stet, in floating point. Three steps that
+  feed both it and the program are only tested: turning the exact loads and counts of machines into
+  its inputs, finding how often a station's machines are all but full (src/crowding.stet), and
+  correcting the waits where steps are uneven (src/bounds.stet and src/solo.stet). So the limits on
+  how far other products hold yours up aren't proved. A mix whose corrections would crash counts as
+  making nothing.
 - They start once the file and the options have been read, and stop before the report is worded.
 - They don't say that a run ends without a crash or running out of memory.
 
@@ -209,6 +236,10 @@ pass through rework counts. That this check tests the right equations is proved.
   station are tested against the exact distribution, and to add up, with those in delays, to the
   mix. Use is tested to stay within 100%. Twenty nearly full machines are compared with the exact
   answer for up to 2,000 pallets.
+- The limits on how far other products hold one up, on random lines of up to four products, with
+  steps that differ up to a thousandfold, rare reworks and up to 20 machines at a station. The
+  corrections are also compared with a plain version, and with a simulation on six lines.
+- That large set counts get their plan in seconds.
 - That a plan with no caution is within 10% of a simulation, on rows of up to 12 stations, of one
   machine or three.
 - That with `--machines` or `--pallets`, a refusal doesn't wait for the search of today's line.
