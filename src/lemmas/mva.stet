@@ -261,9 +261,6 @@ proof fn an_open_product_has_none(network: Network, set_counts: [Int]) {
       textbook.scores_at_most(network, mix, 0)
     }
   } by {
-    share = range_list(0, mix.size).map(at => mix[at] - set_counts[at])
-    prove mix == together(share, set_counts)
-    sums_add(share, set_counts)
     if set_counts.find_where(count => count == 0) is some(open) {
       prove mix[open] == 0
       no_pallet_no_output(network, mix, open)
