@@ -2,7 +2,7 @@
 // These go from a factory file to its outputs, and don't depend on how the limits are kept.
 import random
 import ./factory { PalletCount }
-import ./oracle
+import ./support/oracle
 import ./parse
 import ./plan
 import ./workload { Workload }

@@ -1,5 +1,5 @@
 import ./fraction { Fraction }
-import ./oracle { Place, is_near }
+import ./support/oracle { Place, is_near }
 
 // `loads` has each product's load on one machine of each station, and then its load in delays.
 fn crowding_of(machines: [MachineCount], loads: [List<F64>], counts: [Int]) -> Crowding {

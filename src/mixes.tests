@@ -1,4 +1,4 @@
-import ./oracle
+import ./support/oracle
 
 fn listed(limits: [Limit], total: Size) -> List<List<Int>> {
   var counts = first_mix(limits, total)

@@ -1,5 +1,5 @@
 import ./fraction { Fraction }
-import ./oracle { Place, is_near }
+import ./support/oracle { Place, is_near }
 
 // A product that visits each station for one length of time. `work` is for all of its machines.
 fn loads_of(machines: [MachineCount], work: [F64], hours: [F64], delay: F64) -> Loads {

@@ -1,4 +1,4 @@
-import ./oracle
+import ./support/oracle
 
 test "the parts are every mix up to the counts, and each has its smaller ones a stride back" {
   counts = List.filled_by(3, _ => each(0, 1, 3))

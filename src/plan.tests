@@ -1,7 +1,7 @@
 import ./factory { Factory, PalletCount }
-import ./oracle { Place }
+import ./support/oracle { Place }
 import ./parse
-import ./simulation
+import ./support/simulation
 
 fn factory_of(products: Str) -> Factory {
   parse.read_factory("pallets 0\nstation a\nstation b\nstation c\ndelay belt\n{products}")

@@ -1,4 +1,4 @@
-import ./samples { step_to }
+import ./support/samples { step_to }
 
 test "a rework loop with a way out is accepted" {
   expect Route([step_to([(:done, 1), (:step(1), 99)]), step_to([(:step(0), 1)])]) succeeds

@@ -1,4 +1,4 @@
-import ./corrections { Floor, Route }
+import ./support/corrections { Floor, Route }
 
 type Few = Int where 1 <= it <= 4
 type Rate = Int where 0 <= it <= 9

@@ -1,5 +1,5 @@
 import ./route { DeadEnd }
-import ./samples { step_to }
+import ./support/samples { step_to }
 
 // Machining, then an inspection that passes 7 in 10, reworks 2 and scraps 1.
 fn inspected() -> Route {

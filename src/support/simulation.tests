@@ -1,8 +1,8 @@
 // Runs a factory pallet by pallet, with random times and machines that serve in order of arrival.
 // It uses no visit rates, loads or formulas, so it shows whether a plan would hold on the floor.
 import random
-import ./factory { Factory }
-import ./fraction { Fraction }
+import ../factory { Factory }
+import ../fraction { Fraction }
 
 data Pallet { product: Size, step: Size }
 

@@ -1,6 +1,6 @@
 // Slow, plain answers, mostly in exact fractions, which share no code with the analysis.
 import ./corrections { Floor, Route }
-import ./fraction { Fraction }
+import ../fraction { Fraction }
 
 // Both lists have an item for each product. `loads` is the work for all of the machines together,
 // and `hours` is the length of one visit.
