@@ -1,6 +1,6 @@
 // Mistakes in the file or the options.
 import server/scenarios { CommandResult, run_command }
-import ../support/samples { gearbox, three_products, two_machines }
+import ../support/samples { gearbox, pegs_and_pins, three_products, two_machines }
 import ../support/tool { rejected, with_tool }
 
 test "a mistake in the input exits with 2" with scenarios {
@@ -69,5 +69,37 @@ test "a mistake in a product's pallets exits with 2" with scenarios {
       == rejected("--pallets: 'housing' is given more than once")
     expect run_command("pegs --pallets peg").exit_code == 2
     expect run_command("--help").stdout.contains("--pallets PRODUCT=COUNT")
+  })
+}
+
+test "of mistakes in several options, the same one is reported wherever it comes" with scenarios {
+  ranked = [
+    ("--machines saw=21", "--machines: expected a count from 1 to 20, as in saw=3"),
+    ("--speed-up mill=10%", "--speed-up: there's no station named 'mill'"),
+    ("--machines lathe=2", "--machines: there's no station named 'lathe'"),
+    ("--pallets bolt=2", "--pallets: there's no product named 'bolt'"),
+  ]
+  first = each(0..ranked.size)
+  var options = ranked[first..].map(((option, _)) => option)
+  if each(false, true) { options.reverse() }
+  with_tool(() => {
+    expect run_command("- {options.join(" ")}", input: pegs_and_pins) == rejected(ranked[first].1)
+  })
+}
+
+test "one option's uses are checked in turn, for a name, a value and a repeat" with scenarios {
+  (options, message) = each(
+    ("--speed-up saw=x", "--speed-up: there's no station named 'saw'"),
+    ("--speed-up mill=x --speed-up mill=5%", "--speed-up: expected a percentage, as in mill=20%"),
+    ("--speed-up mill=5% --speed-up mill=x", "--speed-up: 'mill' is given more than once"),
+    ("--pallets bolt=x", "--pallets: there's no product named 'bolt'"),
+    ("--pallets shaft=1 --pallets shaft=x", "--pallets: 'shaft' is given more than once"),
+    (
+      "--machines conveyor=2 --machines conveyor=2",
+      "--machines: 'conveyor' is a delay, so it has no machines",
+    ),
+  )
+  with_tool(() => {
+    expect run_command("- {options}", input: gearbox) == rejected(message)
   })
 }

@@ -1,6 +1,6 @@
 // The reports of plans, with no options.
 import server/scenarios { CommandResult, run_command, start_command }
-import ../support/samples { gearbox, gearbox_plan, two_machines }
+import ../support/samples { gearbox, gearbox_plan, pegs_and_pins, two_machines }
 import ../support/tool { row, with_tool }
 
 test "a plan that can be checked by hand" with scenarios {
@@ -24,6 +24,31 @@ test "a plan that can be checked by hand" with scenarios {
     """
   with_tool(() => {
     expect run_command("pegs") == CommandResult { stdout: expected }
+  })
+}
+
+test "two products can both be exactly on target" with scenarios {
+  expected = """
+    Circulate 4 pallets, of the 9 available.
+
+    Product  Pallets  Target/h  Output/h   Yield  Lead time  With no queues
+    peg            2     16.00     16.00  100.0%    7.5 min         3.0 min
+    pin            2     16.00     16.00  100.0%    7.5 min         3.0 min
+
+    Station  Load at targets  Use with this mix  Pallets here
+    saw                80.0%              80.0%          2.00
+    drill              80.0%              80.0%          2.00
+
+    Visits per part    peg    pin
+    saw              1.000  1.000
+    drill            1.000  1.000
+
+    The bottleneck is a tie between saw and drill (80.0% load).
+    No other machine has work, so there's none for it to move to.
+
+    """
+  with_tool(() => {
+    expect run_command("-", input: pegs_and_pins) == CommandResult { stdout: expected }
   })
 }
 

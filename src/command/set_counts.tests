@@ -1,6 +1,8 @@
 // --pallets, alone and with a what-if.
 import server/scenarios { CommandResult, run_command }
-import ../support/samples { gearbox, gearbox_plan, mills, three_products, two_machines }
+import ../support/samples {
+  gearbox, gearbox_plan, mills, pegs_and_pins, racked_housings, three_products, two_machines,
+}
 import ../support/tool { refused, with_tool }
 
 test "six housings need seven shafts beside them" with scenarios {
@@ -108,6 +110,44 @@ test "a set count can lie between two that aren't" with scenarios {
   })
 }
 
+test "another product gets extra pallets to help one whose count is set" with scenarios {
+  line = """
+    pallets 20
+    station saw
+    station drill
+    product peg 40/h
+      saw 75s
+    product pin 1/h
+      saw 75s
+      drill 75s
+    product plate 1/h
+      drill 75s
+    """
+  expected = """
+    Circulate 5 pallets, of the 20 available.
+
+    Product  Pallets  Target/h  Output/h   Yield  Lead time  With no queues
+    peg            1     40.00     40.00  100.0%     90.0 s          75.0 s
+    pin            1      1.00      8.00  100.0%    7.5 min         2.5 min
+    plate          3      1.00     40.00  100.0%    4.5 min          75.0 s
+
+    Station  Load at targets  Use with this mix  Pallets here
+    saw                85.4%             100.0%          1.33
+    drill               4.2%             100.0%          3.67
+
+    Visits per part    peg    pin  plate
+    saw              1.000  1.000      -
+    drill                -  1.000  1.000
+
+    The bottleneck is saw (85.4% load).
+    If saw runs more than 1950.0% faster, it moves to drill (4.2% load).
+
+    """
+  with_tool(() => {
+    expect run_command("- --pallets peg=1", input: line) == CommandResult { stdout: expected }
+  })
+}
+
 test "setting the counts that a plan has anyway changes nothing" with scenarios {
   options = each("housing=3", "shaft=4", "housing=3 --pallets shaft=4")
   with_tool(() => {
@@ -129,6 +169,24 @@ test "set counts that can't meet the targets exit with 1, and the refusal says w
       == refused("{too_few} 9: they would need 10 even with no queues")
     expect run_command("- --pallets housing=99", input: mills(2, 20))
       == refused("the targets are refused, since they would load mill to 100.0% of capacity")
+  })
+}
+
+test "a set count has to cover the pallets that are in delays" with scenarios {
+  with_tool(() => {
+    expect run_command("- --pallets housing=7", input: racked_housings) == refused(
+      "the targets can't be met with 30 pallets if housing has exactly 7: "
+        + "housing would need 8 even with no queues"
+    )
+  })
+}
+
+test "a set count can crowd another product out" with scenarios {
+  with_tool(() => {
+    expect run_command("- --pallets peg=6", input: pegs_and_pins) == refused(
+      "the targets can't be met with 9 pallets if peg has exactly 6: "
+        + "the closest mix has 6 for peg (150.0% of target) and 3 for pin (75.0% of target)"
+    )
   })
 }
 

@@ -82,6 +82,52 @@ test "a few pallets aren't refused beside a product that has the mill half of th
   })
 }
 
+// Otherwise, the clips would be put at over 52 an hour.
+test "a lift that overshoots is taken back" with scenarios {
+  line = """
+    pallets 40
+    station mill
+    station gauge
+    station wash
+    product housing 1.2/h
+      mill 20m
+      gauge 5m
+    product pin 70/h
+      gauge 15s
+    product clip 40/h
+      gauge 10s
+      wash 25s
+    """
+  expected = """
+    Circulate 3 pallets, of the 40 available.
+
+    Product  Pallets  Target/h  Output/h   Yield  Lead time  With no queues
+    housing        1      1.20      2.37  100.0%   25.3 min        25.0 min
+    pin            1     70.00    160.66  100.0%     22.4 s          15.0 s
+    clip           1     40.00     47.96  100.0%     75.1 s          35.0 s
+
+    Station  Load at targets  Use with this mix  Pallets here
+    mill               40.0%              78.9%          0.79
+    gauge              50.3%             100.0%          1.88
+    wash               27.8%              33.3%          0.33
+
+    Visits per part  housing    pin   clip
+    mill               1.000      -      -
+    gauge              1.000  1.000  1.000
+    wash                   -      -  1.000
+
+    The bottleneck is gauge (50.3% load).
+    If gauge runs more than 25.7% faster, it moves to mill (40.0% load).
+
+    Caution: short and long steps share gauge.
+    Outputs and lead times may be off by 10% or more, so leave a margin in the targets.
+
+    """
+  with_tool(() => {
+    expect run_command("-", input: line) == CommandResult { stdout: expected }
+  })
+}
+
 test "a long step on one of two machines leaves the other free" with scenarios {
   (target, step, load) = each(("0.2/h", "4h", "138.3%"), ("2.5/h", "20m", "141.7%"))
   line = "pallets 200\nstation mill x2\nstation wash\n"

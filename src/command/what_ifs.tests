@@ -1,6 +1,6 @@
 // --speed-up and --machines.
 import server/scenarios { CommandResult, run_command }
-import ../support/samples { gearbox, gearbox_plan, mills, two_machines }
+import ../support/samples { gearbox, gearbox_plan, mills, racked_housings, two_machines }
 import ../support/tool { refused, row, with_tool }
 
 // The lines that come before the tables, and the last two.
@@ -43,6 +43,37 @@ test "a speed-up rescues refused targets only if it relieves every full machine"
     expect result.exit_code == 1 and not result.stdout.contains("Circulate")
     expect result.stdout.ends_with("\n\nAt today's speeds, the targets can't be met.\n")
     expect result.stderr.contains("they would load drill to 100.0% of capacity")
+  })
+}
+
+test "a delay can be sped up along with a machine" with scenarios {
+  expected = """
+    With rack 100% faster and mill 50% faster, the bottleneck moves from mill (85.0% load) to gauge (66.1% load).
+
+    Circulate 6 pallets, of the 30 available.
+
+    Product  Pallets  Target/h  Output/h   Yield  Lead time  With no queues
+    housing        6     17.00     18.80  100.0%   19.1 min        14.3 min
+
+    Station  Load at targets  Use with this mix  Pallets here
+    mill               56.7%              62.7%          1.23
+    gauge              66.1%              73.1%          1.64
+    rack                   -                  -          3.13
+
+    Visits per part  housing
+    mill               1.000
+    gauge              1.000
+    rack               1.000
+
+    The bottleneck is gauge (66.1% load).
+    If gauge runs more than 16.7% faster, it moves to mill (56.7% load).
+
+    At today's speeds, the line needs 11 pallets.
+
+    """
+  with_tool(() => {
+    expect run_command("- --speed-up rack=100% --speed-up mill=50%", input: racked_housings)
+      == CommandResult { stdout: expected }
   })
 }
 

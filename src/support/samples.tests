@@ -21,6 +21,29 @@ pub fn mills(count: Int, target: Int) -> Text {
   "pallets 20\nstation mill x{count}\nstation gauge\nproduct housing {target}/h\nmill 6m\ngauge 2m\n"
 }
 
+pub const pegs_and_pins = """
+  pallets 9
+  station saw
+  station drill
+  product peg 16/h
+    saw 90s
+    drill 90s
+  product pin 16/h
+    saw 90s
+    drill 90s
+  """
+
+pub const racked_housings = """
+  pallets 30
+  station mill
+  station gauge
+  delay rack
+  product housing 17/h
+    mill 3m
+    rack 20m
+    gauge 140s
+  """
+
 pub const three_products = """
   pallets 30
   station load
