@@ -1,16 +1,16 @@
 import ./fraction { Fraction }
-import ./support/oracle { Place, is_near }
+import ./support/counting { all_up_to, without_one }
+import ./support/numbers { FewMachines, Tenths, is_near }
+import ./support/oracle { Place }
 
 // `loads` has each product's load on one machine of each station, and then its load in delays.
 fn crowding_of(machines: [MachineCount], loads: [List<F64>], counts: [Int]) -> Crowding {
   var known = Map<List<Int>, Crowding>()
-  for mix in oracle.all_up_to(counts) {
+  for mix in all_up_to(counts) {
     var sum: Crowding? = none
     for product, own in loads {
       if mix[product] == 0 { continue }
-      var fewer = copy mix
-      fewer[product] -= 1
-      found = known.get(fewer) else panic("smaller mixes come first")
+      found = known.get(without_one(mix, product)) else panic("smaller mixes come first")
       sum = with_product(sum, machines, own[..machines.size], own[machines.size], found)
     }
 
@@ -20,12 +20,10 @@ fn crowding_of(machines: [MachineCount], loads: [List<F64>], counts: [Int]) -> C
   known.get(counts) else panic("the last mix is the one that's wanted")
 }
 
-type Few = Int where 1 <= it <= 4
 type Pallets = Int where 0 <= it <= 3
-type Tenths = Int where 0 <= it <= 9
 
 test "the chances match the exact distribution" (
-  few: [Few; 3],
+  few: [FewMachines; 3],
   tenths: [[Tenths; 4]; 2],
   pallets: [Pallets; 2],
 ) {

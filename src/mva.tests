@@ -1,5 +1,7 @@
 import ./fraction { Fraction }
-import ./support/oracle { Place, is_near }
+import ./support/counting { mixes_of }
+import ./support/numbers { FewMachines, Tenths, is_near }
+import ./support/oracle { Place }
 
 // A product that visits each station for one length of time. `work` is for all of its machines.
 fn loads_of(machines: [MachineCount], work: [F64], hours: [F64], delay: F64) -> Loads {
@@ -44,9 +46,7 @@ test "in a tie, the earlier product gets the pallet" {
   }
 }
 
-type Tenths = Int where 0 <= it <= 9
 type Hours = Int where 1 <= it <= 20
-type Few = Int where 1 <= it <= 4
 type ProductCount = Int where 1 <= it <= 3
 
 // A product's loads at two stations and a delay, and the length of its visits to each.
@@ -75,7 +75,7 @@ fn analysis_of(rows: [Row], machines: [MachineCount] = [1, 1]) -> Analysis {
 }
 
 // Tries a line of single machines, and then these counts.
-fn singles_and(few: [Few]) -> List<MachineCount> {
+fn singles_and(few: [FewMachines]) -> List<MachineCount> {
   if each(true, false) { [1, 1] } else { few.map(count => MachineCount(count)) }
 }
 
@@ -86,7 +86,7 @@ fn is_no_better(other: [Fraction], best: [Fraction]) -> Bool {
 test "with equal visits, the best mix, its outputs and its queues match the exact distribution" (
   three: [Row; 3],
   product_count: ProductCount,
-  few: [Few; 2],
+  few: [FewMachines; 2],
 ) {
   machines = singles_and(few)
   rows = three[..product_count].map(row => Row { ..row, hours: three[0].hours })
@@ -97,7 +97,7 @@ test "with equal visits, the best mix, its outputs and its queues match the exac
     exact = oracle.outputs(places, best.counts)
     for at, output in best.outputs { expect is_near(output, exact[at]) }
     for at, queue in best.queues { expect is_near(queue, oracle.queue(places, best.counts, at)) }
-    for other in oracle.mixes_of(total, product_count) {
+    for other in mixes_of(total, product_count) {
       expect is_no_better(oracle.outputs(places, other), exact)
     }
   }
@@ -110,13 +110,16 @@ test "with unequal visits, the best mix matches the plain recursion" (rows: [Row
     best = analysis.add_pallet()
     plain = oracle.outputs_in_turn(places, best.counts)
     for at, output in best.outputs { expect (output - plain[at]).abs() <= 1e-12 * plain[at] }
-    for other in oracle.mixes_of(total, 3) {
+    for other in mixes_of(total, 3) {
       expect score_of(oracle.outputs_in_turn(places, other)) <= score_of(plain)
     }
   }
 }
 
-test "no machine is ever busy for more than all of the time" (rows: [Row; 3], few: [Few; 2]) {
+test "no machine is ever busy for more than all of the time" (
+  rows: [Row; 3],
+  few: [FewMachines; 2],
+) {
   var analysis = analysis_of(rows, singles_and(few))
   for _ in 1..=20 {
     outputs = analysis.add_pallet().outputs
@@ -127,7 +130,7 @@ test "no machine is ever busy for more than all of the time" (rows: [Row; 3], fe
   }
 }
 
-test "every pallet is at a station or in the delay" (rows: [Row; 3], few: [Few; 2]) {
+test "every pallet is at a station or in the delay" (rows: [Row; 3], few: [FewMachines; 2]) {
   var analysis = analysis_of(rows, singles_and(few))
   for total in 1..=20 {
     best = analysis.add_pallet()
@@ -139,7 +142,7 @@ test "every pallet is at a station or in the delay" (rows: [Row; 3], few: [Few; 
 test "no pallet waits at a station that has a machine for each, however uneven its steps" (
   rows: [Row; 3],
   plenty: MachineCount,
-  other: Few,
+  other: FewMachines,
 ) {
   var analysis = analysis_of(rows, [plenty, other])
   for _ in 1..=plenty {
@@ -151,7 +154,7 @@ test "no pallet waits at a station that has a machine for each, however uneven i
 
 test "with unequal visits, the order in which the stations are listed doesn't matter" (
   rows: [Row; 3],
-  counts: [Few; 3],
+  counts: [FewMachines; 3],
 ) {
   var analyses = [[0, 1, 2], [1, 0, 2]].map(order => {
     machines = order.map(at => MachineCount(counts[at]))

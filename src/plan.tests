@@ -1,6 +1,8 @@
 import ./factory { Factory, PalletCount }
-import ./support/oracle { Place }
 import ./parse
+import ./support/counting { mixes_of }
+import ./support/numbers { is_near }
+import ./support/oracle { Place }
 import ./support/simulation
 
 fn factory_of(products: Str) -> Factory {
@@ -140,15 +142,15 @@ type Rate = Int where 1 <= it <= 7
 type Available = Int where 0 <= it <= 7
 
 // Parts go through a, b and the belt, and may have to go around a second time, or a third.
-data Job { target: Rate, minutes: [Minutes; 3], is_reworked: Bool }
+data SimpleProduct { target: Rate, minutes: [Minutes; 3], is_reworked: Bool }
 
-fn Job.text(self, name: Str) -> Text {
+fn SimpleProduct.text(self, name: Str) -> Text {
   [a, b, belt] = @minutes
   rework = if @is_reworked { "-> 20% a, done" } else { "" }
   "product {name} {@target}/h\na {a}m\nb {b}m\nbelt {belt}m {rework}\n"
 }
 
-fn Job.load(self, at: Size) -> Fraction {
+fn SimpleProduct.load(self, at: Size) -> Fraction {
   Fraction(@target * @minutes[at], if @is_reworked { 48 } else { 60 })
 }
 
@@ -156,7 +158,11 @@ fn is_adequate(places: [Place], counts: [Int]) -> Bool {
   oracle.outputs_in_turn(places, counts).all(output => output > 1.0 - 5e-10)
 }
 
-test "the answer matches an exact trial of every mix" (p: Job, q: Job, available: Available) {
+test "the answer matches an exact trial of every mix" (
+  p: SimpleProduct,
+  q: SimpleProduct,
+  available: Available,
+) {
   places = List.filled_by(3, at => Place {
     is_delay: at == 2,
     loads: [p.load(at), q.load(at)],
@@ -165,7 +171,7 @@ test "the answer matches an exact trial of every mix" (p: Job, q: Job, available
 
   is_full = places[..2].any(place => not fraction.sum(place.loads).is_below(Fraction(1)))
   fewest = List.filled_by(available + 1, total => total).find_where(total => {
-    oracle.mixes_of(total, 2).any(counts => is_adequate(places, counts))
+    mixes_of(total, 2).any(counts => is_adequate(places, counts))
   })
 
   found = plan_for(p.text("p") + q.text("q"), available) catch Refusal(refusal) {
@@ -195,8 +201,8 @@ test "on a line of one machine, pallets simply take turns" (p: [Seconds; 3], q: 
   for _ in 1..=8 {
     best = analysis.add_pallet()
     six_rounds = 2 * best.counts[0] * p.sum() + 3 * best.counts[1] * q.sum()
-    expect oracle.is_near(best.outputs[0], Fraction(2 * best.counts[0] * 3600, six_rounds))
-    expect oracle.is_near(best.outputs[1], Fraction(3 * best.counts[1] * 3600, six_rounds))
+    expect is_near(best.outputs[0], Fraction(2 * best.counts[0] * 3600, six_rounds))
+    expect is_near(best.outputs[1], Fraction(3 * best.counts[1] * 3600, six_rounds))
   }
 }
 
@@ -214,7 +220,7 @@ test "one product gets the classic answer, from its total time at each station" 
   var analysis =
     analysis_of("product p 1/h\n{steps_at("a", a)}{steps_at("b", b)}{steps_at("belt", belt)}")
   for pallets in 1..=6 {
-    expect oracle.is_near(analysis.add_pallet().outputs[0], oracle.outputs(places, [pallets])[0])
+    expect is_near(analysis.add_pallet().outputs[0], oracle.outputs(places, [pallets])[0])
   }
 }
 

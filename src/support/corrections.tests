@@ -1,25 +1,25 @@
 // A slow, plain version of the corrections to a mix's waits, which shares no code with them.
 
 // What a product asks of each station at its target: pallets an hour, and a visit's hours.
-pub data Route { arrivals: List<F64>, hours: List<F64>, in_delays: F64 }
+pub data Traffic { arrivals: List<F64>, hours: List<F64>, in_delays: F64 }
 
-fn Route.work(self, station: Int) -> F64 { @arrivals[station] * @hours[station] }
+fn Traffic.work(self, station: Int) -> F64 { @arrivals[station] * @hours[station] }
 
 // The pallets that it takes to make the target with these waits.
-fn Route.needed(self, waits: [F64]) -> F64 {
+fn Traffic.needed(self, waits: [F64]) -> F64 {
   @in_delays + List.filled_by(waits.size, at => @work(at) + @arrivals[at] * waits[at]).sum()
 }
 
 pub type Floor {
   machines: List<Int>,
-  routes: List<Route>,
+  traffic: List<Traffic>,
   known_alone: Map<(Int, Int, List<Int>), List<F64>> = Map(),
 }
 
-pub fn Floor.new(machines: [Int], routes: [Route]) -> Floor { Floor { machines, routes } }
+pub fn Floor.new(machines: [Int], traffic: [Traffic]) -> Floor { Floor { machines, traffic } }
 
 pub fn Floor.outputs(self, counts: [Int], waits: [List<F64>]) -> List<F64> {
-  List.filled_by(counts.size, at => F64(counts[at]) / @routes[at].needed(waits[at]))
+  List.filled_by(counts.size, at => F64(counts[at]) / @traffic[at].needed(waits[at]))
 }
 
 pub fn Floor.corrected(edit self, counts: [Int], estimates: [List<F64>]) -> List<List<F64>> {
@@ -44,10 +44,10 @@ pub fn Floor.corrected(edit self, counts: [Int], estimates: [List<F64>]) -> List
 // The steps of all the other pallets that come to a station, longest first.
 fn Floor.steps_ahead(self, counts: [Int], product: Int, station: Int) -> List<F64> {
   var steps = List<F64>()
-  for at, route in @routes {
+  for at, traffic in @traffic {
     pallets = if at == product { counts[at] - 1 } else { counts[at] }
-    if route.arrivals[station] > 0.0 and pallets > 0 {
-      steps.grow_by(pallets, route.hours[station])
+    if traffic.arrivals[station] > 0.0 and pallets > 0 {
+      steps.grow_by(pallets, traffic.hours[station])
     }
   }
 
@@ -88,7 +88,7 @@ fn kept(outputs: [F64], share: F64, least: [F64]) -> List<F64> {
 }
 
 fn Floor.busy(self, outputs: [F64], station: Int) -> F64 {
-  List.filled_by(outputs.size, at => outputs[at] * @routes[at].work(station)).sum()
+  List.filled_by(outputs.size, at => outputs[at] * @traffic[at].work(station)).sum()
     / F64(@machines[station])
 }
 
@@ -98,13 +98,13 @@ fn Floor.fitted(self, counts: [Int], waits: [List<F64>]) -> List<List<F64>> {
   outputs = @outputs(counts, waits)
   allowed = List.filled_by(@machines.size, station => @fitting(counts, waits, station))
   var longer = copy waits
-  for at, route in @routes {
+  for at, traffic in @traffic {
     if counts[at] == 0 { continue }
     held = allowed.map(fits => F64(counts[at]) / fits[at] - F64(counts[at]) / outputs[at])
     most = held.max() else 0.0
     for station, pallets in held {
       if pallets > 0.0 {
-        longer[at][station] += most * pallets / held.sum() / route.arrivals[station]
+        longer[at][station] += most * pallets / held.sum() / traffic.arrivals[station]
       }
     }
   }
@@ -113,7 +113,7 @@ fn Floor.fitted(self, counts: [Int], waits: [List<F64>]) -> List<List<F64>> {
 }
 
 // The weight of each number of pallets at some of a product's stations, and in its delays.
-fn Route.weights(self, machines: [Int], left_out: Int?, most: Int) -> List<F64> {
+fn Traffic.weights(self, machines: [Int], left_out: Int?, most: Int) -> List<F64> {
   var totals: List<F64> = [1.0]
   for pallets in 1..=most { totals.push(totals[pallets - 1] * @in_delays / F64(pallets)) }
   for station, count in machines {
@@ -127,7 +127,7 @@ fn Route.weights(self, machines: [Int], left_out: Int?, most: Int) -> List<F64> 
   totals
 }
 
-fn Route.weights_at(self, station: Int, machines: Int, most: Int) -> List<F64> {
+fn Traffic.weights_at(self, station: Int, machines: Int, most: Int) -> List<F64> {
   var weights: List<F64> = [1.0]
   for here in 1..=most {
     weights.push(weights[here - 1] * @work(station) / F64(min(here, machines)))
@@ -139,18 +139,18 @@ fn Route.weights_at(self, station: Int, machines: Int, most: Int) -> List<F64> {
 // The waits of a product's pallets alone on these machines, from the exact distribution.
 pub fn Floor.alone(edit self, product: Int, pallets: Int, machines: List<Int>) -> List<F64> {
   if @known_alone.get((product, pallets, machines)) is some(waits) { return waits }
-  route = @routes[product]
+  traffic = @traffic[product]
   others = pallets - 1
-  total = route.weights(machines, none, others)[others]
+  total = traffic.weights(machines, none, others)[others]
   waits = List.filled_by(machines.size, station => {
     count = machines[station]
-    own = route.weights_at(station, count, others)
-    rest = route.weights(machines, station, others)
+    own = traffic.weights_at(station, count, others)
+    rest = traffic.weights(machines, station, others)
     turns = List.filled_by(
       pallets,
       here => F64(max(here - count + 1, 0)) * own[here] * rest[others - here],
     )
-    turns.sum() / total * route.hours[station] / F64(count)
+    turns.sum() / total * traffic.hours[station] / F64(count)
   })
 
   @known_alone[(product, pallets, machines)] = waits
@@ -160,7 +160,7 @@ pub fn Floor.alone(edit self, product: Int, pallets: Int, machines: List<Int>) -
 fn Floor.rivals(self, counts: [Int], product: Int, station: Int) -> Int {
   List
     .filled_by(counts.size, at => {
-      if at != product and @routes[at].arrivals[station] > 0.0 { counts[at] } else { 0 }
+      if at != product and @traffic[at].arrivals[station] > 0.0 { counts[at] } else { 0 }
     })
     .sum()
 }
@@ -183,11 +183,11 @@ fn Floor.stopped(
   outputs: [F64],
   rising: [Bool],
 ) -> Owed {
-  route = @routes[product]
+  traffic = @traffic[product]
   pallets = F64(counts[product])
   var waits = copy own, lost = own.map(_ => 0.0)
-  for station in shared.filter(at => route.arrivals[at] > 0.0) {
-    visits = outputs[product] * route.arrivals[station]
+  for station in shared.filter(at => traffic.arrivals[at] > 0.0) {
+    visits = outputs[product] * traffic.arrivals[station]
     longest = @longest_wait(counts, product, station)
     if pallets * @taken(outputs, station, at => at != product) < visits * (longest - own[station]) {
       waits[station] += pallets * @taken(outputs, station, at => at != product and rising[at])
@@ -198,10 +198,10 @@ fn Floor.stopped(
     }
   }
 
-  output = (1.0 - lost.sum()) * pallets / route.needed(waits)
+  output = (1.0 - lost.sum()) * pallets / traffic.needed(waits)
   for station, share in lost {
     if share > 0.0 {
-      waits[station] += pallets * share / (output * route.arrivals[station])
+      waits[station] += pallets * share / (output * traffic.arrivals[station])
     }
   }
 
@@ -215,11 +215,11 @@ fn Floor.owed(edit self, counts: [Int], product: Int, outputs: [F64], rising: [B
   whole = @alone(product, counts[product], @machines)
   sharing = @stopped(counts, product, whole, stations, outputs, rising)
 
-  route = @routes[product]
+  traffic = @traffic[product]
   var left = copy @machines, shared = List<Int>(), without = 0.0
   for station, count in @machines {
     rivals = @rivals(counts, product, station)
-    if route.arrivals[station] > 0.0 and 0 < rivals < count < rivals + counts[product] {
+    if traffic.arrivals[station] > 0.0 and 0 < rivals < count < rivals + counts[product] {
       left[station] -= rivals
       without += @taken(outputs, station, at => at != product) * F64(count) / F64(rivals)
     } else {
@@ -229,8 +229,8 @@ fn Floor.owed(edit self, counts: [Int], product: Int, outputs: [F64], rising: [B
 
   fewer = @alone(product, counts[product], left)
   [slow, quick] = [
-    min(without, 1.0) / route.needed(fewer),
-    max(1.0 - without, 0.0) / route.needed(whole),
+    min(without, 1.0) / traffic.needed(fewer),
+    max(1.0 - without, 0.0) / traffic.needed(whole),
   ]
   own = stations.map(at => (slow * fewer[at] + quick * whole[at]) / (slow + quick))
   apart = @stopped(counts, product, own, shared, outputs, rising)
@@ -277,5 +277,5 @@ fn Floor.least(edit self, counts: [Int], product: Int) -> F64 {
     if @rivals(counts, product, at) > 0 { wait = @longest_wait(counts, product, at) }
   }
 
-  F64(counts[product]) / @routes[product].needed(waits)
+  F64(counts[product]) / @traffic[product].needed(waits)
 }

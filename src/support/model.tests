@@ -1,6 +1,7 @@
 // Random factories, and a plain model of the whole command that shares no code with it.
 import random
-import ./corrections { Floor, Route }
+import ./corrections { Floor, Traffic }
+import ./counting { mixes_of, without_one }
 
 pub const station_count = 3  // m0 to m2, and m3 is a conveyor
 
@@ -126,13 +127,13 @@ pub type Model {
 }
 
 pub fn Model.new(line: Line) -> Model {
-  Model { line, floor: Floor(line.machines, line.jobs.map(job => job.route())) }
+  Model { line, floor: Floor(line.machines, line.jobs.map(job => job.traffic())) }
 }
 
-fn Job.route(self) -> Route {
+fn Job.traffic(self) -> Traffic {
   passes = F64(100 * @target) / F64(@done())
   visits = List.filled_by(station_count, at => F64(@visits.count(visit => visit.station == at)))
-  Route {
+  Traffic {
     arrivals: visits.map(count => passes * count),
     hours: List.filled_by(station_count, at => {
       if visits[at] > 0.0 { F64(@seconds_at(at)) / visits[at] / 3600.0 } else { 0.0 }
@@ -150,8 +151,7 @@ fn Model.chances(edit self, counts: [Int]) -> List<List<F64>> {
   var chances = List.filled(station_count, List.filled(total + 1, 0.0))
   for product, count in counts {
     if count == 0 { continue }
-    var fewer = copy counts
-    fewer[product] -= 1
+    fewer = without_one(counts, product)
     var shares = @chances(fewer), round_trip = F64(@line.jobs[product].seconds_at(station_count))
     for station, machines in @line.machines {
       seconds = F64(@line.jobs[product].seconds_at(station))
@@ -186,8 +186,7 @@ fn Model.backlogs(edit self, counts: [Int]) -> List<F64> {
   var backlogs = List.filled(station_count + 1, 0.0)
   for product, count in counts {
     if count == 0 { continue }
-    var fewer = copy counts
-    fewer[product] -= 1
+    fewer = without_one(counts, product)
     waits = @backlogs(fewer)
     visits = @line.jobs[product].visits
     stays = visits.map(visit => F64(visit.seconds) + waits[visit.station])
@@ -210,8 +209,7 @@ fn Model.backlogs(edit self, counts: [Int]) -> List<F64> {
 fn Model.waits(edit self, counts: [Int]) -> List<List<F64>> {
   if @known_waits.get(counts) is some(waits) { return waits }
   estimates = List.filled_by(counts.size, product => {
-    var fewer = copy counts
-    fewer[product] = max(fewer[product] - 1, 0)
+    fewer = if counts[product] > 0 { without_one(counts, product) } else { copy counts }
     @backlogs(fewer)[..station_count].map(seconds => seconds / 3600.0)
   })
 
@@ -255,14 +253,4 @@ pub fn Model.best_with(edit self, total: Int) -> F64 {
   }
 
   best
-}
-
-fn mixes_of(total: Int, products: Int) -> List<List<Int>> {
-  if products == 1 { return [[total]] }
-  var mixes = List<List<Int>>()
-  for first in 0..=total {
-    for rest in mixes_of(total - first, products - 1) { mixes.push([first] + rest) }
-  }
-
-  mixes
 }

@@ -1,25 +1,12 @@
 // Slow, plain answers, mostly in exact fractions, which share no code with the analysis.
-import ./corrections { Floor, Route }
+import ./corrections { Floor, Traffic }
+import ./counting { all_up_to, without_one }
+import ./numbers { float }
 import ../fraction { Fraction }
 
 // Both lists have an item for each product. `loads` is the work for all of the machines together,
 // and `hours` is the length of one visit.
 pub data Place { is_delay: Bool, machines: Int = 1, loads: List<Fraction>, hours: List<Fraction> }
-
-// Every list that has, in each position, a count from 0 to the limit there.
-pub fn all_up_to(limits: [Int]) -> List<List<Int>> {
-  first = limits.first() else return [[]]
-  var lists = List<List<Int>>()
-  for rest in all_up_to(limits[1..]) {
-    for count in 0..=first { lists.push([count] + rest) }
-  }
-
-  lists
-}
-
-pub fn mixes_of(total: Int, products: Size) -> List<List<Int>> {
-  all_up_to(List.filled(products, total)).filter(counts => counts.sum() == total)
-}
 
 // The true answer, where the products' visits to a machine are equally long. It lists every way to
 // spread the pallets over the places, and weighs each by the product-form distribution of a closed
@@ -54,9 +41,7 @@ pub fn outputs(places: [Place], counts: [Int]) -> List<Fraction> {
   whole = total_weight(places, counts)
   List.filled_by(counts.size, product => {
     if counts[product] == 0 { return Fraction(0) }
-    var fewer = copy counts
-    fewer[product] -= 1
-    total_weight(places, fewer).div(whole)
+    total_weight(places, without_one(counts, product)).div(whole)
   })
 }
 
@@ -114,9 +99,7 @@ fn means(places: [Place], counts: [Int]) -> Means {
       continue
     }
 
-    var fewer = copy counts
-    fewer[product] -= 1
-    ahead = means(places, fewer).queues
+    ahead = means(places, without_one(counts, product)).queues
     waits = List.filled_by(places.size, at => {
       if places[at].is_delay { return Fraction(0) }
       fraction.sum(
@@ -142,7 +125,7 @@ pub fn outputs_in_turn(places: [Place], counts: [Int]) -> List<F64> {
   stations = places[..places.size - 1]
   var floor = Floor(
     stations.map(_ => 1),
-    List.filled_by(counts.size, product => Route {
+    List.filled_by(counts.size, product => Traffic {
       arrivals: stations.map(place => float(place.loads[product].div(place.hours[product]))),
       hours: stations.map(place => float(place.hours[product])),
       in_delays: float(places[stations.size].loads[product]),
@@ -151,10 +134,4 @@ pub fn outputs_in_turn(places: [Place], counts: [Int]) -> List<F64> {
 
   estimates = means(places, counts).waits.map(waits => waits[..stations.size].map(float))
   floor.outputs(counts, floor.corrected(counts, estimates))
-}
-
-fn float(number: Fraction) -> F64 { number.to_float() else panic("a test's numbers are small") }
-
-pub fn is_near(found: F64, exact: Fraction) -> Bool {
-  exact.to_float() is some(wanted) and (found - wanted).abs() <= 1e-12 * wanted
 }

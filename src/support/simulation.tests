@@ -2,11 +2,9 @@
 // It uses no visit rates, loads or formulas, so it shows whether a plan would hold on the floor.
 import random
 import ../factory { Factory }
-import ../fraction { Fraction }
+import ./numbers { float }
 
 data Pallet { product: Size, step: Size }
-
-fn float(number: Fraction) -> F64 { number.to_float() else panic("a test's numbers are small") }
 
 // Returns each product's good parts an hour.
 pub fn hourly_output(factory: Factory, counts: [Int], moves: Int) -> List<F64> {
