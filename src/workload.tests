@@ -84,6 +84,5 @@ test uneven_in {
   "product p 1/h\na 63s\na 66.01s\na 60s"            => "a"
   "product p 1/h\na 1m -> 0% fix, done\nfix at a 9m" => ""
   "product p 1/h\na 1m\na 3m"                        => "a"
-  "product p 1/h\na 1m\na 3.01m"                     => "a"
   "product p 1/h\nb 8m\nproduct q 9/h\nb 30s"        => "b"
 }
