@@ -5,28 +5,14 @@
 import cli
 import io
 import system
-import ./factory { Factory, MachineCount, max_machines }
+import ./factory { Factory }
 import ./mva { Outcome }
+import ./options { BadOption, Options }
 import ./parse { Mistake }
 import ./plan { Refusal }
 import ./quantity
 import ./report { Baseline }
 import ./workload { Workload }
-
-// Finds the fewest pallets that each product needs to meet its hourly target.
-data Options {
-  file: cli.FileOrDash,          // the stations, routes and targets, or - for standard input
-  speed_up: List<(Text, Text)>,  // plan for a faster machine, as in mill=20%
-  machines: List<(Text, Text)>,  // plan for more or fewer machines, as in mill=3
-  pallets: List<(Text, Text)>,   // give a product exactly this many pallets, as in housing=6
-}
-
-Options is cli.Cli {
-  file as "FILE",
-  speed_up as "--speed-up STATION=PERCENT",
-  machines as "--machines STATION=COUNT",
-  pallets as "--pallets PRODUCT=COUNT"
-}
 
 // The ways that a run can end without an answer. Each one holds the message for the user.
 type Failure = bad_input(Text) | write_failed(Text)
@@ -36,66 +22,6 @@ fn read_factory(file: cli.FileOrDash) -> Factory {
   parse.read_factory(input) catch Mistake { line, message } {
     fail Failure.bad_input(if line is some(number) { "line {number}: {message}" } else { message })
   }
-}
-
-fn sped_up(today: Workload, speed_ups: [(Text, Text)]) -> Workload {
-  var faster = today
-  for (name, percent) in speed_ups {
-    station = today.stations.find_where(each => each.name == name)
-      else fail Failure.bad_input("--speed-up: there's no station named '{name}'")
-    gain = quantity.share(percent)
-      else fail Failure.bad_input("--speed-up: expected a percentage, as in {name}=20%")
-    if speed_ups.count(((other, _)) => other == name) > 1 {
-      fail Failure.bad_input("--speed-up: '{name}' is given more than once")
-    }
-
-    faster.speed_up(station, gain)
-  }
-
-  faster
-}
-
-fn with_counts(work: Workload, counts: [(Text, MachineCount)]) -> Workload {
-  var changed = work
-  for (name, count) in counts {
-    station = changed.stations.find_where(each => each.name == name)
-      else fail Failure.bad_input("--machines: there's no station named '{name}'")
-    if changed.stations[station].kind == :delay {
-      fail Failure.bad_input("--machines: '{name}' is a delay, so it has no machines")
-    }
-
-    if counts.count(((other, _)) => other == name) > 1 {
-      fail Failure.bad_input("--machines: '{name}' is given more than once")
-    }
-
-    changed.set_machines(station, count)
-  }
-
-  changed
-}
-
-fn read_count(name: Str, text: Str) -> MachineCount {
-  quantity.machines(text) else fail Failure.bad_input(
-    "--machines: expected a count from 1 to {max_machines}, as in {name}=3"
-  )
-}
-
-fn with_pallets(work: Workload, counts: [(Text, Text)]) -> Workload {
-  var decided = work
-  for (name, text) in counts {
-    product = work.products.find_where(each => each.name == name)
-      else fail Failure.bad_input("--pallets: there's no product named '{name}'")
-    count = quantity.pallets(text) else fail Failure.bad_input(
-      "--pallets: expected a whole number of at least 1, as in {name}=6"
-    )
-    if counts.count(((other, _)) => other == name) > 1 {
-      fail Failure.bad_input("--pallets: '{name}' is given more than once")
-    }
-
-    decided.set_pallets(product, count)
-  }
-
-  decided
 }
 
 // Many products with many pallets can take minutes, so this says how far it has got.
@@ -131,18 +57,12 @@ fn run(options: Options) -> u8 {
 
   factory = read_factory(options.file)
   today = Workload.of(factory)
-  counts = options.machines.map(((name, text)) => (name, read_count(name, text)))
-  work = with_pallets(with_counts(sped_up(today, options.speed_up), counts), options.pallets)
-  changes = options.speed_up.map(((name, percent)) => "{name} {percent} faster")
-    + counts.map(((name, count)) => "{count.with_noun("machine", "machines")} at {name}")
-  baseline: Baseline? = if changes.is_empty() {
-    none
-  } else if counts.is_empty() {
-    :speeds
-  } else {
-    :machines
+  changes = options.changes(today) catch BadOption { option, message } {
+    fail Failure.bad_input("{option}: {message}")
   }
 
+  work = changes.applied_to(today)
+  baseline = report.baseline_for(changes)
   if baseline is not none { print("{report.describe_change(changes, today, work)}\n") }
 
   goal = if options.pallets.is_empty() { "the targets" } else { "the targets with your counts" }

@@ -2,6 +2,7 @@
 import unicode
 import ./fraction { Fraction }
 import ./mva { Outcome }
+import ./options { Changes }
 import ./plan { Refusal, float }
 import ./workload { Machine, StationLoad, Workload, seconds_per_hour }
 
@@ -63,8 +64,8 @@ fn condition(work: Workload) -> Text {
   if counts.is_empty() { "" } else { " if {listed(counts)}" }
 }
 
-// Compares the line as it is with the line after `changes`, such as "mill 20% faster".
-pub fn describe_change(changes: [Text], today: Workload, changed: Workload) -> Text {
+// Compares the line as it is with the line after `changes`.
+pub fn describe_change(changes: Changes, today: Workload, changed: Workload) -> Text {
   before = workload.bottlenecks(today.machines())
   after = workload.bottlenecks(changed.machines())
   effect = if before.is_empty() {
@@ -75,13 +76,24 @@ pub fn describe_change(changes: [Text], today: Workload, changed: Workload) -> T
     "the bottleneck moves from {with_load(before)} to {with_load(after)}"
   }
 
-  "With {listed(changes)}, {effect}.\n"
+  phrases = changes.speed_ups.map(change => "{change.name} {change.text} faster")
+    + changes.machines.map(
+      change => "{change.value.with_noun("machine", "machines")} at {change.name}"
+    )
+  "With {listed(phrases)}, {effect}.\n"
 }
 
 // How a what-if speaks of the file's own line, at the start of a sentence and within one.
 pub table Baseline | opening: Str            | phrase: Str {
   speeds           | "At today's speeds"     | "at today's speeds"
   machines         | "With today's machines" | "with today's machines"
+}
+
+// Returns none if there's no what-if. Set counts don't make one, since they leave the line as it
+// is.
+pub fn baseline_for(changes: Changes) -> Baseline? {
+  if not changes.machines.is_empty() { return :machines }
+  if changes.speed_ups.is_empty() { none } else { :speeds }
 }
 
 // `needed` is none if the line as it is can't meet the targets.
