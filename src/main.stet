@@ -40,14 +40,22 @@ fn pallets_needed(today: Workload, available: Size, baseline: Baseline) -> Int? 
   mix.counts.sum()
 }
 
-fn comparison(today: Workload, available: Size, baseline: Baseline) -> Text {
-  report.describe_today(baseline, pallets_needed(today, available, baseline))
-}
-
 fn print(text: Str) {
   io.with_stdout(printer => printer(text)) catch e {
     fail Failure.write_failed("the output is incomplete: {e.text()}")
   }
+}
+
+// If there's no plan, it prints nothing and returns the reason.
+fn print_plan(work: Workload, available: Size, goal: Str) -> Refusal? {
+  mix = search(work, available, goal) catch refusal { return refusal }
+  print(report.describe_plan(work, mix, available))
+  none
+}
+
+fn print_refusal(work: Workload, refusal: Refusal, available: Size) {
+  _ = report_error(1, report.describe_refusal(work, refusal, available))
+  if report.refusal_caution(work, refusal) is some(caution) { io.print_error(caution) }
 }
 
 // Returns the exit code of a plan or a refusal.
@@ -65,24 +73,20 @@ fn run(options: Options) -> u8 {
   baseline = report.baseline_for(changes)
   if baseline is not none { print("{report.describe_change(changes, today, work)}\n") }
 
-  goal = if options.pallets.is_empty() { "the targets" } else { "the targets with your counts" }
-  mix = search(work, factory.pallets, goal) catch refusal {
-    // After speed-ups alone, today's search is no longer than the one that has just failed. But too
-    // few machines or a set count can be refused at once, and that shouldn't wait for it.
-    compares_first = baseline == :speeds and options.pallets.is_empty()
-    if compares_first { print(comparison(today, factory.pallets, :speeds)) }
-    exit_code = report_error(1, report.describe_refusal(work, refusal, factory.pallets))
-    if report.refusal_caution(work, refusal) is some(caution) { io.print_error(caution) }
-    if not compares_first and baseline is some(wording) {
-      print(comparison(today, factory.pallets, wording))
-    }
+  goal = if changes.pallets.is_empty() { "the targets" } else { "the targets with your counts" }
+  refusal = print_plan(work, factory.pallets, goal)
 
-    return exit_code
+  // After speed-ups alone, today's search is no longer than one that has just failed. But too few
+  // machines or a set count can be refused at once, and that shouldn't wait for it.
+  refuses_last = baseline == :speeds and changes.pallets.is_empty()
+  if not refuses_last and refusal is some(reason) { print_refusal(work, reason, factory.pallets) }
+  if baseline is some(wording) {
+    gap = if refusal is none { "\n" } else { "" }
+    print(gap + report.describe_today(wording, pallets_needed(today, factory.pallets, wording)))
   }
 
-  print(report.describe_plan(work, mix, factory.pallets))
-  if baseline is some(wording) { print("\n{comparison(today, factory.pallets, wording)}") }
-  0
+  if refuses_last and refusal is some(reason) { print_refusal(work, reason, factory.pallets) }
+  if refusal is none { 0 } else { 1 }
 }
 
 // Prints the message on standard error, with any control characters escaped, and returns the code.
