@@ -9,7 +9,8 @@
 part lifting, ceiling, lemmas/bounds
 
 import ./factory { MachineCount }
-import ./mva { Network, billionths }
+import ./network { Network }
+import ./scoring { billionths, score_of }
 import ./solo { Solo }
 import ./textbook
 

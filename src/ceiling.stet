@@ -56,7 +56,7 @@ fn Mix.take_back(self, edit waits: List<List<F64>>, estimates: [List<F64>], alon
 
   estimated = @outputs(estimates)
   leader = leader_of(estimated)
-  var score = mva.score_of(@outputs(waits))
+  var score = score_of(@outputs(waits))
   for product, estimate in estimates {
     invariant @has_score(waits, score)
     invariant every done in 0..product {

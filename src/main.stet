@@ -6,8 +6,8 @@ import cli
 import io
 import system
 import ./factory { Factory }
-import ./mva { Outcome }
 import ./options { BadOption, Options }
+import ./outcome { Outcome }
 import ./parse { Mistake }
 import ./plan { Refusal }
 import ./quantity

@@ -15,87 +15,15 @@
 // backlog if it takes the last free machine. crowding.stet works out how likely that is.
 part lemmas/mva
 
-import math
 import ./bounds { Mix }
 import ./crowding { Crowding }
-import ./factory { MachineCount, PalletCount }
 import ./mixes { Limit, first_mix, is_mix_of, next_mix, one_fewer }
+import ./network { Loads, Network }
+import ./outcome { Outcome }
 import ./parts { Parts }
+import ./scoring { score_of }
 import ./solo { Solo }
 import ./textbook
-
-// What one product asks of the line at its target. Each list has an item for each station.
-pub data Loads {
-  in_process: F64,      // the sum of its loads, on every machine and in every delay
-  in_delays: F64,       // the part of that which is in delays
-  arrivals: List<F64>,  // pallets an hour
-  hours: List<F64>,     // an average visit's, or 0 if there's none
-  loads: List<F64>,     // on each of the station's machines
-  // What it makes others wait: the load times an average visit's hours, shared among the machines.
-  in_hand: List<F64>,
-  pallets: PalletCount? = none,  // its count, if that's already decided
-} where arrivals.size == loads.size and hours.size == loads.size and in_hand.size == loads.size
-
-// The output of a product's pallets as a share of its target, given their wait at each station.
-// This is Little's law.
-pub inline fn Loads.output(self, pallets: Int, waits: [F64]) -> F64 {
-  require waits.size == @loads.size, pallets >= 0
-  claim identical(result, textbook.output_given(self, pallets, waits))
-
-  if pallets == 0 { return 0.0 }
-  F64(pallets) / (@in_process + math.dot(@arrivals, waits))
-}
-
-// `machines` has each station's count. Delays have no queues, so here they aren't stations.
-pub data Network { machines: List<MachineCount>, products: List<Loads> }
-
-// Whether the products' visits take equally long at each station, which makes the estimates exact.
-pub fn Network.is_even(self) -> Bool {
-  @products.all(one => @products.all(other => {
-    one.hours.size == other.hours.size and every at, hours in one.hours {
-      hours == 0.0 or other.hours[at] == 0.0 or hours == other.hours[at]
-    }
-  }))
-}
-
-// Whether the mix has a count for each product, and the right one wherever that's set.
-pub spec fn Network.allows(self, counts: [Int]) -> Bool {
-  counts.size == @products.size and every at, product in @products {
-    if product.pallets is some(count) { counts[at] == count }
-  }
-}
-
-fn Network.keeps_set_counts(self, counts: [Int]) -> Bool {
-  proved require counts.size == @products.size
-  claim result == @allows(counts)
-
-  for at, product in @products {
-    if product.pallets is some(count) and counts[at] != count { return false }
-  }
-
-  true
-}
-
-// How a mix of pallets performs.
-pub data Outcome {
-  counts: List<Int>,   // each product's pallets
-  outputs: List<F64>,  // each product's output, as a share of its target
-  queues: List<F64>,   // the pallets at each station, counting those on its machines
-  score: Int,          // the lowest of the outputs, in billionths
-}
-
-// Scores are rounded so that float error can't spoil an exact tie, whether with the target or
-// between two mixes. Round numbers often make one.
-pub const on_target = 1_000_000_000
-
-// Whether these are the figures that the plain recursion gives for this mix.
-pub spec fn Outcome.is_analysis_of(self, network: Network) -> Bool {
-  @outputs.size == network.products.size
-    and (every at, output in @outputs { identical(output, textbook.output(network, @counts, at)) })
-    and are_queues(@queues, network, @counts, network.products.size)
-    and (every output in @outputs { @score <= textbook.billionths(output) })
-    and any output in @outputs { @score == textbook.billionths(output) }
-}
 
 // Whether no allowed mix of this total does better than `score` for its worst-off product.
 pub spec fn none_beats(network: Network, total: Int, score: Int) -> Bool {
@@ -153,7 +81,7 @@ pub fn Analysis.new(take network: Network) -> Analysis {
     if total <= result.pallets { none_beats(result.network, total, 0) }
   }
 
-  set_counts = network.starting_counts()
+  set_counts = starting_counts(network)
   var analysis = Analysis {
     pallets: set_counts.sum() - 1,
     open_pallets: -1,
@@ -178,12 +106,12 @@ pub fn Analysis.new(take network: Network) -> Analysis {
 
 // The set counts, with 0 for each open product. If they're all set, the largest is left open, since
 // a block with every part of every count could be too large to hold.
-fn Network.starting_counts(self) -> List<Int> {
-  require @products.size > 0
-  claim result.size == @products.size and result.has(0)
-  claim every at, count in result { count == 0 or @products[at].pallets == count }
+fn starting_counts(network: Network) -> List<Int> {
+  require network.products.size > 0
+  claim result.size == network.products.size and result.has(0)
+  claim every at, count in result { count == 0 or network.products[at].pallets == count }
 
-  var counts = @products.map(product => Int(product.pallets else 0))
+  var counts = network.products.map(product => Int(product.pallets else 0))
   if not counts.has(0) {
     largest = counts.find_max_by(count => count) else panic("there's at least one product")
     counts[largest] = 0
@@ -250,12 +178,12 @@ pub fn Analysis.add_pallet(edit self, to_beat: Int = -1) -> Outcome {
 
     score = max(best.score, to_beat)
     if @cannot_beat(mix, score) {
-      proof trimming_never_helps(@network, mix.counts, max(score, 0))
+      proof outcome.trimming_never_helps(@network, mix.counts, max(score, 0))
     } else if @network.keeps_set_counts(mix.counts) {
       waits = @waits(table, mix)
-      outputs = @network.outputs(mix.counts, waits)
+      outputs = outcome.trimmed_outputs(@network, mix.counts, waits)
       if score_of(outputs) > score {
-        queues = @network.queues(proof_only(mix.counts), outputs, waits)
+        queues = outcome.queues(@network, proof_only(mix.counts), outputs, waits)
         best = Outcome { counts: mix.counts, outputs, queues, score: score_of(outputs) }
       }
     }
@@ -527,86 +455,4 @@ inline fn circulate(
   }
 
   output
-}
-
-// Float error can put a full station a hair over 100%, so the outputs there are trimmed to fit.
-// That decides which way a round figure, such as a lead time of 2.25 minutes, is shown.
-fn Network.outputs(self, counts: [Int], waits: [List<F64>]) -> List<F64> {
-  proved require counts.size == @products.size and identical(waits, textbook.waits(self, counts))
-  claim result.size == @products.size
-  claim every at, output in result { identical(output, textbook.output(self, counts, at)) }
-
-  untrimmed = Mix { network: self, counts }.outputs(waits)
-  busy = List.filled_by(@machines.size, at => @busy_share(counts, untrimmed, at))
-  var outputs = List<F64>()
-  for index, product in @products {
-    var excess = 1.0
-    for at, load in product.loads {
-      invariant identical(excess, textbook.excess(self, counts, product.loads, at))
-
-      if load > 0.0 { excess = max(excess, busy[at]) }
-    }
-
-    outputs.push(untrimmed[index] / excess)
-  }
-
-  outputs
-}
-
-fn Network.busy_share(self, counts: [Int], outputs: [F64], station: Size) -> F64 {
-  proved require every at, output in outputs {
-    identical(output, textbook.untrimmed(self, counts, at))
-  }
-
-  claim identical(result, textbook.busy(self, counts, station, @products.size))
-
-  var share = 0.0
-  for index, product in @products { share += outputs[index] * product.loads[station] }
-  share
-}
-
-// The pallets at each station, on its machines or waiting for one.
-fn Network.queues(
-  self,
-  counts: ProofOnly<List<Int>>,
-  outputs: [F64],
-  waits: [List<F64>],
-) -> List<F64> {
-  proved require identical(waits, textbook.waits(self, counts))
-  proved require every at, output in outputs {
-    identical(output, textbook.output(self, counts, at))
-  }
-
-  claim are_queues(result, self, counts, @products.size)
-
-  List.filled_by(@machines.size, at => {
-    var queue = 0.0
-    for index, product in @products {
-      invariant identical(queue, textbook.queue(self, counts, at, index))
-
-      on_machines = product.loads[at] * F64(@machines[at])
-      queue += outputs[index] * (on_machines + product.arrivals[at] * waits[index][at])
-    }
-
-    queue
-  })
-}
-
-// The score stops growing at billions of times the target, where there's nothing left to choose.
-pub fn score_of(outputs: [F64]) -> Int {
-  claim every output in outputs { result <= textbook.billionths(output) }
-  claim any output in outputs { result == textbook.billionths(output) }
-
-  lowest = outputs.min() else panic("there's at least one product")
-  prove every output in outputs { textbook.billionths(lowest) <= textbook.billionths(output) } by {
-    rounding_keeps_order(lowest, output)
-  }
-
-  billionths(lowest)
-}
-
-pub inline fn billionths(share: F64) -> Int {
-  claim result == textbook.billionths(share)
-
-  (share * F64(on_target)).round().to_int_clamped()
 }

@@ -1,3 +1,5 @@
+import math
+import ./factory { MachineCount }
 import ./fraction { Fraction }
 import ./support/counting { mixes_of }
 import ./support/numbers { FewMachines, Tenths, is_near }

@@ -4,9 +4,12 @@ part lemmas/plan
 
 import ./fraction { Fraction }
 import ./mixes { is_mix_of }
+import ./mva { Analysis }
+import ./network { Loads, Network }
+import ./outcome { Outcome }
 import ./rational { Rational, ratio, whole }
+import ./scoring { on_target }
 import ./textbook
-import ./mva { Analysis, Loads, Network, Outcome }
 import ./workload { Machine, Workload }
 
 pub type Refusal =
@@ -19,7 +22,7 @@ pub type Refusal =
 // Whether every allowed mix of up to `pallets` leaves some product below its target, by the
 // analysis.
 pub spec fn none_will_do(network: Network, pallets: Int) -> Bool {
-  none_scores_above(network, pallets, mva.on_target - 1)
+  none_scores_above(network, pallets, on_target - 1)
 }
 
 pub spec fn none_scores_above(network: Network, pallets: Int, score: Int) -> Bool {
@@ -82,7 +85,7 @@ pub fn smallest_mix(work: Workload, available: Size, ruled_out: fn(Int)) -> Outc
   claim if succeeds {
     (every count in result.counts { count >= 1 })
       and result.is_analysis_of(network_of(work))
-      and result.score >= mva.on_target
+      and result.score >= on_target
       and every output in result.outputs { output >= 0.999_999_999 }
   }
 
@@ -149,14 +152,14 @@ pub fn smallest_mix(work: Workload, available: Size, ruled_out: fn(Int)) -> Outc
     invariant identical(analysis.network, network) and none_will_do(network, analysis.pallets)
     invariant none_scores_above(network, analysis.pallets, closest?.score else 0)
     invariant if closest is some(mix) {
-      0 <= mix.score < mva.on_target
+      0 <= mix.score < on_target
         and mix.counts.sum() <= available
         and mix.is_analysis_of(network)
         and network.allows(mix.counts)
     }
 
     best = analysis.add_pallet(closest?.score else -1)
-    if best.score >= mva.on_target {
+    if best.score >= on_target {
       proof meets_every_target(network, best)
       proof nobody_waits(network, best.counts)
       return best
@@ -204,12 +207,8 @@ fn fewest_for(in_process: Fraction) -> Fraction {
   claim is_needed(result.value(), in_process.value())
 
   below = in_process.floor()
-  nearly_all = in_process.mul(Fraction(mva.on_target - 1, mva.on_target))
-  proof is_below_the_whole(
-    below.value(),
-    in_process.value(),
-    ratio(mva.on_target - 1, mva.on_target),
-  )
+  nearly_all = in_process.mul(Fraction(on_target - 1, on_target))
+  proof is_below_the_whole(below.value(), in_process.value(), ratio(on_target - 1, on_target))
   if below.is_below(nearly_all) { below.add(Fraction(1)) } else { below }
 }
 

@@ -1,9 +1,10 @@
 // Words a plan, or a refusal, for the supervisor.
 import unicode
 import ./fraction { Fraction }
-import ./mva { Outcome }
 import ./options { Changes }
+import ./outcome { Outcome }
 import ./plan { Refusal, float }
+import ./scoring { billionths, on_target }
 import ./workload { Machine, StationLoad, Workload, seconds_per_hour }
 
 pub fn describe_plan(work: Workload, mix: Outcome, available: Size) -> Text {
@@ -126,7 +127,7 @@ fn product_table(work: Workload, mix: Outcome) -> Text {
 
 // An output that's exactly on target mustn't be rounded the other way, and seem to miss it.
 fn hourly(target: F64, share: F64) -> F64 {
-  if mva.score_of([share]) == mva.on_target { target } else { target * share }
+  if billionths(share) == on_target { target } else { target * share }
 }
 
 fn station_table(work: Workload, mix: Outcome) -> Text {
@@ -232,5 +233,5 @@ fn load_percent(load: Fraction) -> Text {
 }
 
 fn percent(share: F64) -> Text {
-  with_percent_sign((share * 100.0).to_fixed(1), mva.score_of([share]) < mva.on_target)
+  with_percent_sign((share * 100.0).to_fixed(1), billionths(share) < on_target)
 }

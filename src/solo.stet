@@ -2,7 +2,7 @@
 // analysis is exact.
 import ./crowding { Crowding }
 import ./factory { MachineCount }
-import ./mva { Loads }
+import ./network { Loads }
 
 // A line that has some pallets of one product, and what one more finds there.
 pub type Solo {

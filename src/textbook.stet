@@ -5,7 +5,7 @@ import ./bounds { Mix }
 import ./crowding { Crowding }
 import ./factory { MachineCount }
 import ./mixes { one_fewer }
-import ./mva { Loads, Network }
+import ./network { Loads, Network }
 import ./solo { Solo }
 
 spec fn item(figures: [F64], at: Int) -> F64 { figures.get(at) else 0.0 }

@@ -59,18 +59,9 @@ spec fn are_blocks(rows: [List<Int>], shares: [List<Int>], parts: [List<Int>]) -
   }
 }
 
-spec fn Network.is_all_single(self) -> Bool {
-  every count in @machines { count == 1 }
-}
-
 spec fn are_estimates(outputs: [F64], network: Network, counts: [Int]) -> Bool {
   outputs.size == network.products.size
     and every at, output in outputs { identical(output, textbook.estimate(network, counts, at)) }
-}
-
-spec fn are_queues(queues: [F64], network: Network, counts: [Int], end: Int) -> Bool {
-  queues.size == network.machines.size
-    and every at, queue in queues { identical(queue, textbook.queue(network, counts, at, end)) }
 }
 
 // Whether `rows` is `earlier`, and then a row for `share` with each of the parts.
@@ -263,7 +254,7 @@ proof fn an_open_product_has_none(network: Network, set_counts: [Int]) {
   } by {
     if set_counts.find_where(count => count == 0) is some(open) {
       prove mix[open] == 0
-      no_pallet_no_output(network, mix, open)
+      outcome.no_pallet_no_output(network, mix, open)
     }
   }
 }
@@ -307,49 +298,4 @@ proof fn row_added(backlogs: [F64], network: Network, rows: [List<Int>], mix: Li
     network,
     rows + [mix],
   )
-}
-
-pub proof fn no_pallet_no_output(network: Network, counts: [Int], index: Int) {
-  require 0 <= index < network.products.size,
-    counts.size == network.products.size,
-    counts[index] <= 0
-  claim textbook.billionths(textbook.output(network, counts, index)) <= 0
-
-  prove identical(textbook.untrimmed(network, counts, index), 0.0)
-}
-
-proof fn trimming_never_helps(network: Network, counts: [Int], score: Int) {
-  require score >= 0, textbook.untrimmed_at_most(network, counts, score)
-  claim textbook.scores_at_most(network, counts, score)
-
-  prove every at, product in network.products {
-    textbook.billionths(textbook.output(network, counts, at))
-      <= max(textbook.billionths(textbook.untrimmed(network, counts, at)), 0)
-  } by {
-    dividing_never_helps(
-      textbook.untrimmed(network, counts, at),
-      textbook.excess(network, counts, product.loads, product.loads.size),
-    )
-  }
-}
-
-proof fn dividing_never_helps(share: F64, excess: F64) {
-  require not excess < 1.0
-  claim textbook.billionths(share / excess) <= max(textbook.billionths(share), 0)
-
-  if share / excess > 0.0 { rounding_keeps_order(share / excess, share) }
-}
-
-proof fn rounding_keeps_order(low: F64, high: F64) {
-  require low <= high or low != low
-  claim textbook.billionths(low) <= textbook.billionths(high)
-
-  if low == low {
-    a = low * 1e9
-    b = high * 1e9
-    prove a <= b
-    prove if a <= -1e19 { a.round() <= -1e19 }
-    prove if b >= 1e19 { b.round() >= 1e19 }
-    prove if -1e19 <= a and b <= 1e19 { a.round() <= b.round() }
-  }
 }

@@ -4,19 +4,19 @@ part of plan
 proof fn meets_every_target(network: Network, mix: Outcome) {
   require mix.is_analysis_of(network),
     mix.counts.size == network.products.size,
-    mix.score >= mva.on_target
+    mix.score >= on_target
   claim every count in mix.counts { count >= 1 }
   claim every output in mix.outputs { output >= 0.999_999_999 }
 
   prove every at, count in mix.counts { count >= 1 } by {
-    if count <= 0 { mva.no_pallet_no_output(network, mix.counts, at) }
+    if count <= 0 { outcome.no_pallet_no_output(network, mix.counts, at) }
   }
 
   prove every output in mix.outputs { output >= 0.999_999_999 } by { rounds_to_target(output) }
 }
 
 proof fn rounds_to_target(share: F64) {
-  require textbook.billionths(share) >= mva.on_target
+  require textbook.billionths(share) >= on_target
   claim share >= 0.999_999_999
 }
 
