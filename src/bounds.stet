@@ -72,22 +72,22 @@ fn Mix.longest_wait(self, product: Size, station: Size) -> F64 {
   machines = @network.machines[station]
   var wait = F64.infinity()
   loop {
-    var held = 0, work = 0.0
+    var occupied = 0, work = 0.0
     for other, loads in @network.products {
       ahead = @ahead(product, other)
       hours = loads.hours[station]
-      if hours > wait { held += ahead } else { work += F64(ahead) * hours }
+      if hours > wait { occupied += ahead } else { work += F64(ahead) * hours }
     }
 
     if machines == 1 { return work }
-    if held >= machines or not work / F64(machines - held) < wait { return wait }
-    wait = work / F64(machines - held)
+    if occupied >= machines or not work / F64(machines - occupied) < wait { return wait }
+    wait = work / F64(machines - occupied)
   }
 }
 
 // No machine works for more than all of the time, so the products that visit an overfull station
 // wait there until it fits. One that visits several is slowed by the worst of them, and the pallets
-// that this holds back are shared among them in proportion.
+// that this adds to the queues are shared among them in proportion.
 fn Mix.cut_back(self, edit waits: List<List<F64>>) {
   claim if @waits_only_in_queues(old waits) { @waits_only_in_queues(waits) }
 
@@ -96,9 +96,9 @@ fn Mix.cut_back(self, edit waits: List<List<F64>>) {
   for product, loads in @network.products {
     var most = 0.0, total = 0.0
     for station, hours in extra {
-      held_back = loads.arrivals[station] * (hours.get(product) else 0.0)
-      most = max(most, held_back)
-      total += held_back
+      queued = loads.arrivals[station] * (hours.get(product) else 0.0)
+      most = max(most, queued)
+      total += queued
     }
 
     if not total > 0.0 { continue }

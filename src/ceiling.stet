@@ -10,7 +10,7 @@ part of bounds
 pub inline fn Mix.cannot_beat(self, estimates: [F64], solos: [List<Solo>], score: Int) -> Bool {
   proved require are_solos(solos, @network)
   claim if result {
-    @is_held_to(estimates, textbook.waits_alone(@network, @counts), score)
+    @any_ceiling_at_most(estimates, textbook.waits_alone(@network, @counts), score)
   }
 
   // The worst-off product nearly always settles it, so that one goes first.
@@ -61,7 +61,7 @@ fn Mix.take_back(self, edit waits: List<List<F64>>, estimates: [List<F64>], alon
     invariant @has_score(waits, score)
     invariant every done in 0..product {
       every limit: Int {
-        if @is_held(done, leader, estimated, alone, limit) { score <= limit }
+        if @has_ceiling_at_most(done, leader, estimated, alone, limit) { score <= limit }
       }
     }
 

@@ -48,10 +48,10 @@ fn Mix.allowed(
 ) -> List<F64>? {
   claim if result is some(waits) { @is_only_in_queues(waits) }
 
-  sharing = @held_up(product, alone, _ => true, outputs, is_rising)
+  sharing = @waits_beside_others(product, alone, _ => true, outputs, is_rising)
   fewer = displaced else return sharing
   own = @part_time_waits(product, alone, fewer, outputs)
-  apart = @held_up(
+  apart = @waits_beside_others(
     product,
     own,
     at => fewer.machines[at] == @network.machines[at],
@@ -69,7 +69,7 @@ fn Mix.allowed(
 // more than stopping all of its pallets for as long as they work there, and no visit has more than
 // the longest wait. Any product that's rising is taken to keep pace with this one.
 // Returns none if that would stop it for all of the time.
-fn Mix.held_up(
+fn Mix.waits_beside_others(
   self,
   product: Size,
   own: [F64],

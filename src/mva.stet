@@ -137,7 +137,7 @@ pub fn Analysis.add_pallet(edit self, to_beat: Int = -1) -> Outcome {
   total = @open_pallets + 1
   products = @network.products.size
   var share = first_mix(@limits, total)
-  var mix = Draft {
+  var draft = Draft {
     counts: List.filled(products, 0),
     read_at: List.filled(products, 0),
     outputs: List.filled(products, 0.0),
@@ -172,19 +172,19 @@ pub fn Analysis.add_pallet(edit self, to_beat: Int = -1) -> Outcome {
 
     proof cursors_find(self, share, blocks)
     spec earlier = table.rows
-    @add_block(share, blocks, edit table, edit mix)
+    @add_block(share, blocks, edit table, edit draft)
     proof block_added(earlier, table.rows, seen, share, @parts.mixes)
     proof sums_add(share, whole_of(@parts))
 
     score = max(best.score, to_beat)
-    if @cannot_beat(mix, score) {
-      proof outcome.trimming_never_helps(@network, mix.counts, max(score, 0))
-    } else if @network.keeps_set_counts(mix.counts) {
-      waits = @waits(table, mix)
-      outputs = outcome.trimmed_outputs(@network, mix.counts, waits)
+    if @cannot_beat(draft, score) {
+      proof outcome.trimming_never_helps(@network, draft.counts, max(score, 0))
+    } else if @network.keeps_set_counts(draft.counts) {
+      waits = @waits(table, draft)
+      outputs = outcome.trimmed_outputs(@network, draft.counts, waits)
       if score_of(outputs) > score {
-        queues = outcome.queues(@network, proof_only(mix.counts), outputs, waits)
-        best = Outcome { counts: mix.counts, outputs, queues, score: score_of(outputs) }
+        queues = outcome.queues(@network, proof_only(draft.counts), outputs, waits)
+        best = Outcome { counts: draft.counts, outputs, queues, score: score_of(outputs) }
       }
     }
 
@@ -220,41 +220,42 @@ data Draft {
 }
 
 // Adds a row for `share` with each part of the set counts. The last has them whole, and is left in
-// `mix`.
+// `draft`.
 inline fn Analysis.add_block(
   self,
   share: [Int],
   blocks: [Int],
   edit table: Table,
-  edit mix: Draft,
+  edit draft: Draft,
 ) {
-  proved require @finds_smaller_shares(share, blocks) and table.is_for(@network) and @fits(mix)
-  claim table.is_for(@network) and @fits(mix)
+  proved require @finds_smaller_shares(share, blocks) and table.is_for(@network) and @fits(draft)
+  claim table.is_for(@network) and @fits(draft)
   claim is_block_after(table.rows, (old table).rows, share, @parts.mixes)
-  claim mix.counts == together(share, whole_of(@parts))
-  claim @finds_smaller_mixes(table.rows, mix) and are_estimates(mix.outputs, @network, mix.counts)
+  claim draft.counts == together(share, whole_of(@parts))
+  claim @finds_smaller_mixes(table.rows, draft)
+    and are_estimates(draft.outputs, @network, draft.counts)
 
   for at, part in @parts.mixes {
     // The block has a row for each part so far.
     invariant is_block_after(table.rows, (old table).rows, share, @parts.mixes[..at])
-    invariant table.is_for(@network) and @fits(mix)
+    invariant table.is_for(@network) and @fits(draft)
     invariant if at > 0 {
-      mix.counts == together(share, @parts.mixes[at - 1])
-        and @finds_smaller_mixes(table.rows, mix)
-        and are_estimates(mix.outputs, @network, mix.counts)
+      draft.counts == together(share, @parts.mixes[at - 1])
+        and @finds_smaller_mixes(table.rows, draft)
+        and are_estimates(draft.outputs, @network, draft.counts)
     }
 
     for product, limit in @limits {
-      mix.counts[product] = share[product] + part[product]
-      mix.read_at[product] = if limit > 0 {
+      draft.counts[product] = share[product] + part[product]
+      draft.read_at[product] = if limit > 0 {
         blocks[product] * @parts.mixes.size + at
       } else {
         table.size - @parts.strides[product]
       }
     }
 
-    proof rows_are_found(self, share, blocks, (old table).rows, table.rows, at, mix)
-    @add_row(edit table, edit mix)
+    proof rows_are_found(self, share, blocks, (old table).rows, table.rows, at, draft)
+    @add_row(edit table, edit draft)
   }
 }
 
@@ -290,36 +291,36 @@ inline fn Analysis.found_crowding(
   if @limits[product] > 0 { @table.crowdings[at] } else { recent[at] }
 }
 
-fn Analysis.waits(self, table: Table, mix: Draft) -> List<List<F64>> {
-  proved require table.is_for(@network) and @finds_smaller_mixes(table.rows, mix)
-  claim identical(result, textbook.waits(@network, mix.counts))
+fn Analysis.waits(self, table: Table, draft: Draft) -> List<List<F64>> {
+  proved require table.is_for(@network) and @finds_smaller_mixes(table.rows, draft)
+  claim identical(result, textbook.waits(@network, draft.counts))
 
-  proof backlogs_are_found(self, table, mix)
-  estimates = List.filled_by(mix.counts.size, product => {
-    if mix.counts[product] == 0 { return List.filled(@station_count, 0.0) }
-    copy @found(table.backlogs, product, mix.read_at[product])
+  proof backlogs_are_found(self, table, draft)
+  estimates = List.filled_by(draft.counts.size, product => {
+    if draft.counts[product] == 0 { return List.filled(@station_count, 0.0) }
+    copy @found(table.backlogs, product, draft.read_at[product])
   })
 
-  prove identical(estimates, textbook.estimated_waits(@network, mix.counts))
+  prove identical(estimates, textbook.estimated_waits(@network, draft.counts))
   solos = @solos else return estimates
-  line = Mix { network: @network, counts: mix.counts }
-  alone = List.filled_by(solos.size, product => copy line.alone(product, solos))
-  prove identical(alone, textbook.waits_alone(@network, mix.counts))
-  line.corrected(estimates, alone)
+  mix = Mix { network: @network, counts: draft.counts }
+  alone = List.filled_by(solos.size, product => copy mix.alone(product, solos))
+  prove identical(alone, textbook.waits_alone(@network, draft.counts))
+  mix.corrected(estimates, alone)
 }
 
 // Correcting the waits is slow, and most mixes are ruled out without it.
-inline fn Analysis.cannot_beat(self, mix: Draft, score: Int) -> Bool {
-  proved require textbook.is_mix_for(@network, mix.counts)
-    and are_estimates(mix.outputs, @network, mix.counts)
+inline fn Analysis.cannot_beat(self, draft: Draft, score: Int) -> Bool {
+  proved require textbook.is_mix_for(@network, draft.counts)
+    and are_estimates(draft.outputs, @network, draft.counts)
   claim if result {
-    textbook.untrimmed_at_most(@network, mix.counts, max(score, 0))
+    textbook.untrimmed_at_most(@network, draft.counts, max(score, 0))
   }
 
-  solos = @solos else return score_of(mix.outputs) <= score
-  line = Mix { network: @network, counts: mix.counts }
-  if not line.cannot_beat(mix.outputs, solos, score) { return false }
-  proof ceiling_holds(@network, mix.counts, mix.outputs, score)
+  solos = @solos else return score_of(draft.outputs) <= score
+  mix = Mix { network: @network, counts: draft.counts }
+  if not mix.cannot_beat(draft.outputs, solos, score) { return false }
+  proof ceiling_holds(@network, draft.counts, draft.outputs, score)
   true
 }
 
@@ -343,79 +344,87 @@ fn Analysis.extend_solos(edit self) {
 }
 
 // Works out each product's output for the mix, and adds its row to the table.
-inline fn Analysis.add_row(self, edit table: Table, edit mix: Draft) {
-  proved require table.is_for(@network) and @fits(mix) and @finds_smaller_mixes(table.rows, mix)
-  claim table.is_for(@network) and table.rows == (old table).rows + [mix.counts]
-  claim mix.counts == (old mix).counts and mix.read_at == (old mix).read_at
-  claim are_estimates(mix.outputs, @network, mix.counts)
+inline fn Analysis.add_row(self, edit table: Table, edit draft: Draft) {
+  proved require table.is_for(@network) and @fits(draft) and @finds_smaller_mixes(table.rows, draft)
+  claim table.is_for(@network) and table.rows == (old table).rows + [draft.counts]
+  claim draft.counts == (old draft).counts and draft.read_at == (old draft).read_at
+  claim are_estimates(draft.outputs, @network, draft.counts)
 
-  proof backlogs_are_found(self, table, mix)
+  proof backlogs_are_found(self, table, draft)
   spec earlier = table.backlogs
   start = table.backlogs.size
   table.backlogs.grow_by(@station_count, 0.0)
 
   // With two calls, a line of single machines gets a loop of its own, which is quicker.
   if @has_crowding {
-    @estimate(edit mix, table.crowdings[..], table.backlogs[..start], edit table.backlogs[start..])
-    table.crowdings.push(@crowding_of(mix, table.crowdings))
+    @estimate(
+      edit draft,
+      table.crowdings[..],
+      table.backlogs[..start],
+      edit table.backlogs[start..],
+    )
+    table.crowdings.push(@crowding_of(draft, table.crowdings))
   } else {
-    @estimate(edit mix, none, table.backlogs[..start], edit table.backlogs[start..])
+    @estimate(edit draft, none, table.backlogs[..start], edit table.backlogs[start..])
   }
 
-  proof row_added(earlier, @network, table.rows, mix.counts)
+  proof row_added(earlier, @network, table.rows, draft.counts)
   table.size += 1
-  table.rows = proof_only(table.rows + [mix.counts])
+  table.rows = proof_only(table.rows + [draft.counts])
 }
 
 // Works out each product's output for a mix, and adds up its backlogs, which start at 0.
 inline fn Analysis.estimate(
   self,
-  edit mix: Draft,
+  edit draft: Draft,
   crowdings: [Crowding]?,
   recent: [F64],
   edit backlogs: [F64],
 ) {
-  proved require @fits(mix) and @finds_backlogs(recent, mix)
+  proved require @fits(draft) and @finds_backlogs(recent, draft)
   proved require if crowdings is some(smaller) {
-    @finds_crowdings(smaller, mix)
+    @finds_crowdings(smaller, draft)
   } else {
     @network.is_all_single()
   }
 
   proved require backlogs.size == @station_count
     and every hours in backlogs { identical(hours, 0.0) }
-  claim mix.counts == (old mix).counts and mix.read_at == (old mix).read_at
-  claim are_estimates(mix.outputs, @network, mix.counts)
-  claim identical(backlogs, textbook.backlogs(@network, mix.counts, @network.products.size))
+  claim draft.counts == (old draft).counts and draft.read_at == (old draft).read_at
+  claim are_estimates(draft.outputs, @network, draft.counts)
+  claim identical(backlogs, textbook.backlogs(@network, draft.counts, @network.products.size))
 
   for product, loads in @network.products {
-    mix.outputs[product] = 0.0
-    pallets = mix.counts[product]
+    draft.outputs[product] = 0.0
+    pallets = draft.counts[product]
     if pallets == 0 { continue }
-    found = @found(recent, product, mix.read_at[product])
-    mix.outputs[product] = if crowdings is some(smaller) {
-      in_hand =
-        @holdups(loads, mix.counts.sum(), @found_crowding(smaller, product, mix.read_at[product]))
-      prove identical(in_hand, textbook.holdups(@network, mix.counts, product))
+    found = @found(recent, product, draft.read_at[product])
+    draft.outputs[product] = if crowdings is some(smaller) {
+      in_hand = @blocking_work(
+        loads,
+        draft.counts.sum(),
+        @found_crowding(smaller, product, draft.read_at[product]),
+      )
+      prove identical(in_hand, textbook.blocking_work(@network, draft.counts, product))
       circulate(loads, in_hand, pallets, found, edit backlogs)
     } else {
-      prove identical(loads.in_hand, textbook.holdups(@network, mix.counts, product))
+      prove identical(loads.in_hand, textbook.blocking_work(@network, draft.counts, product))
       circulate(loads, loads.in_hand, pallets, found, edit backlogs)
     }
   }
 }
 
-fn Analysis.crowding_of(self, mix: Draft, recent: [Crowding]) -> Crowding {
-  proved require @fits(mix) and @finds_crowdings(recent, mix)
-  claim is_crowding(result, @network, mix.counts)
+fn Analysis.crowding_of(self, draft: Draft, recent: [Crowding]) -> Crowding {
+  proved require @fits(draft) and @finds_crowdings(recent, draft)
+  claim is_crowding(result, @network, draft.counts)
 
-  if mix.counts.sum() == 0 { return Crowding(@network.machines) }
+  if draft.counts.sum() == 0 { return Crowding(@network.machines) }
   var sum: Crowding? = none
   for index, product in @network.products {
-    invariant identical(sum, textbook.crowding_of(@network, mix.counts, index))
+    invariant identical(sum, textbook.crowding_of(@network, draft.counts, index))
 
-    if mix.counts[index] == 0 { continue }
-    found = @found_crowding(recent, index, mix.read_at[index])
+    if draft.counts[index] == 0 { continue }
+    found = @found_crowding(recent, index, draft.read_at[index])
     sum = crowding.with_product(sum, @network.machines, product.loads, product.in_delays, found)
   }
 
@@ -424,8 +433,8 @@ fn Analysis.crowding_of(self, mix: Draft, recent: [Crowding]) -> Crowding {
 
 // The part of a product's work in hand that makes others wait, given the crowding that one of its
 // pallets finds. With fewer pallets than machines, it's none at all.
-fn Analysis.holdups(self, product: Loads, total: Int, found: Crowding) -> List<F64> {
-  claim identical(result, textbook.holdups_given(@network.machines, product, total, found))
+fn Analysis.blocking_work(self, product: Loads, total: Int, found: Crowding) -> List<F64> {
+  claim identical(result, textbook.blocking_work_given(@network.machines, product, total, found))
 
   List.filled_by(@station_count, at => {
     machines = @network.machines[at]

@@ -28,16 +28,16 @@ pub spec fn crowding_of(network: Network, counts: [Int], end: Int) -> Crowding? 
 }
 
 // What a product's steps make others wait at each station, in this mix.
-pub spec fn holdups(network: Network, counts: [Int], index: Int) -> [F64] {
+pub spec fn blocking_work(network: Network, counts: [Int], index: Int) -> [F64] {
   opaque
 
   product = network.products.get(index) else return []
   if every count in network.machines { count == 1 } { return product.in_hand }
   found = crowding_of(network, one_fewer(counts, index), network.products.size) else return []
-  holdups_given(network.machines, product, counts.sum(), found)
+  blocking_work_given(network.machines, product, counts.sum(), found)
 }
 
-pub spec fn holdups_given(
+pub spec fn blocking_work_given(
   machines: [MachineCount],
   product: Loads,
   total: Int,
@@ -73,7 +73,7 @@ pub spec fn backlogs(network: Network, counts: [Int], end: Int) -> [F64] {
   with_product(
     others,
     network.products[index],
-    holdups(network, counts, index),
+    blocking_work(network, counts, index),
     counts[index],
     found,
   )

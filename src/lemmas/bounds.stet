@@ -30,13 +30,20 @@ pub spec fn Mix.has_score(self, waits: [List<F64>], score: Int) -> Bool {
 }
 
 // Whether some product's ceiling is no more than `score`.
-pub spec fn Mix.is_held_to(self, estimates: [F64], alone: [List<F64>], score: Int) -> Bool {
+pub spec fn Mix.any_ceiling_at_most(
+  self,
+  estimates: [F64],
+  alone: [List<F64>],
+  score: Int,
+) -> Bool {
   if not leader_of(estimates) returns _ { return false }
   leader = leader_of(estimates)
-  any product in 0..estimates.size { @is_held(product, leader, estimates, alone, score) }
+  any product in 0..estimates.size {
+    @has_ceiling_at_most(product, leader, estimates, alone, score)
+  }
 }
 
-spec fn Mix.is_held(
+spec fn Mix.has_ceiling_at_most(
   self,
   product: Int,
   leader: Int,
@@ -68,7 +75,7 @@ pub spec fn Mix.is_under_ceilings(
   alone: [List<F64>],
 ) -> Bool {
   every score: Int {
-    if @is_held_to(estimates, alone, score) { @has_score(waits, score) }
+    if @any_ceiling_at_most(estimates, alone, score) { @has_score(waits, score) }
   }
 }
 

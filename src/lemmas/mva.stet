@@ -76,10 +76,10 @@ spec fn is_block_after(
     and every at, part in parts { rows[earlier.size + at] == together(share, part) }
 }
 
-spec fn Analysis.fits(self, mix: Draft) -> Bool {
-  mix.counts.size == @network.products.size
-    and mix.read_at.size == mix.counts.size
-    and mix.outputs.size == mix.counts.size
+spec fn Analysis.fits(self, draft: Draft) -> Bool {
+  draft.counts.size == @network.products.size
+    and draft.read_at.size == draft.counts.size
+    and draft.outputs.size == draft.counts.size
 }
 
 // Whether this share of the open pallets, with the set counts, is either not allowed or does no
@@ -111,44 +111,44 @@ spec fn Analysis.smaller_row(self, blocks: [Int], rows: Int, part: Int, product:
   }
 }
 
-spec fn is_reading(mix: Draft, products: Int) -> Bool {
-  mix.counts.size == products
-    and mix.read_at.size == products
-    and every count in mix.counts { count >= 0 }
+spec fn is_reading(draft: Draft, products: Int) -> Bool {
+  draft.counts.size == products
+    and draft.read_at.size == products
+    and every count in draft.counts { count >= 0 }
 }
 
 // Whether each product's row is for this mix with one of that product's pallets left out.
-spec fn Analysis.finds_smaller_mixes(self, recent: [List<Int>], mix: Draft) -> Bool {
-  is_reading(mix, @limits.size) and every product, count in mix.counts {
+spec fn Analysis.finds_smaller_mixes(self, recent: [List<Int>], draft: Draft) -> Bool {
+  is_reading(draft, @limits.size) and every product, count in draft.counts {
     if count > 0 {
       rows: [List<Int>] = if @limits[product] > 0 { @table.rows } else { recent }
-      0 <= mix.read_at[product] < rows.size
-        and rows[mix.read_at[product]] == one_fewer(mix.counts, product)
+      0 <= draft.read_at[product] < rows.size
+        and rows[draft.read_at[product]] == one_fewer(draft.counts, product)
     }
   }
 }
 
-spec fn Analysis.finds_backlogs(self, recent: [F64], mix: Draft) -> Bool {
-  is_reading(mix, @limits.size) and every product, count in mix.counts {
+spec fn Analysis.finds_backlogs(self, recent: [F64], draft: Draft) -> Bool {
+  is_reading(draft, @limits.size) and every product, count in draft.counts {
     if count > 0 {
       identical(
         row_of(
           if @limits[product] > 0 { @table.backlogs[..] } else { recent },
-          mix.read_at[product],
+          draft.read_at[product],
           @station_count,
         ),
-        textbook.backlogs(@network, one_fewer(mix.counts, product), @network.products.size),
+        textbook.backlogs(@network, one_fewer(draft.counts, product), @network.products.size),
       )
     }
   }
 }
 
-spec fn Analysis.finds_crowdings(self, recent: [Crowding], mix: Draft) -> Bool {
-  is_reading(mix, @limits.size) and every product, count in mix.counts {
+spec fn Analysis.finds_crowdings(self, recent: [Crowding], draft: Draft) -> Bool {
+  is_reading(draft, @limits.size) and every product, count in draft.counts {
     if count > 0 {
       crowdings = if @limits[product] > 0 { @table.crowdings[..] } else { recent }
-      crowdings.get(mix.read_at[product]) is some(found)
-        and is_crowding(found, @network, one_fewer(mix.counts, product))
+      crowdings.get(draft.read_at[product]) is some(found)
+        and is_crowding(found, @network, one_fewer(draft.counts, product))
     }
   }
 }
@@ -185,23 +185,23 @@ proof fn rows_are_found(
   earlier: [List<Int>],
   rows: [List<Int>],
   at: Int,
-  mix: Draft,
+  draft: Draft,
 ) {
-  require analysis.finds_smaller_shares(share, blocks), analysis.fits(mix)
+  require analysis.finds_smaller_shares(share, blocks), analysis.fits(draft)
   require 0 <= at < analysis.parts.mixes.size
   require is_block_after(rows, earlier, share, analysis.parts.mixes[..at])
-  require mix.counts == together(share, analysis.parts.mixes[at])
-  require every product, row in mix.read_at {
+  require draft.counts == together(share, analysis.parts.mixes[at])
+  require every product, row in draft.read_at {
     row == analysis.smaller_row(blocks, rows.size, at, product)
   }
 
-  claim analysis.finds_smaller_mixes(rows, mix)
+  claim analysis.finds_smaller_mixes(rows, draft)
 }
 
-proof fn backlogs_are_found(analysis: Analysis, table: Table, mix: Draft) {
-  require table.is_for(analysis.network), analysis.finds_smaller_mixes(table.rows, mix)
-  claim analysis.finds_backlogs(table.backlogs, mix)
-  claim if analysis.has_crowding { analysis.finds_crowdings(table.crowdings, mix) }
+proof fn backlogs_are_found(analysis: Analysis, table: Table, draft: Draft) {
+  require table.is_for(analysis.network), analysis.finds_smaller_mixes(table.rows, draft)
+  claim analysis.finds_backlogs(table.backlogs, draft)
+  claim if analysis.has_crowding { analysis.finds_crowdings(table.crowdings, draft) }
 }
 
 proof fn block_added(
@@ -262,7 +262,7 @@ proof fn an_open_product_has_none(network: Network, set_counts: [Int]) {
 proof fn ceiling_holds(network: Network, counts: List<Int>, estimates: List<F64>, score: Int) {
   require textbook.is_mix_for(network, counts), not network.is_even()
   require are_estimates(estimates, network, counts)
-  require Mix { network, counts }.is_held_to(
+  require Mix { network, counts }.any_ceiling_at_most(
     estimates,
     textbook.waits_alone(network, counts),
     score,

@@ -80,7 +80,7 @@ proof fn no_backlog(network: Network, counts: [Int], end: Int, station: Int) {
     if counts[index] != 0 {
       fewer = mixes.one_fewer(counts, index)
       no_backlog(network, fewer, network.products.size, station)
-      in_hand = textbook.holdups(network, counts, index)
+      in_hand = textbook.blocking_work(network, counts, index)
       prove identical(in_hand.get(station) else 0.0, 0.0)
       found = textbook.backlogs(network, fewer, network.products.size)
       product = network.products[index]

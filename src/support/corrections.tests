@@ -59,7 +59,7 @@ fn Floor.longest_wait(self, counts: [Int], product: Int, station: Int) -> F64 {
   steps = @steps_ahead(counts, product, station)
   machines = @machines[station]
   if steps.size < machines { return 0.0 }
-  List.filled_by(machines, held => steps[held..].sum() / F64(machines - held)).min()
+  List.filled_by(machines, occupied => steps[occupied..].sum() / F64(machines - occupied)).min()
     else panic("a station has a machine")
 }
 
@@ -100,11 +100,11 @@ fn Floor.fitted(self, counts: [Int], waits: [List<F64>]) -> List<List<F64>> {
   var longer = copy waits
   for at, traffic in @traffic {
     if counts[at] == 0 { continue }
-    held = allowed.map(fits => F64(counts[at]) / fits[at] - F64(counts[at]) / outputs[at])
-    most = held.max() else 0.0
-    for station, pallets in held {
+    queued = allowed.map(fits => F64(counts[at]) / fits[at] - F64(counts[at]) / outputs[at])
+    most = queued.max() else 0.0
+    for station, pallets in queued {
       if pallets > 0.0 {
-        longer[at][station] += most * pallets / held.sum() / traffic.arrivals[station]
+        longer[at][station] += most * pallets / queued.sum() / traffic.arrivals[station]
       }
     }
   }
