@@ -20,6 +20,17 @@ const max_rounds = 200
 pub data Mix { network: read Network, counts: [Int] }
 
 // `alone` has the waits that each product's pallets would have with the line to themselves.
+//
+// Each round has three steps, and their order matters.
+// 1. `cut_back` makes the work fit at every station. What a product is owed depends on the time
+//    that the others take, so that has to be time that exists.
+// 2. `take_back` brings the score under every ceiling, which the search relies on. It only lowers
+//    outputs, so the work still fits.
+// 3. `lift` raises the products that make less than they're owed. That can undo both of the others,
+//    so a lift is always followed by another round.
+//
+// If the rounds run out, the last one has no lift. So the work fits and the ceilings hold as usual,
+// but a product may be left with less than it's owed.
 pub fn Mix.corrected(self, estimates: List<List<F64>>, alone: [List<F64>]) -> List<List<F64>> {
   claim if @waits_only_in_queues(estimates) { @waits_only_in_queues(result) }
   claim @is_under_ceilings(result, @outputs_given(estimates), alone)

@@ -2,7 +2,7 @@
 //
 // A mix scores more than some figure only if every product does, and then they all take at least
 // that much time from each other. So no score is above both a product's estimate, and what it's
-// owed while the rest keep pace with it.
+// owed while the rest keep pace with it. The higher of those two is that product's ceiling.
 part of bounds
 
 // Whether the mix is sure to score no more than `score`, given its estimated outputs. `solos` has
@@ -39,10 +39,32 @@ fn Mix.is_stuck(
 ) -> Bool {
   if billionths(estimate) > score { return false }
   if @counts[product] == 0 { return true }
-  paced = @output(product, @paced_waits(product, alone, product, 1.0))
-  billionths(paced) <= score
-    or @score(product, @paced_waits(product, alone, leader, @lead(leader, leader_alone, paced)))
-      <= score
+  @owed(product, alone, leader, leader_alone, low_enough: score).score <= score
+}
+
+// Some waits, and what a product makes with them, in billionths of its target.
+data Owed { waits: List<F64>, score: Int }
+
+// What a product is owed while the others keep pace with it, or while the leader stays ahead, if
+// that's less. To save time, it stops at the first figure if that's no more than `low_enough`.
+inline fn Mix.owed(
+  self,
+  product: Size,
+  alone: [F64],
+  leader: Size,
+  leader_alone: [F64],
+  low_enough: Int? = none,
+) -> Owed {
+  claim @is_only_in_queues(result.waits)
+
+  paced = @paced_waits(product, alone, none)
+  pace = @output(product, paced)
+  level = Owed { waits: paced, score: billionths(pace) }
+  if low_enough is some(limit) and level.score <= limit { return level }
+
+  outpaced = @paced_waits(product, alone, @lead(leader, leader_alone, pace))
+  score = billionths(@output(product, outpaced))
+  if score < level.score { Owed { waits: outpaced, score } } else { level }
 }
 
 // A lift can overshoot, if the others then rise by more than it allowed for. Where that puts the
@@ -65,39 +87,39 @@ fn Mix.take_back(self, edit waits: List<List<F64>>, estimates: [List<F64>], alon
       }
     }
 
-    if score <= billionths(estimated[product]) { continue }
-    paced = @paced_waits(product, alone[product], product, 1.0)
-    lead = @lead(leader, alone[leader], @output(product, paced))
-    outpaced = @paced_waits(product, alone[product], leader, lead)
-    owed = if @score(product, outpaced) < @score(product, paced) { outpaced } else { paced }
-    highest = if @score(product, owed) > @score(product, estimate) { owed } else { estimate }
-    if @score(product, highest) < score {
-      score = @score(product, highest)
-      waits[product] = highest
+    estimated_score = billionths(estimated[product])
+    if score <= estimated_score { continue }
+    owed = @owed(product, alone[product], leader, alone[leader])
+    ceiling = max(owed.score, estimated_score)
+    if ceiling < score {
+      score = ceiling
+      waits[product] = if owed.score > estimated_score { owed.waits } else { estimate }
     }
   }
 }
 
-fn Mix.score(self, product: Size, waits: [F64]) -> Int { billionths(@output(product, waits)) }
-
+// The leader is the product whose estimate is the largest share of its target.
 fn leader_of(estimates: [F64]) -> Size {
   estimates.find_max_by(output => output) else panic("there's at least one product")
 }
 
+// As a share of its target, the leader makes this many `times` what the other products do.
+data Lead { leader: Size, times: F64 }
+
 // How many times `pace` the leader is sure to make, even with the longest wait at every station
 // that it shares. On a line with one bottleneck, that's what keeps the others down.
-fn Mix.lead(self, leader: Size, alone: [F64], pace: F64) -> F64 {
+fn Mix.lead(self, leader: Size, alone: [F64], pace: F64) -> Lead {
   waits = List.filled_by(alone.size, station => {
     is_shared = @can_wait(leader, station) and @rivals(leader, station) > 0
     if is_shared { @longest_wait(leader, station) } else { alone[station] }
   })
 
-  max(@output(leader, waits) / pace, 1.0)
+  Lead { leader, times: max(@output(leader, waits) / pace, 1.0) }
 }
 
 // The waits that a product is allowed if every other makes the same share of its target, but for
-// `leader`, which makes `lead` times that. A station that they can't fill is taken to cost nothing.
-inline fn Mix.paced_waits(self, product: Size, alone: [F64], leader: Size, lead: F64) -> List<F64> {
+// one that has a `lead`. A station that they can't fill is taken to cost nothing.
+inline fn Mix.paced_waits(self, product: Size, alone: [F64], lead: Lead?) -> List<F64> {
   claim @is_only_in_queues(result)
 
   // Nearly every mix comes here. So all stations are first done together, as if they were single.
@@ -105,11 +127,8 @@ inline fn Mix.paced_waits(self, product: Size, alone: [F64], leader: Size, lead:
   for other, loads in @network.products {
     add_scaled(edit waits, F64(@ahead(product, other)), loads.hours)
     if other != product {
-      add_scaled(
-        edit taken,
-        F64(@counts[product]) * if other == leader { lead } else { 1.0 },
-        loads.loads,
-      )
+      pace = if lead is some(ahead) and ahead.leader == other { ahead.times } else { 1.0 }
+      add_scaled(edit taken, F64(@counts[product]) * pace, loads.loads)
     }
   }
 
