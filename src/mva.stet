@@ -21,7 +21,7 @@ import ./mixes { Limit, first_mix, is_mix_of, next_mix, one_fewer }
 import ./network { Loads, Network }
 import ./outcome { Outcome }
 import ./parts { Parts }
-import ./scoring { score_of }
+import ./scoring { Score, score_of }
 import ./solo { Solo }
 import ./textbook
 
@@ -32,6 +32,11 @@ pub spec fn none_beats(network: Network, total: Int, score: Int) -> Bool {
       textbook.scores_at_most(network, mix, score)
     }
   }
+}
+
+// Whether these are the figures of an allowed mix of this total.
+pub spec fn is_candidate(mix: Outcome, network: Network, total: Int) -> Bool {
+  mix.is_analysis_of(network) and network.allows(mix.counts) and is_mix_of(mix.counts, total)
 }
 
 // What some mixes leave for one more pallet to find.
@@ -121,17 +126,15 @@ fn starting_counts(network: Network) -> List<Int> {
 }
 
 // Analyzes every mix that has one more pallet in total, and keeps the set counts. It returns the
-// one with the best score, or a score of -1 if none is above `to_beat`. In a tie, the earlier
-// products get the pallets.
-pub fn Analysis.add_pallet(edit self, to_beat: Int = -1) -> Outcome {
+// one with the best score, or none if no mix is above `to_beat`. In a tie, the earlier products get
+// the pallets.
+pub fn Analysis.add_pallet(edit self, to_beat: Score? = none) -> Outcome? {
   claim @pallets == old @pallets + 1 and identical(@network, old @network)
-  claim if result.score >= 0 {
-    result.is_analysis_of(@network)
-      and @network.allows(result.counts)
-      and is_mix_of(result.counts, @pallets)
+  claim if result is some(best) {
+    is_candidate(best, @network, @pallets) and best.beats(to_beat)
   }
 
-  claim none_beats(@network, @pallets, max(result.score, max(to_beat, 0)))
+  claim none_beats(@network, @pallets, result?.score else to_beat else 0)
 
   @extend_solos()
   total = @open_pallets + 1
@@ -143,7 +146,7 @@ pub fn Analysis.add_pallet(edit self, to_beat: Int = -1) -> Outcome {
     outputs: List.filled(products, 0.0),
   }
 
-  var best = Outcome { counts: [], outputs: [], queues: [], score: -1 }
+  var best: Outcome? = none
   var table = Table {}
   spec var seen = List<List<Int>>()
 
@@ -163,12 +166,11 @@ pub fn Analysis.add_pallet(edit self, to_beat: Int = -1) -> Outcome {
     }
 
     // `best` has a real mix's figures, and no allowed mix so far beats it.
-    invariant best.score >= -1 and if best.score >= 0 { best.is_analysis_of(@network) }
-    invariant if best.score >= 0 {
-      @network.allows(best.counts) and is_mix_of(best.counts, @pallets + 1)
+    invariant if best is some(mix) {
+      is_candidate(mix, @network, @pallets + 1) and mix.beats(to_beat)
     }
 
-    invariant every done in seen { @scores_at_most(done, max(best.score, max(to_beat, 0))) }
+    invariant every done in seen { @scores_at_most(done, best?.score else to_beat else 0) }
 
     proof cursors_find(self, share, blocks)
     spec earlier = table.rows
@@ -176,19 +178,8 @@ pub fn Analysis.add_pallet(edit self, to_beat: Int = -1) -> Outcome {
     proof block_added(earlier, table.rows, seen, share, @parts.mixes)
     proof sums_add(share, whole_of(@parts))
 
-    score = max(best.score, to_beat)
-    if @cannot_beat(draft, score) {
-      proof outcome.trimming_never_helps(@network, draft.counts, max(score, 0))
-    } else if @network.keeps_set_counts(draft.counts) {
-      waits = @waits(table, draft)
-      outputs = outcome.trimmed_outputs(@network, draft.counts, waits)
-      if score_of(outputs) > score {
-        queues = outcome.queues(@network, proof_only(draft.counts), outputs, waits)
-        best = Outcome { counts: draft.counts, outputs, queues, score: score_of(outputs) }
-      }
-    }
-
-    prove @scores_at_most(share, max(best.score, max(to_beat, 0)))
+    if @if_better(table, draft, best?.score else to_beat) is some(mix) { best = mix }
+    prove @scores_at_most(share, best?.score else to_beat else 0)
 
     spec current = share
     spec was_at = blocks
@@ -204,7 +195,7 @@ pub fn Analysis.add_pallet(edit self, to_beat: Int = -1) -> Outcome {
     }
   }
 
-  proof shares_lose_nothing(self, seen, max(best.score, max(to_beat, 0)))
+  proof shares_lose_nothing(self, seen, best?.score else to_beat else 0)
   @pallets += 1
   @open_pallets = total
   @shares = proof_only(seen)
@@ -291,6 +282,29 @@ inline fn Analysis.found_crowding(
   if @limits[product] > 0 { @table.crowdings[at] } else { recent[at] }
 }
 
+// The draft's final figures, if it has the set counts and scores more than `to_beat`.
+inline fn Analysis.if_better(self, table: Table, draft: Draft, to_beat: Score?) -> Outcome? {
+  proved require table.is_for(@network) and @finds_smaller_mixes(table.rows, draft)
+  proved require are_estimates(draft.outputs, @network, draft.counts)
+  claim if result is some(mix) {
+    mix.counts == draft.counts
+      and is_candidate(mix, @network, draft.counts.sum())
+      and mix.beats(to_beat)
+  }
+
+  claim if @network.allows(draft.counts) {
+    textbook.scores_at_most(@network, draft.counts, result?.score else to_beat else 0)
+  }
+
+  if to_beat is some(score) and @cannot_beat(draft, score) {
+    proof outcome.trimming_never_helps(@network, draft.counts, score)
+    return none
+  }
+
+  if not @network.keeps_set_counts(draft.counts) { return none }
+  outcome.if_better(@network, draft.counts, @waits(table, draft), to_beat)
+}
+
 fn Analysis.waits(self, table: Table, draft: Draft) -> List<List<F64>> {
   proved require table.is_for(@network) and @finds_smaller_mixes(table.rows, draft)
   claim identical(result, textbook.waits(@network, draft.counts))
@@ -310,12 +324,10 @@ fn Analysis.waits(self, table: Table, draft: Draft) -> List<List<F64>> {
 }
 
 // Correcting the waits is slow, and most mixes are ruled out without it.
-inline fn Analysis.cannot_beat(self, draft: Draft, score: Int) -> Bool {
+inline fn Analysis.cannot_beat(self, draft: Draft, score: Score) -> Bool {
   proved require textbook.is_mix_for(@network, draft.counts)
     and are_estimates(draft.outputs, @network, draft.counts)
-  claim if result {
-    textbook.untrimmed_at_most(@network, draft.counts, max(score, 0))
-  }
+  claim if result { textbook.untrimmed_at_most(@network, draft.counts, score) }
 
   solos = @solos else return score_of(draft.outputs) <= score
   mix = Mix { network: @network, counts: draft.counts }

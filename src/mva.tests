@@ -5,6 +5,10 @@ import ./support/counting { mixes_of }
 import ./support/numbers { FewMachines, Tenths, is_near }
 import ./support/oracle { Place }
 
+pub fn next_best(edit analysis: Analysis) -> Outcome {
+  analysis.add_pallet() else panic("there's no score to beat, and no count is set")
+}
+
 // A product that visits each station for one length of time. `work` is for all of its machines.
 fn loads_of(machines: [MachineCount], work: [F64], hours: [F64], delay: F64) -> Loads {
   loads = List.filled_by(work.size, at => work[at] / F64(machines[at]))
@@ -35,7 +39,7 @@ fn alike(
 test "a balanced line follows the textbook formula, however many pallets it has" {
   var analysis = alike(1, [1, 1, 1], [0.5, 0.5, 0.5], [0.1, 0.1, 0.1], 0.0)
   for n in 1..=2000 {
-    expect is_near(analysis.add_pallet().outputs[0], Fraction(2 * n, n + 2))
+    expect is_near(next_best(edit analysis).outputs[0], Fraction(2 * n, n + 2))
   }
 }
 
@@ -44,7 +48,7 @@ test "in a tie, the earlier product gets the pallet" {
   for total in 1..=30 {
     // The product with the fewest sets the score, so it's the same wherever the spare ones go.
     share = total / 3
-    expect analysis.add_pallet().counts == [total - 2 * share, share, share]
+    expect next_best(edit analysis).counts == [total - 2 * share, share, share]
   }
 }
 
@@ -95,7 +99,7 @@ test "with equal visits, the best mix, its outputs and its queues match the exac
   places = places_of(rows, machines)
   var analysis = analysis_of(rows, machines)
   for total in 1..=5 {
-    best = analysis.add_pallet()
+    best = next_best(edit analysis)
     exact = oracle.outputs(places, best.counts)
     for at, output in best.outputs { expect is_near(output, exact[at]) }
     for at, queue in best.queues { expect is_near(queue, oracle.queue(places, best.counts, at)) }
@@ -109,7 +113,7 @@ test "with unequal visits, the best mix matches the plain recursion" (rows: [Row
   places = places_of(rows)
   var analysis = analysis_of(rows)
   for total in 1..=5 {
-    best = analysis.add_pallet()
+    best = next_best(edit analysis)
     plain = oracle.outputs_in_turn(places, best.counts)
     for at, output in best.outputs { expect (output - plain[at]).abs() <= 1e-12 * plain[at] }
     for other in mixes_of(total, 3) {
@@ -124,7 +128,7 @@ test "no machine is ever busy for more than all of the time" (
 ) {
   var analysis = analysis_of(rows, singles_and(few))
   for _ in 1..=20 {
-    outputs = analysis.add_pallet().outputs
+    outputs = next_best(edit analysis).outputs
     for at in 0..2 {
       expect math.dot(outputs, analysis.network.products.map(product => product.loads[at]))
         < 1.0 + 1e-12
@@ -135,7 +139,7 @@ test "no machine is ever busy for more than all of the time" (
 test "every pallet is at a station or in the delay" (rows: [Row; 3], few: [FewMachines; 2]) {
   var analysis = analysis_of(rows, singles_and(few))
   for total in 1..=20 {
-    best = analysis.add_pallet()
+    best = next_best(edit analysis)
     delayed = math.dot(best.outputs, rows.map(row => F64(row.tenths_at(2)) / 10.0))
     expect is_near(best.queues.sum() + delayed, Fraction(total))
   }
@@ -148,7 +152,7 @@ test "no pallet waits at a station that has a machine for each, however uneven i
 ) {
   var analysis = analysis_of(rows, [plenty, other])
   for _ in 1..=plenty {
-    best = analysis.add_pallet()
+    best = next_best(edit analysis)
     on_machines = math.dot(best.outputs, rows.map(row => F64(row.tenths_at(0)) / 10.0))
     expect (best.queues[0] - on_machines).abs() <= 1e-12
   }
@@ -169,7 +173,7 @@ test "with unequal visits, the order in which the stations are listed doesn't ma
   })
 
   for _ in 1..=12 {
-    expect (analyses[0].add_pallet().score - analyses[1].add_pallet().score).abs() <= 1
+    expect (next_best(edit analyses[0]).score - next_best(edit analyses[1]).score).abs() <= 1
   }
 }
 
@@ -179,7 +183,7 @@ test "twenty nearly full machines stay exact with hundreds of pallets" {
   var analysis = alike(products, [20, 8, 1], [19.8, 7.92, 0.95], [0.3, 0.1, 0.02], 5.0)
   exact = oracle.outputs_of_one([(20, 19.8), (8, 7.92), (1, 0.95), (pallets, 5.0)], pallets)
   for total in 1..=pallets {
-    best = analysis.add_pallet()
+    best = next_best(edit analysis)
     for at, count in best.counts {
       expect (best.outputs[at] - exact[total] * F64(count) / F64(total)).abs() <= 1e-11
     }

@@ -1,7 +1,7 @@
 // A mix's final figures, which follow from its waits.
 import ./bounds { Mix }
 import ./network { Network }
-import ./scoring { rounding_keeps_order }
+import ./scoring { Score, rounding_keeps_order, score_of }
 import ./textbook
 
 // How a mix of pallets performs.
@@ -9,7 +9,7 @@ pub data Outcome {
   counts: List<Int>,   // each product's pallets
   outputs: List<F64>,  // each product's output, as a share of its target
   queues: List<F64>,   // the pallets at each station, counting those on its machines
-  score: Int,          // the lowest of the outputs, in billionths
+  score: Score,        // the lowest of the outputs, in billionths
 }
 
 // Whether these are the figures that the plain recursion gives for this mix.
@@ -21,14 +21,39 @@ pub spec fn Outcome.is_analysis_of(self, network: Network) -> Bool {
     and any output in @outputs { @score == textbook.billionths(output) }
 }
 
-pub spec fn are_queues(queues: [F64], network: Network, counts: [Int], end: Int) -> Bool {
+spec fn are_queues(queues: [F64], network: Network, counts: [Int], end: Int) -> Bool {
   queues.size == network.machines.size
     and every at, queue in queues { identical(queue, textbook.queue(network, counts, at, end)) }
 }
 
+// Returns none unless the mix scores more than `to_beat`.
+pub fn if_better(
+  network: Network,
+  counts: List<Int>,
+  waits: [List<F64>],
+  to_beat: Score?,
+) -> Outcome? {
+  proved require counts.size == network.products.size
+    and identical(waits, textbook.waits(network, counts))
+  claim if result is some(mix) {
+    mix.counts == counts and mix.is_analysis_of(network) and mix.beats(to_beat)
+  } else {
+    textbook.scores_at_most(network, counts, to_beat else 0)
+  }
+
+  outputs = trimmed_outputs(network, counts, waits)
+  score = try Score.of(score_of(outputs))  // An output that isn't a number has no score.
+  if to_beat is some(bar) and score <= bar { return none }
+  Outcome { counts, outputs, queues: queues_of(network, proof_only(counts), outputs, waits), score }
+}
+
+pub spec fn Outcome.beats(self, to_beat: Score?) -> Bool {
+  if to_beat is some(bar) { @score > bar } else { true }
+}
+
 // Float error can put a full station a hair over 100%, so the outputs there are trimmed to fit.
 // That decides which way a round figure, such as a lead time of 2.25 minutes, is shown.
-pub fn trimmed_outputs(network: Network, counts: [Int], waits: [List<F64>]) -> List<F64> {
+fn trimmed_outputs(network: Network, counts: [Int], waits: [List<F64>]) -> List<F64> {
   proved require counts.size == network.products.size
     and identical(waits, textbook.waits(network, counts))
   claim result.size == network.products.size
@@ -64,7 +89,7 @@ fn busy_share(network: Network, counts: [Int], outputs: [F64], station: Size) ->
 }
 
 // The pallets at each station, on its machines or waiting for one.
-pub fn queues(
+fn queues_of(
   network: Network,
   counts: ProofOnly<List<Int>>,
   outputs: [F64],

@@ -49,10 +49,6 @@ pub spec fn has_no_needless_wait(network: Network, counts: [Int]) -> Bool {
 pub fn smallest_mix(work: Workload, available: Size, ruled_out: fn(Int)) -> Outcome {
   require work.products.size > 0
 
-  claim if succeeds {
-    every machine in work.machines() { not machine.is_full() }
-  }
-
   // A refusal for overload names every full machine, and no other.
   claim if work.machines().any(machine => machine.is_full()) { fails Refusal.overloaded(_) }
   claim if fails Refusal.overloaded(named) {
@@ -152,20 +148,22 @@ pub fn smallest_mix(work: Workload, available: Size, ruled_out: fn(Int)) -> Outc
     invariant identical(analysis.network, network) and none_will_do(network, analysis.pallets)
     invariant none_scores_above(network, analysis.pallets, closest?.score else 0)
     invariant if closest is some(mix) {
-      0 <= mix.score < on_target
+      mix.score < on_target
         and mix.counts.sum() <= available
         and mix.is_analysis_of(network)
         and network.allows(mix.counts)
     }
 
-    best = analysis.add_pallet(closest?.score else -1)
-    if best.score >= on_target {
-      proof meets_every_target(network, best)
-      proof nobody_waits(network, best.counts)
-      return best
+    if analysis.add_pallet(closest?.score) is some(best) {
+      if best.score >= on_target {
+        proof meets_every_target(network, best)
+        proof nobody_waits(network, best.counts)
+        return best
+      }
+
+      closest = best
     }
 
-    if best.score > (closest?.score else -1) { closest = best }
     ruled_out(analysis.pallets)
   }
 

@@ -199,7 +199,7 @@ fn analysis_of(products: Str) -> Analysis {
 test "on a line of one machine, pallets simply take turns" (p: [Seconds; 3], q: [Seconds; 2]) {
   var analysis = analysis_of("product p 1/h\n{steps_at("a", p)}product q 1/h\n{steps_at("a", q)}")
   for _ in 1..=8 {
-    best = analysis.add_pallet()
+    best = mva.next_best(edit analysis)
     six_rounds = 2 * best.counts[0] * p.sum() + 3 * best.counts[1] * q.sum()
     expect is_near(best.outputs[0], Fraction(2 * best.counts[0] * 3600, six_rounds))
     expect is_near(best.outputs[1], Fraction(3 * best.counts[1] * 3600, six_rounds))
@@ -220,7 +220,7 @@ test "one product gets the classic answer, from its total time at each station" 
   var analysis =
     analysis_of("product p 1/h\n{steps_at("a", a)}{steps_at("b", b)}{steps_at("belt", belt)}")
   for pallets in 1..=6 {
-    expect is_near(analysis.add_pallet().outputs[0], oracle.outputs(places, [pallets])[0])
+    expect is_near(mva.next_best(edit analysis).outputs[0], oracle.outputs(places, [pallets])[0])
   }
 }
 

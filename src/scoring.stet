@@ -2,6 +2,8 @@
 // of its target.
 import ./textbook
 
+pub type Score = Int where it >= 0
+
 // Scores are rounded so that float error can't spoil an exact tie, whether with the target or
 // between two mixes. Round numbers often make one.
 pub const on_target = 1_000_000_000
