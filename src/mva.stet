@@ -17,7 +17,7 @@ part lemmas/mva
 
 import ./bounds { Mix }
 import ./crowding { Crowding }
-import ./mixes { Limit, first_mix, is_mix_of, next_mix, one_fewer }
+import ./mixes { first_mix, is_mix_of, next_mix, one_fewer }
 import ./network { Loads, Network }
 import ./outcome { Outcome }
 import ./parts { Parts }
@@ -47,18 +47,18 @@ data Table {
   crowdings: List<Crowding> = [],  // one for each too, unless every station is a single machine
 }
 
-// The search adds pallets to the open products, and has the set counts in place from the start.
-// Each way to share out the open pallets has a block of rows: one for each part of the set counts.
-// So a large set count only multiplies the work, where each open pallet compounds it.
+// The search adds pallets to the products that grow. The others have their set counts from the
+// start. Each split of the added pallets has a block of rows: one for each part of those counts.
+// So a large set count only multiplies the work, where each added pallet compounds it.
 pub type Analysis {
   pub readonly network: Network,
   pub readonly pallets: Int,
-  open_pallets: Int,
+  added: Int,
   station_count: Size,
   has_crowding: Bool,
-  limits: List<Limit>,  // on each product's share of the open pallets, which is 0 unless it's open
+  grows: List<Bool>,
   parts: Parts,
-  shares: ProofOnly<List<List<Int>>>,  // each mix of `open_pallets`, in the order of `next_mix`
+  splits: ProofOnly<List<List<Int>>>,  // each mix of `added`, in the order of `next_mix`
   table: Table,
   // For each product and count, the line that one of its pallets would find if they were alone.
   // An even line has no need of them.
@@ -67,10 +67,10 @@ pub type Analysis {
   claim @station_count == @network.machines.size and @has_crowding != @network.is_all_single()
   claim @network.products.size > 0
     and every product in @network.products { product.loads.size == @station_count }
-  claim are_limits(@limits, @parts, @network)
-  claim @open_pallets >= -1 and @pallets == @open_pallets + whole_of(@parts).sum()
-  claim mixes.lists_all(@shares, @open_pallets, @limits)
-  claim are_blocks(@table.rows, @shares, @parts.mixes) and @table.is_for(@network)
+  claim is_start_for(@grows, @parts, @network)
+  claim @added >= -1 and @pallets == @added + whole_of(@parts).sum()
+  claim mixes.lists_all(@splits, @added, @grows)
+  claim are_blocks(@table.rows, @splits, @parts.mixes) and @table.is_for(@network)
   claim if @solos is some(solos) {
     not @network.is_even() and bounds.are_solos(solos, @network)
   } else {
@@ -86,15 +86,16 @@ pub fn Analysis.new(take network: Network) -> Analysis {
     if total <= result.pallets { none_beats(result.network, total, 0) }
   }
 
-  set_counts = starting_counts(network)
+  grows = growing_products(network)
+  set_counts = starting_counts(network, grows)
   var analysis = Analysis {
     pallets: set_counts.sum() - 1,
-    open_pallets: -1,
+    added: -1,
     station_count: network.machines.size,
     has_crowding: network.machines.any(count => count > 1),
-    limits: set_counts.map(count => Limit(if count == 0 { mixes.no_limit } else { 0 })),
+    grows,
     parts: Parts(set_counts),
-    shares: proof_only([]),
+    splits: proof_only([]),
     table: Table {},
     solos: if network.is_even() {
       none
@@ -105,25 +106,31 @@ pub fn Analysis.new(take network: Network) -> Analysis {
   }
 
   _ = analysis.add_pallet()
-  proof an_open_product_has_none(analysis.network, set_counts)
+  proof a_growing_product_has_none(analysis.network, set_counts)
   analysis
 }
 
-// The set counts, with 0 for each open product. If they're all set, the largest is left open, since
-// a block with every part of every count could be too large to hold.
-fn starting_counts(network: Network) -> List<Int> {
+// Whether the search adds pallets to each product, as it does wherever no count is set. If they're
+// all set, it grows the largest up to its count, since a block with every part of every count could
+// be too large to hold.
+fn growing_products(network: Network) -> List<Bool> {
   require network.products.size > 0
-  claim result.size == network.products.size and result.has(0)
-  claim every at, count in result { count == 0 or network.products[at].pallets == count }
+  claim result.size == network.products.size and result.has(true)
 
-  var counts = network.products.map(product => Int(product.pallets else 0))
-  if not counts.has(0) {
-    largest = counts.find_max_by(count => count) else panic("there's at least one product")
-    counts[largest] = 0
+  var grows = network.products.map(product => product.pallets is none)
+  if not grows.has(true) {
+    largest = network.products.find_max_by(set_count) else panic("there's at least one product")
+    grows[largest] = true
   }
 
-  counts
+  grows
 }
+
+fn starting_counts(network: Network, grows: [Bool]) -> List<Int> {
+  List.filled_by(grows.size, at => if grows[at] { 0 } else { set_count(network.products[at]) })
+}
+
+fn set_count(product: Loads) -> Int { product.pallets else panic("a product with no count grows") }
 
 // Analyzes every mix that has one more pallet in total, and keeps the set counts. It returns the
 // one with the best score, or none if no mix is above `to_beat`. In a tie, the earlier products get
@@ -137,9 +144,9 @@ pub fn Analysis.add_pallet(edit self, to_beat: Score? = none) -> Outcome? {
   claim none_beats(@network, @pallets, result?.score else to_beat else 0)
 
   @extend_solos()
-  total = @open_pallets + 1
+  total = @added + 1
   products = @network.products.size
-  var share = first_mix(@limits, total)
+  var split = first_mix(@grows, total)
   var draft = Draft {
     counts: List.filled(products, 0),
     read_at: List.filled(products, 0),
@@ -150,19 +157,19 @@ pub fn Analysis.add_pallet(edit self, to_beat: Score? = none) -> Outcome? {
   var table = Table {}
   spec var seen = List<List<Int>>()
 
-  // Taking a pallet from one product keeps the shares in order, so the blocks that each open
+  // Taking a pallet from one product keeps the splits in order, so the blocks that each growing
   // product needs are simply the previous table's, read from start to end.
   var blocks = List.filled(products, 0)
 
   loop {
-    // The new table has a block for each share so far.
-    invariant mixes.is_mix_within(share, total, @limits)
-    invariant mixes.lists_before(seen, share, total, @limits)
+    // The new table has a block for each split so far.
+    invariant mixes.is_mix_among(split, total, @grows)
+    invariant mixes.lists_before(seen, split, total, @grows)
     invariant are_blocks(table.rows, seen, @parts.mixes) and table.is_for(@network)
 
-    // Each product has read just the previous blocks that those shares needed.
+    // Each product has read just the previous blocks that those splits needed.
     invariant every product in 0..products {
-      mixes.is_cursor(@shares, product, blocks[product], share, @limits)
+      mixes.is_cursor(@splits, product, blocks[product], split, @grows)
     }
 
     // `best` has a real mix's figures, and no allowed mix so far beats it.
@@ -172,33 +179,33 @@ pub fn Analysis.add_pallet(edit self, to_beat: Score? = none) -> Outcome? {
 
     invariant every done in seen { @scores_at_most(done, best?.score else to_beat else 0) }
 
-    proof cursors_find(self, share, blocks)
+    proof cursors_find(self, split, blocks)
     spec earlier = table.rows
-    @add_block(share, blocks, edit table, edit draft)
-    proof block_added(earlier, table.rows, seen, share, @parts.mixes)
-    proof sums_add(share, whole_of(@parts))
+    @add_block(split, blocks, edit table, edit draft)
+    proof block_added(earlier, table.rows, seen, split, @parts.mixes)
+    proof sums_add(split, whole_of(@parts))
 
     if @if_better(table, draft, best?.score else to_beat) is some(mix) { best = mix }
-    prove @scores_at_most(share, best?.score else to_beat else 0)
+    prove @scores_at_most(split, best?.score else to_beat else 0)
 
-    spec current = share
+    spec current = split
     spec was_at = blocks
-    advance(edit blocks, share)
-    has_next = next_mix(edit share, @limits)
-    proof mixes.listing_grows(seen, current, share, has_next, total, @limits)
+    advance(edit blocks, split)
+    has_next = next_mix(edit split, @grows)
+    proof mixes.listing_grows(seen, current, split, has_next, total, @grows)
     spec seen = seen + [current]
     if not has_next { break }
     prove every product in 0..products {
-      mixes.is_cursor(@shares, product, blocks[product], share, @limits)
+      mixes.is_cursor(@splits, product, blocks[product], split, @grows)
     } by {
-      mixes.cursor_moves(@shares, product, was_at[product], current, share, total, @limits)
+      mixes.cursor_moves(@splits, product, was_at[product], current, split, total, @grows)
     }
   }
 
-  proof shares_lose_nothing(self, seen, best?.score else to_beat else 0)
+  proof splits_lose_nothing(self, seen, best?.score else to_beat else 0)
   @pallets += 1
-  @open_pallets = total
-  @shares = proof_only(seen)
+  @added = total
+  @splits = proof_only(seen)
   @table = table
   best
 }
@@ -210,42 +217,42 @@ data Draft {
   outputs: List<F64>,  // the estimates
 }
 
-// Adds a row for `share` with each part of the set counts. The last has them whole, and is left in
+// Adds a row for `split` with each part of the set counts. The last has them whole, and is left in
 // `draft`.
 inline fn Analysis.add_block(
   self,
-  share: [Int],
+  split: [Int],
   blocks: [Int],
   edit table: Table,
   edit draft: Draft,
 ) {
-  proved require @finds_smaller_shares(share, blocks) and table.is_for(@network) and @fits(draft)
+  proved require @finds_smaller_splits(split, blocks) and table.is_for(@network) and @fits(draft)
   claim table.is_for(@network) and @fits(draft)
-  claim is_block_after(table.rows, (old table).rows, share, @parts.mixes)
-  claim draft.counts == together(share, whole_of(@parts))
+  claim is_block_after(table.rows, (old table).rows, split, @parts.mixes)
+  claim draft.counts == together(split, whole_of(@parts))
   claim @finds_smaller_mixes(table.rows, draft)
     and are_estimates(draft.outputs, @network, draft.counts)
 
   for at, part in @parts.mixes {
     // The block has a row for each part so far.
-    invariant is_block_after(table.rows, (old table).rows, share, @parts.mixes[..at])
+    invariant is_block_after(table.rows, (old table).rows, split, @parts.mixes[..at])
     invariant table.is_for(@network) and @fits(draft)
     invariant if at > 0 {
-      draft.counts == together(share, @parts.mixes[at - 1])
+      draft.counts == together(split, @parts.mixes[at - 1])
         and @finds_smaller_mixes(table.rows, draft)
         and are_estimates(draft.outputs, @network, draft.counts)
     }
 
-    for product, limit in @limits {
-      draft.counts[product] = share[product] + part[product]
-      draft.read_at[product] = if limit > 0 {
+    for product, grows in @grows {
+      draft.counts[product] = split[product] + part[product]
+      draft.read_at[product] = if grows {
         blocks[product] * @parts.mixes.size + at
       } else {
         table.size - @parts.strides[product]
       }
     }
 
-    proof rows_are_found(self, share, blocks, (old table).rows, table.rows, at, draft)
+    proof rows_are_found(self, split, blocks, (old table).rows, table.rows, at, draft)
     @add_row(edit table, edit draft)
   }
 }
@@ -261,15 +268,15 @@ inline fn advance(edit read_at: [Int], counts: [Int]) {
   }
 }
 
-// The backlogs that one of a product's pallets finds in row `at`. An open product's smaller mixes
+// The backlogs that one of a product's pallets finds in row `at`. A growing product's smaller mixes
 // are in the previous table, and any other's are among the `recent` rows of the new one.
 inline fn Analysis.found(self, recent: [F64], product: Size, at: Int) -> [F64] {
   claim identical(
     result,
-    row_of(if @limits[product] > 0 { @table.backlogs[..] } else { recent }, at, @station_count),
+    row_of(if @grows[product] { @table.backlogs[..] } else { recent }, at, @station_count),
   )
 
-  backlogs = if @limits[product] > 0 { @table.backlogs[..] } else { recent }
+  backlogs = if @grows[product] { @table.backlogs[..] } else { recent }
   backlogs[at * @station_count..][..@station_count]
 }
 
@@ -279,7 +286,7 @@ inline fn Analysis.found_crowding(
   product: Size,
   at: Int,
 ) -> read Crowding {
-  if @limits[product] > 0 { @table.crowdings[at] } else { recent[at] }
+  if @grows[product] { @table.crowdings[at] } else { recent[at] }
 }
 
 // The draft's final figures, if it has the set counts and scores more than `to_beat`.
@@ -336,17 +343,13 @@ inline fn Analysis.cannot_beat(self, draft: Draft, score: Score) -> Bool {
   true
 }
 
-// Gives each product a line for every count that it can have with one more open pallet.
+// Gives each product a line for every count that it can have with one more pallet added.
 fn Analysis.extend_solos(edit self) {
   claim identical(self, Analysis { ..old self, solos: @solos })
 
   edit solos = @solos else return
   for product, loads in @network.products {
-    most = if @limits[product] > 0 {
-      @open_pallets + 1
-    } else {
-      @parts.mixes[@parts.mixes.size - 1][product]
-    }
+    most = if @grows[product] { @added + 1 } else { @parts.mixes[@parts.mixes.size - 1][product] }
 
     edit lines = solos[product]
     while lines.size < most {

@@ -1,56 +1,56 @@
 // Why no mix is skipped.
 part of mixes
 
-// Whether, from `start` on, a product has pallets only if those before it are at their limits.
-spec fn is_packed_early(counts: [Int], start: Int, limits: [Limit]) -> Bool {
-  start >= 0 and counts.size == limits.size and every later in start..counts.size {
-    every earlier in start..later { counts[later] == 0 or counts[earlier] == limits[earlier] }
+// Whether, from `start` on, a product has pallets only if none before it grows.
+spec fn is_packed_early(counts: [Int], start: Int, grows: [Bool]) -> Bool {
+  start >= 0 and counts.size == grows.size and every later in start..counts.size {
+    every earlier in start..later { counts[later] == 0 or not grows[earlier] }
   }
 }
 
-// Whether, from `start` on, a product has pallets only if those after it are at their limits.
-spec fn is_packed_late(counts: [Int], start: Int, limits: [Limit]) -> Bool {
-  start >= 0 and counts.size == limits.size and every later in start..counts.size {
-    every earlier in start..later { counts[earlier] == 0 or counts[later] == limits[later] }
+// Whether, from `start` on, a product has pallets only if none after it grows.
+spec fn is_packed_late(counts: [Int], start: Int, grows: [Bool]) -> Bool {
+  start >= 0 and counts.size == grows.size and every later in start..counts.size {
+    every earlier in start..later { counts[earlier] == 0 or not grows[later] }
   }
 }
 
-proof fn none_between(before: [Int], after: [Int], giver: Int, limits: [Limit]) {
-  require after.sum() == before.sum()
+proof fn none_between(before: [Int], after: [Int], giver: Int, grows: [Bool]) {
+  require is_mix_among(before, before.sum(), grows), is_mix_among(after, before.sum(), grows)
   require first_exceeds_at(before, after, giver), after[giver] == before[giver] - 1
-  require is_packed_late(before, giver + 1, limits), is_packed_early(after, giver + 1, limits)
-  claim is_next(before, after, before.sum(), limits)
+  require is_packed_late(before, giver + 1, grows), is_packed_early(after, giver + 1, grows)
+  claim is_next(before, after, before.sum(), grows)
 }
 
-spec fn is_in_order(rows: [List<Int>], total: Int, limits: [Limit]) -> Bool {
-  (every row in rows { is_mix_within(row, total, limits) }) and every later in 0..rows.size {
+spec fn is_in_order(rows: [List<Int>], total: Int, grows: [Bool]) -> Bool {
+  (every row in rows { is_mix_among(row, total, grows) }) and every later in 0..rows.size {
     every earlier in 0..later { comes_before(rows[earlier], rows[later]) }
   }
 }
 
 // Whether `rows` has every mix of this total, in order.
-pub spec fn lists_all(rows: [List<Int>], total: Int, limits: [Limit]) -> Bool {
+pub spec fn lists_all(rows: [List<Int>], total: Int, grows: [Bool]) -> Bool {
   opaque
 
-  is_in_order(rows, total, limits) and every mix: List<Int> {
-    if is_mix_within(mix, total, limits) { rows.has(mix) }
+  is_in_order(rows, total, grows) and every mix: List<Int> {
+    if is_mix_among(mix, total, grows) { rows.has(mix) }
   }
 }
 
 // Whether `rows` has just the mixes that come before `counts`, in order.
-pub spec fn lists_before(rows: [List<Int>], counts: [Int], total: Int, limits: [Limit]) -> Bool {
+pub spec fn lists_before(rows: [List<Int>], counts: [Int], total: Int, grows: [Bool]) -> Bool {
   opaque
 
-  is_in_order(rows, total, limits)
+  is_in_order(rows, total, grows)
     and (every row in rows { comes_before(row, counts) })
     and every mix: List<Int> {
-      if is_mix_within(mix, total, limits) and comes_before(mix, counts) { rows.has(mix) }
+      if is_mix_among(mix, total, grows) and comes_before(mix, counts) { rows.has(mix) }
     }
 }
 
-spec fn is_next(current: [Int], next: [Int], total: Int, limits: [Limit]) -> Bool {
+spec fn is_next(current: [Int], next: [Int], total: Int, grows: [Bool]) -> Bool {
   comes_before(current, next) and every mix: List<Int> {
-    if is_mix_within(mix, total, limits) and comes_before(current, mix) {
+    if is_mix_among(mix, total, grows) and comes_before(current, mix) {
       not comes_before(mix, next)
     }
   }
@@ -61,25 +61,19 @@ spec fn one_more(counts: [Int], product: Int) -> [Int] {
   counts.with_item_at(product, counts[product] + 1)
 }
 
-pub spec fn has_room_for(counts: [Int], product: Int, limits: [Limit]) -> Bool {
-  0 <= product < min(counts.size, limits.size) and counts[product] < limits[product]
-}
-
-// Of the rows that have room for one more of `product`, whether those before `at` are just those
-// that then come before `counts`.
+// For a product that grows, whether the rows before `at` are just those that come before `counts`
+// once they have one more of its pallets.
 pub spec fn is_cursor(
   rows: [List<Int>],
   product: Int,
   at: Int,
   counts: [Int],
-  limits: [Limit],
+  grows: [Bool],
 ) -> Bool {
   opaque
 
   0 <= at <= rows.size and every index, row in rows {
-    if has_room_for(row, product, limits) {
-      (index < at) == comes_before(one_more(row, product), counts)
-    }
+    if grows.get(product) == true { (index < at) == comes_before(one_more(row, product), counts) }
   }
 }
 
@@ -95,9 +89,9 @@ proof fn one_more_keeps_order(a: [Int], b: [Int], product: Int) {
 }
 
 // What comes before the next mix is this one, and what comes before this one.
-proof fn before_next(mix: [Int], current: [Int], next: [Int], total: Int, limits: [Limit]) {
-  require is_next(current, next, total, limits),
-    is_mix_within(mix, total, limits),
+proof fn before_next(mix: [Int], current: [Int], next: [Int], total: Int, grows: [Bool]) {
+  require is_next(current, next, total, grows),
+    is_mix_among(mix, total, grows),
     fits(mix.size, total)
   require mix.size == current.size
   claim comes_before(mix, next) == (mix == current or comes_before(mix, current))
@@ -114,45 +108,40 @@ pub proof fn listing_grows(
   next: [Int],
   has_next: Bool,
   total: Int,
-  limits: [Limit],
+  grows: [Bool],
 ) {
-  require lists_before(rows, current, total, limits),
-    is_mix_within(current, total, limits),
+  require lists_before(rows, current, total, grows),
+    is_mix_among(current, total, grows),
     fits(current.size, total)
   require next.size == current.size
   require if has_next {
-    is_next(current, next, total, limits)
+    is_next(current, next, total, grows)
   } else {
     every mix: List<Int> {
-      if is_mix_within(mix, total, limits) { not comes_before(current, mix) }
+      if is_mix_among(mix, total, grows) { not comes_before(current, mix) }
     }
   }
 
   claim if has_next {
-    lists_before(rows + [current], next, total, limits)
+    lists_before(rows + [current], next, total, grows)
   } else {
-    lists_all(rows + [current], total, limits)
+    lists_all(rows + [current], total, grows)
   }
 
   grown = rows + [current]
   if has_next {
     prove every mix: List<Int> {
-      if is_mix_within(mix, total, limits) and comes_before(mix, next) { grown.has(mix) }
+      if is_mix_among(mix, total, grows) and comes_before(mix, next) { grown.has(mix) }
     } by {
-      before_next(mix, current, next, total, limits)
+      before_next(mix, current, next, total, grows)
     }
   } else {
     prove every mix: List<Int> {
-      if is_mix_within(mix, total, limits) { grown.has(mix) }
+      if is_mix_among(mix, total, grows) { grown.has(mix) }
     } by {
       order_is_total(mix, current)
     }
   }
-}
-
-// Whether each product may have any number of pallets, or none.
-pub spec fn are_open_or_closed(limits: [Limit]) -> Bool {
-  every limit in limits { limit == 0 or limit == no_limit }
 }
 
 pub proof fn cursor_finds(
@@ -161,11 +150,10 @@ pub proof fn cursor_finds(
   at: Int,
   counts: [Int],
   total: Int,
-  limits: [Limit],
+  grows: [Bool],
 ) {
-  require lists_all(rows, total - 1, limits), is_cursor(rows, product, at, counts, limits)
-  require are_open_or_closed(limits)
-  require is_mix_within(counts, total, limits), fits(counts.size, total)
+  require lists_all(rows, total - 1, grows), is_cursor(rows, product, at, counts, grows)
+  require is_mix_among(counts, total, grows), fits(counts.size, total)
   require 0 <= product < counts.size, counts[product] > 0
   claim 0 <= at < rows.size and rows[at] == one_fewer(counts, product)
 
@@ -182,15 +170,15 @@ pub proof fn cursor_moves(
   current: [Int],
   next: [Int],
   total: Int,
-  limits: [Limit],
+  grows: [Bool],
 ) {
-  require lists_all(rows, total - 1, limits), is_cursor(rows, product, at, current, limits)
-  require are_open_or_closed(limits), is_next(current, next, total, limits)
-  require is_mix_within(current, total, limits), fits(current.size, total)
+  require lists_all(rows, total - 1, grows), is_cursor(rows, product, at, current, grows)
+  require is_next(current, next, total, grows)
+  require is_mix_among(current, total, grows), fits(current.size, total)
   require 0 <= product < current.size
-  claim is_cursor(rows, product, at + if current[product] > 0 { 1 } else { 0 }, next, limits)
+  claim is_cursor(rows, product, at + if current[product] > 0 { 1 } else { 0 }, next, grows)
 
-  if current[product] > 0 { cursor_finds(rows, product, at, current, total, limits) }
+  if current[product] > 0 { cursor_finds(rows, product, at, current, total, grows) }
   prove every index, row in rows {
     (one_more(row, product) == current) == (index == at and current[product] > 0)
   } by {
@@ -198,11 +186,11 @@ pub proof fn cursor_moves(
   }
 
   prove every row in rows {
-    if has_room_for(row, product, limits) {
+    if grows.get(product) == true {
       comes_before(one_more(row, product), next)
         == (one_more(row, product) == current or comes_before(one_more(row, product), current))
     }
   } by {
-    before_next(one_more(row, product), current, next, total, limits)
+    before_next(one_more(row, product), current, next, total, grows)
   }
 }

@@ -34,28 +34,28 @@ spec fn Table.is_for(self, network: Network) -> Bool {
 
 spec fn whole_of(parts: Parts) -> [Int] { parts.mixes[parts.mixes.size - 1] }
 
-// Whether each product is either open, with no pallets in any part, or has its set count.
-spec fn are_limits(limits: [Limit], parts: Parts, network: Network) -> Bool {
-  limits.size == network.products.size
-    and parts.strides.size == limits.size
+// Whether each product either grows, with no pallets in any part, or has its set count.
+spec fn is_start_for(grows: [Bool], parts: Parts, network: Network) -> Bool {
+  grows.size == network.products.size
+    and parts.strides.size == grows.size
     and every at, product in network.products {
-      if limits[at] > 0 {
-        limits[at] == mixes.no_limit and every part in parts.mixes { part[at] == 0 }
+      if grows[at] {
+        every part in parts.mixes { part[at] == 0 }
       } else {
         product.pallets == whole_of(parts)[at]
       }
     }
 }
 
-spec fn together(share: [Int], part: [Int]) -> [Int] {
-  range_list(0, share.size).map(at => share[at] + (part.get(at) else 0))
+spec fn together(split: [Int], part: [Int]) -> [Int] {
+  range_list(0, split.size).map(at => split[at] + (part.get(at) else 0))
 }
 
-spec fn are_blocks(rows: [List<Int>], shares: [List<Int>], parts: [List<Int>]) -> Bool {
+spec fn are_blocks(rows: [List<Int>], splits: [List<Int>], parts: [List<Int>]) -> Bool {
   opaque
 
-  rows.size == shares.size * parts.size and every block, share in shares {
-    every at, part in parts { rows[block * parts.size + at] == together(share, part) }
+  rows.size == splits.size * parts.size and every block, split in splits {
+    every at, part in parts { rows[block * parts.size + at] == together(split, part) }
   }
 }
 
@@ -64,16 +64,16 @@ spec fn are_estimates(outputs: [F64], network: Network, counts: [Int]) -> Bool {
     and every at, output in outputs { identical(output, textbook.estimate(network, counts, at)) }
 }
 
-// Whether `rows` is `earlier`, and then a row for `share` with each of the parts.
+// Whether `rows` is `earlier`, and then a row for `split` with each of the parts.
 spec fn is_block_after(
   rows: [List<Int>],
   earlier: [List<Int>],
-  share: [Int],
+  split: [Int],
   parts: [List<Int>],
 ) -> Bool {
   rows.size == earlier.size + parts.size
     and rows[..earlier.size] == earlier
-    and every at, part in parts { rows[earlier.size + at] == together(share, part) }
+    and every at, part in parts { rows[earlier.size + at] == together(split, part) }
 }
 
 spec fn Analysis.fits(self, draft: Draft) -> Bool {
@@ -82,29 +82,29 @@ spec fn Analysis.fits(self, draft: Draft) -> Bool {
     and draft.outputs.size == draft.counts.size
 }
 
-// Whether this share of the open pallets, with the set counts, is either not allowed or does no
+// Whether this split of the open pallets, with the set counts, is either not allowed or does no
 // better than `score`.
-spec fn Analysis.scores_at_most(self, share: [Int], score: Int) -> Bool {
-  counts = together(share, whole_of(@parts))
+spec fn Analysis.scores_at_most(self, split: [Int], score: Int) -> Bool {
+  counts = together(split, whole_of(@parts))
   not textbook.is_mix_for(@network, counts)
     or not @network.allows(counts)
     or textbook.scores_at_most(@network, counts, score)
 }
 
-// Whether each product's block is for this share with one of that product's pallets left out.
-spec fn Analysis.finds_smaller_shares(self, share: [Int], blocks: [Int]) -> Bool {
-  mixes.is_mix_within(share, @open_pallets + 1, @limits)
-    and blocks.size == share.size
-    and every product, count in share {
+// Whether each product's block is for this split with one of that product's pallets left out.
+spec fn Analysis.finds_smaller_splits(self, split: [Int], blocks: [Int]) -> Bool {
+  mixes.is_mix_among(split, @added + 1, @grows)
+    and blocks.size == split.size
+    and every product, count in split {
       if count > 0 {
-        0 <= blocks[product] < @shares.size
-          and @shares[blocks[product]] == one_fewer(share, product)
+        0 <= blocks[product] < @splits.size
+          and @splits[blocks[product]] == one_fewer(split, product)
       }
     }
 }
 
 spec fn Analysis.smaller_row(self, blocks: [Int], rows: Int, part: Int, product: Int) -> Int {
-  if (@limits.get(product) else 0) > 0 {
+  if @grows.get(product) == true {
     (blocks.get(product) else 0) * @parts.mixes.size + part
   } else {
     rows - (@parts.strides.get(product) else 0)
@@ -119,9 +119,9 @@ spec fn is_reading(draft: Draft, products: Int) -> Bool {
 
 // Whether each product's row is for this mix with one of that product's pallets left out.
 spec fn Analysis.finds_smaller_mixes(self, recent: [List<Int>], draft: Draft) -> Bool {
-  is_reading(draft, @limits.size) and every product, count in draft.counts {
+  is_reading(draft, @grows.size) and every product, count in draft.counts {
     if count > 0 {
-      rows: [List<Int>] = if @limits[product] > 0 { @table.rows } else { recent }
+      rows: [List<Int>] = if @grows[product] { @table.rows } else { recent }
       0 <= draft.read_at[product] < rows.size
         and rows[draft.read_at[product]] == one_fewer(draft.counts, product)
     }
@@ -129,11 +129,11 @@ spec fn Analysis.finds_smaller_mixes(self, recent: [List<Int>], draft: Draft) ->
 }
 
 spec fn Analysis.finds_backlogs(self, recent: [F64], draft: Draft) -> Bool {
-  is_reading(draft, @limits.size) and every product, count in draft.counts {
+  is_reading(draft, @grows.size) and every product, count in draft.counts {
     if count > 0 {
       identical(
         row_of(
-          if @limits[product] > 0 { @table.backlogs[..] } else { recent },
+          if @grows[product] { @table.backlogs[..] } else { recent },
           draft.read_at[product],
           @station_count,
         ),
@@ -144,53 +144,46 @@ spec fn Analysis.finds_backlogs(self, recent: [F64], draft: Draft) -> Bool {
 }
 
 spec fn Analysis.finds_crowdings(self, recent: [Crowding], draft: Draft) -> Bool {
-  is_reading(draft, @limits.size) and every product, count in draft.counts {
+  is_reading(draft, @grows.size) and every product, count in draft.counts {
     if count > 0 {
-      crowdings = if @limits[product] > 0 { @table.crowdings[..] } else { recent }
+      crowdings = if @grows[product] { @table.crowdings[..] } else { recent }
       crowdings.get(draft.read_at[product]) is some(found)
         and is_crowding(found, @network, one_fewer(draft.counts, product))
     }
   }
 }
 
-proof fn cursors_find(analysis: Analysis, share: [Int], blocks: [Int]) {
-  require mixes.is_mix_within(share, analysis.open_pallets + 1, analysis.limits)
-  require blocks.size == share.size, analysis.open_pallets < Int.max_value()
+proof fn cursors_find(analysis: Analysis, split: [Int], blocks: [Int]) {
+  require mixes.is_mix_among(split, analysis.added + 1, analysis.grows)
+  require blocks.size == split.size, analysis.added < Int.max_value()
   require every product, at in blocks {
-    mixes.is_cursor(analysis.shares, product, at, share, analysis.limits)
+    mixes.is_cursor(analysis.splits, product, at, split, analysis.grows)
   }
 
-  claim analysis.finds_smaller_shares(share, blocks)
+  claim analysis.finds_smaller_splits(split, blocks)
 
   prove every product, at in blocks {
-    if share[product] > 0 {
-      0 <= at < analysis.shares.size and analysis.shares[at] == one_fewer(share, product)
+    if split[product] > 0 {
+      0 <= at < analysis.splits.size and analysis.splits[at] == one_fewer(split, product)
     }
   } by {
-    mixes.cursor_finds(
-      analysis.shares,
-      product,
-      at,
-      share,
-      analysis.open_pallets + 1,
-      analysis.limits,
-    )
+    mixes.cursor_finds(analysis.splits, product, at, split, analysis.added + 1, analysis.grows)
   }
 }
 
 proof fn rows_are_found(
   analysis: Analysis,
-  share: [Int],
+  split: [Int],
   blocks: [Int],
   earlier: [List<Int>],
   rows: [List<Int>],
   at: Int,
   draft: Draft,
 ) {
-  require analysis.finds_smaller_shares(share, blocks), analysis.fits(draft)
+  require analysis.finds_smaller_splits(split, blocks), analysis.fits(draft)
   require 0 <= at < analysis.parts.mixes.size
-  require is_block_after(rows, earlier, share, analysis.parts.mixes[..at])
-  require draft.counts == together(share, analysis.parts.mixes[at])
+  require is_block_after(rows, earlier, split, analysis.parts.mixes[..at])
+  require draft.counts == together(split, analysis.parts.mixes[at])
   require every product, row in draft.read_at {
     row == analysis.smaller_row(blocks, rows.size, at, product)
   }
@@ -207,23 +200,23 @@ proof fn backlogs_are_found(analysis: Analysis, table: Table, draft: Draft) {
 proof fn block_added(
   earlier: [List<Int>],
   rows: [List<Int>],
-  shares: [List<Int>],
-  share: List<Int>,
+  splits: [List<Int>],
+  split: List<Int>,
   parts: [List<Int>],
 ) {
-  require are_blocks(earlier, shares, parts), is_block_after(rows, earlier, share, parts)
-  claim are_blocks(rows, shares + [share], parts)
+  require are_blocks(earlier, splits, parts), is_block_after(rows, earlier, split, parts)
+  claim are_blocks(rows, splits + [split], parts)
 }
 
-proof fn sums_add(share: [Int], part: [Int]) {
-  require share.size == part.size
-  claim together(share, part).sum() == share.sum() + part.sum()
+proof fn sums_add(split: [Int], part: [Int]) {
+  require split.size == part.size
+  claim together(split, part).sum() == split.sum() + part.sum()
 }
 
-proof fn shares_lose_nothing(analysis: Analysis, shares: [List<Int>], score: Int) {
-  require mixes.lists_all(shares, analysis.open_pallets + 1, analysis.limits)
-  require analysis.open_pallets < Int.max_value()
-  require every share in shares { analysis.scores_at_most(share, score) }
+proof fn splits_lose_nothing(analysis: Analysis, splits: [List<Int>], score: Int) {
+  require mixes.lists_all(splits, analysis.added + 1, analysis.grows)
+  require analysis.added < Int.max_value()
+  require every split in splits { analysis.scores_at_most(split, score) }
   claim none_beats(analysis.network, analysis.pallets + 1, score)
 
   whole = whole_of(analysis.parts)
@@ -232,15 +225,15 @@ proof fn shares_lose_nothing(analysis: Analysis, shares: [List<Int>], score: Int
       textbook.scores_at_most(analysis.network, mix, score)
     }
   } by {
-    share = range_list(0, mix.size).map(at => mix[at] - whole[at])
-    prove mix == together(share, whole)
-    sums_add(share, whole)
-    prove mixes.is_mix_within(share, analysis.open_pallets + 1, analysis.limits)
-    prove shares.has(share)
+    split = range_list(0, mix.size).map(at => mix[at] - whole[at])
+    prove mix == together(split, whole)
+    sums_add(split, whole)
+    prove mixes.is_mix_among(split, analysis.added + 1, analysis.grows)
+    prove splits.has(split)
   }
 }
 
-proof fn an_open_product_has_none(network: Network, set_counts: [Int]) {
+proof fn a_growing_product_has_none(network: Network, set_counts: [Int]) {
   require set_counts.size == network.products.size, set_counts.has(0)
   require every at, count in set_counts { count == 0 or network.products[at].pallets == count }
   claim every total: Int {
