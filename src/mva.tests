@@ -1,6 +1,7 @@
 import math
 import ./factory { MachineCount }
 import ./fraction { Fraction }
+import ./network { Loads }
 import ./support/counting { mixes_of }
 import ./support/numbers { FewMachines, Tenths, is_near }
 import ./support/oracle { Place }
@@ -130,7 +131,7 @@ test "no machine is ever busy for more than all of the time" (
   for _ in 1..=20 {
     outputs = next_best(edit analysis).outputs
     for at in 0..2 {
-      expect math.dot(outputs, analysis.network.products.map(product => product.loads[at]))
+      expect math.dot(outputs, analysis.tables.network.products.map(product => product.loads[at]))
         < 1.0 + 1e-12
     }
   }

@@ -6,6 +6,9 @@ import ./mixes { one_fewer }
 pub type Parts { pub readonly mixes: List<List<Int>>, pub readonly strides: List<Int> }
   claim @mixes.size > 0 and are_strided(@mixes, @strides)
 
+// The set counts themselves.
+pub fn Parts.whole(self) -> [Int] { @mixes[@mixes.size - 1] }
+
 pub spec fn are_strided(parts: [List<Int>], strides: [Int]) -> Bool {
   every at, part in parts {
     part.size == strides.size and every product, count in part {
@@ -34,7 +37,7 @@ spec fn repeats(parts: [List<Int>], stride: Size, product: Int) -> Bool {
 
 pub fn Parts.new(counts: [Int]) -> Parts {
   require every count in counts { count >= 0 }
-  claim result.strides.size == counts.size and result.mixes[result.mixes.size - 1] == counts
+  claim result.strides.size == counts.size and result.whole() == counts
   claim every part in result.mixes {
     every at, count in part { count <= counts[at] }
   }

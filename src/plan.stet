@@ -141,11 +141,12 @@ pub fn smallest_mix(work: Workload, available: Size, ruled_out: fn(Int)) -> Outc
   is_all_set = work.products.all(product => product.pallets is not none)
   most = if is_all_set { Int(work.pallets_set()) } else { available }
   var analysis = Analysis(network_of(work))
-  spec network = analysis.network
+  spec network = analysis.tables.network
   var closest: Outcome? = none
   while analysis.pallets < most {
     // No mix so far will do, and none does better than `closest`.
-    invariant identical(analysis.network, network) and none_will_do(network, analysis.pallets)
+    invariant identical(analysis.tables.network, network)
+      and none_will_do(network, analysis.pallets)
     invariant none_scores_above(network, analysis.pallets, closest?.score else 0)
     invariant if closest is some(mix) {
       mix.score < on_target
