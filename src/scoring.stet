@@ -9,7 +9,7 @@ pub type Score = Int where it >= 0
 pub const on_target = 1_000_000_000
 
 // The score stops growing at billions of times the target, where there's nothing left to choose.
-pub fn score_of(outputs: [F64]) -> Int {
+pub inline fn score_of(outputs: [F64]) -> Int {
   claim every output in outputs { result <= textbook.billionths(output) }
   claim any output in outputs { result == textbook.billionths(output) }
 

@@ -37,7 +37,7 @@ pub type Draft {
   pub readonly counts: List<Int>,
   pub readonly outputs: List<F64>,  // the estimates
   read_at: List<Int>,  // for each product, the row of the mix that has one fewer of its pallets
-}
+} where outputs.size == counts.size and read_at.size == counts.size
 
 pub fn Draft.new(products: Size) -> Draft {
   Draft {
@@ -129,6 +129,8 @@ pub inline fn Tables.add_block(
   edit table: Table,
   edit draft: Draft,
 ) {
+  // With the sizes tested here, the loops needn't test every index.
+  require split.size == @grows.size, blocks.size == @grows.size, draft.counts.size == @grows.size
   proved require @finds_smaller_splits(split, blocks) and @is_sound(table) and @fits(draft)
   claim @is_sound(table) and table.splits == (old table).splits + [split]
   claim draft.counts == together(split, @parts.whole()) and @is_worked_out(table, draft)

@@ -90,11 +90,7 @@ spec fn Tables.source_of<T: Exact>(self, product: Int, previous: [T], recent: [T
   if @grows.get(product) == true { previous } else { recent }
 }
 
-pub spec fn Tables.fits(self, draft: Draft) -> Bool {
-  draft.counts.size == @network.products.size
-    and draft.read_at.size == draft.counts.size
-    and draft.outputs.size == draft.counts.size
-}
+pub spec fn Tables.fits(self, draft: Draft) -> Bool { draft.counts.size == @network.products.size }
 
 // Whether each product's block is for this split with one of that product's pallets left out.
 pub spec fn Tables.finds_smaller_splits(self, split: [Int], blocks: [Int]) -> Bool {
