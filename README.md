@@ -1,35 +1,22 @@
 # Factory Pallet Count
 
-`pallets` finds how many pallets each product should have circulating to meet its hourly target
-with the least work in progress. It solves each route's visit rates, and then applies mean value
-analysis to every mix of pallets, adding one at a time until a mix meets all of the targets.
+Adding pallets to a production line often brings longer queues and no more output. `pallets` tells a
+supervisor how many each product should have circulating to meet its hourly target, with the fewest
+in total. You list your stations, routes and targets in a text file. It reports that mix of pallets,
+the lead times, each station's use, and where the bottleneck would move if a machine were faster.
 
-    stet build -o tmp/pallets
-    tmp/pallets examples/gearbox.txt
-    tmp/pallets examples/gearbox.txt --speed-up mill=50%
-    tmp/pallets examples/gearbox.txt --machines mill=2
-    tmp/pallets examples/gearbox.txt --pallets housing=6
+It works out how often a part visits each station, counting rework and scrap. Then it adds one
+pallet at a time, and finds the average queues of every mix by mean value analysis, until a mix
+meets all of the targets.
 
-`--speed-up` says where the bottleneck moves, and plans for the faster line. 50% faster means half
-as much work again in the same time. It speeds up all of a station's machines. `--machines` plans
-for a count from 1 to 20 in place of the file's, to show what another machine buys, or what happens
-while one is down. Repeat either for several stations, or combine them. After the plan, the last
-line says how many pallets the file's own line needs, which can take much longer to find. A FILE of
-`-` is standard input.
+It's proved that, by this analysis, the plan meets every target and no smaller mix does. How well
+the analysis matches a line is only tested, and it can be far off where short and long steps share a
+station. See [How far to trust it](#how-far-to-trust-it) and
+[What's proved, checked and tested](#whats-proved-checked-and-tested).
 
-`--pallets` gives a product exactly that many pallets, a whole number of at least 1. They count in
-the mix's total, and the other products get the fewest that will do beside them. Repeat it for
-several products, or name them all to see what today's counts cost in lead time. A product that you
-name still has to meet its target, or the counts are refused, even if you name them all. A pallet
-for one product can raise another's output, so the others may get more than their own targets need,
-just to lift one that you named. With `--speed-up` or `--machines`, your counts apply to the changed
-line, and the last line is about the file's own, without them.
+## An example
+The file examples/gearbox.txt describes a line with two products.
 
-The exit code is 0 for a plan, 1 if the targets can't be met, 2 for a mistake in the file or the
-options (including a route that can never finish), and 3 if the output couldn't be written. A closed
-pipe gives 141.
-
-## The factory file
 ```
 # A cell that machines housings and shafts for gearboxes.
 pallets 40
@@ -56,21 +43,15 @@ product shaft 12/h
   gauge     1m   -> 5% lathe, done
 ```
 
-| Line | Meaning |
-|-|-|
-| `pallets COUNT` | The pallets available to all of the products together. |
-| `station NAME` | One machine, which takes pallets in order of arrival. List it before it's used. |
-| `station NAME x4` | Four like machines, or any count from 1 to 20. They share one queue, and a step takes its whole time on the first that's free. |
-| `delay NAME` | A place with no queue, such as a conveyor or a cooling rack. |
-| `product NAME RATE/h` | A product and its target in good parts. Its steps follow, and parts start at the first. |
-| `STATION TIME` | A step, named after its station. A time is written as `45s`, `2.5m` or `1h`. |
-| `NAME at STATION TIME` | A step with a name of its own. |
-| `… -> 12% rework, done` | Where parts go next: a step, `done` or `scrap`. The shares add up to 100%, and one may be left out to take the rest. |
+From the top of this project, build the command and run it on that file.
 
-Without `->`, a part goes to the next line's step, or is done after the last. When it's done or
-scrapped, its pallet starts again with a new part. Names are single words, and `#` starts a comment.
+```sh
+stet build -o tmp/pallets
+tmp/pallets examples/gearbox.txt
+```
 
-## The report
+It prints this report.
+
 ```
 Circulate 7 pallets, of the 40 available.
 
@@ -101,13 +82,64 @@ Caution: short and long steps share load, mill and gauge.
 Outputs and lead times may be off by 10% or more, so leave a margin in the targets.
 ```
 
-If any station has several machines, the station table has a `Machines` column too.
-
 - **Lead time** is a pallet's average round trip, over good and scrapped parts, with any rework.
 - **Load at targets** is the share of each machine's time that the targets need. It decides the
   bottleneck, and targets that make it 100% or more are refused.
 - **Use with this mix** is usually a little higher, since whole pallets overshoot the targets.
 - **Pallets here** counts those waiting and those on all of the station's machines.
+
+If the planned line has a station of several machines, the station table has a `Machines` column too.
+
+If the targets can't be met, it says why instead. It names any station that they would load to 100%
+or more. If your pallets are too few, it gives the closest mix of them, or else says how many you
+would need even with no queues. It doesn't search beyond the pallets that you have.
+
+The exit code is 0 for a plan, 1 if the targets can't be met, 2 for a mistake in the file or the
+options (including a route that can never finish), and 3 if the output couldn't be written. A closed
+pipe gives 141.
+
+## The factory file
+Give `-` in place of the file's name to read it from standard input. It has these kinds of lines.
+
+| Line | Meaning |
+|-|-|
+| `pallets COUNT` | The pallets available to all of the products together. |
+| `station NAME` | One machine, which takes pallets in order of arrival. List it before it's used. |
+| `station NAME x4` | Four like machines, or any count from 1 to 20. They share one queue, and a step takes its whole time on the first that's free. |
+| `delay NAME` | A place with no queue, such as a conveyor or a cooling rack. |
+| `product NAME RATE/h` | A product and its target in good parts. Its steps follow, and parts start at the first. |
+| `STATION TIME` | A step, named after its station. A time is written as `45s`, `2.5m` or `1h`. |
+| `NAME at STATION TIME` | A step with a name of its own. |
+| `… -> 12% rework, done` | Where parts go next: a step, `done` or `scrap`. The shares add up to 100%, and one may be left out to take the rest. |
+
+Without `->`, a part goes to the next line's step, or is done after the last. When it's done or
+scrapped, its pallet starts again with a new part. Names are single words, and `#` starts a comment.
+
+## Trying a change
+Three options change the plan without changing the file. You can repeat each for several stations or
+products, and combine them.
+
+```sh
+tmp/pallets examples/gearbox.txt --speed-up mill=50%
+tmp/pallets examples/gearbox.txt --machines mill=2
+tmp/pallets examples/gearbox.txt --pallets housing=6
+```
+
+`--speed-up` makes all of a station's machines faster. At 50%, they do half as much work again in
+the same time.
+
+`--machines` gives a station from 1 to 20 machines, to show what another one buys, or what happens
+while one is down.
+
+Either of those makes the run a what-if. Its first line says where the bottleneck moves, and its
+plan is for the changed line. Its last line says how many pallets today's line needs, as the file
+has it and with no options. That can take much longer to find than the plan.
+
+`--pallets` sets a product's count to exactly that many, a whole number of at least 1. They count in
+the mix's total, and the other products get the fewest that will do beside them. Name every product
+to see what today's counts cost in lead time. A product that you name still has to meet its target,
+or the counts are refused, even if you name them all. A pallet for one product can raise another's
+output, so the others may get more than their own targets need, just to help one that you named.
 
 ## How far to trust it
 The figures are long-run averages for step times that vary widely (exponentially), with room for
@@ -119,11 +151,20 @@ Where steps are uneven, the approximation is kept within what a line can do. No 
 over 100%. Other products hold yours up only on the machines that their pallets can fill, and only
 for as long as they work there. At worst, a visit waits for one step of every other pallet.
 
+But a pallet counts as able to fill a machine at every station on its route, even one that it rarely
+comes to, and that can cost many pallets. Say that a frame takes 4 hours on `mill x2`, and pins take
+a minute there and a minute at a wash. For 0.2 frames and 35 pins an hour, the plan has 3 pallets,
+since the frame's one pallet always leaves the pins a mill. Now add a shaft on its own lathe, with
+`0.01%` rework at the mill. Its pallet counts as filling the second mill, so the plan has 37
+pallets, where 4 do in simulation.
+
 A simulation of the example makes 11.7 shafts an hour, not 12.04, so leave a margin in a target
-that matters. Where one step at a station is more than 10% longer than another, the report prints a
-caution, since the error can then pass 10% either way. So does a refusal that gives a closest mix.
-Where a quick product is stuck behind a slow one, with four machines in a row and a fourfold
-difference, it can be 26%.
+that matters. The program runs no simulation itself, and adds no pallets for safety.
+
+Where one step at a station is more than 10% longer than another, the report prints a caution, since
+the error can then pass 10% either way. So does a refusal that gives a closest mix. Where a quick
+product is stuck behind a slow one, with four machines in a row and a fourfold difference, it can be
+26%.
 
 On about 300 random factories with equal steps at each station, a plan's outputs were within 0.9% of
 a simulation's, which is the simulation's own error. On as many with steps within 10% of each other,
@@ -154,25 +195,42 @@ Every plan that missed by more than 5% had the caution. The largest errors were 
 that lives on the time that a slow one leaves at a busy station, since a small error in the slow
 one's use is a large part of what's left.
 
-The search grows quickly with the number of products. With 10 to 20 single machines, trying every
-mix takes about 10 seconds and up to 2 GB for 4 products and 200 pallets, 5 and 100, or 6 and 60.
-Uneven steps about double the time, and can do more than that if one station has nearly all of the
-queue, or a slow product holds a few of a station's machines beside thousands of pallets.
-It stops at the answer, so spare pallets cost nothing. A long search reports its progress on
-standard error. Pallets that only sit in a delay count too, so several products with a day's curing
-can be out of reach, as are more than about 15 products.
+## How large a line it can search
+The search tries every mix, with no limit on its time or memory, and the mixes multiply quickly with
+the number of products. More than about 15 products are out of reach. Pallets that only sit in a
+delay count too, so several products with a day's curing can be as well. The search stops at the
+answer, so spare pallets cost nothing, and a long one reports its progress on standard error.
 
-Stations of several machines shorten that reach. With ten stations, three of which have 4, 4 and 8
-machines, 3 products and 60 pallets take under 0.1 s, and 3 and 300 take 5 s. 4 and 120 take 12 s
-and 0.6 GB, 5 and 65 take 18 s and 1.6 GB, and 6 and 45 take 25 s and 4 GB. If four of the ten have
-20 machines each, 3 and 220 take 3 s, and 4 and 92 take 7 s and 1 GB.
+This is about what it takes to try every mix of up to so many pallets.
 
-`--pallets` searches only among the pallets that are left to choose, and each count that you set
-multiplies that work by about its size. So 38 for one of eight products takes a moment if the rest
-need one each, and five products with 30 each take 3 s on 12 single machines. But if a count is too
-low and other products are left open, the refusal can come only after every total up to the pallets
-available. With one of four products named, that takes 5 s for 300 pallets. With one of eight named,
-it takes 2 s for 30 pallets, 8 s for 40, and about 140 s and 12 GB for 60.
+| Stations | Products | Pallets | Time | Memory |
+|-|-:|-:|-:|-:|
+| 10 to 20 single machines | 4 | 200 | 10 s | up to 2 GB |
+| | 5 | 100 | 10 s | up to 2 GB |
+| | 6 | 60 | 10 s | up to 2 GB |
+| Ten, of which three have 4, 4 and 8 machines | 3 | 60 | under 0.1 s | |
+| | 3 | 300 | 5 s | |
+| | 4 | 120 | 12 s | 0.6 GB |
+| | 5 | 65 | 18 s | 1.6 GB |
+| | 6 | 45 | 25 s | 4 GB |
+| Ten, of which four have 20 machines each | 3 | 220 | 3 s | |
+| | 4 | 92 | 7 s | 1 GB |
+
+Uneven steps about double the time. They can do more than that if one station has nearly all of the
+queue, or if a slow product holds a few of a station's machines beside thousands of pallets.
+
+With `--pallets`, it searches only among the pallets that are left to choose, and each count that
+you set multiplies that work by about its size. But if a count is too low, and other products have
+no count, the refusal can come only after it has tried every total up to the pallets available.
+
+| Counts that you set | Products | Pallets | Answer | Time | Memory |
+|-|-:|-:|-|-:|-:|
+| One of 38, where the rest need one each | 8 | 45 | a plan | a moment | |
+| 30 for each, on 12 single machines | 5 | 150 | a plan | 3 s | |
+| One that's too low | 4 | 300 | a refusal | 5 s | |
+| | 8 | 30 | a refusal | 2 s | |
+| | 8 | 40 | a refusal | 8 s | |
+| | 8 | 60 | a refusal | 140 s | 12 GB |
 
 ## What's proved, checked and tested
 **Proved, of routes and loads**
@@ -226,22 +284,37 @@ is one that has your counts, and "every target" includes those of the products t
 pass through rework counts. That this check tests the right equations is proved.
 
 **Only tested**
-- Reading the file and the options, and all that the report adds: rounding, lead times, station use,
-  the pallets in delays and the caution. One test compares the printed mix, outputs, lead times,
-  loads, station use, queues, bottleneck, caution and refusals with a plain model, on random
-  factories of up to four products and 24 pallets, with up to four machines at a station, and with
-  and without a what-if or set counts.
-- That the analysis is right, against the exact distribution, a recursion in exact fractions and a
-  simulation, and against the known answers for one machine and for one product. The pallets at each
-  station are tested against the exact distribution, and to add up, with those in delays, to the
-  mix. Use is tested to stay within 100%. Twenty nearly full machines are compared with the exact
-  answer for up to 2,000 pallets.
-- The limits on how far other products hold one up, on random lines of up to four products, with
-  steps that differ up to a thousandfold, rare reworks and up to 20 machines at a station. The
-  corrections are also compared with a plain version, and with a simulation on six lines.
-- That large set counts get their plan in seconds.
-- That a plan with no caution is within 10% of a simulation, on rows of up to 12 stations, of one
-  machine or three.
-- That with `--machines` or `--pallets`, a refusal doesn't wait for the search of today's line.
-- That `--pallets` leaves a what-if's first and last lines as they are.
-- That a refusal without a search agrees with the analysis, and which mix wins a tie.
+- Reading the file and the options is only tested. So is all that the report adds: rounding, lead
+  times, station use, the pallets in delays and the caution. The printed plans and refusals are
+  compared with a plain model's, on random factories of up to four products, 24 pallets and four
+  machines at a station, with and without a what-if or set counts.
+- The analysis is compared with the exact distribution, a recursion in exact fractions, a simulation,
+  and the known answers for one machine and for one product. The pallets at each station are tested
+  against the exact distribution, and to add up, with those in delays, to the mix. Use is tested to
+  stay within 100%. Twenty nearly full machines are compared with the exact answer for up to 2,000
+  pallets.
+- The limits on how far other products hold one up are tested on random lines of up to four
+  products, with steps that differ up to a thousandfold, rare reworks and up to 20 machines at a
+  station. The corrections are also compared with a plain version, and with a simulation on six
+  lines.
+- A plan with no caution is tested to be within 10% of a simulation, on rows of up to 12 stations,
+  of one machine or three.
+- Scripts check that large set counts get their plan in seconds, and that with `--machines` or
+  `--pallets`, a refusal doesn't wait for the search of today's line.
+- Other tests check that `--pallets` leaves a what-if's first and last lines as they are, that a
+  refusal without a search agrees with the analysis, and which mix wins a tie.
+
+## Working on it
+A change has to pass `stet prove --thorough` and `stet test --thorough --scripts`. NOTES.md has the
+rules that it has to keep, and src/support/README.md says where the tests are and what they can use.
+
+| Job | Files in src |
+|-|-|
+| Running the command and wording its output | main, report |
+| Reading the file and the options | parse, options, quantity, factory, route |
+| Working out the exact loads | visits, workload, fraction |
+| Choosing between a plan and a refusal | plan |
+| Searching the mixes | mva, mixes, scoring, outcome |
+| Estimating each mix's waits | network, tables, parts, crowding |
+| Correcting the waits where steps are uneven | bounds, lifting, ceiling, solo |
+| Saying what the claims mean, and proving them | textbook, rational, lemmas/ |

@@ -128,6 +128,19 @@ test "a lift that overshoots is taken back" with scenarios {
   })
 }
 
+// README.md gives this as the cost of counting a pallet wherever its route reaches.
+test "a pallet that rarely comes to a station still counts as filling a machine" with scenarios {
+  line = "pallets 200\nstation mill x2\nstation wash\nstation lathe\n"
+    + "product frame 0.2/h\nmill 4h\nproduct pin 35/h\nmill 1m\nwash 1m\n"
+    + "product shaft 50/h\nlathe 1m -> 0.01% fix, done\nfix at mill 1m\n"
+  with_tool(() => {
+    expect run_command("-", input: line).stdout.starts_with("Circulate 37 pallets")
+  })
+
+  made = simulation.hourly_output(parse.read_factory(line), [1, 2, 1], 300_000)
+  expect made[0] > 0.2 and made[1] > 35.0 and made[2] > 50.0
+}
+
 test "a long step on one of two machines leaves the other free" with scenarios {
   (target, step, load) = each(("0.2/h", "4h", "138.3%"), ("2.5/h", "20m", "141.7%"))
   line = "pallets 200\nstation mill x2\nstation wash\n"
