@@ -85,10 +85,11 @@ pub fn Analysis.add_pallet(edit self, to_beat: Score? = none) -> Outcome? {
   var blocks = List.filled(products, 0)
 
   loop {
-    // The new table has a block for each split so far.
     invariant mixes.is_mix_among(split, total, @tables.grows)
-    invariant mixes.lists_before(table.splits, split, total, @tables.grows)
-    invariant @tables.is_sound(table) and @tables.fits(draft)
+
+    // The new table has a block for each split so far.
+    invariant @tables.is_sound(table)
+      and mixes.lists_before(table.splits, split, total, @tables.grows)
 
     // Each product has read just the previous blocks that those splits needed.
     invariant every product in 0..products {

@@ -158,7 +158,6 @@ pub inline fn Tables.add_block(
     @add_row(edit table, edit draft)
   }
 
-  proof block_added((old table).rows, table.rows, table.splits, split, @parts.mixes)
   table.splits = proof_only(table.splits + [split])
 }
 
@@ -188,7 +187,6 @@ pub fn Tables.estimated_waits(self, table: Table, draft: Draft) -> List<List<F64
   proved require @is_worked_out(table, draft)
   claim identical(result, textbook.estimated_waits(@network, draft.counts))
 
-  proof backlogs_are_found(self, table, draft)
   List.filled_by(draft.counts.size, product => {
     if draft.counts[product] == 0 { return List.filled(@station_count, 0.0) }
     copy @found(table.backlogs, product, draft.read_at[product])
@@ -203,8 +201,6 @@ inline fn Tables.add_row(self, edit table: Table, edit draft: Draft) {
   claim draft.counts == (old draft).counts and draft.read_at == (old draft).read_at
   claim are_estimates(draft.outputs, @network, draft.counts)
 
-  proof backlogs_are_found(self, table, draft)
-  spec earlier = table.backlogs
   start = table.backlogs.size
   table.backlogs.grow_by(@station_count, 0.0)
 
@@ -221,7 +217,6 @@ inline fn Tables.add_row(self, edit table: Table, edit draft: Draft) {
     @estimate(edit draft, none, table.backlogs[..start], edit table.backlogs[start..])
   }
 
-  proof row_added(earlier, @network, table.rows, draft.counts)
   table.size += 1
   table.rows = proof_only(table.rows + [draft.counts])
 }

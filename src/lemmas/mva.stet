@@ -74,7 +74,6 @@ proof fn a_growing_product_has_none(network: Network, set_counts: [Int]) {
     }
   } by {
     if set_counts.find_where(count => count == 0) is some(open) {
-      prove mix[open] == 0
       outcome.no_pallet_no_output(network, mix, open)
     }
   }

@@ -173,29 +173,3 @@ proof fn rows_are_found(
 
   claim tables.finds_smaller_mixes(rows, draft)
 }
-
-proof fn backlogs_are_found(tables: Tables, table: Table, draft: Draft) {
-  require table.is_for(tables.network), tables.finds_smaller_mixes(table.rows, draft)
-  claim tables.finds_backlogs(table.backlogs, draft)
-  claim if tables.has_crowding { tables.finds_crowdings(table.crowdings, draft) }
-}
-
-proof fn row_added(backlogs: [F64], network: Network, rows: [List<Int>], mix: List<Int>) {
-  require is_table(backlogs, network, rows)
-  claim is_table(
-    backlogs + textbook.backlogs(network, mix, network.products.size),
-    network,
-    rows + [mix],
-  )
-}
-
-proof fn block_added(
-  earlier: [List<Int>],
-  rows: [List<Int>],
-  splits: [List<Int>],
-  split: List<Int>,
-  parts: [List<Int>],
-) {
-  require are_blocks(earlier, splits, parts), is_block_after(rows, earlier, split, parts)
-  claim are_blocks(rows, splits + [split], parts)
-}
