@@ -10,7 +10,6 @@ import ./options { BadOption, Options }
 import ./outcome { Outcome }
 import ./parse { Mistake }
 import ./plan { Refusal }
-import ./quantity
 import ./report { Baseline }
 import ./workload { Workload }
 

@@ -42,7 +42,7 @@ pub type Analysis {
     @tables.network.is_even()
   }
 
-// Starts with no pallets for the products that grow, so that first mix isn't worth scoring.
+// The products that grow start with no pallets and make nothing, so the first mix needs no score.
 pub fn Analysis.new(take network: Network) -> Analysis {
   require network.products.size > 0
   require every product in network.products { product.loads.size == network.machines.size }

@@ -1,5 +1,5 @@
 // Mistakes in the file or the options.
-import server/scenarios { CommandResult, run_command }
+import server/scenarios { run_command }
 import ../support/samples { gearbox, pegs_and_pins, three_products, two_machines }
 import ../support/tool { rejected, with_tool }
 

@@ -1,5 +1,5 @@
 // Targets that can't be met, with no options.
-import server/scenarios { CommandResult, run_command }
+import server/scenarios { run_command }
 import ../support/samples { gearbox, mills, two_machines }
 import ../support/tool { refused, rejected, with_tool }
 

@@ -1,7 +1,7 @@
 // Why the search misses no mix that would beat the one that it finds.
 part of mva
 
-// Whether this split of the open pallets, with the set counts, is either not allowed or does no
+// Whether this split of the added pallets, with the set counts, is either not allowed or does no
 // better than `score`.
 spec fn Analysis.scores_at_most(self, split: [Int], score: Int) -> Bool {
   counts = together(split, @tables.parts.whole())
@@ -61,20 +61,20 @@ proof fn splits_lose_nothing(analysis: Analysis, splits: [List<Int>], score: Int
   }
 }
 
-proof fn a_growing_product_has_none(network: Network, set_counts: [Int]) {
-  require set_counts.size == network.products.size, set_counts.has(0)
-  require every at, count in set_counts { count == 0 or network.products[at].pallets == count }
+proof fn a_growing_product_has_none(network: Network, start: [Int]) {
+  require start.size == network.products.size, start.has(0)
+  require every at, count in start { count == 0 or network.products[at].pallets == count }
   claim every total: Int {
-    if total <= set_counts.sum() { none_beats(network, total, 0) }
+    if total <= start.sum() { none_beats(network, total, 0) }
   }
 
   prove every mix: List<Int> {
-    if network.allows(mix) and is_mix_of(mix, mix.sum()) and mix.sum() <= set_counts.sum() {
+    if network.allows(mix) and is_mix_of(mix, mix.sum()) and mix.sum() <= start.sum() {
       textbook.scores_at_most(network, mix, 0)
     }
   } by {
-    if set_counts.find_where(count => count == 0) is some(open) {
-      outcome.no_pallet_no_output(network, mix, open)
+    if start.find_where(count => count == 0) is some(product) {
+      outcome.no_pallet_no_output(network, mix, product)
     }
   }
 }
